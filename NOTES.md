@@ -1,0 +1,18 @@
+# Notes
+
+## Open questions
+SPEC.md is a short brief. Where it's silent, the program follows the usual reading of § 12 TV-L, the grading rule of the German states' collective agreement. No lawyer has checked these choices.
+
+- **How much of a process has to show a quality?** Any one task is enough, however short, since a process may not be split up by time. The officer decides whether a demand is significant when rating the task.
+- **Are some qualities judged across processes?** § 12 allows that, as for varied knowledge. Here each process is judged alone, so the officer enters such a finding on the tasks concerned.
+- **Can a grade have alternative sets of requirements (Fallgruppen), or ask for a degree?** Not here. A grade has one set, and it's about the work alone.
+- **Who says which groupings are disputed?** The job description does. The program can't tell which tasks could serve one result, so it invents no groupings.
+- **How fine are time shares?** Hundredths of a percent. So 33.33% is less than a third, and three equal thirds can't be entered.
+
+## Rules that must always hold
+1. A job is graded only if its time shares total exactly 100%, however its tasks are grouped.
+2. Each process counts once toward a criterion, with all of its time or none.
+3. A higher grade is never awarded without the criteria that it builds on.
+4. A position gets the highest grade that it qualifies for, and rounding never decides.
+5. The jobholder's name and salary never affect the result.
+6. A shift of time or a regrouping that's shown really gives the grade that's shown.
