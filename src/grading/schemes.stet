@@ -1,0 +1,144 @@
+// A grading scheme: the qualities of work, the criteria that ask for them, and the grades that
+// require time on those criteria.
+import json { Json }
+import ./ladders { Ladder }
+import ./shares { Threshold }
+
+// Each quality's levels, from the lowest to the highest.
+pub type Qualities = Map<Text, List<Text>>
+
+// The grade definitions as a personnel officer writes them.
+pub data Definitions is Json {
+  title: Text,
+  qualities: Qualities,
+  criteria: List<CriterionDefinition>,
+  grades: List<GradeDefinition>,  // from the lowest to the highest
+}
+
+pub data CriterionDefinition is Json {
+  name: Text,
+  builds_on: List<Text> = [],
+  needs: Map<Text, Text>,  // the least level of each quality
+}
+
+pub data GradeDefinition is Json {
+  name: Text,
+  builds_on: List<Text>? = none,  // if it's left out, the grade before this one
+  requires: Map<Text, Text>,      // the least time on each criterion, as "1/3" or "25%"
+}
+
+// A level of a quality. Its rank is its position among that quality's levels.
+pub data Level { quality: Text, name: Text, rank: Size }
+
+// The criterion is a position in the scheme's criteria.
+pub data Requirement { criterion: Size, threshold: Threshold }
+
+// Definitions that have been checked, and whose names have been looked up.
+pub type Scheme {
+  pub readonly title: Text,
+  pub readonly qualities: Qualities,
+  pub readonly criteria: Ladder<Level>,
+  pub readonly grades: Ladder<Requirement>,
+}
+
+pub type Problem =
+  | repeated_level(quality: Text)
+  | no_grades
+  | in_criterion(name: Text, mistake: Mistake)
+  | in_grade(name: Text, mistake: Mistake)
+
+pub type Mistake =
+  | misplaced(ladders.Problem)
+  | asks_nothing
+  | unknown_level(UnknownLevel)
+  | unknown_criterion(Text)
+  | bad_threshold(Text)
+
+pub data UnknownLevel { quality: Text, name: Text }
+
+pub fn Scheme.new(definitions: Definitions) -> Scheme fails Problem {
+  for quality, levels in definitions.qualities {
+    if Set.of(levels).size < levels.size { fail :repeated_level(quality) }
+  }
+
+  if definitions.grades.is_empty() { fail :no_grades }
+
+  var scheme = Scheme {
+    title: definitions.title,
+    qualities: definitions.qualities,
+    criteria: Ladder.new(),
+    grades: Ladder.new(),
+  }
+
+  for criterion in definitions.criteria {
+    scheme.add_criterion(criterion) catch e { fail :in_criterion(criterion.name, e) }
+  }
+
+  for grade in definitions.grades {
+    scheme.add_grade(grade) catch e { fail :in_grade(grade.name, e) }
+  }
+
+  scheme
+}
+
+pub fn Scheme.from_json(source: [u8]) -> Scheme {
+  Scheme.new(json.decode_strict<Definitions>(source))
+}
+
+// Looks up the level that's named for each quality.
+pub fn Scheme.levels(self, names: Map<Text, Text>) -> List<Level> fails UnknownLevel {
+  names.map((quality, name) => {
+    scale = @qualities.get(quality) else fail UnknownLevel { quality, name }
+    Level { quality, name, rank: scale.find(name) else fail UnknownLevel { quality, name } }
+  })
+}
+
+fn Scheme.add_criterion(edit self, criterion: CriterionDefinition) fails Mistake {
+  if criterion.needs.is_empty() and criterion.builds_on.is_empty() { fail :asks_nothing }
+
+  needs = @levels(criterion.needs) catch e { fail :unknown_level(e) }
+  @criteria.add(criterion.name, criterion.builds_on, needs) catch e { fail :misplaced(e) }
+}
+
+fn Scheme.add_grade(edit self, grade: GradeDefinition) fails Mistake {
+  previous = @grades.rungs.last_items(1).map(rung => rung.name)
+
+  // Only the lowest grade may be free. Any other would be awarded in place of those below it.
+  if grade.requires.is_empty() and not previous.is_empty() { fail :asks_nothing }
+
+  requirements = grade.requires.map((name, threshold) => Requirement {
+    criterion: @criteria.find(name) else fail Mistake.unknown_criterion(name),
+    threshold: Threshold.read(threshold) else fail Mistake.bad_threshold(threshold),
+  })
+
+  @grades.add(grade.name, grade.builds_on else previous, requirements) catch e {
+    fail :misplaced(e)
+  }
+}
+
+Problem is Shown {
+  fn text(self) -> Text {
+    match self {
+      :repeated_level(quality) => "quality \"{quality}\" lists a level twice"
+      :no_grades => "no grades are defined"
+      :in_criterion(name, mistake) => "criterion \"{name}\" {mistake}"
+      :in_grade(name, mistake) => "grade \"{name}\" {mistake}"
+    }
+  }
+}
+
+Mistake is Shown {
+  fn text(self) -> Text {
+    match self {
+      :misplaced(problem) => "{problem}"
+      :asks_nothing => "asks for nothing"
+      :unknown_level(level) => "needs {level}"
+      :unknown_criterion(name) => "requires \"{name}\", which isn't a criterion"
+      :bad_threshold(text) => "requires \"{text}\", which isn't a share such as \"1/3\" or \"25%\""
+    }
+  }
+}
+
+UnknownLevel is Shown {
+  fn text(self) -> Text { "\"{@quality}: {@name}\", which isn't among the qualities" }
+}
