@@ -1,0 +1,40 @@
+import ./samples { job_json, read_job }
+
+// Why the example is refused after this edit.
+fn refusal(before: Str, after: Str) -> Text {
+  _ = read_job(job_json.replace(before, after)) catch e { return "{e}" }
+  "accepted"
+}
+
+test "a process takes the time of its tasks" {
+  expect read_job().processes().map(process => "{process.name} {process.time()}") == [
+    "Applications decided 35.00",
+    "Objections answered 7.50",
+    "Citizens advised 35.00",
+    "Files archived 22.50",
+  ]
+}
+
+test "a total that's off by a hundredth is refused" {
+  expect refusal("22.5", "22.49") == "the time shares total 99.99%, and must total exactly 100%"
+  expect refusal("22.5", "22.51") == "the time shares total 100.01%, and must total exactly 100%"
+  expect read_job(`{"title": "", "processes": []}`) fails Problem.wrong_total(0)
+}
+
+test "a share is never rounded, zero, negative or over 100" {
+  expect refusal("22.5", each("22.501", "0", "-22.5", "100.01", "1e30"))
+    .contains("processes[3].tasks[0].percent")
+}
+
+test "no process or task can be entered twice" {
+  expect refusal("Files archived", "citizens advised ")
+    == `two processes have the result "citizens advised "`
+  expect refusal("Scan and file", "Draft rulings") == `task "Draft rulings" is listed twice`
+}
+
+test "a process has tasks, and their levels are the scheme's" {
+  expect refusal(`{ "name": "Scan and file", "percent": 22.5 }`, "")
+    == `process "Files archived" has no tasks`
+  expect refusal("comprehensive", "vast")
+    == `task "Draft rulings" has "knowledge: vast", which isn't among the qualities`
+}
