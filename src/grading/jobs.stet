@@ -85,10 +85,35 @@ fn first_repeated(names: [Text]) -> Text? {
 
 // The job's work processes, in the order of their first tasks.
 pub fn Job.processes(self) -> List<Process> {
-  @tasks.group_by(task => task.process).map((name, tasks) => Process { name, tasks })
+  // Each process is listed once, with just its own tasks, and together they fill the working time.
+  claim every at in 0..result.size {
+    every earlier in 0..at { result[earlier].name != result[at].name }
+  }
+
+  claim every process in result {
+    process.tasks == @tasks.filter(task => task.process == process.name)
+  }
+
+  claim result.sum(process => process.hundredths()) == 10_000
+
+  groups = @tasks.group_by(task => task.process)
+  proof sum_by_groups(@tasks, task => task.process, groups, task => task.time.units)
+  groups.entry_list().map(group => Process { name: group.key, tasks: group.value })
 }
 
-pub fn Process.time(self) -> Percent { @tasks.sum(task => task.time) }
+pub fn Process.time(self) -> Percent {
+  claim result.units == @hundredths()
+
+  @tasks.sum(task => task.time)
+}
+
+// The process's time, in hundredths of a percent.
+pub spec fn Process.hundredths(self) -> Int { @tasks.sum(task => task.time.units) }
+
+// Whether the task calls for this level of a quality, or a higher one.
+pub fn Task.shows(self, needed: Level) -> Bool {
+  @levels.any(level => level.quality == needed.quality and level.rank >= needed.rank)
+}
 
 Problem is Shown {
   fn text(self) -> Text {

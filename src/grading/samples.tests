@@ -1,10 +1,26 @@
-// The files in examples/, for the other tests to share.
+// Jobs for the other tests to share, all under the scheme in examples/.
 import ./jobs { Job }
 import ./schemes { Scheme }
+import ./shares { Percent }
 
 pub const grades_json: Str = embed "../../examples/grades.json"
 pub const job_json: Str = embed "../../examples/job.json"
 
 pub fn read_job(source: Str = job_json) -> Job {
   Job.from_json(Scheme.from_json(grades_json), source)
+}
+
+// A job with the processes P0, P1 and so on. Each has one task, T0, T1 and so on, with this time
+// and these qualities.
+pub fn job_of(tasks: [(Percent, Text)]) -> Job {
+  var processes = List<Text>()
+  for at, (time, qualities) in tasks {
+    processes.push("""
+      \{"result": "P{at}", "tasks": [
+        \{"name": "T{at}", "percent": {time}, "qualities": \{{qualities}}}
+      ]}
+      """)
+  }
+
+  read_job(`{"title": "Clerk", "processes": [` + processes.join(",") + "]}")
 }

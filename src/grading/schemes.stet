@@ -40,6 +40,9 @@ pub type Scheme {
   pub readonly criteria: Ladder<Level>,
   pub readonly grades: Ladder<Requirement>,
 }
+  claim every grade in @grades.rungs {
+    every required in grade.demands { required.criterion < @criteria.rungs.size }
+  }
 
 pub type Problem =
   | repeated_level(quality: Text)
