@@ -1,0 +1,98 @@
+// Explains a grade in words, for the personnel file.
+import printf
+import ./assessments { Assessment, Finding }
+import ./jobs { Job, Task }
+import ./schemes { Requirement, Scheme }
+
+pub fn explain(job: Job) -> Text {
+  scheme = job.scheme
+  assessment = assessments.assess(job)
+  sections: List<Text> = [
+    section("{job.title}: {grade_name(scheme, assessment.grade)}", ["under {scheme.title}"]),
+    section(
+      "Work processes",
+      assessment.findings.flat_map(finding => process_lines(scheme, finding)),
+    ),
+    section("Time on each criterion", criterion_lines(scheme, assessment)),
+    section("Grades", grade_lines(scheme, assessment)),
+  ]
+
+  sections.join("\n")
+}
+
+// Names come from the input, so a line break in one mustn't pass for a line of the report.
+fn section(heading: Str, lines: [Text]) -> Text {
+  var text = "{printf.replace_control_chars(heading)}\n"
+  for line in lines { text.add("  {printf.replace_control_chars(line)}\n") }
+  text
+}
+
+fn grade_name(scheme: Scheme, grade: Size?) -> Text {
+  if grade is some(at) { scheme.grades.rungs[at].name } else { "no grade" }
+}
+
+fn process_lines(scheme: Scheme, finding: Finding) -> List<Text> {
+  var lines: List<Text> = ["{finding.process.name}: {finding.time}%"]
+  for task in finding.process.tasks { lines.push("  - {task_line(task)}") }
+  for criterion in 0..finding.meets.size {
+    if verdict(scheme, finding, criterion) is some(line) { lines.push("  {line}") }
+  }
+
+  if not finding.meets.has(true) { lines.push("  meets no criterion") }
+
+  lines
+}
+
+fn task_line(task: Task) -> Text {
+  levels = task.levels.map(level => ", {level.quality}: {level.name}").join("")
+  "{task.name} ({task.time}%{levels})"
+}
+
+// Why a process meets a criterion, or misses it in spite of having the qualities. It's none if the
+// process lacks them.
+fn verdict(scheme: Scheme, finding: Finding, at: Size) -> Text? {
+  criteria = scheme.criteria.rungs
+  var evidence = List<Text>()
+  for needed in criteria[at].demands {
+    witness = try finding.process.tasks.first_where(task => task.shows(needed))
+    evidence.push_unique("\"{witness.name}\"")
+  }
+
+  if criteria[at].builds_on.first_where(base => not finding.meets[base]) is some(missed) {
+    "misses {criteria[at].name}, which builds on {criteria[missed].name}"
+  } else if evidence.is_empty() {
+    "meets {criteria[at].name}"
+  } else {
+    "meets {criteria[at].name}, through {evidence.join(" and ")}"
+  }
+}
+
+fn criterion_lines(scheme: Scheme, assessment: Assessment) -> List<Text> {
+  criteria = scheme.criteria.rungs
+  List.filled_by(
+    criteria.size,
+    at => "{assessment.time_on[at].text().pad_start(6)}% {criteria[at].name}",
+  )
+}
+
+fn grade_lines(scheme: Scheme, assessment: Assessment) -> List<Text> {
+  var lines = List<Text>()
+  for at, grade in scheme.grades.rungs {
+    lines.push("{grade.name}: {if assessment.reached[at] { "reached" } else { "not reached" }}")
+    for base in grade.builds_on {
+      remark = if assessment.reached[base] { "" } else { ", which isn't reached" }
+      lines.push("  builds on {grade_name(scheme, base)}{remark}")
+    }
+
+    for required in grade.demands { lines.push("  {margin_line(scheme, assessment, required)}") }
+  }
+
+  lines
+}
+
+fn margin_line(scheme: Scheme, assessment: Assessment, required: Requirement) -> Text {
+  time = assessment.time_on[required.criterion]
+  least = required.threshold.least_share()
+  margin = if time >= least { "{time - least}% to spare" } else { "{least - time}% short" }
+  "needs {least}% {scheme.criteria.rungs[required.criterion].name}, has {time}% ({margin})"
+}
