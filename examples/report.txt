@@ -60,3 +60,20 @@ Grades
   E12: not reached
     builds on E11, which isn't reached
     needs 50.00% exceptional responsibility, has 0.00% (50.00% short)
+
+Shifts of time that would change the grade
+  from "Applications decided" to "Citizens advised"
+    9.17% gives E6
+  from "Applications decided" to "Files archived"
+    9.17% gives E6
+    27.51% gives E3
+  from "Citizens advised" to "Applications decided"
+    7.50% gives E9a
+  from "Citizens advised" to "Objections answered"
+    7.50% gives E9a
+  from "Citizens advised" to "Files archived"
+    27.51% gives E3
+  from "Files archived" to "Applications decided"
+    7.50% gives E9a
+  from "Files archived" to "Objections answered"
+    7.50% gives E9a

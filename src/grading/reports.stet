@@ -3,18 +3,20 @@ import printf
 import ./assessments { Assessment, Finding }
 import ./jobs { Job, Task }
 import ./schemes { Requirement, Scheme }
+import ./shifts
 
 pub fn explain(job: Job) -> Text {
   scheme = job.scheme
   assessment = assessments.assess(job)
   sections: List<Text> = [
-    section("{job.title}: {grade_name(scheme, assessment.grade)}", ["under {scheme.title}"]),
+    section("{job.title}: {scheme.grade_name(assessment.grade)}", ["under {scheme.title}"]),
     section(
       "Work processes",
       assessment.findings.flat_map(finding => process_lines(scheme, finding)),
     ),
     section("Time on each criterion", criterion_lines(scheme, assessment)),
     section("Grades", grade_lines(scheme, assessment)),
+    section("Shifts of time that would change the grade", shift_lines(job)),
   ]
 
   sections.join("\n")
@@ -25,10 +27,6 @@ fn section(heading: Str, lines: [Text]) -> Text {
   var text = "{printf.replace_control_chars(heading)}\n"
   for line in lines { text.add("  {printf.replace_control_chars(line)}\n") }
   text
-}
-
-fn grade_name(scheme: Scheme, grade: Size?) -> Text {
-  if grade is some(at) { scheme.grades.rungs[at].name } else { "no grade" }
 }
 
 fn process_lines(scheme: Scheme, finding: Finding) -> List<Text> {
@@ -55,7 +53,7 @@ fn verdict(scheme: Scheme, finding: Finding, at: Size) -> Text? {
   var evidence = List<Text>()
   for needed in criteria[at].demands {
     witness = try finding.process.tasks.first_where(task => task.shows(needed))
-    evidence.push_unique("\"{witness.name}\"")
+    evidence.push_unique(witness.name)
   }
 
   if criteria[at].builds_on.first_where(base => not finding.meets[base]) is some(missed) {
@@ -63,7 +61,7 @@ fn verdict(scheme: Scheme, finding: Finding, at: Size) -> Text? {
   } else if evidence.is_empty() {
     "meets {criteria[at].name}"
   } else {
-    "meets {criteria[at].name}, through {evidence.join(" and ")}"
+    "meets {criteria[at].name}, through {quoted(evidence, "and")}"
   }
 }
 
@@ -81,7 +79,7 @@ fn grade_lines(scheme: Scheme, assessment: Assessment) -> List<Text> {
     lines.push("{grade.name}: {if assessment.reached[at] { "reached" } else { "not reached" }}")
     for base in grade.builds_on {
       remark = if assessment.reached[base] { "" } else { ", which isn't reached" }
-      lines.push("  builds on {grade_name(scheme, base)}{remark}")
+      lines.push("  builds on {scheme.grade_name(base)}{remark}")
     }
 
     for required in grade.demands { lines.push("  {margin_line(scheme, assessment, required)}") }
@@ -95,4 +93,20 @@ fn margin_line(scheme: Scheme, assessment: Assessment, required: Requirement) ->
   least = required.threshold.least_share()
   margin = if time >= least { "{time - least}% to spare" } else { "{least - time}% short" }
   "needs {least}% {scheme.criteria.rungs[required.criterion].name}, has {time}% ({margin})"
+}
+
+fn shift_lines(job: Job) -> List<Text> {
+  var lines = List<Text>()
+  for shift in shifts.between_processes(job) {
+    lines.push("from {quoted(shift.from, "or")} to {quoted(shift.to, "or")}")
+    for point in shift.tipping_points {
+      lines.push("  {point.time}% gives {job.scheme.grade_name(point.grade)}")
+    }
+  }
+
+  if lines.is_empty() { ["no single shift would"] } else { lines }
+}
+
+fn quoted(names: [Text], conjunction: Str) -> Text {
+  names.map(name => "\"{name}\"").join(" {conjunction} ")
 }

@@ -88,6 +88,10 @@ pub fn Scheme.from_json(source: [u8]) -> Scheme {
   Scheme.new(json.decode_strict<Definitions>(source))
 }
 
+pub fn Scheme.grade_name(self, grade: Size?) -> Text {
+  if grade is some(at) { @grades.rungs[at].name } else { "no grade" }
+}
+
 // Looks up the level that's named for each quality.
 pub fn Scheme.levels(self, names: Map<Text, Text>) -> List<Level> fails UnknownLevel {
   names.map((quality, name) => {

@@ -1,0 +1,33 @@
+import ./samples { job_of, read_job }
+
+fn summary(job: Job) -> List<Text> {
+  between_processes(job).map(shift => {
+    points = shift.tipping_points.map(point => "{point.time} {job.scheme.grade_name(point.grade)}")
+    "{shift.from.join("+")} > {shift.to.join("+")}: {points.join(", ")}"
+  })
+}
+
+test "a shift lists each grade that it passes through" {
+  expect summary(read_job()) == [
+    "Applications decided > Citizens advised: 9.17 E6",
+    "Applications decided > Files archived: 9.17 E6, 27.51 E3",
+    "Citizens advised > Applications decided: 7.50 E9a",
+    "Citizens advised > Objections answered: 7.50 E9a",
+    "Citizens advised > Files archived: 27.51 E3",
+    "Files archived > Applications decided: 7.50 E9a",
+    "Files archived > Objections answered: 7.50 E9a",
+  ]
+}
+
+test "processes that are alike can give more time than any one of them has" {
+  job = job_of([(25, ""), (25, ""), (20, `"knowledge": "thorough"`), (25, ""), (5, "")])
+  expect summary(job) == ["P0+P1+P3+P4 > P2: 30.00 E5"]
+}
+
+test "a shift may take all of a process, or one hundredth" {
+  job = job_of([(49.99, `"knowledge": "thorough"`), (0.01, `"knowledge": "varied"`), (50, "")])
+  expect summary(job)
+    == ["P0 > P1: 49.99 E6", "P0 > P2: 0.01 E3", "P1 > P2: 0.01 E3", "P2 > P1: 49.99 E6"]
+}
+
+test "one process has nowhere to shift time to" { expect summary(job_of([(100, "")])).is_empty() }
