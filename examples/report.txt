@@ -77,3 +77,7 @@ Shifts of time that would change the grade
     7.50% gives E9a
   from "Files archived" to "Objections answered"
     7.50% gives E9a
+  from the task "Decide hardship cases" to the rest of "Applications decided"
+    all of its time gives E6
+  from the task "Advise applicants" to the rest of "Citizens advised"
+    all of its time gives E5

@@ -61,7 +61,7 @@ internal fn grade_for(scheme: Scheme, time_on: [Percent]) -> Size? {
 }
 
 // A process is judged as a whole, so a quality that any of its tasks shows is the process's.
-fn judge(scheme: Scheme, process: Process) -> Finding {
+internal fn judge(scheme: Scheme, process: Process) -> Finding {
   spec criteria = scheme.criteria.rungs
 
   claim result.meets.size == criteria.size

@@ -104,6 +104,11 @@ fn shift_lines(job: Job) -> List<Text> {
     }
   }
 
+  for task in shifts.within_processes(job) {
+    lines.push("from the task \"{task.name}\" to the rest of \"{task.process}\"")
+    lines.push("  all of its time gives {job.scheme.grade_name(task.grade)}")
+  }
+
   if lines.is_empty() { ["no single shift would"] } else { lines }
 }
 

@@ -1,6 +1,6 @@
 // Finds the shifts of time that would change a job's grade.
-import ./assessments { Finding, assess, grade_for }
-import ./jobs { Job }
+import ./assessments { Finding, assess, grade_for, judge }
+import ./jobs { Job, Process, Task }
 import ./schemes { Scheme }
 import ./shares { Percent }
 
@@ -10,6 +10,9 @@ pub data Shift { from: List<Text>, to: List<Text>, tipping_points: List<TippingP
 
 // Moving this much time gives this grade, and so does moving more, up to the next tipping point.
 pub data TippingPoint { time: Percent, grade: Size? }
+
+// If all of this task's time went to the rest of its process, the job would get this grade.
+pub data DecisiveTask { name: Text, process: Text, grade: Size? }
 
 // Processes that meet the same criteria.
 data Pool { names: List<Text>, time: Percent, meets: List<Bool> }
@@ -29,6 +32,38 @@ pub fn between_processes(job: Job) -> List<Shift> {
   }
 
   found
+}
+
+// Within a process, a shift matters only if it ends the one task that shows some quality.
+pub fn within_processes(job: Job) -> List<DecisiveTask> {
+  assessment = assess(job)
+  var found = List<DecisiveTask>()
+  for finding in assessment.findings {
+    process = finding.process
+    if process.tasks.size == 1 { continue }
+    for task in process.tasks {
+      if not is_sole_evidence(task, process) { continue }
+      rest = Process {
+        name: process.name,
+        tasks: process.tasks.filter(other => other.name != task.name),
+      }
+
+      time_on =
+        shifted(assessment.time_on, finding.time, finding.meets, judge(job.scheme, rest).meets)
+      grade = grade_for(job.scheme, time_on)
+      if grade != assessment.grade {
+        found.push(DecisiveTask { name: task.name, process: process.name, grade })
+      }
+    }
+  }
+
+  found
+}
+
+fn is_sole_evidence(task: Task, process: Process) -> Bool {
+  task.levels.any(
+    level => not process.tasks.any(other => other.shows(level) and other.name != task.name)
+  )
 }
 
 fn pooled(findings: [Finding]) -> List<Pool> {
@@ -76,12 +111,15 @@ fn find_tipping_points(
 }
 
 fn grade_after(scheme: Scheme, time_on: [Percent], from: Pool, to: Pool, hundredths: Int) -> Size? {
-  moved = Percent.units(hundredths)
-  shifted = List.filled_by(time_on.size, criterion => {
-    lost: Percent = if from.meets[criterion] { moved } else { 0 }
-    gained: Percent = if to.meets[criterion] { moved } else { 0 }
+  grade_for(scheme, shifted(time_on, Percent.units(hundredths), from.meets, to.meets))
+}
+
+// The time on each criterion, after some has moved from work that meets the criteria `from` to work
+// that meets those in `to`.
+fn shifted(time_on: [Percent], moved: Percent, from: [Bool], to: [Bool]) -> List<Percent> {
+  List.filled_by(time_on.size, criterion => {
+    lost: Percent = if from[criterion] { moved } else { 0 }
+    gained: Percent = if to[criterion] { moved } else { 0 }
     time_on[criterion] - lost + gained
   })
-
-  grade_for(scheme, shifted)
 }

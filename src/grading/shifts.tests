@@ -1,4 +1,4 @@
-import ./samples { job_of, read_job }
+import ./samples { job_json, job_of, read_job }
 
 fn summary(job: Job) -> List<Text> {
   between_processes(job).map(shift => {
@@ -31,3 +31,19 @@ test "a shift may take all of a process, or one hundredth" {
 }
 
 test "one process has nowhere to shift time to" { expect summary(job_of([(100, "")])).is_empty() }
+
+test "a task is decisive if the grade falls without it" {
+  expect within_processes(read_job()) == [
+    DecisiveTask { name: "Decide hardship cases", process: "Applications decided", grade: 2 },
+    DecisiveTask { name: "Advise applicants", process: "Citizens advised", grade: 1 },
+  ]
+}
+
+test "a task isn't decisive if another shows the same quality" {
+  job = read_job(job_json.replace("thorough", "varied"))
+  expect within_processes(job).map(task => task.name) == ["Decide hardship cases"]
+}
+
+test "a process's only task has nowhere to shift time to" {
+  expect within_processes(job_of([(100, `"knowledge": "varied"`)])).is_empty()
+}
