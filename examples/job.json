@@ -35,5 +35,20 @@
       "result": "Files archived",
       "tasks": [{ "name": "Scan and file", "percent": 22.5 }]
     }
+  ],
+  "disputes": [
+    {
+      "name": "Hardship cases stand alone",
+      "new_results": ["Hardship cases decided"],
+      "moves": { "Decide hardship cases": "Hardship cases decided" }
+    },
+    {
+      "name": "Advice is part of an application",
+      "moves": { "Advise applicants": "Applications decided" }
+    },
+    {
+      "name": "Checking is part of filing",
+      "moves": { "Check documents": "Files archived" }
+    }
   ]
 }

@@ -9,6 +9,7 @@ pub data Description is Json {
   title: Text,
   jobholder: json.RawJson? = none,  // never read, so nothing in it can even cause a refusal
   processes: List<ProcessDescription>,
+  disputes: List<Dispute> = [],
 }
 
 pub data ProcessDescription { name: Text, tasks: List<TaskDescription> }
@@ -22,6 +23,13 @@ pub data TaskDescription is Json {
   qualities: Map<Text, Text> = Map(),  // the level of each quality that the task calls for
 }
 
+// Another view of how some tasks should be grouped.
+pub data Dispute is Json {
+  name: Text,
+  moves: Map<Text, Text>,        // for each of those tasks, the result that it would serve
+  new_results: List<Text> = [],  // declared, so that a misspelled result can't split a process
+}
+
 // A task names its process, so it can't be in two of them, or in none.
 pub data Task { name: Text, time: Share, levels: List<Level>, process: Text }
 
@@ -32,6 +40,7 @@ pub type Job {
   pub readonly scheme: Frozen<Scheme>,
   pub readonly title: Text,
   pub readonly tasks: List<Task>,
+  pub readonly disputes: List<Dispute>,
 }
   claim @tasks.sum(task => task.time) == 100
 
@@ -41,13 +50,17 @@ pub type Problem =
   | empty_process(Text)
   | repeated_task(Text)
   | unknown_level(task: Text, level: UnknownLevel)
+  | repeated_dispute(Text)
+  | unknown_task(dispute: Text, task: Text)
+  | unknown_result(dispute: Text, process: Text)
 
 pub fn Job.new(scheme: Scheme, description: Description) -> Job fails Problem {
   tasks = list_tasks(scheme, description.processes)
   total: Percent = tasks.sum(task => task.time)
   if total != 100 { fail :wrong_total(total) }
 
-  Job { scheme: Frozen.of(scheme), title: description.title, tasks }
+  check_disputes(description.disputes, tasks)
+  Job { scheme: Frozen.of(scheme), title: description.title, tasks, disputes: description.disputes }
 }
 
 pub fn Job.from_json(scheme: Scheme, source: [u8]) -> Job {
@@ -73,6 +86,27 @@ fn list_tasks(scheme: Scheme, processes: [ProcessDescription]) -> List<Task> fai
   tasks
 }
 
+fn check_disputes(disputes: [Dispute], tasks: [Task]) fails Problem {
+  if first_repeated(disputes.map(dispute => dispute.name)) is some(name) {
+    fail :repeated_dispute(name)
+  }
+
+  // Several disputes may propose the same new result.
+  results = Set.of(tasks.map(task => task.process))
+  proposed = Set.of(disputes.flat_map(dispute => dispute.new_results))
+  if first_repeated(results.keys() + proposed.keys()) is some(name) { fail :repeated_result(name) }
+
+  task_names = Set.of(tasks.map(task => task.name))
+  for dispute in disputes {
+    for task, process in dispute.moves {
+      if not task_names.has(task) { fail :unknown_task(dispute.name, task) }
+      if not results.has(process) and not dispute.new_results.has(process) {
+        fail :unknown_result(dispute.name, process)
+      }
+    }
+  }
+}
+
 // Names that differ only in case, or in the space around them, are the same to a reader.
 fn first_repeated(names: [Text]) -> Text? {
   var seen = Set<Text>()
@@ -81,6 +115,21 @@ fn first_repeated(names: [Text]) -> Text? {
   }
 
   none
+}
+
+// The job as it would be if one of its disputes were upheld. A process that loses all of its tasks
+// is gone.
+pub fn Job.regrouped(self, dispute: Dispute) -> Job {
+  // The tasks that it names change their process, and nothing else about any task changes.
+  claim result.tasks.size == @tasks.size
+  claim every at in 0..@tasks.size {
+    result.tasks[at]
+      == Task { ..@tasks[at], process: dispute.moves.get(@tasks[at].name) else @tasks[at].process }
+  }
+
+  tasks =
+    @tasks.map(task => Task { ..task, process: dispute.moves.get(task.name) else task.process })
+  Job { ..self, tasks }
 }
 
 // The job's work processes, in the order of their first tasks.
@@ -123,6 +172,10 @@ Problem is Shown {
       :empty_process(name) => "process \"{name}\" has no tasks"
       :repeated_task(name) => "task \"{name}\" is listed twice"
       :unknown_level(task, level) => "task \"{task}\" has {level}"
+      :repeated_dispute(name) => "dispute \"{name}\" is listed twice"
+      :unknown_task(dispute, task) => "dispute \"{dispute}\" moves \"{task}\", which isn't a task"
+      :unknown_result(dispute, process) =>
+        "dispute \"{dispute}\" names \"{process}\", which isn't a process or in its new_results"
     }
   }
 }

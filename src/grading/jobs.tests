@@ -38,3 +38,31 @@ test "a process has tasks, and their levels are the scheme's" {
   expect refusal("comprehensive", "vast")
     == `task "Draft rulings" has "knowledge: vast", which isn't among the qualities`
 }
+
+fn times_after(dispute: Dispute) -> List<Percent> {
+  read_job().regrouped(dispute).processes().map(process => process.time())
+}
+
+test "a dispute can split a process, move a task or merge two processes" {
+  expect times_after(read_job().disputes[0]) == [32, 3, 7.5, 35, 22.5]
+  expect times_after(read_job().disputes[1]) == [45, 7.5, 25, 22.5]
+
+  merge = Dispute { name: "", moves: Map.of_pairs([("Draft rulings", "Applications decided")]) }
+  expect times_after(merge) == [42.5, 35, 22.5]
+}
+
+test "a dispute's names are checked" {
+  expect refusal(`"Check documents":`, `"Check papers":`)
+    == `dispute "Checking is part of filing" moves "Check papers", which isn't a task`
+  expect refusal(`"Files archived" }`, `"Files" }`)
+    == `dispute "Checking is part of filing" names "Files", which isn't a process or in its new_results`
+  expect refusal("Hardship cases decided", "files archived")
+    == `two processes have the result "files archived"`
+  expect refusal("Checking is part of filing", "Hardship cases stand alone")
+    == `dispute "Hardship cases stand alone" is listed twice`
+}
+
+test "a dispute can't put a task in two processes" {
+  twice = `"Check documents": "Citizens advised", "Check documents":`
+  expect read_job(job_json.replace(`"Check documents":`, twice)) fails json.Error { .. }
+}
