@@ -38,7 +38,7 @@
   ],
   "disputes": [
     {
-      "name": "Hardship cases stand alone",
+      "name": "Hardship cases are separate",
       "new_results": ["Hardship cases decided"],
       "moves": { "Decide hardship cases": "Hardship cases decided" }
     },

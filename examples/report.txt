@@ -81,3 +81,18 @@ Shifts of time that would change the grade
     all of its time gives E6
   from the task "Advise applicants" to the rest of "Citizens advised"
     all of its time gives E5
+
+Disputed groupings
+  "Hardship cases are separate" alone gives E6
+    independent work goes from 42.50% to 10.50%
+  "Advice is part of an application" alone gives E9a
+    varied knowledge goes from 77.50% to 52.50%
+    independent work goes from 42.50% to 52.50%
+  "Checking is part of filing" alone gives E6
+    thorough knowledge goes from 77.50% to 100.00%
+    varied knowledge goes from 77.50% to 65.50%
+    independent work goes from 42.50% to 30.50%
+  "Advice is part of an application" and "Checking is part of filing" together give E5
+    thorough knowledge goes from 77.50% to 100.00%
+    varied knowledge goes from 77.50% to 40.50%
+    independent work goes from 42.50% to 40.50%

@@ -2,14 +2,16 @@
 import cli
 import io
 import system
+import ./grading/disputes
 import ./grading/jobs { Job }
 import ./grading/reports
 import ./grading/schemes { Scheme }
 
 // Assigns a position to a pay grade, and explains why.
 data Options {
-  grades: cli.File,  // the grade definitions, in JSON
-  job: cli.File,     // the job description, in JSON
+  grades: cli.File,                                         // the grade definitions, in JSON
+  job: cli.File,                                            // the job description, in JSON
+  together: disputes.Together = disputes.default_together,  // try up to N disputes together
 }
 
 Options is cli.Cli { grades as "GRADES", job as "JOB" }
@@ -27,7 +29,7 @@ fn run(options: Options) {
     fail Refused { message: "job description: {e}" }
   }
 
-  io.with_stdout(print => print(reports.explain(job)))
+  io.with_stdout(print => print(reports.explain(job, options.together)))
 }
 
 fn main() -> u8 {

@@ -18,6 +18,15 @@ test "the example is explained" with scenarios {
   })
 }
 
+test "the report says when combinations of disputes were left untried" with scenarios {
+  with_tool(() => {
+    expect run_command("grades job --together 2").stdout
+      == report + "  combinations of more than 2 disputes weren't tried\n"
+    expect run_command("grades job --together 3").stdout == report
+    expect run_command("grades job --together 0").exit_code == 2
+  })
+}
+
 test "input that's refused gets no grade" with scenarios {
   with_tool(() => {
     write_file("short", job_json.replace("22.5", "22"))

@@ -58,8 +58,8 @@ test "a dispute's names are checked" {
     == `dispute "Checking is part of filing" names "Files", which isn't a process or in its new_results`
   expect refusal("Hardship cases decided", "files archived")
     == `two processes have the result "files archived"`
-  expect refusal("Checking is part of filing", "Hardship cases stand alone")
-    == `dispute "Hardship cases stand alone" is listed twice`
+  expect refusal("Checking is part of filing", "Hardship cases are separate")
+    == `dispute "Hardship cases are separate" is listed twice`
 }
 
 test "a dispute can't put a task in two processes" {

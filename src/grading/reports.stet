@@ -1,11 +1,12 @@
 // Explains a grade in words, for the personnel file.
 import printf
 import ./assessments { Assessment, Finding }
+import ./disputes { Outcome, Together, default_together }
 import ./jobs { Job, Task }
 import ./schemes { Requirement, Scheme }
 import ./shifts
 
-pub fn explain(job: Job) -> Text {
+pub fn explain(job: Job, together: Together = default_together) -> Text {
   scheme = job.scheme
   assessment = assessments.assess(job)
   sections: List<Text> = [
@@ -17,6 +18,7 @@ pub fn explain(job: Job) -> Text {
     section("Time on each criterion", criterion_lines(scheme, assessment)),
     section("Grades", grade_lines(scheme, assessment)),
     section("Shifts of time that would change the grade", shift_lines(job)),
+    section("Disputed groupings", dispute_lines(job, assessment, together)),
   ]
 
   sections.join("\n")
@@ -110,6 +112,41 @@ fn shift_lines(job: Job) -> List<Text> {
   }
 
   if lines.is_empty() { ["no single shift would"] } else { lines }
+}
+
+fn dispute_lines(job: Job, assessment: Assessment, together: Together) -> List<Text> {
+  if job.disputes.is_empty() { return ["none"] }
+
+  outcomes = disputes.decisive(job, together)
+  var lines = outcomes.flat_map(outcome => outcome_lines(job.scheme, assessment, outcome))
+  for dispute in job.disputes {
+    if not outcomes.any(outcome => outcome.upheld == [dispute.name]) {
+      lines.push("\"{dispute.name}\" alone leaves the grade as it is")
+    }
+  }
+
+  if job.disputes.size > together {
+    lines.push(
+      "combinations of more than {together.with_noun("dispute", "disputes")} weren't tried"
+    )
+  }
+
+  lines
+}
+
+fn outcome_lines(scheme: Scheme, assessment: Assessment, outcome: Outcome) -> List<Text> {
+  verb = if outcome.upheld.size == 1 { "alone gives" } else { "together give" }
+  var lines: List<Text> = [
+    "{quoted(outcome.upheld, "and")} {verb} {scheme.grade_name(outcome.grade)}",
+  ]
+  for at, criterion in scheme.criteria.rungs {
+    (before, after) = (assessment.time_on[at], outcome.time_on[at])
+    if after != before {
+      lines.push("  {criterion.name} goes from {before}% to {after}%")
+    }
+  }
+
+  lines
 }
 
 fn quoted(names: [Text], conjunction: Str) -> Text {

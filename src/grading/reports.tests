@@ -19,3 +19,22 @@ test "a name can't forge a line" {
   job = read_job(job_json.replace("Housing benefit officer", `Clerk: E12\nBürgerbüro`))
   expect explain(job).starts_with("Clerk: E12\u{FFFD}Bürgerbüro: E8\n")
 }
+
+test "it tells what disputes do together from what they do alone" {
+  job = job_of(
+    [(40, `"knowledge": "thorough"`), (5, ""), (5, ""), (50, "")],
+    [
+      jobs.Dispute { name: "A", moves: Map.of_pairs([("T1", "P0")]) },
+      jobs.Dispute { name: "B", moves: Map.of_pairs([("T2", "P0")]) },
+    ],
+  )
+
+  expect explain(job).ends_with("""
+    Disputed groupings
+      "A" and "B" together give E5
+        thorough knowledge goes from 40.00% to 50.00%
+      "A" alone leaves the grade as it is
+      "B" alone leaves the grade as it is
+
+    """)
+}

@@ -1,5 +1,6 @@
 // Jobs for the other tests to share, all under the scheme in examples/.
-import ./jobs { Job }
+import json
+import ./jobs { Dispute, Job }
 import ./schemes { Scheme }
 import ./shares { Percent }
 
@@ -12,7 +13,7 @@ pub fn read_job(source: Str = job_json) -> Job {
 
 // A job with the processes P0, P1 and so on. Each has one task, T0, T1 and so on, with this time
 // and these qualities.
-pub fn job_of(tasks: [(Percent, Text)]) -> Job {
+pub fn job_of(tasks: [(Percent, Text)], disputes: List<Dispute> = []) -> Job {
   var processes = List<Text>()
   for at, (time, qualities) in tasks {
     processes.push("""
@@ -22,5 +23,7 @@ pub fn job_of(tasks: [(Percent, Text)]) -> Job {
       """)
   }
 
-  read_job(`{"title": "Clerk", "processes": [` + processes.join(",") + "]}")
+  read_job("""
+    \{"title": "Clerk", "processes": [{processes.join(",")}], "disputes": {json.encode(disputes)}}
+    """)
 }

@@ -1,0 +1,48 @@
+import ./samples { job_of, read_job }
+
+const thorough = `"knowledge": "thorough"`
+
+fn move(task: Str, process: Str) -> Dispute {
+  var moves = Map<Text, Text>()
+  moves[task] = process
+  Dispute { name: "{task}>{process}", moves }
+}
+
+fn summary(job: Job, together: Together = default_together) -> List<Text> {
+  decisive(job, together)
+    .map(outcome => "{outcome.upheld.join(" + ")}: {job.scheme.grade_name(outcome.grade)}")
+}
+
+test "a split or a move can lower or raise the grade" {
+  expect summary(read_job()) == [
+    "Hardship cases are separate: E6",
+    "Advice is part of an application: E9a",
+    "Checking is part of filing: E6",
+    // With both, only 20 + 3 + 10 + 7.5 = 40.5% calls for varied knowledge.
+    "Advice is part of an application + Checking is part of filing: E5",
+  ]
+}
+
+test "disputes can change the grade together where none does alone" {
+  job = job_of(
+    [(35, thorough), (5, ""), (5, ""), (5, ""), (50, "")],
+    [move("T1", "P0"), move("T2", "P0"), move("T3", "P0")],
+  )
+  expect summary(job) == ["T1>P0 + T2>P0 + T3>P0: E5"]
+  expect summary(job, together: 2).is_empty()
+}
+
+test "disputes that contradict each other aren't combined" {
+  var both = move("T1", "P0")
+  both.moves["T2"] = "P3"
+  job = job_of([(40, thorough), (5, ""), (5, ""), (50, "")], [both, move("T2", "P0")])
+  expect summary(job).is_empty()
+}
+
+test "a merged process can meet a criterion that neither part did" {
+  job = job_of(
+    [(50, `"judgment": "independent"`), (50, `"knowledge": "varied"`)],
+    [move("T0", "P1")],
+  )
+  expect summary(job) == ["T0>P1: E9a"]
+}
