@@ -18,6 +18,17 @@ test "the example is explained" with scenarios {
   })
 }
 
+test "the report is the same whoever holds the job, and whatever they earn" with scenarios {
+  with_tool(() => {
+    erika = `{ "name": "Erika Mustermann", "salary": 3650.00 }`
+    expect job_json.contains(erika)
+
+    other = each("null", `{"name": "Ayşe Yılmaz", "salary": 99000}`, `{"salary": "3.650,00 €"}`)
+    write_file("job", job_json.replace(erika, other))
+    expect run_command("grades job") == CommandResult { stdout: report }
+  })
+}
+
 test "the report says when combinations of disputes were left untried" with scenarios {
   with_tool(() => {
     expect run_command("grades job --together 2").stdout

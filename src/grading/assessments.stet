@@ -87,7 +87,7 @@ fn reached_grades(scheme: Scheme, time_on: [Percent]) -> List<Bool> {
 
 fn highest(reached: [Bool]) -> Size? { reached.find_last_where(is_reached => is_reached) }
 
-spec fn has_time(time_on: [Percent], required: Requirement) -> Bool {
+pub spec fn has_time(time_on: [Percent], required: Requirement) -> Bool {
   time_on.get(required.criterion) is some(time)
     and time.units * required.threshold.denominator >= 10_000 * required.threshold.numerator
 }

@@ -1,0 +1,34 @@
+// The harms that the grading as a whole must never do.
+import ./assessments { assess }
+import ./jobs { Description, Job }
+import ./schemes { Scheme }
+
+// The grade, the report, the shifts and the disputes are all worked out from the Job alone.
+pub proof fn jobholder_is_ignored(scheme: Scheme, first: Description, second: Description) {
+  require identical(second, Description { ..first, jobholder: second.jobholder })
+
+  claim identical(accepted(scheme, first), accepted(scheme, second))
+}
+
+fn accepted(scheme: Scheme, description: Description) -> Job? {
+  Job.new(scheme, description) catch _ { return none }
+}
+
+// `chain` begins with the awarded grade, and each grade in it builds on the next. However long it
+// is, the job has the time that each of them requires.
+pub proof fn no_prerequisite_is_skipped(job: Job, chain: [Size]) {
+  require chain.size > 0 and assess(job).grade == chain[0]
+  require every grade in chain { grade < job.scheme.grades.rungs.size }
+  require every at in 1..chain.size {
+    job.scheme.grades.rungs[chain[at - 1]].builds_on.has(chain[at])
+  }
+
+  claim every grade in chain { assess(job).reached[grade] }
+  claim every grade in chain {
+    every required in job.scheme.grades.rungs[grade].demands {
+      assessments.has_time(assess(job).time_on, required)
+    }
+  }
+
+  if chain.size > 1 { no_prerequisite_is_skipped(job, chain[..chain.size - 1]) }
+}
