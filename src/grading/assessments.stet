@@ -19,6 +19,7 @@ pub fn assess(job: Job) -> Assessment {
 
   // Each process is judged once, and counts toward a criterion with all of its time or none.
   claim result.findings.map(finding => finding.process) == job.processes()
+  claim every finding in result.findings { finding == judge(job.scheme, finding.process) }
   claim every finding in result.findings { finding.time.units == finding.process.hundredths() }
   claim result.time_on.size == criteria.size
   claim every criterion in 0..criteria.size {
