@@ -7,7 +7,7 @@ import ./shares { Percent, Share }
 // The job description as a personnel officer writes it.
 pub data Description is Json {
   title: Text,
-  jobholder: json.RawJson? = none,  // never read, so nothing in it can even cause a refusal
+  jobholder: json.RawJson? = none,  // may be any JSON, since nothing reads it
   processes: List<ProcessDescription>,
   disputes: List<Dispute> = [],
 }
