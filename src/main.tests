@@ -1,6 +1,6 @@
 // These tests run the real main on a simulated machine.
 import server/scenarios { CommandResult, run_command, start_command, write_file }
-import ./grading/samples { grades_json, job_json }
+import ./grading/samples { erika, grades_json, job_json }
 
 const report: Str = embed "../examples/report.txt"
 
@@ -20,10 +20,16 @@ test "the example is explained" with scenarios {
 
 test "the report is the same whoever holds the job, and whatever they earn" with scenarios {
   with_tool(() => {
-    erika = `{ "name": "Erika Mustermann", "salary": 3650.00 }`
     expect job_json.contains(erika)
 
-    other = each("null", `{"name": "Ayşe Yılmaz", "salary": 99000}`, `{"salary": "3.650,00 €"}`)
+    other = each(
+      "null",
+      `{"name": "Ayşe Yılmaz", "salary": 99000}`,
+      `{"salary": "3.650,00 €"}`,
+      `{"name": "a", "name": "b"}`,
+      `{"name": "\ud83d", "salary": 1e99999}`,
+      "[".repeat(20_000) + "]".repeat(20_000),
+    )
     write_file("job", job_json.replace(erika, other))
     expect run_command("grades job") == CommandResult { stdout: report }
   })

@@ -1,4 +1,5 @@
 // The harms that the grading as a whole must never do.
+import json { RawJson }
 import ./assessments { assess }
 import ./jobs { Description, Job }
 import ./schemes { Scheme }
@@ -12,6 +13,24 @@ pub proof fn jobholder_is_ignored(scheme: Scheme, first: Description, second: De
 
 fn accepted(scheme: Scheme, description: Description) -> Job? {
   Job.new(scheme, description) catch _ { return none }
+}
+
+// The same holds of two files, if each is a JSON object and their other fields are written alike.
+pub proof fn jobholder_in_a_file_is_ignored(scheme: Scheme, first: [u8], second: [u8]) {
+  claim if json.decode<Map<Text, RawJson>>(first) returns first_fields
+      and json.decode<Map<Text, RawJson>>(second) returns second_fields
+      and identical(
+        first_fields.entry_list().filter(field => field.key != "jobholder"),
+        second_fields.entry_list().filter(field => field.key != "jobholder"),
+      ) {
+    identical(accepted_file(scheme, first), accepted_file(scheme, second))
+  }
+
+  maps_go_by_entries()
+}
+
+fn accepted_file(scheme: Scheme, source: [u8]) -> Job? {
+  Job.from_json(scheme, source) catch _ { return none }
 }
 
 // `chain` begins with the awarded grade, and each grade in it builds on the next. However long it

@@ -64,7 +64,20 @@ pub fn Job.new(scheme: Scheme, description: Description) -> Job fails Problem {
 }
 
 pub fn Job.from_json(scheme: Scheme, source: [u8]) -> Job {
-  Job.new(scheme, json.decode_strict<Description>(source))
+  description = read_without_jobholder(source) catch e {
+    // Read the file as it was written, so that the error has the right line.
+    _ = json.decode_strict<Description>(source)
+    fail e
+  }
+
+  Job.new(scheme, description)
+}
+
+// The strict reader would refuse some jobholders, such as one that repeats a name, so it's given
+// just the other fields.
+fn read_without_jobholder(source: [u8]) -> Description {
+  fields = json.decode<Map<Text, json.RawJson>>(source)
+  json.decode_strict<Description>(json.encode(fields.filter((name, _) => name != "jobholder")))
 }
 
 fn list_tasks(scheme: Scheme, processes: [ProcessDescription]) -> List<Task> fails Problem {

@@ -1,8 +1,10 @@
-import ./samples { job_json, read_job }
+import ./samples { erika, job_json, read_job }
 
 // Why the example is refused after this edit.
-fn refusal(before: Str, after: Str) -> Text {
-  _ = read_job(job_json.replace(before, after)) catch e { return "{e}" }
+fn refusal(before: Str, after: Str) -> Text { refusal_of(job_json.replace(before, after)) }
+
+fn refusal_of(source: Str) -> Text {
+  _ = read_job(source) catch e { return "{e}" }
   "accepted"
 }
 
@@ -65,4 +67,27 @@ test "a dispute's names are checked" {
 test "a dispute can't put a task in two processes" {
   twice = `"Check documents": "Citizens advised", "Check documents":`
   expect read_job(job_json.replace(`"Check documents":`, twice)) fails json.Error { .. }
+}
+
+test "any jobholder gives the same job" (jobholder: json.Sample) {
+  job = read_job(job_json.replace(erika, json.encode(jobholder.tree())))
+  expect job.tasks == read_job().tasks and job.disputes == read_job().disputes
+}
+
+test "a mistake is reported where it is in the file, whoever the jobholder is" {
+  source = job_json.replace(erika, each(erika, `{"name": "a", "name": "b"}`))
+  cases = [
+    (`"title"`, `"titel"`, "line 2: titel isn't allowed here. Did you mean title?"),
+    (`"title"`, `"title": "", "title"`, `"title": appears twice`),
+    (
+      `"percent": 12`,
+      `"percnt": 12`,
+      `"processes[0].tasks[0]": line 8: percnt isn't allowed here. Did you mean percent?`,
+    ),
+    ("Scan and file", `\ud83d`, `"*": has half of a surrogate pair`),
+  ]
+
+  for (before, after, message) in cases {
+    expect refusal_of(source.replace(before, after)) == message
+  }
 }

@@ -6,6 +6,7 @@ import ./shares { Percent }
 
 pub const grades_json: Str = embed "../../examples/grades.json"
 pub const job_json: Str = embed "../../examples/job.json"
+pub const erika = `{ "name": "Erika Mustermann", "salary": 3650.00 }`  // its jobholder
 
 pub fn read_job(source: Str = job_json) -> Job {
   Job.from_json(Scheme.from_json(grades_json), source)
