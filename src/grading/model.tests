@@ -1,38 +1,58 @@
 // Compares the library with a plain model of the rules, on generated schemes and jobs. The model
 // calls nothing of the library's.
-import random
 import ./assessments
 import ./disputes
-import ./jobs { Description, Dispute, Job, ProcessDescription, TaskDescription }
-import ./schemes { CriterionDefinition, Definitions, GradeDefinition, Scheme }
-import ./shares { Percent }
 import ./shifts
+import ./worlds { draw, job_of }
 
 // Everything is known by its number. Level 0 means that a task lacks the quality, and times are in
 // hundredths of a percent.
-data Criterion { bases: List<Int>, quality: Int, level: Int }
-data Grade { bases: List<Int>, fractions: Map<Int, Int> }  // 1/n of the time, for each criterion
-data Task { time: Int, levels: List<Int>, process: Int }
-data Move { task: Int, process: Int }
-data World { criteria: List<Criterion>, grades: List<Grade>, tasks: List<Task>, moves: List<Move> }
+pub data Criterion { bases: List<Int>, needs: Map<Int, Int> }  // a level for each quality
+pub data Fraction { above: Int, below: Int }
+pub data Grade { bases: List<Int>?, requires: Map<Int, Fraction> }  // for each criterion
+pub data Task { time: Int, levels: List<Int>, process: Int }
+pub data Dispute { moves: Map<Int, Int> }  // a process for each task
 
-const process_count = 5
-
-fn World.meets(self, process: Int, at: Int) -> Bool {
-  criterion = @criteria[at]
-  criterion.bases.all(base => @meets(process, base))
-    and @tasks.any(
-      task => task.process == process and task.levels[criterion.quality] >= criterion.level
-    )
+pub data World {
+  scales: List<List<Text>>,  // the names of each quality's levels
+  criteria: List<Criterion>,
+  grades: List<Grade>,
+  tasks: List<Task>,
+  disputes: List<Dispute>,
 }
 
-fn World.reaches(self, at: Int) -> Bool {
-  @grades[at].bases.all(base => @reaches(base)) and @grades[at].fractions.all((criterion, n) => {
-    @tasks.filter(task => @meets(task.process, criterion)).sum(task => task.time) * n >= 10_000
+pub fn numbers(count: Int) -> List<Int> { List.filled_by(count, at => at) }
+
+pub fn percent_text(time: Int) -> Text { "{time / 100}.{(time % 100).zero_pad(2)}" }
+
+pub fn World.processes(self) -> List<Int> { Set.of(@tasks.map(task => task.process)).keys() }
+
+pub fn World.tasks_of(self, process: Int) -> List<Int> {
+  numbers(@tasks.size).filter(at => @tasks[at].process == process)
+}
+
+pub fn World.meets(self, process: Int, at: Int) -> Bool {
+  @criteria[at].bases.all(base => @meets(process, base))
+    and @criteria[at].needs.all((quality, level) => {
+      @tasks.any(task => task.process == process and task.levels[quality] >= level)
+    })
+}
+
+pub fn World.time_on(self, criterion: Int) -> Int {
+  @tasks.filter(task => @meets(task.process, criterion)).sum(task => task.time)
+}
+
+pub fn World.bases_of(self, grade: Int) -> List<Int> {
+  if @grades[grade].bases is some(bases) { bases } else if grade > 0 { [grade - 1] } else { [] }
+}
+
+pub fn World.reaches(self, at: Int) -> Bool {
+  @bases_of(at).all(base => @reaches(base)) and @grades[at].requires.all((criterion, least) => {
+    @time_on(criterion) * least.below >= 10_000 * least.above
   })
 }
 
-fn World.grade(self) -> Int? {
+pub fn World.grade(self) -> Size? {
   for at in reverse 0..@grades.size {
     if @reaches(at) { return at }
   }
@@ -40,7 +60,7 @@ fn World.grade(self) -> Int? {
   none
 }
 
-fn World.after_shift(take self, from: [Text], to: Str, time: Int) -> World {
+pub fn World.after_shift(take self, from: [Text], to: Str, time: Int) -> World {
   var left = time
   for edit task in @tasks {
     if not from.has("P{task.process}") { continue }
@@ -55,93 +75,60 @@ fn World.after_shift(take self, from: [Text], to: Str, time: Int) -> World {
   self
 }
 
-fn earlier_ones(edit rng: random.Rng, at: Int) -> List<Int> {
-  List.filled_by(at, base => base).filter(_ => rng.below(3) == 0)
+// The grade without each task that it depends on.
+pub fn World.decisive_tasks(self) -> Map<Int, Size?> {
+  var found = Map<Int, Size?>()
+  for at in 0..@tasks.size {
+    var without = copy self
+    ended = without.tasks.remove(at)
+    edit heir = without.tasks.first_where(task => task.process == ended.process) else continue
+    heir.time += ended.time
+    if without.grade() != @grade() { found[at] = without.grade() }
+  }
+
+  found
 }
 
-// Times are multiples of 5%, so that they often fall exactly on a threshold.
-fn World.new(seed: u64) -> World {
-  var rng = random.new(seed), world = World { criteria: [], grades: [], tasks: [], moves: [] }
-  for at in 0..4 {
-    world.criteria.push(Criterion {
-      bases: earlier_ones(edit rng, at),
-      quality: rng.below(3),
-      level: 1 + rng.below(2),
-    })
-
-    var fractions = Map<Int, Int>()
-    for _ in 0..2 { fractions.put(rng.below(4), 1 + rng.below(5)) }
-    world.grades.push(Grade { bases: earlier_ones(edit rng, at), fractions })
+pub fn World.regrouped(self, upheld: [Int]) -> World {
+  var regrouped = copy self
+  for at in upheld {
+    for task, process in @disputes[at].moves { regrouped.tasks[task].process = process }
   }
 
-  var left = 10_000
-  while left > 0 {
-    time = min(left, 500 * (1 + rng.below(6)))
-    levels = List.filled_by(3, _ => max(0, rng.below(4) - 1))
-    world.tasks.push(Task { time, levels, process: rng.below(process_count) })
-    left -= time
-  }
-
-  for _ in 0..3 {
-    world.moves.push(Move { task: rng.below(world.tasks.size), process: rng.below(process_count) })
-  }
-
-  world
+  regrouped
 }
 
-fn World.scheme(self) -> Scheme {
-  var definitions = Definitions { title: "", qualities: Map(), criteria: [], grades: [] }
-  for quality in 0..3 { definitions.qualities["Q{quality}"] = ["L1", "L2"] }
-  for at, criterion in @criteria {
-    var needs = Map<Text, Text>()
-    needs["Q{criterion.quality}"] = "L{criterion.level}"
-    builds_on = criterion.bases.map(base => "C{base}")
-    definitions.criteria.push(CriterionDefinition { name: "C{at}", builds_on, needs })
+// The grade after each combination of up to `together` disputes that's worth showing.
+pub fn World.decisive_disputes(self, together: Int) -> Map<List<Int>, Size?> {
+  var found = Map<List<Int>, Size?>()
+  for chosen in 1..1 << @disputes.size {  // A set of disputes, as bits. Its subsets come before it.
+    upheld = numbers(@disputes.size).filter(at => (chosen >> at) % 2 == 1)
+    regrouped = @regrouped(upheld)
+    are_all_upheld = upheld.all(
+      at => @disputes[at].moves.all((task, process) => regrouped.tasks[task].process == process)
+    )
+    if upheld.size > together or not are_all_upheld { continue }
+
+    grade = regrouped.grade()
+    is_known = found.any((fewer, same) => same == grade and fewer.all(at => upheld.has(at)))
+    if grade != @grade() and not is_known { found[upheld] = grade }
   }
 
-  for at, grade in @grades {
-    requires = Map.of_pairs(grade.fractions.map((criterion, n) => ("C{criterion}", "1/{n}")))
-    builds_on = grade.bases.map(base => "G{base}")
-    definitions.grades.push(GradeDefinition { name: "G{at}", builds_on, requires })
-  }
-
-  Scheme.new(definitions)
-}
-
-fn World.job(self) -> Job {
-  var by_process = Map<Text, List<TaskDescription>>()
-  for at, task in @tasks {
-    var qualities = Map<Text, Text>()
-    for quality, level in task.levels {
-      if level > 0 { qualities["Q{quality}"] = "L{level}" }
-    }
-
-    described = TaskDescription { name: "T{at}", percent: Percent.units(task.time), qualities }
-    by_process.get_or_insert("P{task.process}", []).push(described)
-  }
-
-  processes = by_process.map((name, tasks) => ProcessDescription { name, tasks })
-  var description = Description { title: "", processes }
-  for at, move in @moves {
-    target = "P{move.process}"
-    description.disputes.push(Dispute {
-      name: "D{at}",
-      moves: Map.of_pairs([("T{move.task}", target)]),
-      new_results: if by_process.has(target) { [] } else { [target] },
-    })
-  }
-
-  Job.new(@scheme(), description)
+  found
 }
 
 test "the grade is the model's" (seed: u64) {
-  world = World.new(seed)
-  expect assessments.assess(world.job()).grade == world.grade()
+  world = draw(seed)
+  assessment = assessments.assess(job_of(world))
+  expect assessment.grade == world.grade()
+  expect assessment.reached == numbers(world.grades.size).map(at => world.reaches(at))
+  expect assessment.time_on.map(time => time.units)
+    == numbers(world.criteria.size).map(at => world.time_on(at))
 }
 
 test "each shift between processes gives the grade that's shown" (seed: u64) {
-  world = World.new(seed)
-  found = shifts.between_processes(world.job())
+  world = draw(seed)
+  found = shifts.between_processes(job_of(world))
   for shift in found {
     var before = world.grade()
     for point in shift.tipping_points {
@@ -171,37 +158,23 @@ test "each shift between processes gives the grade that's shown" (seed: u64) {
 }
 
 test "the decisive tasks are the model's" (seed: u64) {
-  world = World.new(seed)
-  var expected = Map<Text, Int?>()
-  for at in 0..world.tasks.size {
-    var without = copy world
-    ended = without.tasks.remove(at)
-    edit heir = without.tasks.first_where(task => task.process == ended.process) else continue
-    heir.time += ended.time
-    if without.grade() != world.grade() { expected["T{at}"] = without.grade() }
-  }
+  world = draw(seed)
+  expect shifts.within_processes(job_of(world)).map(task => (task.name, task.grade))
+    == world.decisive_tasks().map((at, grade) => ("T{at}", grade))
+}
 
-  var found = Map<Text, Int?>()
-  for task in shifts.within_processes(world.job()) { found[task.name] = task.grade }
-  expect found == expected
+// The model's outcomes, in the order in which they're shown.
+pub fn World.outcomes(self, together: Int) -> List<(List<Int>, Size?)> {
+  outcomes = @decisive_disputes(together).map((upheld, grade) => (upheld, grade))
+  outcomes.sorted_by(((upheld, _)) => (upheld.size, copy upheld))
 }
 
 test "the decisive disputes are the model's" (seed: u64) {
-  world = World.new(seed)
-  var expected = Map<List<Text>, Int?>()
-  for chosen in 1..8 {  // A set of the three disputes, as bits. Its subsets come before it.
-    upheld = [0, 1, 2].filter(at => (chosen >> at) % 2 == 1)
-    moves = upheld.map(at => world.moves[at])
-    var regrouped = copy world
-    for move in moves { regrouped.tasks[move.task].process = move.process }
-    if moves.any(move => regrouped.tasks[move.task].process != move.process) { continue }
-
-    (names, grade) = (upheld.map(at => "D{at}"), regrouped.grade())
-    is_known = expected.any((fewer, same) => same == grade and fewer.all(name => names.has(name)))
-    if grade != world.grade() and not is_known { expected[names] = grade }
+  world = draw(seed)
+  job = job_of(world)
+  expect disputes.decisive(job) == disputes.decisive(job, 4)
+  for together in 1..=max(4, world.disputes.size) {
+    expect disputes.decisive(job, together).map(outcome => (outcome.upheld, outcome.grade))
+      == world.outcomes(together).map(((upheld, grade)) => (upheld.map(at => "D{at}"), grade))
   }
-
-  var found = Map<List<Text>, Int?>()
-  for outcome in disputes.decisive(world.job()) { found[outcome.upheld] = outcome.grade }
-  expect found == expected
 }

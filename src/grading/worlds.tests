@@ -1,0 +1,207 @@
+// Draws schemes and jobs for the model, and writes them as the JSON that an officer would.
+import random { Rng }
+import ./jobs { Job }
+import ./model { Criterion, Dispute, Fraction, Grade, Task, World, numbers, percent_text }
+import ./schemes { Scheme }
+
+const process_count = 6
+
+// The names aren't in alphabetical order, and have other ranks in other qualities.
+const scales: List<List<Text>> = [["some", "much", "all"], ["much", "some"], ["all"]]
+
+pub fn draw(seed: u64) -> World {
+  var rng = random.new(seed)
+  var world = World { scales, criteria: [], grades: [], tasks: draw_tasks(edit rng), disputes: [] }
+  for at in 0..1 + rng.below(5) { world.criteria.push(draw_criterion(edit rng, at)) }
+
+  for _ in 0..rng.below(7) { world.disputes.push(draw_dispute(edit rng, world)) }
+  for _ in 0..1 + rng.below(5) { world.grades.push(draw_grade(edit rng, world)) }
+  if rng.below(4) == 0 { need_every_dispute(edit world, 3 + rng.below(3)) }
+  world
+}
+
+// Times are multiples of 5%, which often fall on a threshold, or else any number of hundredths.
+fn draw_tasks(edit rng: Rng) -> List<Task> {
+  is_round = rng.below(2) == 0
+  odds = 2 + rng.below(4)
+  var tasks = List<Task>(), left = 10_000
+  while left > 0 {
+    time = min(left, if is_round { 500 * (1 + rng.below(6)) } else { draw_time(edit rng) })
+    levels = scales.map(scale => if rng.below(odds) == 0 { 1 + rng.below(scale.size) } else { 0 })
+    tasks.push(Task { time, levels, process: rng.below(process_count) })
+    left -= time
+  }
+
+  tasks.sorted_by(task => task.process)
+}
+
+fn draw_time(edit rng: Rng) -> Int {
+  if rng.below(8) == 0 { 1 } else { 1 + rng.below(2_000) }
+}
+
+fn draw_criterion(edit rng: Rng, at: Int) -> Criterion {
+  bases = earlier_ones(edit rng, at)
+  var needs = Map<Int, Int>()
+  for _ in 0..max(rng.below(4), if bases.is_empty() { 1 } else { 0 }) {
+    quality = rng.below(scales.size)
+    needs[quality] = 1 + rng.below(scales[quality].size)
+  }
+
+  Criterion { bases, needs }
+}
+
+fn draw_dispute(edit rng: Rng, world: World) -> Dispute {
+  var moves = Map<Int, Int>()
+  for _ in 0..rng.below(4) {
+    moves.put(rng.below(world.tasks.size), rng.below(process_count + 1))
+  }
+
+  Dispute { moves }
+}
+
+// Chance seldom makes a grade depend on many disputes at once. Here each one feeds a process that
+// meets the first criterion, and a new top grade needs all of that time.
+fn need_every_dispute(edit world: World, count: Int) {
+  target = world.processes().first_where(process => world.meets(process, 0)) else return
+  plain = numbers(world.tasks.size).filter(at => not world.meets(world.tasks[at].process, 0))
+  world.disputes =
+    plain.first_items(count).map(task => Dispute { moves: Map.of_pairs([(task, target)]) })
+  time = world.regrouped(numbers(world.disputes.size)).time_on(0)
+  requires = Map.of_pairs([(0, Fraction { above: time, below: 10_000 })])
+  world.grades.push(Grade { bases: [], requires })
+}
+
+fn draw_grade(edit rng: Rng, world: World) -> Grade {
+  at = world.grades.size
+  var requires = Map<Int, Fraction>()
+  for _ in 0..max(rng.below(3), min(at, 1)) {
+    criterion = rng.below(world.criteria.size)
+    requires[criterion] = draw_fraction(edit rng, world, criterion)
+  }
+
+  Grade { bases: if rng.below(2) == 0 { earlier_ones(edit rng, at) } else { none }, requires }
+}
+
+// Half are within a hundredth of the time that the job has, or would have after its disputes.
+fn draw_fraction(edit rng: Rng, world: World, criterion: Int) -> Fraction {
+  if rng.below(2) == 0 {
+    below = 1 + rng.below(9)
+    return Fraction { above: 1 + rng.below(below), below }
+  }
+
+  upheld = if rng.below(3) == 0 { [] } else { numbers(world.disputes.size) }
+  time = world.regrouped(upheld).time_on(criterion) + rng.below(3) - 1
+  Fraction { above: time.clamp(1, 10_000), below: 10_000 }
+}
+
+fn earlier_ones(edit rng: Rng, at: Int) -> List<Int> {
+  var bases = numbers(at).filter(_ => rng.below(3) == 0)
+  rng.shuffle(edit bases)
+  bases
+}
+
+pub fn job_of(world: World) -> Job {
+  Job.from_json(Scheme.from_json(grades_json(world)), job_json(world))
+}
+
+pub fn grades_json(world: World) -> Text {
+  var qualities = List<Text>(), criteria = List<Text>(), grades = List<Text>()
+  for at, scale in world.scales { qualities.push(field("Q{at}", list(scale.map(quoted)))) }
+  for at, criterion in world.criteria {
+    criteria.push(object([
+      field("name", quoted("C{at}")),
+      field("builds_on", names("C", criterion.bases)),
+      field("needs", object(criterion.needs.map((quality, level) => rated(world, quality, level)))),
+    ]))
+  }
+
+  for at, grade in world.grades {
+    requires = grade.requires.map((criterion, least) => field("C{criterion}", threshold(least)))
+    var fields: List<Text> = [field("name", quoted("G{at}")), field("requires", object(requires))]
+    if grade.bases is some(bases) { fields.push(field("builds_on", names("G", bases))) }
+    grades.push(object(fields))
+  }
+
+  object([
+    field("title", quoted("Scheme")),
+    field("qualities", object(qualities)),
+    field("criteria", list(criteria)),
+    field("grades", list(grades)),
+  ])
+}
+
+pub fn job_json(world: World) -> Text {
+  processes = world.processes().map(process => object([
+    field("result", quoted("P{process}")),
+    field("tasks", list(world.tasks_of(process).map(at => task_json(world, at)))),
+  ]))
+
+  var disputes = List<Text>()
+  for at, dispute in world.disputes {
+    moves = dispute.moves.map((task, process) => field("T{task}", quoted("P{process}")))
+    new_results = dispute.moves.values().filter(process => not world.processes().has(process))
+    disputes.push(object([
+      field("name", quoted("D{at}")),
+      field("moves", object(moves)),
+      field("new_results", names("P", new_results)),
+    ]))
+  }
+
+  object([
+    field("title", quoted("Job")),
+    field("processes", list(processes)),
+    field("disputes", list(disputes)),
+  ])
+}
+
+fn task_json(world: World, at: Int) -> Text {
+  var qualities = List<Text>()
+  for quality, level in world.tasks[at].levels {
+    if level > 0 { qualities.push(rated(world, quality, level)) }
+  }
+
+  object([
+    field("name", quoted("T{at}")),
+    field("percent", percent_text(world.tasks[at].time)),
+    field("qualities", object(qualities)),
+  ])
+}
+
+fn rated(world: World, quality: Int, level: Int) -> Text {
+  field("Q{quality}", quoted(world.scales[quality][level - 1]))
+}
+
+fn threshold(least: Fraction) -> Text {
+  if least.below == 10_000 { return quoted("{percent_text(least.above)}%") }
+  quoted("{least.above}/{least.below}")
+}
+
+fn names(prefix: Str, numbers: [Int]) -> Text { list(numbers.map(at => quoted("{prefix}{at}"))) }
+fn quoted(text: Str) -> Text { "\"{text}\"" }
+fn field(name: Str, value: Str) -> Text { "{quoted(name)}: {value}" }
+fn list(items: [Text]) -> Text { "[{items.join(", ")}]" }
+fn object(fields: [Text]) -> Text { "\{{fields.join(", ")}}" }
+
+// A comparison with the model shows little of a case that's never drawn.
+test "the draws reach the hard cases" {
+  drawn = List.filled_by(300, seed => draw(u64(seed)))
+  for count in 1..=5 {
+    expect is_common(drawn, world => world.outcomes(5).any(((upheld, _)) => upheld.size == count))
+  }
+
+  for count in 0..=3 {
+    expect is_common(drawn, world => world.criteria.any(criterion => criterion.needs.size == count))
+  }
+
+  for grade in [none, some(0), some(3)] { expect is_common(drawn, world => world.grade() == grade) }
+  expect is_common(drawn, world => not world.decisive_tasks().is_empty())
+  expect is_common(drawn, is_held_back_by_default_base)
+}
+
+fn is_common(drawn: [World], holds: fn(World) -> Bool) -> Bool { drawn.count(holds) >= 5 }
+
+fn is_held_back_by_default_base(world: World) -> Bool {
+  var unchained = copy world
+  for edit grade in unchained.grades { grade.bases = grade.bases else [] }
+  unchained.grade() != world.grade()
+}
