@@ -1,5 +1,7 @@
 // These tests run the real main on a simulated machine.
 import server/scenarios { CommandResult, run_command, start_command, write_file }
+import ./grading/model_report { expected_report }
+import ./grading/worlds
 import ./grading/samples { erika, grades_json, job_json }
 
 const report: Str = embed "../examples/report.txt"
@@ -15,6 +17,15 @@ fn failure(exit_code: u8, message: Str) -> CommandResult {
 test "the example is explained" with scenarios {
   with_tool(() => {
     expect run_command("grades job") == CommandResult { stdout: report }
+  })
+}
+
+test "the command prints the model's report" (seed: u64) with scenarios {
+  with_tool(() => {
+    world = worlds.draw(seed)
+    write_file("grades", worlds.grades_json(world))
+    write_file("job", worlds.job_json(world))
+    expect run_command("grades job") == CommandResult { stdout: expected_report(world, 4) }
   })
 }
 

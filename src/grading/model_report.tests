@@ -1,0 +1,179 @@
+// The whole report that the model expects, since that's what the officer reads. Like the model, it
+// calls nothing of the library's.
+import ./model { Fraction, World, numbers, percent_text }
+import ./reports
+import ./worlds { draw, job_of }
+
+pub fn expected_report(world: World, together: Int) -> Text {
+  criteria = numbers(world.criteria.size)
+  sections: List<Text> = [
+    section("Job: {grade_name(world.grade())}", ["under Scheme"]),
+    section("Work processes", world.processes().flat_map(process => process_lines(world, process))),
+    section(
+      "Time on each criterion",
+      criteria.map(at => "{percent(world.time_on(at)).pad_start(7)} C{at}"),
+    ),
+    section("Grades", numbers(world.grades.size).flat_map(at => grade_lines(world, at))),
+    section("Shifts of time that would change the grade", shift_lines(world)),
+    section("Disputed groupings", dispute_lines(world, together)),
+  ]
+
+  sections.join("\n")
+}
+
+fn process_lines(world: World, process: Int) -> List<Text> {
+  var lines: List<Text> = ["P{process}: {percent(time_of(world, process))}"]
+  for at in world.tasks_of(process) {
+    var facts: List<Text> = [percent(world.tasks[at].time)]
+    for quality, level in world.tasks[at].levels {
+      if level > 0 { facts.push("Q{quality}: {world.scales[quality][level - 1]}") }
+    }
+
+    lines.push("  - T{at} ({facts.join(", ")})")
+  }
+
+  for at, criterion in world.criteria {
+    witnesses = find_witnesses(world, process, criterion.needs)
+    if world.meets(process, at) {
+      through = if witnesses.is_empty() { "" } else { ", through {names("T", witnesses, "and")}" }
+      lines.push("  meets C{at}{through}")
+    } else if witnesses.size == criterion.needs.size {
+      missed = criterion.bases.filter(base => not world.meets(process, base))
+      lines.push("  misses C{at}, which builds on C{missed[0]}")
+    }
+  }
+
+  if not criteria_met(world, process).has(true) { lines.push("  meets no criterion") }
+
+  lines
+}
+
+// The first task of the process that meets each need, for those that are met.
+fn find_witnesses(world: World, process: Int, needs: Map<Int, Int>) -> List<Int> {
+  needs.filter_map((quality, level) => {
+    world.tasks_of(process).filter(at => world.tasks[at].levels[quality] >= level).min()
+  })
+}
+
+fn grade_lines(world: World, at: Int) -> List<Text> {
+  var lines: List<Text> = ["G{at}: {if world.reaches(at) { "reached" } else { "not reached" }}"]
+  for base in world.bases_of(at) {
+    lines.push(
+      "  builds on G{base}{if world.reaches(base) { "" } else { ", which isn't reached" }}"
+    )
+  }
+
+  for criterion, fraction in world.grades[at].requires {
+    (time, least) = (world.time_on(criterion), least_time(fraction))
+    margin = "{percent((time - least).abs())} {if time < least { "short" } else { "to spare" }}"
+    lines.push("  needs {percent(least)} C{criterion}, has {percent(time)} ({margin})")
+  }
+
+  lines
+}
+
+fn shift_lines(world: World) -> List<Text> {
+  var lines = List<Text>()
+  pools = world.processes().group_by(process => criteria_met(world, process)).values()
+  for from in pools {
+    for to in pools {
+      points = tipping_lines(world, from, to[0])
+      if points.is_empty() { continue }
+      lines.push("from {names("P", from, "or")} to {names("P", to, "or")}")
+      lines.extend(points)
+    }
+  }
+
+  for task, grade in world.decisive_tasks() {
+    lines.push("from the task \"T{task}\" to the rest of \"P{world.tasks[task].process}\"")
+    lines.push("  all of its time gives {grade_name(grade)}")
+  }
+
+  if lines.is_empty() { ["no single shift would"] } else { lines }
+}
+
+// The library tries every hundredth. This tries just those at which some requirement could be
+// gained or lost, and grades the changed job from scratch.
+fn tipping_lines(world: World, from: [Int], to: Int) -> List<Text> {
+  var amounts = Set<Int>(), lines = List<Text>()
+  for grade in world.grades {
+    for criterion, fraction in grade.requires {
+      lacking = least_time(fraction) - world.time_on(criterion)
+      amounts.add(if lacking > 0 { lacking } else { 1 - lacking })
+    }
+  }
+
+  givers = from.map(process => "P{process}")
+  for time in amounts.keys().sorted() {
+    if time > from.sum(process => time_of(world, process)) { break }
+    grade = world.after_shift(givers, "P{to}", time).grade()
+    if grade != world.after_shift(givers, "P{to}", time - 1).grade() {
+      lines.push("  {percent(time)} gives {grade_name(grade)}")
+    }
+  }
+
+  lines
+}
+
+fn dispute_lines(world: World, together: Int) -> List<Text> {
+  if world.disputes.is_empty() { return ["none"] }
+
+  var lines = List<Text>()
+  for (upheld, grade) in world.outcomes(together) {
+    verb = if upheld.size == 1 { "alone gives" } else { "together give" }
+    lines.push("{names("D", upheld, "and")} {verb} {grade_name(grade)}")
+    for at in 0..world.criteria.size {
+      (before, after) = (world.time_on(at), world.regrouped(upheld).time_on(at))
+      if after != before {
+        lines.push("  C{at} goes from {percent(before)} to {percent(after)}")
+      }
+    }
+  }
+
+  for at in 0..world.disputes.size {
+    if world.regrouped([at]).grade() == world.grade() {
+      lines.push("\"D{at}\" alone leaves the grade as it is")
+    }
+  }
+
+  if world.disputes.size > together {
+    noun = if together == 1 { "dispute" } else { "disputes" }
+    lines.push("combinations of more than {together} {noun} weren't tried")
+  }
+
+  lines
+}
+
+fn time_of(world: World, process: Int) -> Int {
+  world.tasks_of(process).sum(at => world.tasks[at].time)
+}
+
+fn criteria_met(world: World, process: Int) -> List<Bool> {
+  numbers(world.criteria.size).map(at => world.meets(process, at))
+}
+
+fn least_time(fraction: Fraction) -> Int {
+  time = 10_000 * fraction.above / fraction.below
+  if time * fraction.below == 10_000 * fraction.above { time } else { time + 1 }
+}
+
+fn section(heading: Str, lines: [Text]) -> Text {
+  "{heading}\n{lines.map(line => "  {line}\n").join("")}"
+}
+
+fn names(prefix: Str, chosen: [Int], conjunction: Str) -> Text {
+  Set.of(chosen).keys().map(at => "\"{prefix}{at}\"").join(" {conjunction} ")
+}
+
+fn grade_name(grade: Size?) -> Text {
+  if grade is some(at) { "G{at}" } else { "no grade" }
+}
+
+fn percent(time: Int) -> Text { "{percent_text(time)}%" }
+
+type Together = Int where 1 <= it <= 7
+
+test "the report is the model's, line for line" (seed: u64, together: Together) {
+  world = draw(seed)
+  expect reports.explain(job_of(world), together) == expected_report(world, together)
+}
