@@ -13,6 +13,8 @@ pub type Ladder<Demand> { pub readonly rungs: List<Rung<Demand>> }
     every base in @rungs[at].builds_on { base < at }
   }
 
+  claim @rungs.all_distinct(rung => rung.name)
+
 pub type Problem = repeated_name | unknown_base(Text)
 
 Problem is Shown {
@@ -30,6 +32,24 @@ pub fn Ladder.find(self, name: Str) -> Size? { @rungs.find_where(rung => rung.na
 
 // Adds a rung at the top.
 pub fn Ladder.add(edit self, name: Str, bases: [Text], take demands: List<Demand>) {
+  spec below = old @rungs
+
+  claim succeeds == (not has_rung(below, name) and every base in bases { has_rung(below, base) })
+  claim if fails { identical(@rungs, below) }
+  claim if succeeds {
+    @rungs.size == below.size + 1
+      and identical(@rungs[..below.size], below)
+      and @rungs[below.size].name == name
+      and identical(@rungs[below.size].demands, demands)
+  }
+
+  // It builds on each rung that's named, and on no other.
+  claim if succeeds {
+    every at in 0..below.size {
+      @rungs[below.size].builds_on.has(at) == bases.has(below[at].name)
+    }
+  }
+
   if @find(name) is not none { fail Problem.repeated_name }
 
   var builds_on = List<Size>()
@@ -38,6 +58,10 @@ pub fn Ladder.add(edit self, name: Str, bases: [Text], take demands: List<Demand
   }
 
   @rungs.push(Rung { name, builds_on, demands })
+}
+
+pub spec fn has_rung<Demand>(rungs: [Rung<Demand>], name: Str) -> Bool {
+  any rung in rungs { rung.name == name }
 }
 
 // Says for each rung whether it's reached.

@@ -1,7 +1,9 @@
 // A grading scheme: the qualities of work, the criteria that ask for them, and the grades that
 // require time on those criteria.
+part schemes_spec
+
 import json { Json }
-import ./ladders { Ladder }
+import ./ladders { Ladder, Rung }
 import ./shares { Threshold }
 
 // Each quality's levels, from the lowest to the highest.
@@ -44,6 +46,12 @@ pub type Scheme {
     every required in grade.demands { required.criterion < @criteria.rungs.size }
   }
 
+  // A level has one rank, and each need has its level's.
+  claim every _, scale in @qualities { scale.all_distinct(name => name) }
+  claim every criterion in @criteria.rungs {
+    every needed in criterion.demands { needed.is_in(@qualities) }
+  }
+
 pub type Problem =
   | repeated_level(quality: Text)
   | no_grades
@@ -60,6 +68,9 @@ pub type Mistake =
 pub data UnknownLevel { quality: Text, name: Text }
 
 pub fn Scheme.new(definitions: Definitions) -> Scheme fails Problem {
+  claim succeeds == definitions.are_valid()
+  claim if succeeds { result.keeps(definitions) }
+
   for quality, levels in definitions.qualities {
     if Set.of(levels).size < levels.size { fail :repeated_level(quality) }
   }
@@ -73,11 +84,26 @@ pub fn Scheme.new(definitions: Definitions) -> Scheme fails Problem {
     grades: Ladder.new(),
   }
 
-  for criterion in definitions.criteria {
+  for at, criterion in definitions.criteria {
+    invariant identical(scheme.qualities, definitions.qualities)
+      and scheme.title == definitions.title
+    invariant scheme.criteria.rungs.size == at and scheme.grades.rungs.is_empty()
+    invariant every done in 0..at { definitions.is_valid_criterion(done) }
+    invariant every done in 0..at {
+      definitions.gives_criterion(done, scheme.criteria.rungs[done])
+    }
+
     scheme.add_criterion(criterion) catch e { fail :in_criterion(criterion.name, e) }
   }
 
-  for grade in definitions.grades {
+  spec criteria = scheme.criteria
+  for at, grade in definitions.grades {
+    invariant identical(scheme.qualities, definitions.qualities)
+      and scheme.title == definitions.title
+    invariant scheme.grades.rungs.size == at and identical(scheme.criteria, criteria)
+    invariant every done in 0..at { definitions.is_valid_grade(done) }
+    invariant every done in 0..at { definitions.gives_grade(done, scheme.grades.rungs[done]) }
+
     scheme.add_grade(grade) catch e { fail :in_grade(grade.name, e) }
   }
 
@@ -94,6 +120,9 @@ pub fn Scheme.grade_name(self, grade: Size?) -> Text {
 
 // Looks up the level that's named for each quality.
 pub fn Scheme.levels(self, names: Map<Text, Text>) -> List<Level> fails UnknownLevel {
+  claim succeeds == knows_levels(@qualities, names)
+  claim if succeeds { are_levels(result, @qualities, names) }
+
   names.map((quality, name) => {
     scale = @qualities.get(quality) else fail UnknownLevel { quality, name }
     Level { quality, name, rank: scale.find(name) else fail UnknownLevel { quality, name } }

@@ -11,6 +11,9 @@ pub data Threshold { numerator: u32, denominator: u32 } where 0 < numerator <= d
 
 // Reads a fraction such as "1/3", or a percentage such as "12.5%".
 pub fn Threshold.read(text: Str) -> Threshold? {
+  // What's read is exactly the number that's written, and every such number can be read.
+  claim every threshold: Threshold { (result == threshold) == threshold.is_written(text) }
+
   if text.strip_suffix("%") is some(number) {
     share = try Share.of(try Percent.read(number.trim()))
     return Threshold { numerator: u32(share.units), denominator: 10_000 }
@@ -20,6 +23,18 @@ pub fn Threshold.read(text: Str) -> Threshold? {
   numerator = try u32.of(try above.trim().to_u64())
   denominator = try u32.of(try below.trim().to_u64())
   if 0 < numerator <= denominator { Threshold { numerator, denominator } } else { none }
+}
+
+spec fn Threshold.is_written(self, text: Str) -> Bool {
+  if text.strip_suffix("%") is some(number) {
+    Percent.read(number.trim()) is some(share)
+      and share.units == @numerator
+      and @denominator == 10_000
+  } else {
+    text.cut('/') is (above, some(below))
+      and above.trim().to_u64() == @numerator
+      and below.trim().to_u64() == @denominator
+  }
 }
 
 // The smallest share that reaches the threshold, such as 33.34 for a third.
