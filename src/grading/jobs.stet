@@ -1,4 +1,6 @@
 // A job: its tasks, and the work processes that they're grouped into.
+part jobs_spec
+
 import json { Json }
 import unicode
 import ./schemes { Level, Scheme, UnknownLevel }
@@ -43,6 +45,10 @@ pub type Job {
   pub readonly disputes: List<Dispute>,
 }
   claim @tasks.sum(task => task.time) == 100
+  claim @tasks.all_distinct(task => task.name) and @disputes.all_distinct(dispute => dispute.name)
+  claim every task in @tasks {
+    every level in task.levels { level.is_in(@scheme.qualities) }
+  }
 
 pub type Problem =
   | wrong_total(Percent)
@@ -55,6 +61,11 @@ pub type Problem =
   | unknown_result(dispute: Text, process: Text)
 
 pub fn Job.new(scheme: Scheme, description: Description) -> Job fails Problem {
+  claim succeeds == description.is_valid(scheme)
+  claim if succeeds {
+    identical(result.scheme, Frozen.of(scheme)) and result.keeps(description)
+  }
+
   tasks = list_tasks(scheme, description.processes)
   total: Percent = tasks.sum(task => task.time)
   if total != 100 { fail :wrong_total(total) }
@@ -81,14 +92,25 @@ fn read_without_jobholder(source: [u8]) -> Description {
 }
 
 fn list_tasks(scheme: Scheme, processes: [ProcessDescription]) -> List<Task> fails Problem {
+  claim succeeds == are_valid_processes(processes, scheme)
+  claim if succeeds { are_listed(result, entries(processes), scheme) }
+
   if first_repeated(processes.map(process => process.name)) is some(name) {
     fail :repeated_result(name)
   }
 
   var tasks = List<Task>()
-  for process in processes {
+  for at, process in processes {
+    invariant are_listed(tasks, entries(processes[..at]), scheme)
+    invariant every earlier in processes[..at] { is_valid_process(earlier, scheme) }
+
     if process.tasks.is_empty() { fail :empty_process(process.name) }
-    for task in process.tasks {
+    for done, task in process.tasks {
+      invariant are_listed(tasks, entries(processes[..at]) + entries_of(process)[..done], scheme)
+      invariant every earlier in process.tasks[..done] {
+        schemes.knows_levels(scheme.qualities, earlier.qualities)
+      }
+
       levels = scheme.levels(task.qualities) catch e { fail :unknown_level(task.name, e) }
       tasks.push(Task { name: task.name, time: task.percent, levels, process: process.name })
     }
@@ -100,6 +122,9 @@ fn list_tasks(scheme: Scheme, processes: [ProcessDescription]) -> List<Task> fai
 }
 
 fn check_disputes(disputes: [Dispute], tasks: [Task]) fails Problem {
+  claim succeeds
+    == are_valid_disputes(disputes, tasks.map(task => task.name), tasks.map(task => task.process))
+
   if first_repeated(disputes.map(dispute => dispute.name)) is some(name) {
     fail :repeated_dispute(name)
   }
@@ -107,10 +132,19 @@ fn check_disputes(disputes: [Dispute], tasks: [Task]) fails Problem {
   // Several disputes may propose the same new result.
   results = Set.of(tasks.map(task => task.process))
   proposed = Set.of(disputes.flat_map(dispute => dispute.new_results))
+  proof are_new_if_keys_are_distinct(
+    disputes.flat_map(dispute => dispute.new_results),
+    tasks.map(task => task.process),
+    proposed.keys(),
+    results.keys(),
+  )
   if first_repeated(results.keys() + proposed.keys()) is some(name) { fail :repeated_result(name) }
 
   task_names = Set.of(tasks.map(task => task.name))
-  for dispute in disputes {
+  spec (all_tasks, all_results) = (tasks.map(task => task.name), tasks.map(task => task.process))
+  for at, dispute in disputes {
+    invariant every earlier in disputes[..at] { has_known_names(earlier, all_tasks, all_results) }
+
     for task, process in dispute.moves {
       if not task_names.has(task) { fail :unknown_task(dispute.name, task) }
       if not results.has(process) and not dispute.new_results.has(process) {
@@ -122,6 +156,8 @@ fn check_disputes(disputes: [Dispute], tasks: [Task]) fails Problem {
 
 // Names that differ only in case, or in the space around them, are the same to a reader.
 fn first_repeated(names: [Text]) -> Text? {
+  claim (result is none) == are_distinct(names)
+
   var seen = Set<Text>()
   for name in names {
     if not seen.add(unicode.name_key(name)) { return name }
