@@ -1,6 +1,9 @@
 // Grades a job: judges each process, adds up the time on each criterion, and climbs the grades.
-import ./jobs { Job, Process }
-import ./schemes { Requirement, Scheme }
+part assessments_proofs
+
+import ./jobs { Job, Process, Task }
+import ./rules
+import ./schemes { Level, Requirement, Scheme }
 import ./shares { Percent }
 
 // What was found of one process. `meets` has an entry for each of the scheme's criteria.
@@ -16,6 +19,11 @@ pub type Assessment {
 pub fn assess(job: Job) -> Assessment {
   spec criteria = job.scheme.criteria.rungs
   spec grades = job.scheme.grades.rungs
+
+  // The time on each criterion, the grade and the findings are those that the rules give.
+  claim in_hundredths(result.time_on) == rules.times(job)
+  claim result.grade == rules.grade(job)
+  claim every finding in result.findings { is_finding_of(job, finding) }
 
   // Each process is judged once, and counts toward a criterion with all of its time or none.
   claim result.findings.map(finding => finding.process) == job.processes()
@@ -52,13 +60,20 @@ pub fn assess(job: Job) -> Assessment {
     job.scheme.criteria.rungs.size,
     criterion => qualifying_time(findings, criterion),
   )
+  proof findings_add_up(job, findings)
+  prove in_hundredths(time_on) == rules.times(job)
   reached = reached_grades(job.scheme, time_on)
+  proof highest_follows_the_rules(job.scheme, rules.times(job), reached)
   Assessment { findings, time_on, reached, grade: highest(reached) }
 }
 
 // The grade of a position that spends this much time on each criterion.
 internal fn grade_for(scheme: Scheme, time_on: [Percent]) -> Size? {
-  highest(reached_grades(scheme, time_on))
+  claim result == rules.highest_grade(scheme, in_hundredths(time_on))
+
+  reached = reached_grades(scheme, time_on)
+  proof highest_follows_the_rules(scheme, in_hundredths(time_on), reached)
+  highest(reached)
 }
 
 // A process is judged as a whole, so a quality that any of its tasks shows is the process's.
@@ -74,7 +89,16 @@ internal fn judge(scheme: Scheme, process: Process) -> Finding {
         })
   }
 
+  // The rules go by the levels' names, so a lower level can't pass for a higher one.
+  claim if are_rated_by(scheme, process.tasks) {
+    every at in 0..criteria.size { result.meets[at] == rules.meets(scheme, process.tasks, at) }
+  }
+
   meets = scheme.criteria.climb(needed => process.tasks.any(task => task.shows(needed)))
+  proof if are_rated_by(scheme, process.tasks) {
+    criteria_follow_the_rules(scheme, process.tasks, meets)
+  }
+
   Finding { process, time: process.time(), meets }
 }
 
@@ -83,7 +107,15 @@ fn qualifying_time(findings: [Finding], criterion: Size) -> Percent {
 }
 
 fn reached_grades(scheme: Scheme, time_on: [Percent]) -> List<Bool> {
-  scheme.grades.climb(required => time_on[required.criterion] >= required.threshold.least_share())
+  claim result.size == scheme.grades.rungs.size
+  claim every at in 0..result.size {
+    result[at] == rules.reaches(scheme, in_hundredths(time_on), at)
+  }
+
+  reached =
+    scheme.grades.climb(required => time_on[required.criterion] >= required.threshold.least_share())
+  proof grades_follow_the_rules(scheme, time_on, reached)
+  reached
 }
 
 fn highest(reached: [Bool]) -> Size? { reached.find_last_where(is_reached => is_reached) }
@@ -91,4 +123,21 @@ fn highest(reached: [Bool]) -> Size? { reached.find_last_where(is_reached => is_
 pub spec fn has_time(time_on: [Percent], required: Requirement) -> Bool {
   time_on.get(required.criterion) is some(time)
     and time.units * required.threshold.denominator >= 10_000 * required.threshold.numerator
+}
+
+internal spec fn in_hundredths(time_on: [Percent]) -> [Int] { time_on.map(time => time.units) }
+
+internal spec fn are_rated_by(scheme: Scheme, tasks: [Task]) -> Bool {
+  every task in tasks {
+    every level in task.levels { level.is_in(scheme.qualities) }
+  }
+}
+
+pub spec fn is_finding_of(job: Job, finding: Finding) -> Bool {
+  finding.process.tasks == job.tasks.filter(task => task.process == finding.process.name)
+    and finding.time.units == finding.process.hundredths()
+    and finding.meets.size == job.scheme.criteria.rungs.size
+    and every at in 0..finding.meets.size {
+      finding.meets[at] == rules.process_meets(job, finding.process.name, at)
+    }
 }

@@ -1,8 +1,8 @@
 // The harms that the grading as a whole must never do.
 import json { RawJson }
 import ./assessments { assess }
-import ./jobs { Description, Job }
-import ./schemes { Scheme }
+import ./jobs { Description, Job, Task }
+import ./schemes { Level, Scheme }
 
 // The grade, the report, the shifts and the disputes are all worked out from the Job alone.
 pub proof fn jobholder_is_ignored(scheme: Scheme, first: Description, second: Description) {
@@ -31,6 +31,17 @@ pub proof fn jobholder_in_a_file_is_ignored(scheme: Scheme, first: [u8], second:
 
 fn accepted_file(scheme: Scheme, source: [u8]) -> Job? {
   Job.from_json(scheme, source) catch _ { return none }
+}
+
+// A task shows a level just when it's rated at that level, or at one that's listed after it.
+pub proof fn no_lower_level_passes(job: Job, task: Task, needed: Level, scale: [Text]) {
+  require job.tasks.has(task) and needed.is_in(job.scheme.qualities)
+  require job.scheme.qualities.get(needed.quality) == scale
+
+  claim scale.find(needed.name) is some(lowest)
+    and task.shows(needed) == any had in task.levels {
+      had.quality == needed.quality and scale[lowest..].has(had.name)
+    }
 }
 
 // `chain` begins with the awarded grade, and each grade in it builds on the next. However long it

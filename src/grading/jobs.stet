@@ -192,6 +192,10 @@ pub fn Job.processes(self) -> List<Process> {
     process.tasks == @tasks.filter(task => task.process == process.name)
   }
 
+  claim every task in @tasks {
+    any process in result { process.name == task.process }
+  }
+
   claim result.sum(process => process.hundredths()) == 10_000
 
   groups = @tasks.group_by(task => task.process)

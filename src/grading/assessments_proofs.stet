@@ -1,0 +1,125 @@
+// Why an assessment follows the rules.
+part of assessments
+
+proof fn ranks_follow_the_names(scheme: Scheme, tasks: [Task], needed: Level) {
+  require are_rated_by(scheme, tasks) and needed.is_in(scheme.qualities)
+
+  claim (any task in tasks { task.shows(needed) })
+    == rules.calls_for(scheme.qualities, tasks, needed)
+
+  prove every task in tasks {
+    every had in task.levels {
+      rules.includes(scheme.qualities, had, needed)
+        == (had.quality == needed.quality and had.rank >= needed.rank)
+    }
+  }
+}
+
+proof fn criteria_follow_the_rules(scheme: Scheme, tasks: [Task], meets: [Bool]) {
+  spec criteria = scheme.criteria.rungs
+
+  require are_rated_by(scheme, tasks) and meets.size <= criteria.size
+  require every at in 0..meets.size {
+    meets[at]
+      == ((every base in criteria[at].builds_on { meets[base] })
+        and every needed in criteria[at].demands {
+          any task in tasks { task.shows(needed) }
+        })
+  }
+
+  claim every at in 0..meets.size { meets[at] == rules.meets(scheme, tasks, at) }
+
+  if meets.size > 0 {
+    criteria_follow_the_rules(scheme, tasks, meets[..meets.size - 1])
+    prove every needed in criteria[meets.size - 1].demands {
+      (any task in tasks { task.shows(needed) }) == rules.calls_for(scheme.qualities, tasks, needed)
+    } by {
+      ranks_follow_the_names(scheme, tasks, needed)
+    }
+  }
+}
+
+proof fn grades_follow_the_rules(scheme: Scheme, time_on: [Percent], reached: [Bool]) {
+  spec grades = scheme.grades.rungs
+
+  require reached.size <= grades.size
+  require every at in 0..reached.size {
+    reached[at]
+      == ((every base in grades[at].builds_on { reached[base] })
+        and every required in grades[at].demands { has_time(time_on, required) })
+  }
+
+  claim every at in 0..reached.size {
+    reached[at] == rules.reaches(scheme, in_hundredths(time_on), at)
+  }
+
+  if reached.size > 0 {
+    grades_follow_the_rules(scheme, time_on, reached[..reached.size - 1])
+  }
+}
+
+proof fn highest_follows_the_rules(scheme: Scheme, hundredths: [Int], reached: [Bool]) {
+  require reached.size == scheme.grades.rungs.size
+  require every at in 0..reached.size { reached[at] == rules.reaches(scheme, hundredths, at) }
+
+  claim highest(reached) == rules.highest_grade(scheme, hundredths)
+}
+
+// Adding up whole processes gives the same time as adding up their tasks.
+proof fn findings_add_up(job: Job, findings: [Finding]) {
+  require every finding in findings { is_finding_of(job, finding) }
+  require findings.all_distinct(finding => finding.process.name)
+  require every task in job.tasks {
+    any finding in findings { finding.process.name == task.process }
+  }
+
+  claim every criterion in 0..job.scheme.criteria.rungs.size {
+    findings.sum(finding => if finding.meets[criterion] { finding.time.units } else { 0 })
+      == rules.time_on(job, criterion)
+  } by {
+    some_findings_add_up(job, findings, criterion)
+  }
+}
+
+proof fn some_findings_add_up(job: Job, findings: [Finding], criterion: Int) {
+  require every finding in findings { is_finding_of(job, finding) }
+  require findings.all_distinct(finding => finding.process.name)
+  require 0 <= criterion < job.scheme.criteria.rungs.size
+
+  claim findings.sum(finding => if finding.meets[criterion] { finding.time.units } else { 0 })
+    == job.tasks.sum(
+      task => if is_among(findings, task) and rules.process_meets(job, task.process, criterion) {
+        task.time.units
+      } else {
+        0
+      }
+    )
+
+  if findings.size > 0 {
+    (rest, last) = (findings[..findings.size - 1], findings[findings.size - 1])
+    some_findings_add_up(job, rest, criterion)
+    prove every task in job.tasks {
+      is_among(findings, task) == (is_among(rest, task) or task.process == last.process.name)
+    }
+
+    prove every task in job.tasks {
+      not (is_among(rest, task) and task.process == last.process.name)
+    }
+
+    prove last.time.units
+      == job.tasks.sum(task => if task.process == last.process.name { task.time.units } else { 0 })
+    prove (if last.meets[criterion] { last.time.units } else { 0 })
+      == job.tasks.sum(
+        task => if task.process == last.process.name
+            and rules.process_meets(job, task.process, criterion) {
+          task.time.units
+        } else {
+          0
+        }
+      )
+  }
+}
+
+spec fn is_among(findings: [Finding], task: Task) -> Bool {
+  any finding in findings { finding.process.name == task.process }
+}

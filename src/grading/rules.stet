@@ -1,0 +1,82 @@
+// What a job's grade is, stated for the claims. Nothing here runs, and it calls none of the code
+// that it judges.
+import ./jobs { Job, Task }
+import ./schemes { Level, Qualities, Scheme }
+
+// A level includes those that are listed before it. This goes by their names, and not by ranks.
+pub spec fn includes(qualities: Qualities, had: Level, needed: Level) -> Bool {
+  had.quality == needed.quality
+    and qualities.get(needed.quality) is some(scale)
+    and scale.find(had.name) is some(high)
+    and scale.find(needed.name) is some(low)
+    and low <= high
+}
+
+pub spec fn calls_for(qualities: Qualities, tasks: [Task], needed: Level) -> Bool {
+  any task in tasks {
+    any had in task.levels { includes(qualities, had, needed) }
+  }
+}
+
+// Whether a process that's made up of these tasks meets the criterion.
+pub spec fn meets(scheme: Scheme, tasks: [Task], criterion: Int) -> Bool {
+  require 0 <= criterion < scheme.criteria.rungs.size
+  decreases criterion
+
+  rung = scheme.criteria.rungs[criterion]
+  (every base in rung.builds_on { meets(scheme, tasks, base) })
+    and every needed in rung.demands { calls_for(scheme.qualities, tasks, needed) }
+}
+
+pub spec fn process_meets(job: Job, process: Text, criterion: Int) -> Bool {
+  0 <= criterion < job.scheme.criteria.rungs.size
+    and meets(job.scheme, job.tasks.filter(task => task.process == process), criterion)
+}
+
+// Each task's time counts once, if its process meets the criterion. It's in hundredths of a
+// percent.
+pub spec fn time_on(job: Job, criterion: Int) -> Int {
+  job.tasks.sum(task => if process_meets(job, task.process, criterion) {
+    task.time.units
+  } else {
+    0
+  })
+}
+
+pub spec fn times(job: Job) -> [Int] {
+  range_list(0, job.scheme.criteria.rungs.size).map(criterion => time_on(job, criterion))
+}
+
+// Whether this much time on each criterion reaches the grade.
+pub spec fn reaches(scheme: Scheme, hundredths: [Int], grade: Int) -> Bool {
+  require 0 <= grade < scheme.grades.rungs.size
+  decreases grade
+
+  rung = scheme.grades.rungs[grade]
+  (every base in rung.builds_on { reaches(scheme, hundredths, base) })
+    and every required in rung.demands {
+      hundredths.get(required.criterion) is some(time)
+        and time * required.threshold.denominator >= 10_000 * required.threshold.numerator
+    }
+}
+
+pub spec fn highest_grade(scheme: Scheme, hundredths: [Int]) -> Int? {
+  highest_below(scheme, hundredths, scheme.grades.rungs.size)
+}
+
+spec fn highest_below(scheme: Scheme, hundredths: [Int], end: Int) -> Int? {
+  require 0 <= end <= scheme.grades.rungs.size
+  claim if result is some(highest) { 0 <= highest < end and reaches(scheme, hundredths, highest) }
+  claim every grade in 0..end {
+    if reaches(scheme, hundredths, grade) { result is some(highest) and highest >= grade }
+  }
+
+  if end == 0 { return none }
+  if reaches(scheme, hundredths, end - 1) {
+    end - 1
+  } else {
+    highest_below(scheme, hundredths, end - 1)
+  }
+}
+
+pub spec fn grade(job: Job) -> Int? { highest_grade(job.scheme, times(job)) }
