@@ -192,6 +192,7 @@ pub fn Job.processes(self) -> List<Process> {
     process.tasks == @tasks.filter(task => task.process == process.name)
   }
 
+  claim every process in result { process.tasks.size > 0 }
   claim every task in @tasks {
     any process in result { process.name == task.process }
   }

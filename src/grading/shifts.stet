@@ -1,6 +1,9 @@
 // Finds the shifts of time that would change a job's grade.
-import ./assessments { Finding, assess, grade_for, judge }
+part shifts_proofs
+
+import ./assessments { Finding, assess, grade_for, in_hundredths, is_finding_of, judge }
 import ./jobs { Job, Process, Task }
+import ./rules
 import ./schemes { Scheme }
 import ./shares { Percent }
 
@@ -19,15 +22,24 @@ data Pool { names: List<Text>, time: Percent, meets: List<Bool> }
 
 // Each process is taken to keep its qualities as it grows or shrinks.
 pub fn between_processes(job: Job) -> List<Shift> {
+  claim every shift in result { shift.is_true_of(job) }
+
   assessment = assess(job)
   pools = pooled(assessment.findings)
+  prove are_pools_of(job, pools) by { pooling_keeps_the_job(job, assessment.findings, pools) }
   var found = List<Shift>()
   for from in pools {
+    invariant every shift in found { shift.is_true_of(job) }
+
     for to in pools {
+      invariant every shift in found { shift.is_true_of(job) }
+
       if from.meets == to.meets { continue }
       tipping_points = find_tipping_points(job.scheme, assessment.time_on, from, to)
       if tipping_points.is_empty() { continue }
-      found.push(Shift { from: from.names, to: to.names, tipping_points })
+      shift = Shift { from: from.names, to: to.names, tipping_points }
+      proof tipping_points_are_true(job, from, to, shift)
+      found.push(shift)
     }
   }
 
@@ -67,6 +79,11 @@ fn is_sole_evidence(task: Task, process: Process) -> Bool {
 }
 
 fn pooled(findings: [Finding]) -> List<Pool> {
+  claim every pool in result { pool.gathers(findings) }
+  claim every finding in findings {
+    any pool in result { pool.meets == finding.meets }
+  }
+
   findings.group_by(finding => finding.meets).map((meets, alike) => Pool {
     names: alike.map(finding => finding.process.name),
     time: alike.sum(finding => finding.time),
@@ -82,23 +99,38 @@ fn find_tipping_points(
   from: Pool,
   to: Pool,
 ) -> List<TippingPoint> {
+  spec hundredths = in_hundredths(time_on)
+
   // Each point gives its grade, which a hundredth less doesn't.
-  claim every point in result {
-    0 < point.time <= from.time
-      and point.grade == grade_after(scheme, time_on, from, to, point.time.units)
-      and point.grade != grade_after(scheme, time_on, from, to, point.time.units - 1)
-  }
+  claim are_tipping_points(result, scheme, hundredths, from, to)
 
   // The grade changes nowhere else.
   claim every moved in 1..=from.time.units {
-    if grade_after(scheme, time_on, from, to, moved)
-        != grade_after(scheme, time_on, from, to, moved - 1) {
+    if rule_after(scheme, hundredths, from, to, moved)
+        != rule_after(scheme, hundredths, from, to, moved - 1) {
       any point in result { point.time.units == moved }
     }
   }
 
   var points = List<TippingPoint>(), before = grade_after(scheme, time_on, from, to, 0)
   for moved in 1..from.time.units + 1 {
+    invariant before == rule_after(scheme, hundredths, from, to, moved - 1)
+    invariant every point in points {
+      point.time.units < moved and is_tipping_point(point, scheme, hundredths, from, to)
+    }
+
+    invariant before
+      == if points.last() is some(last) {
+        last.grade
+      } else {
+        rule_after(scheme, hundredths, from, to, 0)
+      }
+
+    invariant every earlier in 0..moved {
+      grade_shown(points, rule_after(scheme, hundredths, from, to, 0), earlier)
+        == rule_after(scheme, hundredths, from, to, earlier)
+    }
+
     grade = grade_after(scheme, time_on, from, to, moved)
     if grade != before {
       points.push(TippingPoint { time: Percent.units(moved), grade })
@@ -111,15 +143,86 @@ fn find_tipping_points(
 }
 
 fn grade_after(scheme: Scheme, time_on: [Percent], from: Pool, to: Pool, hundredths: Int) -> Size? {
+  claim result == rule_after(scheme, in_hundredths(time_on), from, to, hundredths)
+
   grade_for(scheme, shifted(time_on, Percent.units(hundredths), from.meets, to.meets))
 }
 
 // The time on each criterion, after some has moved from work that meets the criteria `from` to work
 // that meets those in `to`.
 fn shifted(time_on: [Percent], moved: Percent, from: [Bool], to: [Bool]) -> List<Percent> {
+  claim in_hundredths(result) == times_after(in_hundredths(time_on), moved.units, from, to)
+
   List.filled_by(time_on.size, criterion => {
     lost: Percent = if from[criterion] { moved } else { 0 }
     gained: Percent = if to[criterion] { moved } else { 0 }
     time_on[criterion] - lost + gained
   })
+}
+
+// Whether `changed` is the job after this many hundredths have gone from some processes to others,
+// however they're divided among the tasks. A process may be gone, but otherwise meets what it did.
+pub spec fn is_shifted(job: Job, changed: Job, from: [Text], to: [Text], moved: Int) -> Bool {
+  identical(changed.scheme, job.scheme)
+    and time_in(changed.tasks, from) == time_in(job.tasks, from) - moved
+    and time_in(changed.tasks, to) == time_in(job.tasks, to) + moved
+    and tasks_outside(changed.tasks, from, to) == tasks_outside(job.tasks, from, to)
+    and every task in changed.tasks {
+      every criterion in 0..job.scheme.criteria.rungs.size {
+        rules.process_meets(changed, task.process, criterion)
+          == rules.process_meets(job, task.process, criterion)
+      }
+    }
+}
+
+spec fn time_in(tasks: [Task], processes: [Text]) -> Int {
+  tasks.sum(task => if processes.has(task.process) { task.time.units } else { 0 })
+}
+
+spec fn tasks_outside(tasks: [Task], from: [Text], to: [Text]) -> [Task] {
+  tasks.filter(task => not from.has(task.process) and not to.has(task.process))
+}
+
+pub spec fn Shift.is_true_of(self, job: Job) -> Bool {
+  opaque
+
+  // The shift can be made.
+  are_apart(@from, @to)
+    and are_processes(job, @from)
+    and are_processes(job, @to)
+    and (every point in @tipping_points { 0 < point.time.units <= time_in(job.tasks, @from) })
+    and every changed: Job {
+      every moved in 0..=time_in(job.tasks, @from) {
+        if is_shifted(job, changed, @from, @to, moved) {
+          @shows(rules.grade(job), moved, rules.grade(changed))
+        }
+      }
+    }
+}
+
+// Each point gives its grade, which a hundredth less doesn't, and which holds up to the next point.
+spec fn Shift.shows(self, before: Int?, moved: Int, after: Int?) -> Bool {
+  after == grade_shown(@tipping_points, before, moved) and every point in @tipping_points {
+    (point.time.units != moved or after == point.grade)
+      and (point.time.units != moved + 1 or after != point.grade)
+  }
+}
+
+spec fn grade_shown(points: [TippingPoint], before: Int?, moved: Int) -> Int? {
+  last = points.last() else return before
+  if last.time.units <= moved {
+    last.grade
+  } else {
+    grade_shown(points[..points.size - 1], before, moved)
+  }
+}
+
+spec fn are_apart(from: [Text], to: [Text]) -> Bool {
+  every name in from { not to.has(name) }
+}
+
+spec fn are_processes(job: Job, names: [Text]) -> Bool {
+  names.size > 0 and every name in names {
+    any task in job.tasks { task.process == name }
+  }
 }
