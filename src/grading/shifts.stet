@@ -23,16 +23,25 @@ data Pool { names: List<Text>, time: Percent, meets: List<Bool> }
 // Each process is taken to keep its qualities as it grows or shrinks.
 pub fn between_processes(job: Job) -> List<Shift> {
   claim every shift in result { shift.is_true_of(job) }
+  claim misses_no_shift(result, job)
 
   assessment = assess(job)
   pools = pooled(assessment.findings)
   prove are_pools_of(job, pools) by { pooling_keeps_the_job(job, assessment.findings, pools) }
   var found = List<Shift>()
-  for from in pools {
+  for row, from in pools {
     invariant every shift in found { shift.is_true_of(job) }
+    invariant every giver in pools[..row] {
+      every taker in pools { is_covered(found, job, giver, taker) }
+    }
 
-    for to in pools {
+    for column, to in pools {
       invariant every shift in found { shift.is_true_of(job) }
+      invariant every giver in pools[..row] {
+        every taker in pools { is_covered(found, job, giver, taker) }
+      }
+
+      invariant every taker in pools[..column] { is_covered(found, job, from, taker) }
 
       if from.meets == to.meets { continue }
       tipping_points = find_tipping_points(job.scheme, assessment.time_on, from, to)
@@ -43,6 +52,7 @@ pub fn between_processes(job: Job) -> List<Shift> {
     }
   }
 
+  proof pools_cover_the_processes(found, job, pools)
   found
 }
 
@@ -214,6 +224,29 @@ spec fn grade_shown(points: [TippingPoint], before: Int?, moved: Int) -> Int? {
     last.grade
   } else {
     grade_shown(points[..points.size - 1], before, moved)
+  }
+}
+
+// If two processes aren't in any of the shifts, no time that goes between them changes the grade.
+pub spec fn misses_no_shift(shown: [Shift], job: Job) -> Bool {
+  opaque
+
+  every giver in job.tasks {
+    every taker in job.tasks {
+      giver.process == taker.process
+        or (any shift in shown {
+          shift.from.has(giver.process) and shift.to.has(taker.process)
+        })
+        or never_changes_grade(job, giver.process, taker.process)
+    }
+  }
+}
+
+spec fn never_changes_grade(job: Job, from: Text, to: Text) -> Bool {
+  every changed: Job {
+    every moved in 0..=time_in(job.tasks, [from]) {
+      if is_shifted(job, changed, [from], [to], moved) { rules.grade(changed) == rules.grade(job) }
+    }
   }
 }
 

@@ -223,3 +223,67 @@ proof fn tipping_points_are_true(job: Job, from: Pool, to: Pool, shift: Shift) {
     shift_changes_the_times(job, changed, from, to, moved)
   }
 }
+
+spec fn is_covered(shown: [Shift], job: Job, from: Pool, to: Pool) -> Bool {
+  (any shift in shown { shift.from == from.names and shift.to == to.names })
+    or is_flat(job, from, to)
+}
+
+spec fn is_flat(job: Job, from: Pool, to: Pool) -> Bool {
+  from.meets == to.meets or are_tipping_points([], job.scheme, rules.times(job), from, to)
+}
+
+proof fn pools_cover_the_processes(shown: [Shift], job: Job, pools: [Pool]) {
+  require are_pools_of(job, pools)
+  require every from in pools {
+    every to in pools { is_covered(shown, job, from, to) }
+  }
+
+  claim misses_no_shift(shown, job)
+
+  prove every giver in job.tasks {
+    every taker in job.tasks {
+      giver.process == taker.process
+        or (any shift in shown {
+          shift.from.has(giver.process) and shift.to.has(taker.process)
+        })
+        or never_changes_grade(job, giver.process, taker.process)
+    }
+  } by {
+    if pools.first_where(pool => pool.names.has(giver.process)) is some(from)
+        and pools.first_where(pool => pool.names.has(taker.process)) is some(to)
+        and giver.process != taker.process
+        and is_flat(job, from, to) {
+      flat_pools_change_nothing(job, from, to, giver.process, taker.process)
+    }
+  }
+}
+
+proof fn flat_pools_change_nothing(job: Job, from: Pool, to: Pool, giver: Text, taker: Text) {
+  require from.is_of(job) and to.is_of(job) and is_flat(job, from, to)
+  require from.names.has(giver) and to.names.has(taker) and giver != taker
+
+  claim never_changes_grade(job, giver, taker)
+
+  no_time_changes_nothing(job, from, to)
+  prove time_in(job.tasks, [giver]) <= from.time.units
+  prove every changed: Job {
+    every moved in 0..=time_in(job.tasks, [giver]) {
+      if is_shifted(job, changed, [giver], [taker], moved) {
+        rules.grade(changed) == rules.grade(job)
+      }
+    }
+  } by {
+    shift_changes_the_times(
+      job,
+      changed,
+      Pool { ..from, names: [giver] },
+      Pool { ..to, names: [taker] },
+      moved,
+    )
+    prove rules.grade(changed) == rule_after(job.scheme, rules.times(job), from, to, moved)
+    prove if from.meets == to.meets {
+      times_after(rules.times(job), moved, from.meets, to.meets) == rules.times(job)
+    }
+  }
+}
