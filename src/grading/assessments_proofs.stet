@@ -1,7 +1,7 @@
 // Why an assessment follows the rules.
 part of assessments
 
-proof fn ranks_follow_the_names(scheme: Scheme, tasks: [Task], needed: Level) {
+internal proof fn ranks_follow_the_names(scheme: Scheme, tasks: [Task], needed: Level) {
   require are_rated_by(scheme, tasks) and needed.is_in(scheme.qualities)
 
   claim (any task in tasks { task.shows(needed) })

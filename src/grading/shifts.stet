@@ -1,7 +1,7 @@
 // Finds the shifts of time that would change a job's grade.
-part shifts_proofs
+part shifts_spec, shifts_proofs, shifts_task_proofs
 
-import ./assessments { Finding, assess, grade_for, in_hundredths, is_finding_of, judge }
+import ./assessments { Assessment, Finding, assess, grade_for, in_hundredths, is_finding_of, judge }
 import ./jobs { Job, Process, Task }
 import ./rules
 import ./schemes { Scheme }
@@ -58,21 +58,32 @@ pub fn between_processes(job: Job) -> List<Shift> {
 
 // Within a process, a shift matters only if it ends the one task that shows some quality.
 pub fn within_processes(job: Job) -> List<DecisiveTask> {
+  claim every shown in result { shown.is_true_of(job) }
+  claim every task in job.tasks { is_shown_if_decisive(result, job, task) }
+
   assessment = assess(job)
   var found = List<DecisiveTask>()
-  for finding in assessment.findings {
+  for row, finding in assessment.findings {
+    invariant every shown in found { shown.is_true_of(job) }
+    invariant every earlier in assessment.findings[..row] {
+      every task in earlier.process.tasks { is_shown_if_decisive(found, job, task) }
+    }
+
     process = finding.process
-    if process.tasks.size == 1 { continue }
-    for task in process.tasks {
-      if not is_sole_evidence(task, process) { continue }
-      rest = Process {
-        name: process.name,
-        tasks: process.tasks.filter(other => other.name != task.name),
+    if process.tasks.size == 1 {
+      proof only_task_cannot_end(job, process.tasks[0])
+      continue
+    }
+
+    for column, task in process.tasks {
+      invariant every shown in found { shown.is_true_of(job) }
+      invariant every earlier in assessment.findings[..row] {
+        every other in earlier.process.tasks { is_shown_if_decisive(found, job, other) }
       }
 
-      time_on =
-        shifted(assessment.time_on, finding.time, finding.meets, judge(job.scheme, rest).meets)
-      grade = grade_for(job.scheme, time_on)
+      invariant every other in process.tasks[..column] { is_shown_if_decisive(found, job, other) }
+
+      grade = grade_without(job, assessment, finding, task)
       if grade != assessment.grade {
         found.push(DecisiveTask { name: task.name, process: process.name, grade })
       }
@@ -80,6 +91,29 @@ pub fn within_processes(job: Job) -> List<DecisiveTask> {
   }
 
   found
+}
+
+fn grade_without(job: Job, assessment: Assessment, finding: Finding, task: Task) -> Size? {
+  proved require in_hundredths(assessment.time_on) == rules.times(job)
+    and assessment.grade == rules.grade(job)
+  proved require is_finding_of(job, finding) and finding.process.tasks.has(task)
+  claim ending_gives(job, task, result)
+
+  process = finding.process
+  if not is_sole_evidence(task, process) {
+    proof spare_task_changes_nothing(job, task)
+    return assessment.grade
+  }
+
+  rest = Process {
+    name: process.name,
+    tasks: process.tasks.filter(other => other.name != task.name),
+  }
+
+  meets = judge(job.scheme, rest).meets
+  prove rest.tasks == rest_of(job, task)
+  proof ending_changes_the_grade(job, task, finding, meets)
+  grade_for(job.scheme, shifted(assessment.time_on, finding.time, finding.meets, meets))
 }
 
 fn is_sole_evidence(task: Task, process: Process) -> Bool {
@@ -168,94 +202,4 @@ fn shifted(time_on: [Percent], moved: Percent, from: [Bool], to: [Bool]) -> List
     gained: Percent = if to[criterion] { moved } else { 0 }
     time_on[criterion] - lost + gained
   })
-}
-
-// Whether `changed` is the job after this many hundredths have gone from some processes to others,
-// however they're divided among the tasks. A process may be gone, but otherwise meets what it did.
-pub spec fn is_shifted(job: Job, changed: Job, from: [Text], to: [Text], moved: Int) -> Bool {
-  identical(changed.scheme, job.scheme)
-    and time_in(changed.tasks, from) == time_in(job.tasks, from) - moved
-    and time_in(changed.tasks, to) == time_in(job.tasks, to) + moved
-    and tasks_outside(changed.tasks, from, to) == tasks_outside(job.tasks, from, to)
-    and every task in changed.tasks {
-      every criterion in 0..job.scheme.criteria.rungs.size {
-        rules.process_meets(changed, task.process, criterion)
-          == rules.process_meets(job, task.process, criterion)
-      }
-    }
-}
-
-spec fn time_in(tasks: [Task], processes: [Text]) -> Int {
-  tasks.sum(task => if processes.has(task.process) { task.time.units } else { 0 })
-}
-
-spec fn tasks_outside(tasks: [Task], from: [Text], to: [Text]) -> [Task] {
-  tasks.filter(task => not from.has(task.process) and not to.has(task.process))
-}
-
-pub spec fn Shift.is_true_of(self, job: Job) -> Bool {
-  opaque
-
-  // The shift can be made.
-  are_apart(@from, @to)
-    and are_processes(job, @from)
-    and are_processes(job, @to)
-    and (every point in @tipping_points { 0 < point.time.units <= time_in(job.tasks, @from) })
-    and every changed: Job {
-      every moved in 0..=time_in(job.tasks, @from) {
-        if is_shifted(job, changed, @from, @to, moved) {
-          @shows(rules.grade(job), moved, rules.grade(changed))
-        }
-      }
-    }
-}
-
-// Each point gives its grade, which a hundredth less doesn't, and which holds up to the next point.
-spec fn Shift.shows(self, before: Int?, moved: Int, after: Int?) -> Bool {
-  after == grade_shown(@tipping_points, before, moved) and every point in @tipping_points {
-    (point.time.units != moved or after == point.grade)
-      and (point.time.units != moved + 1 or after != point.grade)
-  }
-}
-
-spec fn grade_shown(points: [TippingPoint], before: Int?, moved: Int) -> Int? {
-  last = points.last() else return before
-  if last.time.units <= moved {
-    last.grade
-  } else {
-    grade_shown(points[..points.size - 1], before, moved)
-  }
-}
-
-// If two processes aren't in any of the shifts, no time that goes between them changes the grade.
-pub spec fn misses_no_shift(shown: [Shift], job: Job) -> Bool {
-  opaque
-
-  every giver in job.tasks {
-    every taker in job.tasks {
-      giver.process == taker.process
-        or (any shift in shown {
-          shift.from.has(giver.process) and shift.to.has(taker.process)
-        })
-        or never_changes_grade(job, giver.process, taker.process)
-    }
-  }
-}
-
-spec fn never_changes_grade(job: Job, from: Text, to: Text) -> Bool {
-  every changed: Job {
-    every moved in 0..=time_in(job.tasks, [from]) {
-      if is_shifted(job, changed, [from], [to], moved) { rules.grade(changed) == rules.grade(job) }
-    }
-  }
-}
-
-spec fn are_apart(from: [Text], to: [Text]) -> Bool {
-  every name in from { not to.has(name) }
-}
-
-spec fn are_processes(job: Job, names: [Text]) -> Bool {
-  names.size > 0 and every name in names {
-    any task in job.tasks { task.process == name }
-  }
 }

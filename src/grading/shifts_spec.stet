@@ -1,0 +1,136 @@
+// What it means for a shift to be shown truly, and for none to be missing. Only claims use this.
+part of shifts
+
+// Whether `changed` is the job after this many hundredths have gone from some processes to others,
+// however they're divided among the tasks. A process may be gone, but otherwise meets what it did.
+pub spec fn is_shifted(job: Job, changed: Job, from: [Text], to: [Text], moved: Int) -> Bool {
+  identical(changed.scheme, job.scheme)
+    and time_in(changed.tasks, from) == time_in(job.tasks, from) - moved
+    and time_in(changed.tasks, to) == time_in(job.tasks, to) + moved
+    and tasks_outside(changed.tasks, from, to) == tasks_outside(job.tasks, from, to)
+    and every task in changed.tasks {
+      every criterion in 0..job.scheme.criteria.rungs.size {
+        rules.process_meets(changed, task.process, criterion)
+          == rules.process_meets(job, task.process, criterion)
+      }
+    }
+}
+
+spec fn time_in(tasks: [Task], processes: [Text]) -> Int {
+  tasks.sum(task => if processes.has(task.process) { task.time.units } else { 0 })
+}
+
+spec fn tasks_outside(tasks: [Task], from: [Text], to: [Text]) -> [Task] {
+  tasks.filter(task => not from.has(task.process) and not to.has(task.process))
+}
+
+pub spec fn Shift.is_true_of(self, job: Job) -> Bool {
+  opaque
+
+  // The shift can be made.
+  are_apart(@from, @to)
+    and are_processes(job, @from)
+    and are_processes(job, @to)
+    and (every point in @tipping_points { 0 < point.time.units <= time_in(job.tasks, @from) })
+    and every changed: Job {
+      every moved in 0..=time_in(job.tasks, @from) {
+        if is_shifted(job, changed, @from, @to, moved) {
+          @shows(rules.grade(job), moved, rules.grade(changed))
+        }
+      }
+    }
+}
+
+// Each point gives its grade, which a hundredth less doesn't, and which holds up to the next point.
+spec fn Shift.shows(self, before: Int?, moved: Int, after: Int?) -> Bool {
+  after == grade_shown(@tipping_points, before, moved) and every point in @tipping_points {
+    (point.time.units != moved or after == point.grade)
+      and (point.time.units != moved + 1 or after != point.grade)
+  }
+}
+
+spec fn grade_shown(points: [TippingPoint], before: Int?, moved: Int) -> Int? {
+  last = points.last() else return before
+  if last.time.units <= moved {
+    last.grade
+  } else {
+    grade_shown(points[..points.size - 1], before, moved)
+  }
+}
+
+// If two processes aren't in any of the shifts, no time that goes between them changes the grade.
+pub spec fn misses_no_shift(shown: [Shift], job: Job) -> Bool {
+  opaque
+
+  every giver in job.tasks {
+    every taker in job.tasks {
+      giver.process == taker.process
+        or (any shift in shown {
+          shift.from.has(giver.process) and shift.to.has(taker.process)
+        })
+        or never_changes_grade(job, giver.process, taker.process)
+    }
+  }
+}
+
+spec fn never_changes_grade(job: Job, from: Text, to: Text) -> Bool {
+  every changed: Job {
+    every moved in 0..=time_in(job.tasks, [from]) {
+      if is_shifted(job, changed, [from], [to], moved) { rules.grade(changed) == rules.grade(job) }
+    }
+  }
+}
+
+spec fn are_apart(from: [Text], to: [Text]) -> Bool {
+  every name in from { not to.has(name) }
+}
+
+spec fn are_processes(job: Job, names: [Text]) -> Bool {
+  names.size > 0 and every name in names {
+    any task in job.tasks { task.process == name }
+  }
+}
+
+// Whether `changed` is the job without this task, and otherwise differs only in the times of the
+// rest of its process. Those tasks have taken up its time, since every job totals 100%.
+pub spec fn is_ended(job: Job, changed: Job, ended: Task) -> Bool {
+  identical(changed.scheme, job.scheme)
+    and tasks_beside(changed, ended.process) == tasks_beside(job, ended.process)
+    and untimed(tasks_of(changed, ended.process)) == untimed(rest_of(job, ended))
+}
+
+spec fn tasks_of(job: Job, process: Text) -> [Task] {
+  job.tasks.filter(task => task.process == process)
+}
+
+spec fn tasks_beside(job: Job, process: Text) -> [Task] {
+  job.tasks.filter(task => task.process != process)
+}
+
+spec fn rest_of(job: Job, ended: Task) -> [Task] {
+  tasks_of(job, ended.process).filter(task => task.name != ended.name)
+}
+
+spec fn untimed(tasks: [Task]) -> [Task] { tasks.map(task => Task { ..task, time: 100 }) }
+
+spec fn ending_gives(job: Job, task: Task, grade: Int?) -> Bool {
+  opaque
+
+  every changed: Job {
+    if is_ended(job, changed, task) { rules.grade(changed) == grade }
+  }
+}
+
+pub spec fn DecisiveTask.is_true_of(self, job: Job) -> Bool {
+  @grade != rules.grade(job) and any task in job.tasks {
+    task.name == @name
+      and task.process == @process
+      and tasks_of(job, @process).size > 1
+      and ending_gives(job, task, @grade)
+  }
+}
+
+pub spec fn is_shown_if_decisive(shown: [DecisiveTask], job: Job, task: Task) -> Bool {
+  (any decisive in shown { decisive.name == task.name })
+    or ending_gives(job, task, rules.grade(job))
+}

@@ -1,0 +1,193 @@
+// Why the grade that's worked out without a task is that of the changed job.
+part of shifts
+
+spec fn total(tasks: [Task]) -> Int { tasks.sum(task => task.time.units) }
+
+proof fn process_keeps_its_time(job: Job, changed: Job, ended: Task) {
+  require is_ended(job, changed, ended)
+
+  claim total(tasks_of(changed, ended.process)) == total(tasks_of(job, ended.process))
+
+  total_splits(job.tasks, ended.process)
+  total_splits(changed.tasks, ended.process)
+}
+
+proof fn total_splits(tasks: [Task], process: Text) {
+  claim total(tasks)
+    == total(tasks.filter(task => task.process == process))
+      + total(tasks.filter(task => task.process != process))
+
+  if tasks.size > 0 {
+    (rest, last) = (tasks[..tasks.size - 1], tasks[tasks.size - 1])
+    total_splits(rest, process)
+    prove tasks == rest + [last]
+  }
+}
+
+proof fn only_task_cannot_end(job: Job, ended: Task) {
+  require tasks_of(job, ended.process) == [ended]
+
+  claim ending_gives(job, ended, rules.grade(job))
+
+  prove rest_of(job, ended).size == 0
+  prove every changed: Job { not is_ended(job, changed, ended) } by {
+    process_keeps_its_time(job, changed, ended)
+  }
+}
+
+// Whether each level that's called for by the second tasks is called for by the first.
+spec fn covers(scheme: Scheme, first: [Task], second: [Task]) -> Bool {
+  every task in second {
+    every had in task.levels { rules.calls_for(scheme.qualities, first, had) }
+  }
+}
+
+proof fn covering_meets_no_less(scheme: Scheme, first: [Task], second: [Task], end: Int) {
+  require covers(scheme, first, second) and 0 <= end <= scheme.criteria.rungs.size
+  decreases end
+
+  claim every criterion in 0..end {
+    if rules.meets(scheme, second, criterion) { rules.meets(scheme, first, criterion) }
+  }
+
+  if end > 0 {
+    covering_meets_no_less(scheme, first, second, end - 1)
+    prove every needed in scheme.criteria.rungs[end - 1].demands {
+      if rules.calls_for(scheme.qualities, second, needed) {
+        rules.calls_for(scheme.qualities, first, needed)
+      }
+    }
+  }
+}
+
+proof fn alike_tasks_cover(scheme: Scheme, first: [Task], second: [Task]) {
+  require assessments.are_rated_by(scheme, second) and untimed(first) == untimed(second)
+
+  claim covers(scheme, first, second)
+
+  prove every at in 0..second.size {
+    untimed(first)[at] == untimed(second)[at] and first[at].levels == second[at].levels
+  }
+
+  prove every task in second {
+    every had in task.levels { rules.includes(scheme.qualities, had, had) }
+  }
+}
+
+proof fn process_is_judged_by_the_rest(job: Job, changed: Job, ended: Task) {
+  require is_ended(job, changed, ended)
+
+  claim every criterion in 0..job.scheme.criteria.rungs.size {
+    rules.process_meets(changed, ended.process, criterion)
+      == rules.meets(job.scheme, rest_of(job, ended), criterion)
+  }
+
+  (kept, rest) = (tasks_of(changed, ended.process), rest_of(job, ended))
+  alike_tasks_cover(job.scheme, kept, rest)
+  alike_tasks_cover(job.scheme, rest, kept)
+  covering_meets_no_less(job.scheme, kept, rest, job.scheme.criteria.rungs.size)
+  covering_meets_no_less(job.scheme, rest, kept, job.scheme.criteria.rungs.size)
+}
+
+proof fn other_process_is_beside(tasks: [Task], process: Text, other: Text) {
+  require other != process
+
+  claim tasks.filter(task => task.process == other)
+    == tasks.filter(task => task.process != process).filter(task => task.process == other)
+}
+
+// The time on a criterion is that of one process, and of the tasks beside it.
+proof fn time_splits_at(job: Job, tasks: [Task], process: Text, criterion: Int) {
+  claim counted(job, tasks, criterion)
+    == (if rules.process_meets(job, process, criterion) {
+      total(tasks.filter(task => task.process == process))
+    } else {
+      0
+    }) + counted(job, tasks.filter(task => task.process != process), criterion)
+
+  if tasks.size > 0 {
+    (rest, last) = (tasks[..tasks.size - 1], tasks[tasks.size - 1])
+    time_splits_at(job, rest, process, criterion)
+    prove tasks == rest + [last]
+  }
+}
+
+proof fn ending_changes_the_time(job: Job, changed: Job, ended: Task, criterion: Int) {
+  require is_ended(job, changed, ended) and 0 <= criterion < job.scheme.criteria.rungs.size
+
+  spec time = total(tasks_of(job, ended.process))
+  claim rules.time_on(changed, criterion)
+    == rules.time_on(job, criterion)
+      - (if rules.process_meets(job, ended.process, criterion) { time } else { 0 })
+      + (if rules.meets(job.scheme, rest_of(job, ended), criterion) { time } else { 0 })
+
+  beside = tasks_beside(job, ended.process)
+  prove every task in beside {
+    tasks_of(changed, task.process) == tasks_of(job, task.process)
+  } by {
+    other_process_is_beside(job.tasks, ended.process, task.process)
+    other_process_is_beside(changed.tasks, ended.process, task.process)
+  }
+
+  prove every task in beside {
+    rules.process_meets(changed, task.process, criterion)
+      == rules.process_meets(job, task.process, criterion)
+  }
+
+  prove counted(changed, beside, criterion) == counted(job, beside, criterion)
+  process_keeps_its_time(job, changed, ended)
+  process_is_judged_by_the_rest(job, changed, ended)
+  time_splits_at(job, job.tasks, ended.process, criterion)
+  time_splits_at(changed, changed.tasks, ended.process, criterion)
+}
+
+proof fn ending_changes_the_grade(job: Job, ended: Task, finding: Finding, meets: [Bool]) {
+  require is_finding_of(job, finding) and finding.process.name == ended.process
+  require meets.size == job.scheme.criteria.rungs.size
+  require every at in 0..meets.size {
+    meets[at] == rules.meets(job.scheme, rest_of(job, ended), at)
+  }
+
+  spec after = times_after(rules.times(job), finding.time.units, finding.meets, meets)
+  claim ending_gives(job, ended, rules.highest_grade(job.scheme, after))
+
+  prove every changed: Job {
+    if is_ended(job, changed, ended) { rules.times(changed) == after }
+  } by {
+    prove every criterion in 0..meets.size {
+      rules.time_on(changed, criterion) == after[criterion]
+    } by {
+      ending_changes_the_time(job, changed, ended, criterion)
+    }
+  }
+}
+
+proof fn spare_task_changes_nothing(job: Job, ended: Task) {
+  require tasks_of(job, ended.process).has(ended)
+  require every level in ended.levels {
+    any other in tasks_of(job, ended.process) { other.shows(level) and other.name != ended.name }
+  }
+
+  claim ending_gives(job, ended, rules.grade(job))
+
+  (all, rest, count) =
+    (tasks_of(job, ended.process), rest_of(job, ended), job.scheme.criteria.rungs.size)
+  alike_tasks_cover(job.scheme, all, all)
+  alike_tasks_cover(job.scheme, rest, rest)
+  prove every level in ended.levels { rules.calls_for(job.scheme.qualities, rest, level) } by {
+    assessments.ranks_follow_the_names(job.scheme, rest, level)
+  }
+
+  prove every task in all { task == ended or rest.has(task) }
+  covering_meets_no_less(job.scheme, rest, all, count)
+  covering_meets_no_less(job.scheme, all, rest, count)
+  prove every changed: Job {
+    if is_ended(job, changed, ended) { rules.times(changed) == rules.times(job) }
+  } by {
+    prove every criterion in 0..count {
+      rules.time_on(changed, criterion) == rules.time_on(job, criterion)
+    } by {
+      ending_changes_the_time(job, changed, ended, criterion)
+    }
+  }
+}
