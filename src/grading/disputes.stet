@@ -1,6 +1,9 @@
 // Finds the disputed groupings that would change a job's grade, alone or together.
-import ./assessments { assess }
-import ./jobs { Dispute, Job }
+part disputes_spec, disputes_proofs
+
+import ./assessments { assess, in_hundredths }
+import ./jobs { Dispute, Job, Task }
+import ./rules
 import ./shares { Percent }
 
 // The most disputes that are tried together. It's the caller's choice, since each further dispute
@@ -12,17 +15,22 @@ pub const default_together: Together = 4
 // What upholding just these disputes would give.
 pub data Outcome { upheld: List<Text>, time_on: List<Percent>, grade: Size? }
 
+// A job after some of its disputes, which are known by their positions. Only those from `next` on
+// may be added, so that each combination is tried once.
+data Trial { upheld: List<Size>, regrouped: Job, next: Size }
+
 // Lists the outcomes whose grade isn't the job's, with the fewest disputes first. A combination is
 // left out if a part of it already gives the same grade.
 pub fn decisive(job: Job, together: Together = default_together) -> List<Outcome> {
+  claim every outcome in result { outcome.is_true_of(job) }
+
   grade = assess(job).grade
+  start = Trial { upheld: [], regrouped: job, next: 0 }
   var found = List<Outcome>()
   for count in 1..=min(together, job.disputes.size) {
-    each_outcome(job, [], job.disputes, count, outcome => {
-      if outcome.grade != grade and not found.any(smaller => smaller.accounts_for(outcome)) {
-        found.push(outcome)
-      }
-    })
+    invariant every outcome in found { outcome.is_true_of(job) }
+
+    search(job, grade, start, count, edit found)
   }
 
   found
@@ -32,34 +40,53 @@ fn Outcome.accounts_for(self, larger: Outcome) -> Bool {
   @grade == larger.grade and @upheld.all(name => larger.upheld.has(name))
 }
 
-// Visits each way to uphold `count` of the candidates in a job that's already regrouped by
-// `upheld`.
-fn each_outcome(
-  job: Job,
-  upheld: List<Dispute>,
-  candidates: [Dispute],
-  count: Int,
-  visit: fn(Outcome),
-) {
+// Tries each way to uphold `count` more disputes, and adds the outcomes that are worth showing.
+fn search(job: Job, grade: Size?, trial: Trial, count: Int, edit found: List<Outcome>) {
+  proved require grade == rules.grade(job) and trial.is_of(job)
+  proved require every outcome in found { outcome.is_true_of(job) }
+  claim every outcome in found { outcome.is_true_of(job) }
+
   if count == 0 {
-    assessment = assess(job)
-    names = upheld.map(dispute => dispute.name)
-    return visit(Outcome { upheld: names, time_on: assessment.time_on, grade: assessment.grade })
+    outcome = trial.outcome(job)
+    if outcome.grade != grade and not found.any(smaller => smaller.accounts_for(outcome)) {
+      proof trial_is_true(job, trial, outcome)
+      found.push(outcome)
+    }
+
+    return
   }
 
-  for at, dispute in candidates {
-    if upheld.any(other => contradict(dispute, other)) { continue }
-    each_outcome(
-      job.regrouped(dispute),
-      copy upheld + [dispute],
-      candidates[at + 1..],
-      count - 1,
-      visit,
-    )
+  for at in trial.next..job.disputes.size {
+    invariant every outcome in found { outcome.is_true_of(job) }
+
+    if trial.upheld.any(other => contradict(job.disputes[at], job.disputes[other])) { continue }
+    search(job, grade, trial.upholding(job, at), count - 1, edit found)
   }
+}
+
+fn Trial.upholding(self, job: Job, at: Size) -> Trial {
+  proved require @is_of(job) and @next <= at < job.disputes.size
+  proved require every other in @upheld { not disagree(job.disputes[at], job.disputes[other]) }
+  claim result.is_of(job) and result.upheld == @upheld + [at] and result.next == at + 1
+
+  regrouped = @regrouped.regrouped(job.disputes[at])
+  proof one_more_is_upheld(job, @upheld, @regrouped, at, regrouped)
+  Trial { upheld: copy @upheld + [at], regrouped, next: at + 1 }
+}
+
+fn Trial.outcome(self, job: Job) -> Outcome {
+  proved require @is_of(job)
+  claim result.upheld == names_at(job, @upheld) and result.grade == rules.grade(@regrouped)
+  claim in_hundredths(result.time_on) == rules.times(@regrouped)
+
+  assessment = assess(@regrouped)
+  names = @upheld.map(at => job.disputes[at].name)
+  Outcome { upheld: names, time_on: assessment.time_on, grade: assessment.grade }
 }
 
 // Two disputes can't both be upheld if they want one task in different processes.
 fn contradict(first: Dispute, second: Dispute) -> Bool {
+  claim result == disagree(first, second)
+
   first.moves.any((task, process) => second.moves.get(task) is some(other) and other != process)
 }

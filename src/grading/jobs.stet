@@ -170,7 +170,7 @@ fn first_repeated(names: [Text]) -> Text? {
 // is gone.
 pub fn Job.regrouped(self, dispute: Dispute) -> Job {
   // The tasks that it names change their process, and nothing else about any task changes.
-  claim result.tasks.size == @tasks.size
+  claim identical(result.scheme, @scheme) and result.tasks.size == @tasks.size
   claim every at in 0..@tasks.size {
     result.tasks[at]
       == Task { ..@tasks[at], process: dispute.moves.get(@tasks[at].name) else @tasks[at].process }
