@@ -23,12 +23,18 @@ data Trial { upheld: List<Size>, regrouped: Job, next: Size }
 // left out if a part of it already gives the same grade.
 pub fn decisive(job: Job, together: Together = default_together) -> List<Outcome> {
   claim every outcome in result { outcome.is_true_of(job) }
+  claim every names: List<Text> {
+    if 1 <= count_named(job.disputes, names) <= together { is_accounted_for(job, names, result) }
+  }
 
   grade = assess(job).grade
   start = Trial { upheld: [], regrouped: job, next: 0 }
   var found = List<Outcome>()
-  for count in 1..=min(together, job.disputes.size) {
+  for count in 1..min(together, job.disputes.size) + 1 {
     invariant every outcome in found { outcome.is_true_of(job) }
+    invariant every names: List<Text> {
+      if 1 <= count_named(job.disputes, names) < count { is_accounted_for(job, names, found) }
+    }
 
     search(job, grade, start, count, edit found)
   }
@@ -45,21 +51,45 @@ fn search(job: Job, grade: Size?, trial: Trial, count: Int, edit found: List<Out
   proved require grade == rules.grade(job) and trial.is_of(job)
   proved require every outcome in found { outcome.is_true_of(job) }
   claim every outcome in found { outcome.is_true_of(job) }
+  claim every names: List<Text> {
+    if is_accounted_for(job, names, old found)
+        or leads_to(job, trial.upheld, trial.next, names, count) {
+      is_accounted_for(job, names, found)
+    }
+  }
 
   if count == 0 {
     outcome = trial.outcome(job)
+    spec tried = outcome
     if outcome.grade != grade and not found.any(smaller => smaller.accounts_for(outcome)) {
       proof trial_is_true(job, trial, outcome)
+      spec before = found
       found.push(outcome)
+      proof more_outcomes_account_for_more(job, before, found)
     }
 
+    proof trial_is_accounted_for(job, trial, tried, found)
     return
   }
 
   for at in trial.next..job.disputes.size {
     invariant every outcome in found { outcome.is_true_of(job) }
+    invariant every names: List<Text> {
+      if is_accounted_for(job, names, old found) { is_accounted_for(job, names, found) }
+    }
 
-    if trial.upheld.any(other => contradict(job.disputes[at], job.disputes[other])) { continue }
+    invariant every names: List<Text> {
+      if leads_to(job, trial.upheld, trial.next, names, count) {
+        is_accounted_for(job, names, found) or leads_to(job, trial.upheld, at, names, count)
+      }
+    }
+
+    proof next_is_upheld_or_not(job, trial.upheld, at, count)
+    if trial.upheld.any(other => contradict(job.disputes[at], job.disputes[other])) {
+      proof contradiction_needs_no_outcome(job, trial.upheld, at, count - 1, found)
+      continue
+    }
+
     search(job, grade, trial.upholding(job, at), count - 1, edit found)
   }
 }

@@ -79,3 +79,90 @@ proof fn trial_is_true(job: Job, trial: Trial, outcome: Outcome) {
     regrouping_is_unique(job, outcome.upheld, changed, trial.regrouped)
   }
 }
+
+// Whether `names` are the disputes that are upheld so far, and `count` more from `next` on.
+spec fn leads_to(job: Job, upheld: [Size], next: Int, names: [Text], count: Int) -> Bool {
+  0 <= next <= job.disputes.size
+    and (every at in 0..next { names.has(job.disputes[at].name) == upheld.has(at) })
+    and count_named(job.disputes[next..], names) == count
+}
+
+proof fn next_is_upheld_or_not(job: Job, upheld: [Size], at: Size, count: Int) {
+  require at < job.disputes.size and every other in upheld { other < at }
+
+  claim every names: List<Text> {
+    if leads_to(job, upheld, at, names, count) {
+      leads_to(job, upheld + [at], at + 1, names, count - 1)
+        or leads_to(job, upheld, at + 1, names, count)
+    }
+  } by {
+    prove job.disputes[at..] == [job.disputes[at]] + job.disputes[at + 1..]
+    cases names.has(job.disputes[at].name)
+  }
+}
+
+proof fn more_outcomes_account_for_more(job: Job, fewer: [Outcome], more: [Outcome]) {
+  require fewer.is_prefix_of(more)
+
+  claim every names: List<Text> {
+    if is_accounted_for(job, names, fewer) { is_accounted_for(job, names, more) }
+  }
+}
+
+proof fn contradiction_needs_no_outcome(
+  job: Job,
+  upheld: [Size],
+  at: Size,
+  count: Int,
+  shown: [Outcome],
+) {
+  require at < job.disputes.size and every other in upheld { other < at }
+  require any other in upheld { disagree(job.disputes[at], job.disputes[other]) }
+
+  claim every names: List<Text> {
+    if leads_to(job, upheld + [at], at + 1, names, count) { is_accounted_for(job, names, shown) }
+  } by {
+    if upheld.first_where(other => disagree(job.disputes[at], job.disputes[other])) is some(other) {
+      prove names.has(job.disputes[at].name) and names.has(job.disputes[other].name)
+      prove every changed: Job { not is_regrouped(job, changed, names) } by {
+        upheld_disputes_agree(job, changed, names, at, other)
+      }
+    }
+  }
+}
+
+proof fn upheld_disputes_agree(job: Job, changed: Job, names: [Text], first: Size, second: Size) {
+  require first < job.disputes.size and second < job.disputes.size
+  require names.has(job.disputes[first].name) and names.has(job.disputes[second].name)
+  require is_regrouped(job, changed, names)
+
+  claim not disagree(job.disputes[first], job.disputes[second])
+}
+
+proof fn trial_is_accounted_for(job: Job, trial: Trial, outcome: Outcome, shown: [Outcome]) {
+  require trial.is_of(job) and outcome.upheld == names_at(job, trial.upheld)
+  require outcome.grade == rules.grade(trial.regrouped)
+  require outcome.grade == rules.grade(job)
+    or any smaller in shown { smaller.accounts_for(outcome) }
+
+  claim every names: List<Text> {
+    if leads_to(job, trial.upheld, trial.next, names, 0) { is_accounted_for(job, names, shown) }
+  } by {
+    names_are_positions(job, trial.upheld)
+    prove every at in trial.next..job.disputes.size {
+      not names.has(job.disputes[trial.next..][at - trial.next].name)
+    }
+
+    prove every dispute in job.disputes {
+      names.has(dispute.name) == outcome.upheld.has(dispute.name)
+    }
+
+    prove every name in outcome.upheld { names.has(name) }
+    prove is_regrouped(job, trial.regrouped, names)
+    prove every changed: Job {
+      if is_regrouped(job, changed, names) { rules.grade(changed) == outcome.grade }
+    } by {
+      regrouping_is_unique(job, names, changed, trial.regrouped)
+    }
+  }
+}

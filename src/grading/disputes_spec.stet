@@ -1,4 +1,4 @@
-// What it means for an outcome to be shown truly. Only claims use this.
+// What it means for an outcome to be shown truly, and for none to be missing. Only claims use this.
 part of disputes
 
 // Whether `changed` is the job with just the disputes that have these names upheld, each in full.
@@ -36,4 +36,22 @@ pub spec fn Outcome.is_true_of(self, job: Job) -> Bool {
         rules.grade(changed) == @grade and rules.times(changed) == in_hundredths(@time_on)
       }
     }
+}
+
+pub spec fn count_named(disputes: [Dispute], names: [Text]) -> Int {
+  disputes.count(dispute => names.has(dispute.name))
+}
+
+// If upholding these disputes would change the grade, then they or a part of them are shown with
+// that grade.
+pub spec fn is_accounted_for(job: Job, upheld: [Text], shown: [Outcome]) -> Bool {
+  opaque
+
+  every changed: Job {
+    if is_regrouped(job, changed, upheld) and rules.grade(changed) != rules.grade(job) {
+      any outcome in shown {
+        outcome.grade == rules.grade(changed) and every name in outcome.upheld { upheld.has(name) }
+      }
+    }
+  }
 }

@@ -46,6 +46,11 @@ pub type Job {
 }
   claim @tasks.sum(task => task.time) == 100
   claim @tasks.all_distinct(task => task.name) and @disputes.all_distinct(dispute => dispute.name)
+  claim every dispute in @disputes {
+    every name, _ in dispute.moves {
+      any task in @tasks { task.name == name }
+    }
+  }
   claim every task in @tasks {
     every level in task.levels { level.is_in(@scheme.qualities) }
   }
