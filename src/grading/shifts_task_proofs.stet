@@ -74,6 +74,20 @@ proof fn alike_tasks_cover(scheme: Scheme, first: [Task], second: [Task]) {
   }
 }
 
+proof fn alike_tasks_meet_the_same(scheme: Scheme, first: [Task], second: [Task]) {
+  require assessments.are_rated_by(scheme, first) and assessments.are_rated_by(scheme, second)
+  require untimed(first) == untimed(second)
+
+  claim every criterion in 0..scheme.criteria.rungs.size {
+    rules.meets(scheme, first, criterion) == rules.meets(scheme, second, criterion)
+  }
+
+  alike_tasks_cover(scheme, first, second)
+  alike_tasks_cover(scheme, second, first)
+  covering_meets_no_less(scheme, first, second, scheme.criteria.rungs.size)
+  covering_meets_no_less(scheme, second, first, scheme.criteria.rungs.size)
+}
+
 proof fn process_is_judged_by_the_rest(job: Job, changed: Job, ended: Task) {
   require is_ended(job, changed, ended)
 
@@ -82,11 +96,7 @@ proof fn process_is_judged_by_the_rest(job: Job, changed: Job, ended: Task) {
       == rules.meets(job.scheme, rest_of(job, ended), criterion)
   }
 
-  (kept, rest) = (tasks_of(changed, ended.process), rest_of(job, ended))
-  alike_tasks_cover(job.scheme, kept, rest)
-  alike_tasks_cover(job.scheme, rest, kept)
-  covering_meets_no_less(job.scheme, kept, rest, job.scheme.criteria.rungs.size)
-  covering_meets_no_less(job.scheme, rest, kept, job.scheme.criteria.rungs.size)
+  alike_tasks_meet_the_same(job.scheme, tasks_of(changed, ended.process), rest_of(job, ended))
 }
 
 proof fn other_process_is_beside(tasks: [Task], process: Text, other: Text) {
@@ -190,4 +200,16 @@ proof fn spare_task_changes_nothing(job: Job, ended: Task) {
       ending_changes_the_time(job, changed, ended, criterion)
     }
   }
+}
+
+// `is_shifted` supposes that each process meets what it did. That's so whenever just times change.
+pub proof fn time_never_changes_criteria(job: Job, changed: Job, process: Text) {
+  require identical(changed.scheme, job.scheme)
+  require untimed(tasks_of(changed, process)) == untimed(tasks_of(job, process))
+
+  claim every criterion in 0..job.scheme.criteria.rungs.size {
+    rules.process_meets(changed, process, criterion) == rules.process_meets(job, process, criterion)
+  }
+
+  alike_tasks_meet_the_same(job.scheme, tasks_of(changed, process), tasks_of(job, process))
 }
