@@ -19,6 +19,20 @@ Options is cli.Cli { grades as "GRADES", job as "JOB" }
 type Refused { message: Text }
 
 fn run(options: Options) {
+  // What's printed is the report on the job that the two files describe, and nothing else.
+  claim never uses files except [files.read]
+  claim if succeeds {
+    any io.read(grades_path, _) returned grades_file {
+      any io.read(job_path, _) returned job_file {
+        grades_path == options.grades.path()
+          and job_path == options.job.path()
+          and Scheme.from_json(grades_file) returns read_scheme
+          and Job.from_json(read_scheme, job_file) returns read_job
+          and io.printed() == reports.explain(read_job, options.together)
+      }
+    }
+  }
+
   definitions = io.read(options.grades.path())
   description = io.read(options.job.path())
   scheme = Scheme.from_json(definitions) catch e {
