@@ -71,9 +71,7 @@ pub fn assess(job: Job) -> Assessment {
 internal fn grade_for(scheme: Scheme, time_on: [Percent]) -> Size? {
   claim result == rules.highest_grade(scheme, in_hundredths(time_on))
 
-  reached = reached_grades(scheme, time_on)
-  proof highest_follows_the_rules(scheme, in_hundredths(time_on), reached)
-  highest(reached)
+  highest(reached_grades(scheme, time_on))
 }
 
 // A process is judged as a whole, so a quality that any of its tasks shows is the process's.
@@ -112,10 +110,7 @@ fn reached_grades(scheme: Scheme, time_on: [Percent]) -> List<Bool> {
     result[at] == rules.reaches(scheme, in_hundredths(time_on), at)
   }
 
-  reached =
-    scheme.grades.climb(required => time_on[required.criterion] >= required.threshold.least_share())
-  proof grades_follow_the_rules(scheme, time_on, reached)
-  reached
+  scheme.grades.climb(required => time_on[required.criterion] >= required.threshold.least_share())
 }
 
 fn highest(reached: [Bool]) -> Size? { reached.find_last_where(is_reached => is_reached) }

@@ -7,6 +7,7 @@ internal proof fn ranks_follow_the_names(scheme: Scheme, tasks: [Task], needed: 
   claim (any task in tasks { task.shows(needed) })
     == rules.calls_for(scheme.qualities, tasks, needed)
 
+  // No name is listed twice for a quality, so a level's rank is where its name is found.
   prove every task in tasks {
     every had in task.levels {
       rules.includes(scheme.qualities, had, needed)
@@ -31,30 +32,6 @@ proof fn criteria_follow_the_rules(scheme: Scheme, tasks: [Task], meets: [Bool])
 
   if meets.size > 0 {
     criteria_follow_the_rules(scheme, tasks, meets[..meets.size - 1])
-    prove every needed in criteria[meets.size - 1].demands {
-      (any task in tasks { task.shows(needed) }) == rules.calls_for(scheme.qualities, tasks, needed)
-    } by {
-      ranks_follow_the_names(scheme, tasks, needed)
-    }
-  }
-}
-
-proof fn grades_follow_the_rules(scheme: Scheme, time_on: [Percent], reached: [Bool]) {
-  spec grades = scheme.grades.rungs
-
-  require reached.size <= grades.size
-  require every at in 0..reached.size {
-    reached[at]
-      == ((every base in grades[at].builds_on { reached[base] })
-        and every required in grades[at].demands { has_time(time_on, required) })
-  }
-
-  claim every at in 0..reached.size {
-    reached[at] == rules.reaches(scheme, in_hundredths(time_on), at)
-  }
-
-  if reached.size > 0 {
-    grades_follow_the_rules(scheme, time_on, reached[..reached.size - 1])
   }
 }
 
@@ -102,12 +79,6 @@ proof fn some_findings_add_up(job: Job, findings: [Finding], criterion: Int) {
       is_among(findings, task) == (is_among(rest, task) or task.process == last.process.name)
     }
 
-    prove every task in job.tasks {
-      not (is_among(rest, task) and task.process == last.process.name)
-    }
-
-    prove last.time.units
-      == job.tasks.sum(task => if task.process == last.process.name { task.time.units } else { 0 })
     prove (if last.meets[criterion] { last.time.units } else { 0 })
       == job.tasks.sum(
         task => if task.process == last.process.name

@@ -31,7 +31,6 @@ pub fn decisive(job: Job, together: Together = default_together) -> List<Outcome
   start = Trial { upheld: [], regrouped: job, next: 0 }
   var found = List<Outcome>()
   for count in 1..min(together, job.disputes.size) + 1 {
-    invariant every outcome in found { outcome.is_true_of(job) }
     invariant every names: List<Text> {
       if 1 <= count_named(job.disputes, names) < count { is_accounted_for(job, names, found) }
     }
@@ -63,9 +62,7 @@ fn search(job: Job, grade: Size?, trial: Trial, count: Int, edit found: List<Out
     spec tried = outcome
     if outcome.grade != grade and not found.any(smaller => smaller.accounts_for(outcome)) {
       proof trial_is_true(job, trial, outcome)
-      spec before = found
       found.push(outcome)
-      proof more_outcomes_account_for_more(job, before, found)
     }
 
     proof trial_is_accounted_for(job, trial, tried, found)
@@ -73,11 +70,6 @@ fn search(job: Job, grade: Size?, trial: Trial, count: Int, edit found: List<Out
   }
 
   for at in trial.next..job.disputes.size {
-    invariant every outcome in found { outcome.is_true_of(job) }
-    invariant every names: List<Text> {
-      if is_accounted_for(job, names, old found) { is_accounted_for(job, names, found) }
-    }
-
     invariant every names: List<Text> {
       if leads_to(job, trial.upheld, trial.next, names, count) {
         is_accounted_for(job, names, found) or leads_to(job, trial.upheld, at, names, count)

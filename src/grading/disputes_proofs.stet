@@ -21,10 +21,6 @@ proof fn names_are_positions(job: Job, positions: [Size]) {
   claim every at in 0..job.disputes.size {
     names_at(job, positions).has(job.disputes[at].name) == positions.has(at)
   }
-
-  prove every i in 0..positions.size {
-    names_at(job, positions)[i] == job.disputes[positions[i]].name
-  }
 }
 
 proof fn one_more_is_upheld(job: Job, upheld: [Size], before: Job, at: Size, after: Job) {
@@ -41,13 +37,9 @@ proof fn one_more_is_upheld(job: Job, upheld: [Size], before: Job, at: Size, aft
 
   claim is_regrouped(job, after, names_at(job, upheld + [at]))
 
-  names_are_positions(job, upheld)
   names_are_positions(job, upheld + [at])
   prove every i in 0..job.tasks.size {
     is_moved(job, names_at(job, upheld + [at]), job.tasks[i], after.tasks[i])
-  } by {
-    prove is_moved(job, names_at(job, upheld), job.tasks[i], before.tasks[i])
-    cases job.disputes[at].moves.has(job.tasks[i].name)
   }
 }
 
@@ -57,10 +49,6 @@ proof fn regrouping_is_unique(job: Job, upheld: [Text], first: Job, second: Job)
   claim rules.times(first) == rules.times(second) and rules.grade(first) == rules.grade(second)
 
   prove every at in 0..job.tasks.size { first.tasks[at] == second.tasks[at] }
-  prove first.tasks == second.tasks
-  prove every at in 0..job.scheme.criteria.rungs.size {
-    rules.time_on(first, at) == rules.time_on(second, at)
-  }
 }
 
 proof fn trial_is_true(job: Job, trial: Trial, outcome: Outcome) {
@@ -95,17 +83,6 @@ proof fn next_is_upheld_or_not(job: Job, upheld: [Size], at: Size, count: Int) {
       leads_to(job, upheld + [at], at + 1, names, count - 1)
         or leads_to(job, upheld, at + 1, names, count)
     }
-  } by {
-    prove job.disputes[at..] == [job.disputes[at]] + job.disputes[at + 1..]
-    cases names.has(job.disputes[at].name)
-  }
-}
-
-proof fn more_outcomes_account_for_more(job: Job, fewer: [Outcome], more: [Outcome]) {
-  require fewer.is_prefix_of(more)
-
-  claim every names: List<Text> {
-    if is_accounted_for(job, names, fewer) { is_accounted_for(job, names, more) }
   }
 }
 
@@ -123,7 +100,6 @@ proof fn contradiction_needs_no_outcome(
     if leads_to(job, upheld + [at], at + 1, names, count) { is_accounted_for(job, names, shown) }
   } by {
     if upheld.first_where(other => disagree(job.disputes[at], job.disputes[other])) is some(other) {
-      prove names.has(job.disputes[at].name) and names.has(job.disputes[other].name)
       prove every changed: Job { not is_regrouped(job, changed, names) } by {
         upheld_disputes_agree(job, changed, names, at, other)
       }
@@ -149,13 +125,6 @@ proof fn trial_is_accounted_for(job: Job, trial: Trial, outcome: Outcome, shown:
     if leads_to(job, trial.upheld, trial.next, names, 0) { is_accounted_for(job, names, shown) }
   } by {
     names_are_positions(job, trial.upheld)
-    prove every at in trial.next..job.disputes.size {
-      not names.has(job.disputes[trial.next..][at - trial.next].name)
-    }
-
-    prove every dispute in job.disputes {
-      names.has(dispute.name) == outcome.upheld.has(dispute.name)
-    }
 
     prove every name in outcome.upheld { names.has(name) }
     prove is_regrouped(job, trial.regrouped, names)

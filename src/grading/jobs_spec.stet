@@ -99,9 +99,4 @@ proof fn are_new_if_keys_are_distinct(
   require every name in results_once { results.has(name) }
 
   claim are_new(proposed, results) == are_distinct(results_once + proposed_once)
-
-  both = results_once + proposed_once
-  prove every at in 0..results_once.size { both[at] == results_once[at] }
-  prove every at in 0..proposed_once.size { both[results_once.size + at] == proposed_once[at] }
-  prove are_new(proposed_once, results_once) == are_distinct(both)
 }

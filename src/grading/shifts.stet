@@ -163,13 +163,6 @@ fn find_tipping_points(
       point.time.units < moved and is_tipping_point(point, scheme, hundredths, from, to)
     }
 
-    invariant before
-      == if points.last() is some(last) {
-        last.grade
-      } else {
-        rule_after(scheme, hundredths, from, to, 0)
-      }
-
     invariant every earlier in 0..moved {
       grade_shown(points, rule_after(scheme, hundredths, from, to, 0), earlier)
         == rule_after(scheme, hundredths, from, to, earlier)

@@ -106,14 +106,9 @@ proof fn pool_is_of_the_job(job: Job, findings: [Finding], pool: Pool) {
 
   alike = findings.filter(finding => finding.meets == pool.meets)
   pooled_time_adds_up(job, alike)
-  prove all_meet(job, pool.names, pool.meets)
   prove every finding in alike {
     any task in job.tasks { task.process == finding.process.name }
-  } by {
-    prove job.tasks.has(finding.process.tasks[0])
   }
-
-  prove are_processes(job, pool.names)
 }
 
 proof fn pooled_time_adds_up(job: Job, findings: [Finding]) {
@@ -129,8 +124,6 @@ proof fn pooled_time_adds_up(job: Job, findings: [Finding]) {
       (findings.map(finding => finding.process.name), rest.map(finding => finding.process.name))
     pooled_time_adds_up(job, rest)
     prove names == others + [last.process.name] and not others.has(last.process.name)
-    prove last.time.units
-      == job.tasks.sum(task => if task.process == last.process.name { task.time.units } else { 0 })
   }
 }
 
@@ -148,8 +141,6 @@ proof fn time_splits(job: Job, changed: Job, from: Pool, to: Pool, criterion: In
     == (if from.meets[criterion] { time_in(changed.tasks, from.names) } else { 0 })
       + (if to.meets[criterion] { time_in(changed.tasks, to.names) } else { 0 })
       + counted(job, tasks_outside(changed.tasks, from.names, to.names), criterion)
-
-  prove rules.time_on(changed, criterion) == counted(job, changed.tasks, criterion)
 
   tasks_split(job, changed.tasks, from, to, criterion)
 }
@@ -176,7 +167,6 @@ proof fn tasks_split(job: Job, tasks: [Task], from: Pool, to: Pool, criterion: I
   if tasks.size > 0 {
     (rest, last) = (tasks[..tasks.size - 1], tasks[tasks.size - 1])
     tasks_split(job, rest, from, to, criterion)
-    prove tasks == rest + [last]
   }
 }
 
@@ -194,14 +184,10 @@ proof fn shift_changes_the_times(job: Job, changed: Job, from: Pool, to: Pool, m
     time_splits(job, job, from, to, criterion)
     time_splits(job, changed, from, to, criterion)
   }
-
-  prove rules.times(changed) == after
 }
 
 proof fn no_time_changes_nothing(job: Job, from: Pool, to: Pool) {
   claim rule_after(job.scheme, rules.times(job), from, to, 0) == rules.grade(job)
-
-  prove times_after(rules.times(job), 0, from.meets, to.meets) == rules.times(job)
 }
 
 proof fn tipping_points_are_true(job: Job, from: Pool, to: Pool, shift: Shift) {
@@ -212,7 +198,6 @@ proof fn tipping_points_are_true(job: Job, from: Pool, to: Pool, shift: Shift) {
   claim shift.is_true_of(job)
 
   no_time_changes_nothing(job, from, to)
-  prove are_apart(from.names, to.names)
   prove every changed: Job {
     every moved in 0..=time_in(job.tasks, shift.from) {
       if is_shifted(job, changed, shift.from, shift.to, moved) {

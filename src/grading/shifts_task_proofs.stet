@@ -20,7 +20,6 @@ proof fn total_splits(tasks: [Task], process: Text) {
   if tasks.size > 0 {
     (rest, last) = (tasks[..tasks.size - 1], tasks[tasks.size - 1])
     total_splits(rest, process)
-    prove tasks == rest + [last]
   }
 }
 
@@ -29,7 +28,6 @@ proof fn only_task_cannot_end(job: Job, ended: Task) {
 
   claim ending_gives(job, ended, rules.grade(job))
 
-  prove rest_of(job, ended).size == 0
   prove every changed: Job { not is_ended(job, changed, ended) } by {
     process_keeps_its_time(job, changed, ended)
   }
@@ -50,28 +48,13 @@ proof fn covering_meets_no_less(scheme: Scheme, first: [Task], second: [Task], e
     if rules.meets(scheme, second, criterion) { rules.meets(scheme, first, criterion) }
   }
 
-  if end > 0 {
-    covering_meets_no_less(scheme, first, second, end - 1)
-    prove every needed in scheme.criteria.rungs[end - 1].demands {
-      if rules.calls_for(scheme.qualities, second, needed) {
-        rules.calls_for(scheme.qualities, first, needed)
-      }
-    }
-  }
+  if end > 0 { covering_meets_no_less(scheme, first, second, end - 1) }
 }
 
 proof fn alike_tasks_cover(scheme: Scheme, first: [Task], second: [Task]) {
   require assessments.are_rated_by(scheme, second) and untimed(first) == untimed(second)
 
   claim covers(scheme, first, second)
-
-  prove every at in 0..second.size {
-    untimed(first)[at] == untimed(second)[at] and first[at].levels == second[at].levels
-  }
-
-  prove every task in second {
-    every had in task.levels { rules.includes(scheme.qualities, had, had) }
-  }
 }
 
 proof fn alike_tasks_meet_the_same(scheme: Scheme, first: [Task], second: [Task]) {
@@ -82,8 +65,6 @@ proof fn alike_tasks_meet_the_same(scheme: Scheme, first: [Task], second: [Task]
     rules.meets(scheme, first, criterion) == rules.meets(scheme, second, criterion)
   }
 
-  alike_tasks_cover(scheme, first, second)
-  alike_tasks_cover(scheme, second, first)
   covering_meets_no_less(scheme, first, second, scheme.criteria.rungs.size)
   covering_meets_no_less(scheme, second, first, scheme.criteria.rungs.size)
 }
@@ -118,7 +99,6 @@ proof fn time_splits_at(job: Job, tasks: [Task], process: Text, criterion: Int) 
   if tasks.size > 0 {
     (rest, last) = (tasks[..tasks.size - 1], tasks[tasks.size - 1])
     time_splits_at(job, rest, process, criterion)
-    prove tasks == rest + [last]
   }
 }
 
@@ -183,12 +163,10 @@ proof fn spare_task_changes_nothing(job: Job, ended: Task) {
   (all, rest, count) =
     (tasks_of(job, ended.process), rest_of(job, ended), job.scheme.criteria.rungs.size)
   alike_tasks_cover(job.scheme, all, all)
-  alike_tasks_cover(job.scheme, rest, rest)
   prove every level in ended.levels { rules.calls_for(job.scheme.qualities, rest, level) } by {
     assessments.ranks_follow_the_names(job.scheme, rest, level)
   }
 
-  prove every task in all { task == ended or rest.has(task) }
   covering_meets_no_less(job.scheme, rest, all, count)
   covering_meets_no_less(job.scheme, all, rest, count)
   prove every changed: Job {
