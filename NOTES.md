@@ -16,12 +16,14 @@ SPEC.md is a short brief. Where it's silent, the program follows the usual readi
 4. A position gets the highest grade that it qualifies for, and rounding never decides.
 5. The jobholder's name and salary never affect the result.
 6. A shift of time or a regrouping that's shown really gives the grade that's shown.
+7. A job is graded by just what the officer wrote, and valid input is never refused.
+8. A lower level of a quality never passes for a higher one.
 
 ## Other rules
 - Tasks, results and disputes each need names that differ by more than case or surrounding space. A reference to one has to match exactly.
 - Every process has a task, and every task has some time.
 - Every criterion needs a quality or builds on another. Only the lowest grade may require nothing.
-- A field that isn't known is refused, except inside `jobholder`.
+- A field that's unknown or repeated is refused, except inside `jobholder`, which may be any JSON value. A file that isn't JSON in UTF-8 is refused wherever the fault is, even in `jobholder`.
 - Disputes that want one task in different processes are never combined. Those that propose the same new result share one process.
 - A combination of disputes isn't listed if a part of it already gives the same grade.
 - The report never names the jobholder, and shows a control character in a name as U+FFFD.

@@ -41,16 +41,33 @@ pub fn grade_of(definitions: Str, description: Str) -> Text {
 `reports.explain(job)` gives the report. `shifts.between_processes`, `shifts.within_processes` and `disputes.decisive` give its last two parts as data.
 
 ## What's proved
-These hold for every call that returns.
+These hold for every call that returns. src/grading/rules.stet says what a job's grade is, without using the code that works it out, and the files that end in _spec.stet define the claims' other terms.
+
+**The input,** from the records that `Scheme.new` and `Job.new` are given:
+- A scheme has just the levels, needs, prerequisites and thresholds that were written. A grade with no `builds_on` builds on the one before it.
+- A job has just the tasks that were written, each with its time, qualities and process, and just the disputes.
+- Definitions and descriptions are accepted if they're valid, and refused if they aren't. Whether two names are alike is left to Stet's `unicode.name_key`.
 - The shares of a job that's accepted total exactly 100%, after any regrouping too. A regrouping changes nothing of a task but its process.
-- Each process counts once toward a criterion, with all of its time or none, and only if it meets the criteria that this one builds on.
+
+**The grade:**
+- A task shows a level just when it's rated at that level, or at one that's listed after it.
+- Each process counts once toward a criterion, with all of its time or none. It counts just when its tasks show each need, and it meets the criteria that this one builds on.
 - The highest grade whose requirements and prerequisites are met is awarded, by exact fractions. The job has the time that each grade beneath it in the chain of prerequisites requires.
-- Two descriptions that differ only in the jobholder are both refused, or give the same job, from which every result is worked out.
+
+**What would change it,** as the library returns it:
+- A shift between processes gives the grade that's shown, which a hundredth less doesn't, and which holds up to the next amount that's shown. If two processes aren't in any shift together, no time that goes from one to the other changes the grade. Both are about any changed job in which the remaining processes meet the criteria that they did. They always do if only times change, but may not if a task ends.
+- A task is listed just when the grade would change if its time went to the rest of its process, and it's listed with that grade.
+- Disputes that are shown together can all be upheld at once, and that gives the grade and the times that are shown. Any combination of up to `--together` that changes the grade is shown with that grade, or else a part of it is.
+
+**The jobholder:**
+- Two descriptions that differ only in the jobholder are both refused, or give the same job. So do two files, if each is a JSON object that repeats none of its own fields, and their other fields are written alike.
+- When the command succeeds, it has printed the report on that job and nothing else. The report is worked out from the job alone.
 
 ## What's only tested
-- Reading the JSON into a scheme and a job, looking up names, and refusing mistakes.
-- Whether a task's level reaches the level that's needed.
-- Shifts. The search between processes is proved to list just the amounts at which the computed grade changes, but pooling the processes and computing the time after a shift are only tested.
-- The search for decisive tasks and disputes, and the report's text.
+- Reading the JSON into those records, with its defaults, and refusing unknown fields.
+- Which mistake a refusal names and how it's worded, and the command's options and exit codes.
+- The report's text: that it shows the results above truly, its margins, and the tasks that it names as evidence.
+- The order of the lists, and that a combination of disputes is left out if a part of it gives the same grade.
+- That nothing panics.
 
-Grades, shifts and disputes are compared with a separate, plain model on generated schemes and jobs. A script grades jobs of 10,000 tasks, the most there can be.
+The whole report is compared, line for line, with that of a separate, plain model, on generated schemes and jobs that go in as JSON. They have up to five criteria, six grades and six disputes. A script grades jobs of 10,000 tasks, the most there can be.
