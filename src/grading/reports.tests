@@ -1,3 +1,4 @@
+import json
 import ./samples { grades_json, job_json, job_of, read_job }
 
 test "it says why a quality didn't count" {
@@ -36,5 +37,21 @@ test "it tells what disputes do together from what they do alone" {
       "A" alone leaves the grade as it is
       "B" alone leaves the grade as it is
 
+    """)
+}
+
+// The least shift from "Applications decided" to "Files archived" is shown as 9.17%.
+test "it shows that a task's time changes the grade when it goes to another process" {
+  var job = json.decode<jobs.Description>(job_json)
+  job.disputes.clear()
+  hardship_cases = job.processes[0].tasks.remove(2)
+  job.processes[3].tasks[0].percent += hardship_cases.percent
+  expect hardship_cases.percent == 3
+  expect explain(Job.new(Scheme.from_json(grades_json), job))
+    .starts_with("Housing benefit officer: E6\n")
+
+  expect explain(read_job()).contains("""
+    from a task of another process to "Files archived"
+        all of "Decide hardship cases" gives E6
     """)
 }
