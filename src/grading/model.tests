@@ -75,14 +75,19 @@ pub fn World.after_shift(take self, from: [Text], to: Str, time: Int) -> World {
   self
 }
 
+// The job without this task, if the process has another task to take up its time.
+pub fn World.after_ending(take self, at: Int, process: Int) -> World? {
+  ended = @tasks.remove(at)
+  edit heir = @tasks.first_where(task => task.process == process) else return none
+  heir.time += ended.time
+  self
+}
+
 // The grade without each task that it depends on.
 pub fn World.decisive_tasks(self) -> Map<Int, Size?> {
   var found = Map<Int, Size?>()
   for at in 0..@tasks.size {
-    var without = copy self
-    ended = without.tasks.remove(at)
-    edit heir = without.tasks.first_where(task => task.process == ended.process) else continue
-    heir.time += ended.time
+    without = @after_ending(at, @tasks[at].process) else continue
     if without.grade() != @grade() { found[at] = without.grade() }
   }
 

@@ -177,3 +177,45 @@ test "the report is the model's, line for line" (seed: u64, together: Together) 
   world = draw(seed)
   expect reports.explain(job_of(world), together) == expected_report(world, together)
 }
+
+// The grade that an officer who reads the report would expect, if all of this task's time went to
+// the process. A line about the task itself comes after those about its process, and overrides
+// them.
+fn promised_grade(report: Str, world: World, at: Int, heir: Int) -> Text {
+  task = world.tasks[at]
+  (name, from, to) = ("\"T{at}\"", "\"P{task.process}\"", "\"P{heir}\"")
+  lines = report.lines()
+  start = lines.find("Shifts of time that would change the grade") else panic("no shifts section")
+  var promised = grade_name(world.grade()), givers = "", takers = ""
+  for line in lines[start + 1..] {
+    if line.is_empty() { break }
+    if line.strip_prefix("  from ") is some(heading) and heading.cut_text(" to ") is (a, some(b)) {
+      (givers, takers) = (a, b)
+    } else if takers.contains(to) and line.trim().cut_text(" gives ") is (amount, some(grade)) {
+      applies = if amount.strip_suffix("%") is some(number) {
+        givers.contains(from)
+          and number.replace(".", "").to_int() is some(least)
+          and least <= task.time
+      } else if amount == "all of its time" {
+        givers.contains(name)
+      } else {
+        amount == "all of {name}" and heir != task.process
+      }
+
+      if applies { promised = grade }
+    }
+  }
+
+  promised
+}
+
+test "wherever a task's time goes, the report foretells the grade" (seed: u64) {
+  world = draw(seed)
+  report = reports.explain(job_of(world), 1)
+  for at in 0..world.tasks.size {
+    for heir in world.processes() {
+      changed = world.after_ending(at, heir) else continue
+      expect promised_grade(report, world, at, heir) == grade_name(changed.grade())
+    }
+  }
+}
