@@ -21,6 +21,7 @@ The **job description** ([example](examples/job.json)) has a `title` and:
 - Each requirement is shown with the time that it lacks or has to spare.
 - Each shift between two processes is shown with the least time, as a percentage of the whole, that gives another grade. Processes that meet the same criteria are pooled, and keep their qualities. Several different shifts at once aren't tried.
 - A task is shown if the grade would fall when its time went to the rest of its process.
+- A task that ends may take a quality with it. So it's also shown if handing all of its time to another process gives another grade than the shift between the two processes does. That grade may be the present one.
 - Disputes are tried alone, and up to four together. The report says if that left combinations out. `--together N` changes the number, and with dozens of disputes a high one is slow.
 
 ## The library
@@ -38,7 +39,7 @@ pub fn grade_of(definitions: Str, description: Str) -> Text {
 }
 ```
 
-`reports.explain(job)` gives the report. `shifts.between_processes`, `shifts.within_processes` and `disputes.decisive` give its last two parts as data.
+`reports.explain(job)` gives the report. `shifts.between_processes`, `shifts.within_processes`, `shifts.out_of_processes` and `disputes.decisive` give its last two parts as data.
 
 ## What's proved
 These hold for every call that returns. src/grading/rules.stet says what a job's grade is, without using the code that works it out, and the files that end in _spec.stet define the claims' other terms.

@@ -81,6 +81,13 @@ Shifts of time that would change the grade
     all of its time gives E6
   from the task "Advise applicants" to the rest of "Citizens advised"
     all of its time gives E5
+  from a task of another process to "Objections answered"
+    all of "Decide hardship cases" gives E6
+  from a task of another process to "Citizens advised"
+    all of "Decide hardship cases" gives E6
+  from a task of another process to "Files archived"
+    all of "Decide hardship cases" gives E6
+    all of "Advise applicants" gives E5
 
 Disputed groupings
   "Hardship cases are separate" alone gives E6

@@ -89,7 +89,27 @@ fn shift_lines(world: World) -> List<Text> {
     lines.push("  all of its time gives {grade_name(grade)}")
   }
 
+  for to in pools {
+    endings = ending_lines(world, to)
+    if endings.is_empty() { continue }
+    lines.push("from a task of another process to {names("P", to, "or")}")
+    lines.extend(endings)
+  }
+
   if lines.is_empty() { ["no single shift would"] } else { lines }
+}
+
+fn ending_lines(world: World, to: [Int]) -> List<Text> {
+  var lines = List<Text>()
+  for at, task in world.tasks {
+    heir = to.first_where(process => process != task.process) else continue
+    grade = (world.after_ending(at, heir) else panic("a process has tasks")).grade()
+    if grade != world.after_shift(["P{task.process}"], "P{heir}", task.time).grade() {
+      lines.push("  all of \"T{at}\" gives {grade_name(grade)}")
+    }
+  }
+
+  lines
 }
 
 // The library tries every hundredth. This tries just those at which some requirement could be

@@ -111,6 +111,13 @@ fn shift_lines(job: Job) -> List<Text> {
     lines.push("  all of its time gives {job.scheme.grade_name(task.grade)}")
   }
 
+  for handover in shifts.out_of_processes(job) {
+    lines.push("from a task of another process to {quoted(handover.to, "or")}")
+    for task in handover.tasks {
+      lines.push("  all of \"{task.name}\" gives {job.scheme.grade_name(task.grade)}")
+    }
+  }
+
   if lines.is_empty() { ["no single shift would"] } else { lines }
 }
 

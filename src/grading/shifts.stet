@@ -17,6 +17,11 @@ pub data TippingPoint { time: Percent, grade: Size? }
 // If all of this task's time went to the rest of its process, the job would get this grade.
 pub data DecisiveTask { name: Text, process: Text, grade: Size? }
 
+// What ending a task would do, if all of its time went to the processes `to`, other than its own.
+// They meet the same criteria.
+pub data Handover { to: List<Text>, tasks: List<EndedTask> }
+pub data EndedTask { name: Text, grade: Size? }
+
 // Processes that meet the same criteria.
 data Pool { names: List<Text>, time: Percent, meets: List<Bool> }
 
@@ -93,16 +98,51 @@ pub fn within_processes(job: Job) -> List<DecisiveTask> {
   found
 }
 
+// The exceptions to `between_processes`: tasks that take a quality with them when they end, so that
+// their time gives another grade than as much of their process's would.
+pub fn out_of_processes(job: Job) -> List<Handover> {
+  assessment = assess(job)
+  var found = List<Handover>()
+  for to in pooled(assessment.findings) {
+    var tasks = List<EndedTask>()
+    for from in assessment.findings {
+      if to.names == [from.process.name] { continue }
+      for task in from.process.tasks {
+        kept = shifted(assessment.time_on, task.time, from.meets, to.meets)
+        ended = shifted(kept, from.time - task.time, from.meets, meets_without(job, from, task))
+        grade = grade_for(job.scheme, ended)
+        if grade != grade_for(job.scheme, kept) { tasks.push(EndedTask { name: task.name, grade }) }
+      }
+    }
+
+    if not tasks.is_empty() { found.push(Handover { to: to.names, tasks }) }
+  }
+
+  found
+}
+
 fn grade_without(job: Job, assessment: Assessment, finding: Finding, task: Task) -> Size? {
   proved require in_hundredths(assessment.time_on) == rules.times(job)
-    and assessment.grade == rules.grade(job)
   proved require is_finding_of(job, finding) and finding.process.tasks.has(task)
   claim ending_gives(job, task, result)
+
+  meets = meets_without(job, finding, task)
+  proof ending_changes_the_grade(job, task, finding, meets)
+  grade_for(job.scheme, shifted(assessment.time_on, finding.time, finding.meets, meets))
+}
+
+// The criteria that the rest of the task's process meets.
+fn meets_without(job: Job, finding: Finding, task: Task) -> List<Bool> {
+  proved require is_finding_of(job, finding) and finding.process.tasks.has(task)
+  claim result.size == job.scheme.criteria.rungs.size
+  claim every at in 0..result.size {
+    result[at] == rules.meets(job.scheme, rest_of(job, task), at)
+  }
 
   process = finding.process
   if not is_sole_evidence(task, process) {
     proof spare_task_changes_nothing(job, task)
-    return assessment.grade
+    return finding.meets
   }
 
   rest = Process {
@@ -110,10 +150,8 @@ fn grade_without(job: Job, assessment: Assessment, finding: Finding, task: Task)
     tasks: process.tasks.filter(other => other.name != task.name),
   }
 
-  meets = judge(job.scheme, rest).meets
   prove rest.tasks == rest_of(job, task)
-  proof ending_changes_the_grade(job, task, finding, meets)
-  grade_for(job.scheme, shifted(assessment.time_on, finding.time, finding.meets, meets))
+  judge(job.scheme, rest).meets
 }
 
 fn is_sole_evidence(task: Task, process: Process) -> Bool {

@@ -47,3 +47,20 @@ test "a task isn't decisive if another shows the same quality" {
 test "a process's only task has nowhere to shift time to" {
   expect within_processes(job_of([(100, `"knowledge": "varied"`)])).is_empty()
 }
+
+test "a task's time can go to a process that's like its own" {
+  job = read_job("""
+    \{"title": "Clerk", "processes": [
+      \{"result": "P0", "tasks": [
+        \{"name": "key", "percent": 10, "qualities": \{"knowledge": "thorough"}},
+        \{"name": "rest", "percent": 5}
+      ]},
+      \{"result": "P1", "tasks": [
+        \{"name": "T1", "percent": 35, "qualities": \{"knowledge": "thorough"}}
+      ]},
+      \{"result": "P2", "tasks": [\{"name": "T2", "percent": 50}]}
+    ]}
+    """)
+  expect out_of_processes(job)
+    == [Handover { to: ["P0", "P1"], tasks: [EndedTask { name: "key", grade: 0 }] }]
+}

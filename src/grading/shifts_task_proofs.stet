@@ -158,7 +158,10 @@ proof fn spare_task_changes_nothing(job: Job, ended: Task) {
     any other in tasks_of(job, ended.process) { other.shows(level) and other.name != ended.name }
   }
 
-  claim ending_gives(job, ended, rules.grade(job))
+  claim every criterion in 0..job.scheme.criteria.rungs.size {
+    rules.meets(job.scheme, rest_of(job, ended), criterion)
+      == rules.process_meets(job, ended.process, criterion)
+  }
 
   (all, rest, count) =
     (tasks_of(job, ended.process), rest_of(job, ended), job.scheme.criteria.rungs.size)
@@ -169,15 +172,6 @@ proof fn spare_task_changes_nothing(job: Job, ended: Task) {
 
   covering_meets_no_less(job.scheme, rest, all, count)
   covering_meets_no_less(job.scheme, all, rest, count)
-  prove every changed: Job {
-    if is_ended(job, changed, ended) { rules.times(changed) == rules.times(job) }
-  } by {
-    prove every criterion in 0..count {
-      rules.time_on(changed, criterion) == rules.time_on(job, criterion)
-    } by {
-      ending_changes_the_time(job, changed, ended, criterion)
-    }
-  }
 }
 
 // `is_shifted` supposes that each process meets what it did. That's so whenever just times change.
