@@ -134,3 +134,59 @@ pub spec fn is_shown_if_decisive(shown: [DecisiveTask], job: Job, task: Task) ->
   (any decisive in shown { decisive.name == task.name })
     or ending_gives(job, task, rules.grade(job))
 }
+
+// Whether `changed` is the job without this task, and otherwise differs only in the times of the
+// process `heir`.
+pub spec fn is_handed_over(job: Job, changed: Job, ended: Task, heir: Text) -> Bool {
+  heir != ended.process
+    and identical(changed.scheme, job.scheme)
+    and tasks_of(changed, ended.process) == rest_of(job, ended)
+    and untimed(tasks_of(changed, heir)) == untimed(tasks_of(job, heir))
+    and tasks_beside_both(changed, ended.process, heir)
+      == tasks_beside_both(job, ended.process, heir)
+}
+
+spec fn tasks_beside_both(job: Job, first: Text, second: Text) -> [Task] {
+  tasks_beside(job, first).filter(task => task.process != second)
+}
+
+spec fn handover_gives(job: Job, task: Task, heir: Text, grade: Int?) -> Bool {
+  opaque
+
+  every changed: Job {
+    if is_handed_over(job, changed, task, heir) { rules.grade(changed) == grade }
+  }
+}
+
+// Whether the task's ending gives the grade of any plain shift of as much time from its process.
+spec fn is_like_a_shift(job: Job, task: Task, heir: Text) -> Bool {
+  opaque
+
+  every changed: Job {
+    every plain: Job {
+      if is_handed_over(job, changed, task, heir)
+          and is_shifted(job, plain, [task.process], [heir], task.time.units) {
+        rules.grade(changed) == rules.grade(plain)
+      }
+    }
+  }
+}
+
+pub spec fn EndedTask.is_true_of(self, job: Job, to: [Text]) -> Bool {
+  any task in job.tasks {
+    task.name == @name and every heir in to { handover_gives(job, task, heir, @grade) }
+  }
+}
+
+pub spec fn Handover.is_true_of(self, job: Job) -> Bool {
+  are_processes(job, @to) and every ended in @tasks { ended.is_true_of(job, @to) }
+}
+
+pub spec fn is_shown_if_exceptional(shown: [Handover], job: Job, task: Task, heir: Text) -> Bool {
+  (any handover in shown { handover.to.has(heir) and lists(handover.tasks, task) })
+    or is_like_a_shift(job, task, heir)
+}
+
+spec fn lists(shown: [EndedTask], task: Task) -> Bool {
+  any ended in shown { ended.name == task.name }
+}
