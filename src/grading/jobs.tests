@@ -1,3 +1,4 @@
+import ./assessments
 import ./samples { erika, job_json, read_job }
 
 // Why the example is refused after this edit.
@@ -51,6 +52,12 @@ test "a dispute can split a process, move a task or merge two processes" {
 
   merge = Dispute { name: "", moves: Map.of_pairs([("Draft rulings", "Applications decided")]) }
   expect times_after(merge) == [42.5, 35, 22.5]
+}
+
+test "a misspelled result can't split a process" {
+  moves: Map<Text, Text> = Map.of_pairs([("Decide hardship cases", "Aplications decided")])
+  expect assessments.assess(read_job().regrouped(Dispute { name: "", moves })).grade
+    == assessments.assess(read_job()).grade
 }
 
 test "a dispute's names are checked" {
