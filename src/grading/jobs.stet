@@ -181,6 +181,12 @@ pub fn Job.regrouped(self, dispute: Dispute) -> Job {
       == Task { ..@tasks[at], process: dispute.moves.get(@tasks[at].name) else @tasks[at].process }
   }
 
+  // A task only goes where a dispute that was checked with the job would put it.
+  claim every at, task in result.tasks {
+    task.process == @tasks[at].process
+      or any checked in @disputes { checked.moves.get(task.name) == task.process }
+  }
+
   tasks =
     @tasks.map(task => Task { ..task, process: dispute.moves.get(task.name) else task.process })
   Job { ..self, tasks }
