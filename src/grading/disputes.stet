@@ -91,7 +91,7 @@ fn Trial.upholding(self, job: Job, at: Size) -> Trial {
   proved require every other in @upheld { not disagree(job.disputes[at], job.disputes[other]) }
   claim result.is_of(job) and result.upheld == @upheld + [at] and result.next == at + 1
 
-  regrouped = @regrouped.regrouped(job.disputes[at])
+  regrouped = @regrouped.regrouped(at)
   proof one_more_is_upheld(job, @upheld, @regrouped, at, regrouped)
   Trial { upheld: copy @upheld + [at], regrouped, next: at + 1 }
 }

@@ -7,6 +7,7 @@ spec fn names_at(job: Job, positions: [Size]) -> [Text] {
 
 spec fn Trial.is_of(self, job: Job) -> Bool {
   @next <= job.disputes.size
+    and identical(@regrouped.disputes, job.disputes)
     and (every at in @upheld { at < @next })
     and is_regrouped(job, @regrouped, names_at(job, @upheld))
 }

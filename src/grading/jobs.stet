@@ -171,14 +171,17 @@ fn first_repeated(names: [Text]) -> Text? {
   none
 }
 
-// The job as it would be if one of its disputes were upheld. A process that loses all of its tasks
-// is gone.
-pub fn Job.regrouped(self, dispute: Dispute) -> Job {
+// The job as it would be if the dispute at this position among its own were upheld. A process that
+// loses all of its tasks is gone.
+pub fn Job.regrouped(self, upheld: Size) -> Job {
+  require upheld < @disputes.size
+
   // The tasks that it names change their process, and nothing else about any task changes.
-  claim identical(result.scheme, @scheme) and result.tasks.size == @tasks.size
-  claim every at in 0..@tasks.size {
+  claim identical(result.scheme, @scheme) and identical(result.disputes, @disputes)
+  claim result.tasks.size == @tasks.size
+  claim every at, task in @tasks {
     result.tasks[at]
-      == Task { ..@tasks[at], process: dispute.moves.get(@tasks[at].name) else @tasks[at].process }
+      == Task { ..task, process: @disputes[upheld].moves.get(task.name) else task.process }
   }
 
   // A task only goes where a dispute that was checked with the job would put it.
@@ -187,8 +190,8 @@ pub fn Job.regrouped(self, dispute: Dispute) -> Job {
       or any checked in @disputes { checked.moves.get(task.name) == task.process }
   }
 
-  tasks =
-    @tasks.map(task => Task { ..task, process: dispute.moves.get(task.name) else task.process })
+  moves = @disputes[upheld].moves
+  tasks = @tasks.map(task => Task { ..task, process: moves.get(task.name) else task.process })
   Job { ..self, tasks }
 }
 

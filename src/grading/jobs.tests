@@ -1,4 +1,3 @@
-import ./assessments
 import ./samples { erika, job_json, read_job }
 
 // Why the example is refused after this edit.
@@ -42,22 +41,16 @@ test "a process has tasks, and their levels are the scheme's" {
     == `task "Draft rulings" has "knowledge: vast", which isn't among the qualities`
 }
 
-fn times_after(dispute: Dispute) -> List<Percent> {
-  read_job().regrouped(dispute).processes().map(process => process.time())
+fn times_after(job: Job, upheld: Size) -> List<Percent> {
+  job.regrouped(upheld).processes().map(process => process.time())
 }
 
 test "a dispute can split a process, move a task or merge two processes" {
-  expect times_after(read_job().disputes[0]) == [32, 3, 7.5, 35, 22.5]
-  expect times_after(read_job().disputes[1]) == [45, 7.5, 25, 22.5]
+  expect times_after(read_job(), 0) == [32, 3, 7.5, 35, 22.5]
+  expect times_after(read_job(), 1) == [45, 7.5, 25, 22.5]
 
-  merge = Dispute { name: "", moves: Map.of_pairs([("Draft rulings", "Applications decided")]) }
-  expect times_after(merge) == [42.5, 35, 22.5]
-}
-
-test "a misspelled result can't split a process" {
-  moves: Map<Text, Text> = Map.of_pairs([("Decide hardship cases", "Aplications decided")])
-  expect assessments.assess(read_job().regrouped(Dispute { name: "", moves })).grade
-    == assessments.assess(read_job()).grade
+  merging = read_job(job_json.replace(`"Advise applicants":`, `"Draft rulings":`))
+  expect times_after(merging, 1) == [42.5, 35, 22.5]
 }
 
 test "a dispute's names are checked" {
