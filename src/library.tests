@@ -1,0 +1,31 @@
+// Uses the library as another project would, so it sees only what grading.stet makes public.
+import grading { Job, Scheme }
+import ./grading/model_report { expected_report }
+import ./grading/worlds
+
+test "a user can get each result, and it's the model's" (seed: u64) {
+  world = worlds.draw(seed)
+  job = Job.from_json(Scheme.from_json(worlds.grades_json(world)), worlds.job_json(world))
+  report = expected_report(world, 2)
+  expect grading.explain(job, 2) == report
+  expect grading.assess(job).grade == world.grade()
+  expect grading.decisive_disputes(job, 2).map(outcome => outcome.grade)
+    == world.outcomes(2).map(((_, grade)) => grade)
+  expect grading.shifts_between_processes(job).size == report.count("\n  from \"")
+  expect grading.shifts_within_processes(job).size == report.count("\n  from the task ")
+  expect grading.shifts_out_of_processes(job).size == report.count("\n  from a task ")
+}
+
+test "a user can give records in place of JSON, and tell why they're refused" {
+  grade = grading.GradeDefinition { name: "E1", requires: Map() }
+  scheme =
+    Scheme.new(grading.Definitions { title: "", qualities: Map(), criteria: [], grades: [grade] })
+  task = grading.TaskDescription { name: "Filing", percent: 99 }
+  processes: List<grading.ProcessDescription> = [
+    grading.ProcessDescription { name: "Files", tasks: [task] },
+  ]
+  expect Job.new(scheme, grading.Description {
+    title: "",
+    processes,
+  }) fails grading.JobProblem.wrong_total(99)
+}
