@@ -25,21 +25,19 @@ The **job description** ([example](examples/job.json)) has a `title` and:
 - Disputes are tried alone, and up to four together. The report says if that left combinations out. `--together N` changes the number, and with dozens of disputes a high one is slow.
 
 ## The library
-It's in src/grading/, and does no input or output. `Scheme.new` and `Job.new` take records in place of JSON. From a file in src/:
+grading.stet is what other projects see of src/grading/. It does no input or output. After `stet add DIR office/grading`, where DIR is this folder:
 
 ```stet
-import ./grading/assessments
-import ./grading/jobs { Job }
-import ./grading/schemes { Scheme }
+import office/grading { Job, Scheme }
 
 pub fn grade_of(definitions: Str, description: Str) -> Text {
   scheme = Scheme.from_json(definitions)
   job = Job.from_json(scheme, description)
-  scheme.grade_name(assessments.assess(job).grade)
+  scheme.grade_name(grading.assess(job).grade)
 }
 ```
 
-`reports.explain(job)` gives the report. `shifts.between_processes`, `shifts.within_processes`, `shifts.out_of_processes` and `disputes.decisive` give its last two parts as data.
+`Scheme.new` and `Job.new` take records in place of JSON. `grading.explain(job)` gives the report. `shifts_between_processes`, `shifts_within_processes`, `shifts_out_of_processes` and `decisive_disputes` give its last two parts as data.
 
 ## What's proved
 These hold for every call that returns. src/grading/rules.stet says what a job's grade is, without using the code that works it out, and the files that end in _spec.stet define the claims' other terms.

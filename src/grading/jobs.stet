@@ -79,7 +79,7 @@ pub fn Job.new(scheme: Scheme, description: Description) -> Job fails Problem {
   Job { scheme: Frozen.of(scheme), title: description.title, tasks, disputes: description.disputes }
 }
 
-pub fn Job.from_json(scheme: Scheme, source: [u8]) -> Job {
+pub fn Job.from_json(scheme: Scheme, source: [u8]) -> Job fails Problem | json.Error {
   description = read_without_jobholder(source) catch e {
     // Read the file as it was written, so that the error has the right line.
     _ = json.decode_strict<Description>(source)

@@ -31,7 +31,7 @@ pub fn Ladder.new() -> Ladder<Demand> { Ladder { rungs: [] } }
 pub fn Ladder.find(self, name: Str) -> Size? { @rungs.find_where(rung => rung.name == name) }
 
 // Adds a rung at the top.
-pub fn Ladder.add(edit self, name: Str, bases: [Text], take demands: List<Demand>) {
+pub fn Ladder.add(edit self, name: Str, bases: [Text], take demands: List<Demand>) fails Problem {
   spec below = old @rungs
 
   claim succeeds == (not has_rung(below, name) and every base in bases { has_rung(below, base) })

@@ -110,7 +110,7 @@ pub fn Scheme.new(definitions: Definitions) -> Scheme fails Problem {
   scheme
 }
 
-pub fn Scheme.from_json(source: [u8]) -> Scheme {
+pub fn Scheme.from_json(source: [u8]) -> Scheme fails Problem | json.Error {
   Scheme.new(json.decode_strict<Definitions>(source))
 }
 
