@@ -47,6 +47,12 @@ fn run(options: Options) {
 }
 
 fn main() -> u8 {
+  // Apart from --help, the command succeeds only by `run`, with the options that it was given.
+  claim never uses Console except [run, cli.read, cli.report]
+  claim run.calls.size <= 1
+  claim before run(chosen) { cli.read<Options> returned chosen }
+  claim if result == 0 { run returned _ or cli.report called }
+
   options = cli.read<Options>("jobgrade") catch e { return cli.report(e) }
   run(options) catch e {
     return match e {
