@@ -22,7 +22,7 @@ The **job description** ([example](examples/job.json)) has a `title` and:
 - Each shift between two processes is shown with the least time, as a percentage of the whole, that gives another grade. Processes that meet the same criteria are pooled, and keep their qualities. Several different shifts at once aren't tried.
 - A task is shown if the grade would fall when its time went to the rest of its process.
 - A task that ends may take a quality with it. So it's also shown if handing all of its time to another process gives another grade than the shift between the two processes does. That grade may be the present one.
-- Disputes are tried alone, and up to four together. The report says if that left combinations out. `--together N` changes the number, and with dozens of disputes a high one is slow.
+- Disputes are tried alone, and up to four together. The report says if that left combinations out. `--together N` changes the number, and every combination is graded. At four, a job of 100 tasks takes about 3 seconds with 50 disputes, and 25 with 80.
 
 ## The library
 grading.stet is what other projects see of src/grading/. It does no input or output. After `stet add DIR office/grading`, where DIR is this folder:
@@ -46,7 +46,7 @@ These hold for every call that returns. src/grading/rules.stet says what a job's
 - A scheme has just the levels, needs, prerequisites and thresholds that were written. A grade with no `builds_on` builds on the one before it.
 - A job has just the tasks that were written, each with its time, qualities and process, and just the disputes.
 - Definitions and descriptions are accepted if they're valid, and refused if they aren't. Whether two names are alike is left to Stet's `unicode.name_key`.
-- The shares of a job that's accepted total exactly 100%, after any regrouping too. A regrouping changes nothing of a task but its process.
+- The shares of a job that's accepted total exactly 100%, after any regrouping too. A regrouping changes nothing of a task but its process, and only as one of the job's own disputes says.
 
 **The grade:**
 - A task shows a level just when it's rated at that level, or at one that's listed after it.
@@ -56,17 +56,19 @@ These hold for every call that returns. src/grading/rules.stet says what a job's
 **What would change it,** as the library returns it:
 - A shift between processes gives the grade that's shown, which a hundredth less doesn't, and which holds up to the next amount that's shown. If two processes aren't in any shift together, no time that goes from one to the other changes the grade. Both are about any changed job in which the remaining processes meet the criteria that they did. They always do if only times change, but may not if a task ends.
 - A task is listed just when the grade would change if its time went to the rest of its process, and it's listed with that grade.
+- A task that's listed for another process gives the grade that's shown, if it ends and its time goes there. One that isn't listed gives the same grade as a shift of as much time between the two processes.
 - Disputes that are shown together can all be upheld at once, and that gives the grade and the times that are shown. Any combination of up to `--together` that changes the grade is shown with that grade, or else a part of it is.
 
 **The jobholder:**
 - Two descriptions that differ only in the jobholder are both refused, or give the same job. So do two files, if each is a JSON object that repeats none of its own fields, and their other fields are written alike.
-- When the command succeeds, it has printed the report on that job and nothing else. The report is worked out from the job alone.
+- When the command succeeds, other than with `--help`, it has printed the report on that job and nothing else. The report is worked out from the job alone.
 
 ## What's only tested
 - Reading the JSON into those records, with its defaults, and refusing unknown fields.
 - Which mistake a refusal names and how it's worded, and the command's options and exit codes.
 - The report's text: that it shows the results above truly, its margins, and the tasks that it names as evidence.
-- The order of the lists, and that a combination of disputes is left out if a part of it gives the same grade.
+- The order of the lists, that a combination of disputes is left out if a part of it gives the same grade, and that a task is left out where a plain shift does.
+- That grading.stet passes each call on, and that another project can add it.
 - That nothing panics.
 
-The whole report is compared, line for line, with that of a separate, plain model, on generated schemes and jobs that go in as JSON. They have up to five criteria, six grades and six disputes. A script grades jobs of 10,000 tasks, the most there can be.
+The whole report is compared, line for line, with that of a separate, plain model, on generated schemes and jobs that go in as JSON. They have up to five criteria, six grades and six disputes. Another test reads the report as an officer would, and checks that it foretells the grade wherever one task's time goes. A script grades jobs of 10,000 tasks, the most there can be.
