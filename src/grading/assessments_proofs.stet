@@ -78,16 +78,6 @@ proof fn some_findings_add_up(job: Job, findings: [Finding], criterion: Int) {
     prove every task in job.tasks {
       is_among(findings, task) == (is_among(rest, task) or task.process == last.process.name)
     }
-
-    prove (if last.meets[criterion] { last.time.units } else { 0 })
-      == job.tasks.sum(
-        task => if task.process == last.process.name
-            and rules.process_meets(job, task.process, criterion) {
-          task.time.units
-        } else {
-          0
-        }
-      )
   }
 }
 

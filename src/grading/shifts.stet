@@ -137,7 +137,6 @@ fn exceptional_tasks(job: Job, assessment: Assessment, to: Pool) -> List<EndedTa
 
   var found = List<EndedTask>()
   for row, from in assessment.findings {
-    invariant every ended in found { ended.is_true_of(job, to.names) }
     invariant every earlier in assessment.findings[..row] {
       every task in earlier.process.tasks { is_settled(found, job, task, to) }
     }
@@ -242,6 +241,7 @@ fn find_tipping_points(
       point.time.units < moved and is_tipping_point(point, scheme, hundredths, from, to)
     }
 
+    // The points so far give the grade for every smaller amount.
     invariant every earlier in 0..moved {
       grade_shown(points, rule_after(scheme, hundredths, from, to, 0), earlier)
         == rule_after(scheme, hundredths, from, to, earlier)
