@@ -2,7 +2,7 @@
 part disputes_spec, disputes_proofs
 
 import ./assessments { assess, in_hundredths }
-import ./jobs { Dispute, Job, Task }
+import ./jobs { Dispute, Job, Task, disagree, is_regrouped }
 import ./rules
 import ./shares { Percent }
 

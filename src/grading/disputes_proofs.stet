@@ -12,10 +12,6 @@ spec fn Trial.is_of(self, job: Job) -> Bool {
     and is_regrouped(job, @regrouped, names_at(job, @upheld))
 }
 
-spec fn disagree(first: Dispute, second: Dispute) -> Bool {
-  any task, process in first.moves { second.moves.get(task) is some(other) and other != process }
-}
-
 proof fn names_are_positions(job: Job, positions: [Size]) {
   require every at in positions { at < job.disputes.size }
 
@@ -39,9 +35,6 @@ proof fn one_more_is_upheld(job: Job, upheld: [Size], before: Job, at: Size, aft
   claim is_regrouped(job, after, names_at(job, upheld + [at]))
 
   names_are_positions(job, upheld + [at])
-  prove every i in 0..job.tasks.size {
-    is_moved(job, names_at(job, upheld + [at]), job.tasks[i], after.tasks[i])
-  }
 }
 
 proof fn regrouping_is_unique(job: Job, upheld: [Text], first: Job, second: Job) {

@@ -1,27 +1,6 @@
 // What it means for an outcome to be shown truly, and for none to be missing. Only claims use this.
 part of disputes
 
-// Whether `changed` is the job with just the disputes that have these names upheld, each in full.
-pub spec fn is_regrouped(job: Job, changed: Job, upheld: [Text]) -> Bool {
-  identical(changed.scheme, job.scheme)
-    and changed.tasks.size == job.tasks.size
-    and every at in 0..job.tasks.size { is_moved(job, upheld, job.tasks[at], changed.tasks[at]) }
-}
-
-spec fn is_moved(job: Job, upheld: [Text], before: Task, after: Task) -> Bool {
-  after == Task { ..before, process: after.process }
-    and (every dispute in job.disputes {
-      if upheld.has(dispute.name) and dispute.moves.get(before.name) is some(process) {
-        after.process == process
-      } else {
-        true
-      }
-    })
-    and (after.process == before.process or any dispute in job.disputes {
-      upheld.has(dispute.name) and dispute.moves.has(before.name)
-    })
-}
-
 // The disputes are the job's, they can all be upheld at once, and that gives what's shown.
 pub spec fn Outcome.is_true_of(self, job: Job) -> Bool {
   opaque

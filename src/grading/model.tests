@@ -94,27 +94,66 @@ pub fn World.decisive_tasks(self) -> Map<Int, Size?> {
   found
 }
 
-pub fn World.regrouped(self, upheld: [Int]) -> World {
-  var regrouped = copy self
+// Each task in the process that's named for it, before any merger is followed.
+pub fn World.as_written(self, upheld: [Int]) -> World {
+  var moved = copy self
   for at in upheld {
-    for task, process in @disputes[at].moves { regrouped.tasks[task].process = process }
+    for task, process in @disputes[at].moves { moved.tasks[task].process = process }
+  }
+
+  moved
+}
+
+pub fn World.can_uphold(self, upheld: [Int]) -> Bool {
+  moved = @as_written(upheld)
+  upheld.all(at => @disputes[at].moves.all((task, process) => moved.tasks[task].process == process))
+}
+
+// Where the process goes, if one of these disputes merges it away.
+pub fn World.merged_into(self, upheld: [Int], process: Int) -> Int? {
+  for at in upheld {
+    moves = @disputes[at].moves
+    targets = Set.of(@tasks_of(process).map(task => moves.get(task) else process)).keys()
+    if targets is [other] and other != process and not moves.values().has(process) { return other }
+  }
+
+  none
+}
+
+// The process, and each that it goes on to. In a ring, it stops before one would come again.
+pub fn World.chain_from(self, upheld: [Int], process: Int) -> List<Int> {
+  var chain: List<Int> = [process]
+  while @merged_into(upheld, chain[chain.size - 1]) is some(next) and not chain.has(next) {
+    chain.push(next)
+  }
+
+  chain
+}
+
+pub fn World.regrouped(self, upheld: [Int]) -> World {
+  var regrouped = @as_written(upheld)
+  for edit task in regrouped.tasks {
+    // The chain from the last process is just that process, or else its whole ring.
+    chain = @chain_from(upheld, task.process)
+    task.process = @chain_from(upheld, chain[chain.size - 1]).sorted()[0]
   }
 
   regrouped
 }
 
+// Each set of the disputes, after all of its subsets.
+pub fn World.combinations(self) -> List<List<Int>> {
+  numbers(1 << @disputes.size)
+    .map(bits => numbers(@disputes.size).filter(at => (bits >> at) % 2 == 1))
+}
+
 // The grade after each combination of up to `together` disputes that's worth showing.
 pub fn World.decisive_disputes(self, together: Int) -> Map<List<Int>, Size?> {
   var found = Map<List<Int>, Size?>()
-  for chosen in 1..1 << @disputes.size {  // A set of disputes, as bits. Its subsets come before it.
-    upheld = numbers(@disputes.size).filter(at => (chosen >> at) % 2 == 1)
-    regrouped = @regrouped(upheld)
-    are_all_upheld = upheld.all(
-      at => @disputes[at].moves.all((task, process) => regrouped.tasks[task].process == process)
-    )
-    if upheld.size > together or not are_all_upheld { continue }
+  for upheld in @combinations() {
+    if upheld.size > together or not @can_uphold(upheld) { continue }
 
-    grade = regrouped.grade()
+    grade = @regrouped(upheld).grade()
     is_known = found.any((fewer, same) => same == grade and fewer.all(at => upheld.has(at)))
     if grade != @grade() and not is_known { found[upheld] = grade }
   }

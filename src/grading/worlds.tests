@@ -16,7 +16,12 @@ pub fn draw(seed: u64) -> World {
 
   for _ in 0..rng.below(7) { world.disputes.push(draw_dispute(edit rng, world)) }
   for _ in 0..1 + rng.below(5) { world.grades.push(draw_grade(edit rng, world)) }
-  if rng.below(4) == 0 { need_every_dispute(edit world, 3 + rng.below(3)) }
+  match rng.below(4) {
+    0 => need_every_dispute(edit world, 3 + rng.below(3))
+    1 => chain_mergers(edit rng, edit world)
+    else => {}
+  }
+
   world
 }
 
@@ -66,7 +71,37 @@ fn need_every_dispute(edit world: World, count: Int) {
   plain = numbers(world.tasks.size).filter(at => not world.meets(world.tasks[at].process, 0))
   world.disputes =
     plain.first_items(count).map(task => Dispute { moves: Map.of_pairs([(task, target)]) })
+  add_top_grade(edit world)
+}
+
+// Chance seldom chains mergers either. Here each process of a list goes to the next, and the last
+// to any process, which may close a ring. Some disputes make other moves too, which may leave a
+// task behind, share a process out or move a task into it.
+fn chain_mergers(edit rng: Rng, edit world: World) {
+  var chain = world.processes()
+  rng.shuffle(edit chain)
+  chain.truncate(2 + rng.below(4))
+  chain.push(rng.below(process_count + 1))
+
+  world.disputes.clear()
+  for at in 1..chain.size {
+    var moves = Map.of(world.tasks_of(chain[at - 1]), task => (task, chain[at]))
+    if rng.below(4) == 0 {
+      for task, process in draw_dispute(edit rng, world).moves { moves.put(task, process) }
+    }
+
+    world.disputes.push(Dispute { moves })
+  }
+
+  world.disputes.push(draw_dispute(edit rng, world))
+  rng.shuffle(edit world.disputes)
+  add_top_grade(edit world)
+}
+
+// It needs all the time that the first criterion has after every dispute.
+fn add_top_grade(edit world: World) {
   time = world.regrouped(numbers(world.disputes.size)).time_on(0)
+  if time == 0 { return }
   requires = Map.of_pairs([(0, Fraction { above: time, below: 10_000 })])
   world.grades.push(Grade { bases: [], requires })
 }
@@ -196,6 +231,28 @@ test "the draws reach the hard cases" {
   for grade in [none, some(0), some(3)] { expect is_common(drawn, world => world.grade() == grade) }
   expect is_common(drawn, world => not world.decisive_tasks().is_empty())
   expect is_common(drawn, is_held_back_by_default_base)
+}
+
+test "the draws reach chains and rings of mergers" {
+  drawn = List.filled_by(300, seed => draw(u64(seed)))
+  for size in 2..=4 {
+    expect is_common(drawn, world => has_chain(world, (_, chain) => chain.size == size))
+  }
+
+  expect is_common(drawn, world => has_chain(world, (upheld, chain) => {
+    world.merged_into(upheld, chain[chain.size - 1]) is not none
+  }))
+
+  expect is_common(drawn, world => world.outcomes(4)
+    .any(((upheld, grade)) => { world.as_written(upheld).grade() != grade }))
+}
+
+// Whether some disputes that can be upheld together make such a chain of mergers.
+fn has_chain(world: World, holds: fn([Int], [Int]) -> Bool) -> Bool {
+  world.combinations().any(upheld => {
+    world.can_uphold(upheld)
+      and world.processes().any(process => holds(upheld, world.chain_from(upheld, process)))
+  })
 }
 
 fn is_common(drawn: [World], holds: fn(World) -> Bool) -> Bool { drawn.count(holds) >= 5 }
