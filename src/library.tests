@@ -16,6 +16,16 @@ test "a user can get each result, and it's the model's" (seed: u64) {
   expect grading.shifts_out_of_processes(job).size == report.count("\n  from a task ")
 }
 
+test "a user can get the job that disputes would give, and it's graded as the report says" (
+  seed: u64,
+) {
+  job = worlds.job_of(worlds.draw(seed))
+  for outcome in grading.decisive_disputes(job) {
+    assessment = grading.assess(job.regrouped(outcome.upheld) else panic("they can all be upheld"))
+    expect assessment.grade == outcome.grade and assessment.time_on == outcome.time_on
+  }
+}
+
 test "a user can give records in place of JSON, and tell why they're refused" {
   grade = grading.GradeDefinition { name: "E1", requires: Map() }
   scheme =

@@ -29,3 +29,33 @@ largest_job 10000 > together.json
 "$PROGRAM" "$grades" together.json > out
 grep -qxF 'Clerk: E5' out
 grep -qxF '  no single shift would' out
+
+# Two disputes take turns to merge each of 10,000 processes into the next. The last goes to process
+# $1, and only the first calls for thorough knowledge.
+longest_chain() {
+  awk -v last="$1" 'BEGIN {
+    printf "{\"title\": \"Clerk\", \"processes\": ["
+    for (at = 0; at < 10000; at++) {
+      qualities = at == 0 ? "\"knowledge\": \"thorough\"" : ""
+      printf "%s{\"result\": \"P%d\", \"tasks\": [", at == 0 ? "" : ",", at
+      printf "{\"name\": \"T%d\", \"percent\": 0.01, \"qualities\": {%s}}]}", at, qualities
+    }
+    printf "], \"disputes\": ["
+    for (turn = 0; turn < 2; turn++) {
+      printf "%s{\"name\": \"D%d\", \"new_results\": [\"P10000\"], \"moves\": {", turn ? "," : "", turn
+      for (at = turn; at < 10000; at += 2) {
+        printf "%s\"T%d\": \"P%d\"", at == turn ? "" : ",", at, at == 9999 ? last : at + 1
+      }
+      printf "}}"
+    }
+    printf "]}"
+  }'
+}
+
+# It ends in a new process, or is a ring.
+for last in 10000 0; do
+  longest_chain "$last" > chain.json
+  "$PROGRAM" "$grades" chain.json > out
+  grep -qxF '  "D0" and "D1" together give E5' out
+  grep -qxF '    thorough knowledge goes from 0.01% to 100.00%' out
+done

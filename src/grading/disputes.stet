@@ -2,7 +2,7 @@
 part disputes_spec, disputes_proofs
 
 import ./assessments { assess, in_hundredths }
-import ./jobs { Dispute, Job, Task, disagree, is_regrouped }
+import ./jobs { Dispute, Job, are_compatible, are_disputes_of, disagree, is_regrouped }
 import ./rules
 import ./shares { Percent }
 
@@ -15,9 +15,9 @@ pub const default_together: Together = 4
 // What upholding just these disputes would give.
 pub data Outcome { upheld: List<Text>, time_on: List<Percent>, grade: Size? }
 
-// A job after some of its disputes, which are known by their positions. Only those from `next` on
-// may be added, so that each combination is tried once.
-data Trial { upheld: List<Size>, regrouped: Job, next: Size }
+// Some of a job's disputes, which are known by their positions. Only those from `next` on may be
+// added, so that each combination is tried once.
+data Trial { upheld: List<Size>, next: Size }
 
 // Lists the outcomes whose grade isn't the job's, with the fewest disputes first. A combination is
 // left out if a part of it already gives the same grade.
@@ -28,7 +28,7 @@ pub fn decisive(job: Job, together: Together = default_together) -> List<Outcome
   }
 
   grade = assess(job).grade
-  start = Trial { upheld: [], regrouped: job, next: 0 }
+  start = Trial { upheld: [], next: 0 }
   var found = List<Outcome>()
   for count in 1..min(together, job.disputes.size) + 1 {
     invariant every names: List<Text> {
@@ -61,7 +61,6 @@ fn search(job: Job, grade: Size?, trial: Trial, count: Int, edit found: List<Out
     outcome = trial.outcome(job)
     spec tried = outcome
     if outcome.grade != grade and not found.any(smaller => smaller.accounts_for(outcome)) {
-      proof trial_is_true(job, trial, outcome)
       found.push(outcome)
     }
 
@@ -82,27 +81,23 @@ fn search(job: Job, grade: Size?, trial: Trial, count: Int, edit found: List<Out
       continue
     }
 
-    search(job, grade, trial.upholding(job, at), count - 1, edit found)
+    search(
+      job,
+      grade,
+      Trial { upheld: copy trial.upheld + [at], next: at + 1 },
+      count - 1,
+      edit found,
+    )
   }
-}
-
-fn Trial.upholding(self, job: Job, at: Size) -> Trial {
-  proved require @is_of(job) and @next <= at < job.disputes.size
-  proved require every other in @upheld { not disagree(job.disputes[at], job.disputes[other]) }
-  claim result.is_of(job) and result.upheld == @upheld + [at] and result.next == at + 1
-
-  regrouped = @regrouped.regrouped(at)
-  proof one_more_is_upheld(job, @upheld, @regrouped, at, regrouped)
-  Trial { upheld: copy @upheld + [at], regrouped, next: at + 1 }
 }
 
 fn Trial.outcome(self, job: Job) -> Outcome {
   proved require @is_of(job)
-  claim result.upheld == names_at(job, @upheld) and result.grade == rules.grade(@regrouped)
-  claim in_hundredths(result.time_on) == rules.times(@regrouped)
+  claim result.upheld == names_at(job, @upheld) and result.follows_in(job)
 
-  assessment = assess(@regrouped)
   names = @upheld.map(at => job.disputes[at].name)
+  regrouped = job.regrouped(names) else panic("a trial's disputes don't contradict each other")
+  assessment = assess(regrouped)
   Outcome { upheld: names, time_on: assessment.time_on, grade: assessment.grade }
 }
 

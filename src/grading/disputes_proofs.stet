@@ -1,4 +1,4 @@
-// Why regrouping by one dispute after another gives the job in which they're all upheld.
+// Why the search shows true outcomes, and misses none.
 part of disputes
 
 spec fn names_at(job: Job, positions: [Size]) -> [Text] {
@@ -6,10 +6,7 @@ spec fn names_at(job: Job, positions: [Size]) -> [Text] {
 }
 
 spec fn Trial.is_of(self, job: Job) -> Bool {
-  @next <= job.disputes.size
-    and identical(@regrouped.disputes, job.disputes)
-    and (every at in @upheld { at < @next })
-    and is_regrouped(job, @regrouped, names_at(job, @upheld))
+  @next <= job.disputes.size and (every at in @upheld { at < @next })
 }
 
 proof fn names_are_positions(job: Job, positions: [Size]) {
@@ -20,45 +17,12 @@ proof fn names_are_positions(job: Job, positions: [Size]) {
   }
 }
 
-proof fn one_more_is_upheld(job: Job, upheld: [Size], before: Job, at: Size, after: Job) {
-  require at < job.disputes.size and every other in upheld { other < at }
-  require is_regrouped(job, before, names_at(job, upheld))
-  require every other in upheld { not disagree(job.disputes[at], job.disputes[other]) }
-  require identical(after.scheme, before.scheme) and after.tasks.size == before.tasks.size
-  require every i in 0..before.tasks.size {
-    after.tasks[i] == Task {
-      ..before.tasks[i],
-      process: job.disputes[at].moves.get(before.tasks[i].name) else before.tasks[i].process,
+// The disputes can all be upheld at once, and that gives this grade and these times.
+spec fn Outcome.follows_in(self, job: Job) -> Bool {
+  (any changed: Job { is_regrouped(job, changed, @upheld) }) and every changed: Job {
+    if is_regrouped(job, changed, @upheld) {
+      rules.grade(changed) == @grade and rules.times(changed) == in_hundredths(@time_on)
     }
-  }
-
-  claim is_regrouped(job, after, names_at(job, upheld + [at]))
-
-  names_are_positions(job, upheld + [at])
-}
-
-proof fn regrouping_is_unique(job: Job, upheld: [Text], first: Job, second: Job) {
-  require is_regrouped(job, first, upheld) and is_regrouped(job, second, upheld)
-
-  claim rules.times(first) == rules.times(second) and rules.grade(first) == rules.grade(second)
-
-  prove every at in 0..job.tasks.size { first.tasks[at] == second.tasks[at] }
-}
-
-proof fn trial_is_true(job: Job, trial: Trial, outcome: Outcome) {
-  require trial.is_of(job) and outcome.upheld == names_at(job, trial.upheld)
-  require outcome.grade == rules.grade(trial.regrouped) and outcome.grade != rules.grade(job)
-  require in_hundredths(outcome.time_on) == rules.times(trial.regrouped)
-
-  claim outcome.is_true_of(job)
-
-  prove every changed: Job {
-    if is_regrouped(job, changed, outcome.upheld) {
-      rules.grade(changed) == outcome.grade
-        and rules.times(changed) == in_hundredths(outcome.time_on)
-    }
-  } by {
-    regrouping_is_unique(job, outcome.upheld, changed, trial.regrouped)
   }
 }
 
@@ -111,7 +75,7 @@ proof fn upheld_disputes_agree(job: Job, changed: Job, names: [Text], first: Siz
 
 proof fn trial_is_accounted_for(job: Job, trial: Trial, outcome: Outcome, shown: [Outcome]) {
   require trial.is_of(job) and outcome.upheld == names_at(job, trial.upheld)
-  require outcome.grade == rules.grade(trial.regrouped)
+  require outcome.follows_in(job)
   require outcome.grade == rules.grade(job)
     or any smaller in shown { smaller.accounts_for(outcome) }
 
@@ -121,11 +85,5 @@ proof fn trial_is_accounted_for(job: Job, trial: Trial, outcome: Outcome, shown:
     names_are_positions(job, trial.upheld)
 
     prove every name in outcome.upheld { names.has(name) }
-    prove is_regrouped(job, trial.regrouped, names)
-    prove every changed: Job {
-      if is_regrouped(job, changed, names) { rules.grade(changed) == outcome.grade }
-    } by {
-      regrouping_is_unique(job, names, changed, trial.regrouped)
-    }
   }
 }

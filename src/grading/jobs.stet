@@ -1,5 +1,5 @@
 // A job: its tasks, and the work processes that they're grouped into.
-part jobs_spec, jobs_regrouping_spec
+part jobs_spec, jobs_regrouping, jobs_regrouping_spec
 
 import json { Json }
 import unicode
@@ -169,30 +169,6 @@ fn first_repeated(names: [Text]) -> Text? {
   }
 
   none
-}
-
-// The job as it would be if the dispute at this position among its own were upheld. A process that
-// loses all of its tasks is gone.
-pub fn Job.regrouped(self, upheld: Size) -> Job {
-  require upheld < @disputes.size
-
-  // The tasks that it names change their process, and nothing else about any task changes.
-  claim identical(result.scheme, @scheme) and identical(result.disputes, @disputes)
-  claim result.tasks.size == @tasks.size
-  claim every at, task in @tasks {
-    result.tasks[at]
-      == Task { ..task, process: @disputes[upheld].moves.get(task.name) else task.process }
-  }
-
-  // A task only goes where a dispute that was checked with the job would put it.
-  claim every at, task in result.tasks {
-    task.process == @tasks[at].process
-      or any checked in @disputes { checked.moves.get(task.name) == task.process }
-  }
-
-  moves = @disputes[upheld].moves
-  tasks = @tasks.map(task => Task { ..task, process: moves.get(task.name) else task.process })
-  Job { ..self, tasks }
 }
 
 // The job's work processes, in the order of their first tasks.

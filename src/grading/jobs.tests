@@ -42,7 +42,8 @@ test "a process has tasks, and their levels are the scheme's" {
 }
 
 fn times_after(job: Job, upheld: Size) -> List<Percent> {
-  job.regrouped(upheld).processes().map(process => process.time())
+  regrouped = job.regrouped([job.disputes[upheld].name]) else panic("it's one of the job's")
+  regrouped.processes().map(process => process.time())
 }
 
 test "a dispute can split a process, move a task or merge two processes" {

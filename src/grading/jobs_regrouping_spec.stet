@@ -20,6 +20,12 @@ pub spec fn is_regrouped(job: Job, changed: Job, upheld: [Text]) -> Bool {
     }
 }
 
+pub spec fn are_disputes_of(job: Job, names: [Text]) -> Bool {
+  every name in names {
+    any dispute in job.disputes { dispute.name == name }
+  }
+}
+
 // Contradictions go by the processes that the disputes name, wherever those are merged.
 pub spec fn disagree(first: Dispute, second: Dispute) -> Bool {
   any task, process in first.moves { second.moves.get(task) is some(other) and other != process }

@@ -153,6 +153,48 @@ test "a process that two disputes empty between them isn't merged away" {
   ]
 }
 
+// Each process and its time, after all of these disputes.
+fn Clerk.processes_after(self, disputes: List<Dispute>) -> List<Text>? {
+  regrouped = try @job(disputes).regrouped(disputes.map(upheld => upheld.name))
+  regrouped.processes().map(process => "{process.name} {process.time()}")
+}
+
+test "a chain of mergers ends in its last process, and a ring in one of its own" {
+  expect Clerk {}.processes_after([post_to_files, filing_to_cases])
+    == ["Cases managed 55.00", "Calls answered 45.00"]
+
+  cases_to_post = dispute("A case is part of the post", [("Check deadlines", post)])
+  expect Clerk {}.processes_after([post_to_files, cases_to_post, filing_to_cases])
+    == ["Cases managed 55.00", "Calls answered 45.00"]
+}
+
+test "a task stays in a process that loses only some tasks, is shared out or is refilled" {
+  clerk = Clerk { in_files: [task("File papers", 9), task("Fetch files", 6)] }
+  expect clerk.processes_after([filing_to_cases, post_to_files])
+    == ["Cases managed 39.00", "Files kept 16.00", "Calls answered 45.00"]
+
+  sharing = dispute("Shared out", [("File papers", cases), ("Fetch files", calls)])
+  expect clerk.processes_after([sharing, post_to_files])
+    == ["Cases managed 39.00", "Calls answered 51.00", "Files kept 10.00"]
+
+  refilling = dispute("Refilled", [("File papers", cases), ("Answer calls", files)])
+  expect Clerk {}.processes_after([refilling, post_to_files])
+    == ["Cases managed 45.00", "Files kept 55.00"]
+}
+
+test "disputes that name two processes for a task contradict each other, even if those are merged" {
+  post_to_cases = dispute("Post is part of a case", [("Open post", cases)])
+  expect Clerk {}.processes_after([filing_to_cases, post_to_files, post_to_cases]) is none
+}
+
+test "a job is regrouped only by its own disputes, and only once" {
+  job = Clerk {}.job([filing_to_cases, post_to_files])
+  expect job.regrouped(["Post is part of fling"]) is none
+
+  once = job.regrouped([post_to_files.name]) else panic("it's one of the job's")
+  expect once.regrouped([filing_to_cases.name]) is none
+}
+
 test "two processes can't each have a task of the same name" {
   clerk = Clerk { in_post: [task("File papers", 10)] }
   expect clerk.job([]) fails jobs.Problem.repeated_task("File papers")

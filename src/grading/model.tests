@@ -222,3 +222,25 @@ test "the decisive disputes are the model's" (seed: u64) {
       == world.outcomes(together).map(((upheld, grade)) => (upheld.map(at => "D{at}"), grade))
   }
 }
+
+// For each task, the first that's in the same process. This leaves out what the processes are
+// called.
+fn grouping<Name: Equal + Copy>(processes: [Name]) -> List<Size?> {
+  processes.map(process => processes.find(process))
+}
+
+test "any disputes group the tasks as the model does, in whichever order they're listed" (
+  seed: u64,
+) {
+  world = draw(seed)
+  (job, backward) = (job_of(world), job_of(World { ..world, disputes: world.disputes.reversed() }))
+  for upheld in world.combinations() {
+    regrouped = job.regrouped(upheld.map(at => "D{at}"))
+    expect (regrouped is not none) == world.can_uphold(upheld)
+
+    tasks = regrouped?.tasks else continue
+    expect grouping(tasks.map(task => task.process))
+      == grouping(world.regrouped(upheld).tasks.map(task => task.process))
+    expect backward.regrouped(upheld.map(at => "D{world.disputes.size - 1 - at}"))?.tasks == tasks
+  }
+}
