@@ -2,8 +2,9 @@
 part disputes_spec, disputes_proofs
 
 import ./assessments { assess, in_hundredths }
-import ./jobs { Dispute, Job, are_compatible, are_disputes_of, disagree, is_regrouped }
+import ./jobs { Dispute, Job, Task, disagree, is_regrouped }
 import ./rules
+import ./schemes { Scheme }
 import ./shares { Percent }
 
 // The most disputes that are tried together. It's the caller's choice, since each further dispute
@@ -98,6 +99,15 @@ fn Trial.outcome(self, job: Job) -> Outcome {
   names = @upheld.map(at => job.disputes[at].name)
   regrouped = job.regrouped(names) else panic("a trial's disputes don't contradict each other")
   assessment = assess(regrouped)
+  prove every changed: Job {
+    if is_regrouped(job, changed, names) {
+      rules.grade(changed) == rules.grade(regrouped)
+        and rules.times(changed) == rules.times(regrouped)
+    }
+  } by {
+    regrouping_is_unique(job, names, changed, regrouped)
+  }
+
   Outcome { upheld: names, time_on: assessment.time_on, grade: assessment.grade }
 }
 

@@ -26,6 +26,76 @@ spec fn Outcome.follows_in(self, job: Job) -> Bool {
   }
 }
 
+// What the processes are called makes no difference to the grade.
+proof fn regrouping_is_unique(job: Job, upheld: [Text], first: Job, second: Job) {
+  require is_regrouped(job, first, upheld) and is_regrouped(job, second, upheld)
+
+  claim rules.times(first) == rules.times(second) and rules.grade(first) == rules.grade(second)
+
+  prove every a in 0..job.tasks.size {
+    every b in 0..job.tasks.size {
+      (first.tasks[a].process == first.tasks[b].process)
+        == (second.tasks[a].process == second.tasks[b].process)
+    }
+  }
+
+  prove every criterion in 0..job.scheme.criteria.rungs.size {
+    rules.time_on(first, criterion) == rules.time_on(second, criterion)
+  } by {
+    names_make_no_difference(first, second, criterion)
+  }
+}
+
+proof fn names_make_no_difference(first: Job, second: Job, criterion: Int) {
+  require identical(first.scheme, second.scheme) and first.tasks.size == second.tasks.size
+  require 0 <= criterion < first.scheme.criteria.rungs.size
+  require every at, task in first.tasks {
+    task.levels == second.tasks[at].levels and task.time == second.tasks[at].time
+  }
+
+  require every a in 0..first.tasks.size {
+    every b in 0..first.tasks.size {
+      (first.tasks[a].process == first.tasks[b].process)
+        == (second.tasks[a].process == second.tasks[b].process)
+    }
+  }
+
+  claim rules.time_on(first, criterion) == rules.time_on(second, criterion)
+
+  prove every at in 0..first.tasks.size {
+    rules.process_meets(first, first.tasks[at].process, criterion)
+      == rules.process_meets(second, second.tasks[at].process, criterion)
+  } by {
+    same_levels_meet_alike(
+      first.scheme,
+      first.tasks.filter(task => task.process == first.tasks[at].process),
+      second.tasks.filter(task => task.process == second.tasks[at].process),
+      criterion,
+    )
+  }
+}
+
+proof fn same_levels_meet_alike(scheme: Scheme, first: [Task], second: [Task], criterion: Int) {
+  require 0 <= criterion < scheme.criteria.rungs.size
+  require every task in first {
+    any other in second { other.levels == task.levels }
+  }
+
+  require every task in second {
+    any other in first { other.levels == task.levels }
+  }
+
+  decreases criterion
+
+  claim rules.meets(scheme, first, criterion) == rules.meets(scheme, second, criterion)
+
+  prove every base in scheme.criteria.rungs[criterion].builds_on {
+    rules.meets(scheme, first, base) == rules.meets(scheme, second, base)
+  } by {
+    same_levels_meet_alike(scheme, first, second, base)
+  }
+}
+
 // Whether `names` are the disputes that are upheld so far, and `count` more from `next` on.
 spec fn leads_to(job: Job, upheld: [Size], next: Int, names: [Text], count: Int) -> Bool {
   0 <= next <= job.disputes.size
@@ -85,5 +155,10 @@ proof fn trial_is_accounted_for(job: Job, trial: Trial, outcome: Outcome, shown:
     names_are_positions(job, trial.upheld)
 
     prove every name in outcome.upheld { names.has(name) }
+    prove every changed: Job {
+      if is_regrouped(job, changed, names) { is_regrouped(job, changed, outcome.upheld) }
+    } by {
+      jobs.only_the_disputes_matter(job, names, job, outcome.upheld, changed)
+    }
   }
 }

@@ -1,5 +1,5 @@
 // A job: its tasks, and the work processes that they're grouped into.
-part jobs_spec, jobs_regrouping, jobs_regrouping_spec
+part jobs_spec, jobs_regrouping, jobs_regrouping_spec, jobs_regrouping_proofs
 
 import json { Json }
 import unicode

@@ -30,15 +30,35 @@ pub fn Job.regrouped(self, upheld: [Text]) -> Job? {
     Task { ..task, process: ends.get(named) else named }
   })
 
-  Job { scheme: @scheme, title: @title, tasks, disputes: [] }
+  regrouped = Job { scheme: @scheme, title: @title, tasks, disputes: [] }
+  proof ends_give_the_grouping(self, upheld, moves, ends, regrouped)
+  prove every at, task in regrouped.tasks {
+    task.process == @tasks[at].process or any checked in @disputes {
+      any _, named in checked.moves { named == task.process }
+    }
+  } by {
+    only_named_processes(self, upheld, @tasks[at], task.process)
+  }
+
+  regrouped
 }
 
 // The process that's named for each task that moves, or none if two are named for one task.
 fn combined_moves(job: Job, upheld: [Text]) -> Map<Text, Text>? {
+  claim (result is not none) == are_compatible(job, upheld)
+  claim if result is some(all) { are_moves_of(job, upheld, all) }
+
   var moves = Map<Text, Text>()
-  for dispute in job.disputes {
+  for at, dispute in job.disputes {
+    invariant are_upheld_moves(job, upheld, moves)
+      and has_moves_of(job.disputes[..at], upheld, moves)
+
     if not upheld.has(dispute.name) { continue }
     for task, process in dispute.moves {
+      invariant are_upheld_moves(job, upheld, moves)
+        and has_moves_of(job.disputes[..at], upheld, moves)
+      invariant every done, named in dispute.moves { _rest.has(done) or moves.get(done) == named }
+
       if moves.get_or_insert(task, process) != process { return none }
     }
   }
@@ -48,11 +68,38 @@ fn combined_moves(job: Job, upheld: [Text]) -> Map<Text, Text>? {
 
 // For each process that's merged away, the one that it's merged into.
 fn find_mergers(job: Job, upheld: [Text]) -> Map<Text, Text> {
-  var mergers = Map<Text, Text>()
-  for dispute in job.disputes {
-    if not upheld.has(dispute.name) { continue }
-    for from, to in mergers_by(job, dispute) { mergers[from] = to }
+  proved require are_compatible(job, upheld)
+  claim every from, to in result { is_merged(job, upheld, from, to) }
+  claim every from: Text {
+    every to: Text {
+      if is_merged(job, upheld, from, to) { result.get(from) == to }
+    }
   }
+
+  var mergers = Map<Text, Text>()
+  for at, dispute in job.disputes {
+    invariant every from, to in mergers { is_merged(job, upheld, from, to) }
+    invariant every earlier in job.disputes[..at] {
+      every from: Text {
+        every to: Text {
+          if upheld.has(earlier.name) and merges_away(job, earlier, from, to) { mergers.has(from) }
+        }
+      }
+    }
+
+    if not upheld.has(dispute.name) { continue }
+    found = mergers_by(job, dispute)
+    spec before = mergers
+    for from, to in found {
+      invariant every a, b in mergers { is_merged(job, upheld, a, b) }
+      invariant every a, _ in before { mergers.has(a) }
+      invariant every a, _ in found { _rest.has(a) or mergers.has(a) }
+
+      mergers[from] = to
+    }
+  }
+
+  proof mergers_agree(job, upheld)
 
   mergers
 }
@@ -60,37 +107,120 @@ fn find_mergers(job: Job, upheld: [Text]) -> Map<Text, Text> {
 // A process is ruled out if one of its tasks stays or goes elsewhere, or if a task is moved into
 // it.
 fn mergers_by(job: Job, dispute: Dispute) -> Map<Text, Text> {
+  claim every from, to in result { merges_away(job, dispute, from, to) }
+  claim every from: Text {
+    every to: Text {
+      if merges_away(job, dispute, from, to) { result.has(from) }
+    }
+  }
+
   var mergers = Map<Text, Text>()
-  for task in job.tasks {
+  for at, task in job.tasks {
+    invariant every from, to in mergers {
+      any moved in job.tasks {
+        moved.process == from and dispute.moves.get(moved.name) == to
+      }
+    }
+
+    invariant every done in job.tasks[..at] {
+      not dispute.moves.has(done.name) or mergers.has(done.process)
+    }
+
     if dispute.moves.get(task.name) is some(to) { mergers[task.process] = to }
   }
 
-  for task in job.tasks {
+  for at, task in job.tasks {
+    invariant every from, to in mergers {
+      any moved in job.tasks {
+        moved.process == from and dispute.moves.get(moved.name) == to
+      }
+    }
+
+    invariant every done in job.tasks[..at] {
+      not mergers.has(done.process) or dispute.moves.get(done.name) == mergers.get(done.process)
+    }
+
+    invariant every from: Text {
+      every to: Text {
+        if merges_away(job, dispute, from, to) { mergers.get(from) == to }
+      }
+    }
+
     if mergers.get(task.process) is some(to) and dispute.moves.get(task.name) != to {
       _ = mergers.swap_remove(task.process)
     }
   }
 
-  for _, entered in dispute.moves { _ = mergers.swap_remove(entered) }
+  spec whole = mergers
+  for _, entered in dispute.moves {
+    invariant every from, to in mergers { whole.get(from) == to }
+    invariant every done, process in dispute.moves { _rest.has(done) or not mergers.has(process) }
+    invariant every from: Text {
+      every to: Text {
+        if merges_away(job, dispute, from, to) { mergers.has(from) }
+      }
+    }
+
+    _ = mergers.swap_remove(entered)
+  }
+
   mergers
 }
 
 // For each process that's merged away, the one that its chain of mergers ends in. A ring ends where
 // it's first entered.
 fn chain_ends(job: Job, upheld: [Text]) -> Map<Text, Text> {
+  proved require are_compatible(job, upheld)
+  claim are_chain_ends(job, upheld, result)
+
   mergers = find_mergers(job, upheld)
   var ends = Map<Text, Text>()
 
   // They're sorted so that a ring's name doesn't depend on the order of the disputes.
-  for start in mergers.keys().sorted() {
+  starts = mergers.keys().sorted()
+  for at, start in starts {
+    invariant every done in starts[..at] { ends.has(done) }
+    invariant every process, end in ends { is_chained(job, upheld, process, end) }
+    invariant every process, end in ends {
+      mergers.get(process) is some(next)
+        and end_of(ends, next) == end
+        and (ends.has(next) or not mergers.has(next))
+    }
+
     var passed = Set<Text>(), current = copy start
     while not ends.has(current) and not passed.has(current) and mergers.get(current) is some(next) {
+      invariant current == start or passed.has(start)
+      invariant every process in passed { is_chained(job, upheld, process, current) }
+      invariant every process in passed {
+        not ends.has(process)
+          and mergers.get(process) is some(to)
+          and (passed.has(to) or to == current)
+      }
+
+      proof merger_is_a_chain(job, upheld, current, next)
+      prove every process in passed { is_chained(job, upheld, process, next) } by {
+        chains_join(job, upheld, process, current, next)
+      }
+
       passed.add(current)
       current = next
     }
 
     end = ends.get(current) else current
-    for process in passed { ends[process] = end }
+    proof chain_can_be_empty(job, upheld, current)
+    prove every process in passed { is_chained(job, upheld, process, end) } by {
+      chains_join(job, upheld, process, current, end)
+    }
+
+    spec before = ends
+    for process in passed {
+      invariant every other: Text {
+        ends.get(other)
+          == if passed.has(other) and not _rest.has(other) { some(end) } else { before.get(other) }
+      }
+
+      ends[process] = end
+    }
   }
 
   ends

@@ -58,6 +58,8 @@ pub spec fn merges_away(job: Job, dispute: Dispute, from: Text, to: Text) -> Boo
 }
 
 pub spec fn is_merged(job: Job, upheld: [Text], from: Text, to: Text) -> Bool {
+  opaque
+
   any dispute in job.disputes {
     upheld.has(dispute.name) and merges_away(job, dispute, from, to)
   }
@@ -76,6 +78,8 @@ spec fn Chain.links(self, job: Job, upheld: [Text], from: Text, to: Text) -> Boo
 }
 
 pub spec fn is_chained(job: Job, upheld: [Text], from: Text, to: Text) -> Bool {
+  opaque
+
   any chain: Chain { chain.links(job, upheld, from, to) }
 }
 
