@@ -32,12 +32,7 @@ proof fn regrouping_is_unique(job: Job, upheld: [Text], first: Job, second: Job)
 
   claim rules.times(first) == rules.times(second) and rules.grade(first) == rules.grade(second)
 
-  prove every a in 0..job.tasks.size {
-    every b in 0..job.tasks.size {
-      (first.tasks[a].process == first.tasks[b].process)
-        == (second.tasks[a].process == second.tasks[b].process)
-    }
-  }
+  prove jobs.are_grouped_alike(first, second)
 
   prove every criterion in 0..job.scheme.criteria.rungs.size {
     rules.time_on(first, criterion) == rules.time_on(second, criterion)
@@ -47,17 +42,10 @@ proof fn regrouping_is_unique(job: Job, upheld: [Text], first: Job, second: Job)
 }
 
 proof fn names_make_no_difference(first: Job, second: Job, criterion: Int) {
-  require identical(first.scheme, second.scheme) and first.tasks.size == second.tasks.size
+  require identical(first.scheme, second.scheme) and jobs.are_grouped_alike(first, second)
   require 0 <= criterion < first.scheme.criteria.rungs.size
   require every at, task in first.tasks {
     task.levels == second.tasks[at].levels and task.time == second.tasks[at].time
-  }
-
-  require every a in 0..first.tasks.size {
-    every b in 0..first.tasks.size {
-      (first.tasks[a].process == first.tasks[b].process)
-        == (second.tasks[a].process == second.tasks[b].process)
-    }
   }
 
   claim rules.time_on(first, criterion) == rules.time_on(second, criterion)

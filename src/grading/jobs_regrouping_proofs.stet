@@ -12,13 +12,13 @@ spec fn are_chain_ends(job: Job, upheld: [Text], ends: Map<Text, Text>) -> Bool 
   }
 }
 
-proof fn chain_can_be_empty(job: Job, upheld: [Text], process: Text) {
+internal proof fn chain_can_be_empty(job: Job, upheld: [Text], process: Text) {
   claim is_chained(job, upheld, process, process)
 
   prove Chain { processes: [process] }.links(job, upheld, process, process)
 }
 
-proof fn merger_is_a_chain(job: Job, upheld: [Text], from: Text, to: Text) {
+internal proof fn merger_is_a_chain(job: Job, upheld: [Text], from: Text, to: Text) {
   require is_merged(job, upheld, from, to)
 
   claim is_chained(job, upheld, from, to)
@@ -148,15 +148,7 @@ proof fn only_named_processes(job: Job, upheld: [Text], task: Task, process: Tex
   }
 }
 
-// Whether each dispute that's upheld in one job is upheld in the other too.
-pub spec fn are_upheld_in(job: Job, upheld: [Text], other: Job, other_upheld: [Text]) -> Bool {
-  every dispute in job.disputes {
-    not upheld.has(dispute.name)
-      or any same in other.disputes { other_upheld.has(same.name) and identical(same, dispute) }
-  }
-}
-
-pub proof fn only_the_disputes_matter(
+internal proof fn only_the_disputes_matter(
   job: Job,
   upheld: [Text],
   other: Job,

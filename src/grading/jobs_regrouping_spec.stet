@@ -95,3 +95,21 @@ pub spec fn meet(job: Job, upheld: [Text], first: Task, second: Task) -> Bool {
     goes_to(job, upheld, first, process) and goes_to(job, upheld, second, process)
   }
 }
+
+// Whether each dispute that's upheld in one job is upheld in the other too.
+pub spec fn are_upheld_in(job: Job, upheld: [Text], other: Job, other_upheld: [Text]) -> Bool {
+  every dispute in job.disputes {
+    not upheld.has(dispute.name)
+      or any same in other.disputes { other_upheld.has(same.name) and identical(same, dispute) }
+  }
+}
+
+// Whether the same tasks share a process in both jobs, whatever it's called.
+pub spec fn are_grouped_alike(first: Job, second: Job) -> Bool {
+  first.tasks.size == second.tasks.size and every at in 0..first.tasks.size {
+    every other in 0..first.tasks.size {
+      (first.tasks[at].process == first.tasks[other].process)
+        == (second.tasks[at].process == second.tasks[other].process)
+    }
+  }
+}
