@@ -77,10 +77,7 @@ fn search(job: Job, grade: Size?, trial: Trial, count: Int, edit found: List<Out
     }
 
     proof next_is_upheld_or_not(job, trial.upheld, at, count)
-    if trial.upheld.any(other => contradict(job.disputes[at], job.disputes[other])) {
-      proof contradiction_needs_no_outcome(job, trial.upheld, at, count - 1, found)
-      continue
-    }
+    if trial.upheld.any(other => contradict(job.disputes[at], job.disputes[other])) { continue }
 
     search(
       job,

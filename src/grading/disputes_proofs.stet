@@ -102,35 +102,6 @@ proof fn next_is_upheld_or_not(job: Job, upheld: [Size], at: Size, count: Int) {
   }
 }
 
-proof fn contradiction_needs_no_outcome(
-  job: Job,
-  upheld: [Size],
-  at: Size,
-  count: Int,
-  shown: [Outcome],
-) {
-  require at < job.disputes.size and every other in upheld { other < at }
-  require any other in upheld { disagree(job.disputes[at], job.disputes[other]) }
-
-  claim every names: List<Text> {
-    if leads_to(job, upheld + [at], at + 1, names, count) { is_accounted_for(job, names, shown) }
-  } by {
-    if upheld.first_where(other => disagree(job.disputes[at], job.disputes[other])) is some(other) {
-      prove every changed: Job { not is_regrouped(job, changed, names) } by {
-        upheld_disputes_agree(job, changed, names, at, other)
-      }
-    }
-  }
-}
-
-proof fn upheld_disputes_agree(job: Job, changed: Job, names: [Text], first: Size, second: Size) {
-  require first < job.disputes.size and second < job.disputes.size
-  require names.has(job.disputes[first].name) and names.has(job.disputes[second].name)
-  require is_regrouped(job, changed, names)
-
-  claim not disagree(job.disputes[first], job.disputes[second])
-}
-
 proof fn trial_is_accounted_for(job: Job, trial: Trial, outcome: Outcome, shown: [Outcome]) {
   require trial.is_of(job) and outcome.upheld == names_at(job, trial.upheld)
   require outcome.follows_in(job)

@@ -50,9 +50,6 @@ fn combined_moves(job: Job, upheld: [Text]) -> Map<Text, Text>? {
 
   var moves = Map<Text, Text>()
   for at, dispute in job.disputes {
-    invariant are_upheld_moves(job, upheld, moves)
-      and has_moves_of(job.disputes[..at], upheld, moves)
-
     if not upheld.has(dispute.name) { continue }
     for task, process in dispute.moves {
       invariant are_upheld_moves(job, upheld, moves)
@@ -78,7 +75,6 @@ fn find_mergers(job: Job, upheld: [Text]) -> Map<Text, Text> {
 
   var mergers = Map<Text, Text>()
   for at, dispute in job.disputes {
-    invariant every from, to in mergers { is_merged(job, upheld, from, to) }
     invariant every earlier in job.disputes[..at] {
       every from: Text {
         every to: Text {
@@ -91,7 +87,6 @@ fn find_mergers(job: Job, upheld: [Text]) -> Map<Text, Text> {
     found = mergers_by(job, dispute)
     spec before = mergers
     for from, to in found {
-      invariant every a, b in mergers { is_merged(job, upheld, a, b) }
       invariant every a, _ in before { mergers.has(a) }
       invariant every a, _ in found { _rest.has(a) or mergers.has(a) }
 

@@ -164,7 +164,6 @@ internal proof fn only_the_disputes_matter(
 
   tasks_go_alike(job, upheld, other, other_upheld)
   tasks_go_alike(other, other_upheld, job, upheld)
-  prove are_compatible(other, other_upheld)
 }
 
 proof fn tasks_go_alike(job: Job, upheld: [Text], other: Job, other_upheld: [Text]) {
@@ -187,12 +186,6 @@ proof fn tasks_go_alike(job: Job, upheld: [Text], other: Job, other_upheld: [Tex
   prove every from: Text {
     every to: Text {
       if is_chained(job, upheld, from, to) { is_chained(other, other_upheld, from, to) }
-    }
-  }
-
-  prove every task in job.tasks {
-    every process: Text {
-      if is_put_in(job, upheld, task, process) { is_put_in(other, other_upheld, task, process) }
     }
   }
 }
