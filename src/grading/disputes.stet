@@ -79,13 +79,8 @@ fn search(job: Job, grade: Size?, trial: Trial, count: Int, edit found: List<Out
     proof next_is_upheld_or_not(job, trial.upheld, at, count)
     if trial.upheld.any(other => contradict(job.disputes[at], job.disputes[other])) { continue }
 
-    search(
-      job,
-      grade,
-      Trial { upheld: copy trial.upheld + [at], next: at + 1 },
-      count - 1,
-      edit found,
-    )
+    longer = Trial { upheld: copy trial.upheld + [at], next: at + 1 }
+    search(job, grade, longer, count - 1, edit found)
   }
 }
 

@@ -15,9 +15,7 @@ pub fn Job.regrouped(self, upheld: [Text]) -> Job? {
   // A task only goes to a process that's named by a dispute that was checked with the job.
   claim if result is some(changed) {
     every at, task in changed.tasks {
-      task.process == @tasks[at].process or any checked in @disputes {
-        any _, process in checked.moves { process == task.process }
-      }
+      task.process == @tasks[at].process or is_named(self, task.process)
     }
   }
 
@@ -32,14 +30,7 @@ pub fn Job.regrouped(self, upheld: [Text]) -> Job? {
 
   regrouped = Job { scheme: @scheme, title: @title, tasks, disputes: [] }
   proof ends_give_the_grouping(self, upheld, moves, ends, regrouped)
-  prove every at, task in regrouped.tasks {
-    task.process == @tasks[at].process or any checked in @disputes {
-      any _, named in checked.moves { named == task.process }
-    }
-  } by {
-    only_named_processes(self, upheld, @tasks[at], task.process)
-  }
-
+  proof only_named_processes(self, upheld, regrouped)
   regrouped
 }
 
@@ -76,47 +67,33 @@ fn find_mergers(job: Job, upheld: [Text]) -> Map<Text, Text> {
   var mergers = Map<Text, Text>()
   for at, dispute in job.disputes {
     invariant every earlier in job.disputes[..at] {
-      every from: Text {
-        every to: Text {
-          if upheld.has(earlier.name) and merges_away(job, earlier, from, to) { mergers.has(from) }
-        }
-      }
+      not upheld.has(earlier.name) or has_mergers_by(job, earlier, mergers)
     }
 
     if not upheld.has(dispute.name) { continue }
     found = mergers_by(job, dispute)
     spec before = mergers
     for from, to in found {
-      invariant every a, _ in before { mergers.has(a) }
-      invariant every a, _ in found { _rest.has(a) or mergers.has(a) }
+      invariant every kept, _ in before { mergers.has(kept) }
+      invariant every done, _ in found { _rest.has(done) or mergers.has(done) }
 
       mergers[from] = to
     }
   }
 
   proof mergers_agree(job, upheld)
-
   mergers
 }
 
-// A process is ruled out if one of its tasks stays or goes elsewhere, or if a task is moved into
-// it.
+// The same, for one dispute. Each process that loses a task is a candidate, and is ruled out if
+// another of its tasks stays or goes elsewhere, or if a task is moved into it.
 fn mergers_by(job: Job, dispute: Dispute) -> Map<Text, Text> {
   claim every from, to in result { merges_away(job, dispute, from, to) }
-  claim every from: Text {
-    every to: Text {
-      if merges_away(job, dispute, from, to) { result.has(from) }
-    }
-  }
+  claim has_mergers_by(job, dispute, result)
 
   var mergers = Map<Text, Text>()
   for at, task in job.tasks {
-    invariant every from, to in mergers {
-      any moved in job.tasks {
-        moved.process == from and dispute.moves.get(moved.name) == to
-      }
-    }
-
+    invariant are_candidates(job, dispute, mergers)
     invariant every done in job.tasks[..at] {
       not dispute.moves.has(done.name) or mergers.has(done.process)
     }
@@ -125,21 +102,12 @@ fn mergers_by(job: Job, dispute: Dispute) -> Map<Text, Text> {
   }
 
   for at, task in job.tasks {
-    invariant every from, to in mergers {
-      any moved in job.tasks {
-        moved.process == from and dispute.moves.get(moved.name) == to
-      }
-    }
-
+    invariant are_candidates(job, dispute, mergers)
     invariant every done in job.tasks[..at] {
       not mergers.has(done.process) or dispute.moves.get(done.name) == mergers.get(done.process)
     }
 
-    invariant every from: Text {
-      every to: Text {
-        if merges_away(job, dispute, from, to) { mergers.get(from) == to }
-      }
-    }
+    invariant has_mergers_by(job, dispute, mergers)
 
     if mergers.get(task.process) is some(to) and dispute.moves.get(task.name) != to {
       _ = mergers.swap_remove(task.process)
@@ -150,11 +118,7 @@ fn mergers_by(job: Job, dispute: Dispute) -> Map<Text, Text> {
   for _, entered in dispute.moves {
     invariant every from, to in mergers { whole.get(from) == to }
     invariant every done, process in dispute.moves { _rest.has(done) or not mergers.has(process) }
-    invariant every from: Text {
-      every to: Text {
-        if merges_away(job, dispute, from, to) { mergers.has(from) }
-      }
-    }
+    invariant has_mergers_by(job, dispute, mergers)
 
     _ = mergers.swap_remove(entered)
   }

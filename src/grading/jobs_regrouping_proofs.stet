@@ -125,6 +125,24 @@ spec fn are_moves_of(job: Job, upheld: [Text], moves: Map<Text, Text>) -> Bool {
   are_upheld_moves(job, upheld, moves) and has_moves_of(job.disputes, upheld, moves)
 }
 
+// The dispute moves some task of each of these processes to where it would be merged.
+spec fn are_candidates(job: Job, dispute: Dispute, mergers: Map<Text, Text>) -> Bool {
+  every from, to in mergers {
+    any moved in job.tasks {
+      moved.process == from and dispute.moves.get(moved.name) == to
+    }
+  }
+}
+
+// No process that the dispute merges away is missing.
+spec fn has_mergers_by(job: Job, dispute: Dispute, mergers: Map<Text, Text>) -> Bool {
+  every from: Text {
+    every to: Text {
+      if merges_away(job, dispute, from, to) { mergers.has(from) }
+    }
+  }
+}
+
 proof fn mergers_agree(job: Job, upheld: [Text]) {
   require are_compatible(job, upheld)
 
@@ -139,12 +157,11 @@ proof fn mergers_agree(job: Job, upheld: [Text]) {
   }
 }
 
-// A task ends in its own process, or in one that a dispute names.
-proof fn only_named_processes(job: Job, upheld: [Text], task: Task, process: Text) {
-  require goes_to(job, upheld, task, process)
+proof fn only_named_processes(job: Job, upheld: [Text], changed: Job) {
+  require is_regrouped(job, changed, upheld)
 
-  claim process == task.process or any checked in job.disputes {
-    any _, named in checked.moves { named == process }
+  claim every at, task in changed.tasks {
+    task.process == job.tasks[at].process or is_named(job, task.process)
   }
 }
 

@@ -26,6 +26,12 @@ pub spec fn are_disputes_of(job: Job, names: [Text]) -> Bool {
   }
 }
 
+pub spec fn is_named(job: Job, process: Text) -> Bool {
+  any dispute in job.disputes {
+    any _, named in dispute.moves { named == process }
+  }
+}
+
 // Contradictions go by the processes that the disputes name, wherever those are merged.
 pub spec fn disagree(first: Dispute, second: Dispute) -> Bool {
   any task, process in first.moves { second.moves.get(task) is some(other) and other != process }
