@@ -1,16 +1,7 @@
 # Notes
 
 ## Open questions
-SPEC.md is a short brief. Where it's silent, the program follows the usual reading of § 12 TV-L, the grading rule of the German states' collective agreement. No lawyer has checked these choices.
-
-- **How much of a process has to show a quality?** Any one task is enough, however short, since a process may not be split up by time. The officer decides whether a demand is significant when rating the task.
-- **Are some qualities judged across processes?** § 12 allows that, as for varied knowledge. Here each process is judged alone, so the officer enters such a finding on the tasks concerned.
-- **Can a grade have alternative sets of requirements (Fallgruppen), or ask for a degree?** Not here. A grade has one set, and it's about the work alone.
-- **Who says which groupings are disputed?** The job description does. The program can't tell which tasks could serve one result, so it invents no groupings.
-- **How fine are time shares?** Hundredths of a percent. So 33.33% is less than a third, and three equal thirds can't be entered. A shift may leave a process 0.01% and take it to keep qualities from two tasks, which can't be entered either.
-- **Should a file be graded if it's malformed only inside `jobholder`?** It's refused, so "Müller" in Windows-1252, or a salary of `3.650,00` without quotes, gets no grade until the file is mended. Bad bytes there could be skipped. After bad syntax, the field's end would be a guess.
-- **When a process is merged away, do the tasks that another dispute moves into it follow?** No. With "B is part of A" and "C is part of B" both upheld, C's tasks make up B alone. To try all three as one process, the officer enters that as a dispute. Following the chain could give a higher grade.
-- **May two processes each have a task of the same name, such as "Schriftverkehr"?** No, since disputes and the report know a task by its name alone. ß counts as ss, so "Maße prüfen" and "Masse prüfen" clash too. The alternative is to know a task by its process and name.
+- **If C is merged into B and B into A, may a further dispute still take a task out of A?** Here it may, so that task is graded where the dispute puts it, and the rest of the three are one process. The alternative is to treat that dispute as contradicting the mergers, but contradictions go by the processes that are named.
 
 ## Rules that must always hold
 1. A job is graded only if its time shares total exactly 100%, however its tasks are grouped.
@@ -21,13 +12,24 @@ SPEC.md is a short brief. Where it's silent, the program follows the usual readi
 6. A shift of time or a regrouping that's shown really gives the grade that's shown.
 7. A job is graded by just what the officer wrote, and valid input is never refused.
 8. A lower level of a quality never passes for a higher one.
+9. If upheld disputes merge one process into a second, and the second into a third, their tasks are graded as one process, and each task's time counts once.
+10. Disputes that are shown together really give the grade and the times that are shown. No combination within the limit that changes the grade is missed, unless a part of it is shown with that grade.
 
 ## Other rules
-- Tasks, results and disputes each need names that differ by more than case or surrounding space. A reference to one has to match exactly.
+The owner has decided these:
+- Any one task, however short, gives its process a quality. Each process is judged alone. A grade has one set of requirements, about the work alone.
+- The officer supplies the disputes, and the program invents none.
+- Shares have two decimals, so 33.33% is less than a third. That a shift may leave a process only 0.01% is accepted.
+- A file that isn't JSON in UTF-8 is refused, even if the fault is in `jobholder`.
+- Every task of a job needs a name of its own, so that the personnel file is unambiguous.
+
+These are the program's own choices:
+- Tasks, results and disputes each need names that differ by more than case or surrounding space, and ß counts as ss. A reference to one has to match exactly.
 - Every process has a task, and every task has some time.
 - Every criterion needs a quality or builds on another. Only the lowest grade may require nothing.
 - Grades, criteria and levels need only differ in spelling. Any name may be blank, and a grade may be called "no grade".
-- A field that's unknown or repeated is refused, except inside `jobholder`, which may be any JSON value. A file that isn't JSON in UTF-8 is refused wherever the fault is, even in `jobholder`.
-- Disputes that want one task in different processes are never combined. Those that propose the same new result share one process.
+- A field that's unknown or repeated is refused, except inside `jobholder`, which may be any JSON value.
+- Disputes that propose the same new result share one process.
+- In a regrouped job, a ring of mergers has the name of one of its processes, whatever the order of the disputes.
 - A combination of disputes isn't listed if a part of it already gives the same grade.
 - The report never names the jobholder, and shows a control character in a name as U+FFFD.

@@ -24,6 +24,13 @@ The **job description** ([example](examples/job.json)) has a `title` and:
 - A task that ends may take a quality with it. So it's also shown if handing all of its time to another process gives another grade than the shift between the two processes does. That grade may be the present one.
 - Disputes are tried alone, and up to four together. The report says if that left combinations out. `--together N` changes the number, and every combination is graded. At four, a job of 100 tasks takes about 3 seconds with 50 disputes, and 25 with 80.
 
+## Disputes that are upheld together
+A dispute **merges a process away** if it moves all the tasks that the description lists for that process to one other process, old or new, and moves no task into it. A task that another upheld dispute moves into that process goes where the process went, along a chain of any length. Processes that are merged in a ring become one. The order of the disputes makes no difference to the grouping.
+
+Nothing else is a merger, and a single dispute is always taken as written. If a process loses only some tasks, is shared out among several, or is emptied only by two disputes between them, the tasks that are moved into it stay there. To have those tasks go elsewhere, enter that as a dispute.
+
+Disputes that name different processes for one task are never combined, even if a merger would make those processes one.
+
 ## The library
 grading.stet is what other projects see of src/grading/. It does no input or output. After `stet add DIR office/grading`, where DIR is this folder:
 
@@ -39,6 +46,8 @@ pub fn grade_of(definitions: Str, description: Str) -> Text {
 
 `Scheme.new` and `Job.new` take records in place of JSON. `grading.explain(job)` gives the report. `shifts_between_processes`, `shifts_within_processes`, `shifts_out_of_processes` and `decisive_disputes` give its last two parts as data.
 
+`job.regrouped(names)` gives the job as it would be with those disputes upheld together, such as an outcome's `upheld`. It's none if a name is unknown or two of them contradict each other. The result has no disputes left, so name all of them in one call.
+
 ## What's proved
 These hold for every call that returns. src/grading/rules.stet says what a job's grade is, without using the code that works it out, and the files that end in _spec.stet define the claims' other terms.
 
@@ -46,7 +55,13 @@ These hold for every call that returns. src/grading/rules.stet says what a job's
 - A scheme has just the levels, needs, prerequisites and thresholds that were written. A grade with no `builds_on` builds on the one before it.
 - A job has just the tasks that were written, each with its time, qualities and process, and just the disputes.
 - Definitions and descriptions are accepted if they're valid, and refused if they aren't. Whether two names are alike is left to Stet's `unicode.name_key`.
-- The shares of a job that's accepted total exactly 100%, after any regrouping too. A regrouping changes nothing of a task but its process, and only as one of the job's own disputes says.
+- The shares of a job that's accepted total exactly 100%, after any regrouping too. A regrouping changes nothing of a task but its process, and only to one that the job's own disputes name.
+
+**Disputes that are upheld together:**
+- `regrouped` gives a job just when the names are those of the job's own disputes, and no two contradict each other.
+- Each task ends in the process that's named for it, or in its own if none is, unless that process is merged away. Then it ends in one that the mergers lead to. Two tasks share a process just when their chains of mergers meet.
+- If one process is merged into a second, and that into a third, their tasks are one process, apart from any that a dispute takes out of the third. Each task is there once, with its time.
+- A single dispute is taken as written, and the order of the disputes makes no difference to which tasks share a process.
 
 **The grade:**
 - A task shows a level just when it's rated at that level, or at one that's listed after it.
@@ -57,7 +72,7 @@ These hold for every call that returns. src/grading/rules.stet says what a job's
 - A shift between processes gives the grade that's shown, which a hundredth less doesn't, and which holds up to the next amount that's shown. If two processes aren't in any shift together, no time that goes from one to the other changes the grade. Both are about any changed job in which the remaining processes meet the criteria that they did. They always do if only times change, but may not if a task ends.
 - A task is listed just when the grade would change if its time went to the rest of its process, and it's listed with that grade.
 - A task that's listed for another process gives the grade that's shown, if it ends and its time goes there. One that isn't listed gives the same grade as a shift of as much time between the two processes.
-- Disputes that are shown together can all be upheld at once, and that gives the grade and the times that are shown. Any combination of up to `--together` that changes the grade is shown with that grade, or else a part of it is.
+- Disputes that are shown together can all be upheld at once, and the job that `regrouped` gives for them has the grade and the times that are shown. Any combination of up to `--together` that changes the grade is shown with that grade, or else a part of it is.
 
 **The jobholder:**
 - Two descriptions that differ only in the jobholder are both refused, or give the same job. So do two files, if each is a JSON object that repeats none of its own fields, and their other fields are written alike.
@@ -68,7 +83,8 @@ These hold for every call that returns. src/grading/rules.stet says what a job's
 - Which mistake a refusal names and how it's worded, and the command's options and exit codes.
 - The report's text: that it shows the results above truly, its margins, and the tasks that it names as evidence.
 - The order of the lists, that a combination of disputes is left out if a part of it gives the same grade, and that a task is left out where a plain shift does.
+- That a ring's name doesn't depend on the order of the disputes.
 - That grading.stet passes each call on, and that another project can add it.
 - That nothing panics.
 
-The whole report is compared, line for line, with that of a separate, plain model, on generated schemes and jobs that go in as JSON. They have up to five criteria, six grades and six disputes. Another test reads the report as an officer would, and checks that it foretells the grade wherever one task's time goes. A script grades jobs of 10,000 tasks, the most there can be.
+The whole report is compared, line for line, with that of a separate, plain model, on generated schemes and jobs that go in as JSON. They have up to five criteria, six grades and six disputes, and a quarter are given a chain or a ring of mergers. Another test reads the report as an officer would, and checks that it foretells the grade wherever one task's time goes. A script grades jobs of 10,000 tasks, the most there can be, among them a chain and a ring of 10,000 processes.
