@@ -1,7 +1,7 @@
 # Notes
 
 ## Open questions
-- **If C is merged into B and B into A, may a further dispute still take a task out of A?** Here it may, so that task is graded where the dispute puts it, and the rest of the three are one process. The alternative is to treat that dispute as contradicting the mergers, but contradictions go by the processes that are named.
+- **Are two allowances the same if their names differ only in case or surrounding space?** Here they aren't, as with the other names in the definitions, so going from one to the other is shown as a change of pay.
 
 ## Rules that must always hold
 1. A job is graded only if its time shares total exactly 100%, however its tasks are grouped.
@@ -9,27 +9,32 @@
 3. A higher grade is never awarded without the criteria that it builds on.
 4. A position gets the highest grade that it qualifies for, and rounding never decides.
 5. The jobholder's name and salary never affect the result.
-6. A shift of time or a regrouping that's shown really gives the grade that's shown.
+6. A shift of time or a regrouping that's shown really gives the pay that's shown.
 7. A job is graded by just what the officer wrote, and valid input is never refused.
 8. A lower level of a quality never passes for a higher one.
 9. If upheld disputes merge one process into a second, and the second into a third, their tasks are graded as one process, and each task's time counts once.
-10. Disputes that are shown together really give the grade and the times that are shown. No combination within the limit that changes the grade is missed, unless a part of it is shown with that grade.
+10. Disputes that are shown together really give the pay and the times that are shown. No combination within the limit that changes the pay is missed, unless a part of it is shown with that pay.
+11. No grade or case group is reached without its own requirements and prerequisites. Parts of different case groups never add up to one, and none stands in for another that's named.
+12. A position gets an allowance just when it reaches a case group of its awarded grade that carries one.
 
 ## Other rules
 The owner has decided these:
-- Any one task, however short, gives its process a quality. Each process is judged alone. A grade has one set of requirements, about the work alone.
+- Any one task, however short, gives its process a quality. Each process is judged alone. Requirements are about the work alone.
 - The officer supplies the disputes, and the program invents none.
 - Shares have two decimals, so 33.33% is less than a third. That a shift may leave a process only 0.01% is accepted.
 - A file that isn't JSON in UTF-8 is refused, even if the fault is in `jobholder`.
 - Every task of a job needs a name of its own, so that the personnel file is unambiguous.
+- A further dispute may still take a task out of the process that others are merged into.
 
 These are the program's own choices:
 - Tasks, results and disputes each need names that differ by more than case or surrounding space, and ß counts as ss. A reference to one has to match exactly.
 - Every process has a task, and every task has some time.
-- Every criterion needs a quality or builds on another. Only the lowest grade may require nothing.
-- Grades, criteria and levels need only differ in spelling. Any name may be blank, and a grade may be called "no grade".
+- Every criterion needs a quality or builds on another. Only the lowest grade, or its first case group, may require nothing, and it still has to say `"requires": {}`.
+- Grades, case groups, allowances, criteria and levels need only differ in spelling. Any name but an allowance's may be blank, and a grade may be called "no grade".
 - A field that's unknown or repeated is refused, except inside `jobholder`, which may be any JSON value.
+- In a grade or a case group, an optional field that's `null` counts as left out.
+- A single alternative is worded like several: `builds on E6, through E6`, or `builds on E6, none of which is reached`.
 - Disputes that propose the same new result share one process.
 - In a regrouped job, a ring of mergers has the name of one of its processes, whatever the order of the disputes.
-- A combination of disputes isn't listed if a part of it already gives the same grade.
+- A combination of disputes isn't listed if a part of it already gives the same pay.
 - The report never names the jobholder, and shows a control character in a name as U+FFFD.
