@@ -41,11 +41,11 @@ pub fn assess(job: Job) -> Assessment {
   // No criterion is credited with more time than the position has.
   claim every time in result.time_on { 0 <= time <= 100 }
 
-  // A grade is reached just when its bases are, and the time meets each of its exact fractions.
+  // A grade is reached just when it has its prerequisites, and the time meets its exact fractions.
   claim result.reached.size == grades.size
   claim every at in 0..grades.size {
     result.reached[at]
-      == ((every base in grades[at].builds_on { result.reached[base] })
+      == (grades[at].has_prerequisites(result.reached)
         and every required in grades[at].demands { has_time(result.time_on, required) })
   }
 

@@ -21,3 +21,13 @@ test "a rung has a new name, and builds only on earlier rungs" {
   expect ladder.add("roof", ["roof"], []) fails :unknown_base("roof")
   expect ladder.rungs.size == 4
 }
+
+test "one alternative is enough, but doesn't stand in for a base" {
+  var ladder = diamond()
+  ladder.add("either", [], [4], alternatives: ["left", "right"])
+  ladder.add("left and either", ["left"], [5], alternatives: ["left", "right"])
+  expect ladder.climb(demand => demand != 2)[4..] == [true, true]
+  expect ladder.climb(demand => demand != 1)[4..] == [true, false]
+  expect ladder.climb(demand => demand != 4)[4..] == [false, true]
+  expect ladder.climb(demand => demand != 1 and demand != 2)[4..] == [false, false]
+}

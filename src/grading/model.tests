@@ -9,7 +9,7 @@ import ./worlds { draw, job_of }
 // hundredths of a percent.
 pub data Criterion { bases: List<Int>, needs: Map<Int, Int> }  // a level for each quality
 pub data Fraction { above: Int, below: Int }
-pub data Grade { bases: List<Int>?, requires: Map<Int, Fraction> }  // for each criterion
+pub data Grade { bases: List<Int>?, alternatives: List<Int> = [], requires: Map<Int, Fraction> }
 pub data Task { time: Int, levels: List<Int>, process: Int }
 pub data Dispute { moves: Map<Int, Int> }  // a process for each task
 
@@ -43,10 +43,14 @@ pub fn World.time_on(self, criterion: Int) -> Int {
 }
 
 pub fn World.bases_of(self, grade: Int) -> List<Int> {
-  if @grades[grade].bases is some(bases) { bases } else if grade > 0 { [grade - 1] } else { [] }
+  if @grades[grade].bases is some(bases) { return bases }
+  if grade > 0 and @grades[grade].alternatives.is_empty() { [grade - 1] } else { [] }
 }
 
 pub fn World.reaches(self, at: Int) -> Bool {
+  alternatives = @grades[at].alternatives
+  if alternatives.size > 0 and not alternatives.any(base => @reaches(base)) { return false }
+
   @bases_of(at).all(base => @reaches(base)) and @grades[at].requires.all((criterion, least) => {
     @time_on(criterion) * least.below >= 10_000 * least.above
   })

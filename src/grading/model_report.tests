@@ -63,6 +63,13 @@ fn grade_lines(world: World, at: Int) -> List<Text> {
     )
   }
 
+  alternatives = Set.of(world.grades[at].alternatives).keys()
+  if alternatives.size > 0 {
+    reached = alternatives.filter(base => world.reaches(base))
+    ending = if reached is [first, ..] { "through G{first}" } else { "none of which is reached" }
+    lines.push("  builds on {alternatives.map(base => "G{base}").join(" or ")}, {ending}")
+  }
+
   for criterion, fraction in world.grades[at].requires {
     (time, least) = (world.time_on(criterion), least_time(fraction))
     margin = "{percent((time - least).abs())} {if time < least { "short" } else { "to spare" }}"

@@ -84,10 +84,23 @@ fn grade_lines(scheme: Scheme, assessment: Assessment) -> List<Text> {
       lines.push("  builds on {scheme.grade_name(base)}{remark}")
     }
 
+    if not grade.builds_on_any.is_empty() {
+      lines.push("  {alternatives_line(scheme, assessment, grade.builds_on_any)}")
+    }
+
     for required in grade.demands { lines.push("  {margin_line(scheme, assessment, required)}") }
   }
 
   lines
+}
+
+fn alternatives_line(scheme: Scheme, assessment: Assessment, alternatives: [Size]) -> Text {
+  names = alternatives.map(base => scheme.grade_name(base)).join(" or ")
+  if alternatives.first_where(base => assessment.reached[base]) is some(first) {
+    "builds on {names}, through {scheme.grade_name(first)}"
+  } else {
+    "builds on {names}, none of which is reached"
+  }
 }
 
 fn margin_line(scheme: Scheme, assessment: Assessment, required: Requirement) -> Text {

@@ -54,6 +54,8 @@ pub spec fn reaches(scheme: Scheme, hundredths: [Int], grade: Int) -> Bool {
 
   rung = scheme.grades.rungs[grade]
   (every base in rung.builds_on { reaches(scheme, hundredths, base) })
+    and (rung.builds_on_any.size == 0
+      or any base in rung.builds_on_any { reaches(scheme, hundredths, base) })
     and every required in rung.demands {
       hundredths.get(required.criterion) is some(time)
         and time * required.threshold.denominator >= 10_000 * required.threshold.numerator

@@ -23,10 +23,12 @@ pub data CriterionDefinition is Json {
   needs: Map<Text, Text>,  // the least level of each quality
 }
 
+// With neither `builds_on` nor `builds_on_any`, it builds on the grade before it.
 pub data GradeDefinition is Json {
   name: Text,
-  builds_on: List<Text>? = none,  // if it's left out, the grade before this one
-  requires: Map<Text, Text>,      // the least time on each criterion, as "1/3" or "25%"
+  builds_on: List<Text>? = none,
+  builds_on_any: List<Text>? = none,
+  requires: Map<Text, Text>,  // the least time on each criterion, as "1/3" or "25%"
 }
 
 // A level of a quality. Its rank is its position among that quality's levels.
@@ -46,6 +48,8 @@ pub type Scheme {
     every required in grade.demands { required.criterion < @criteria.rungs.size }
   }
 
+  claim every criterion in @criteria.rungs { criterion.builds_on_any.size == 0 }
+
   // A level has one rank, and each need has its level's.
   claim every _, scale in @qualities { scale.all_distinct(name => name) }
   claim every criterion in @criteria.rungs {
@@ -61,6 +65,7 @@ pub type Problem =
 pub type Mistake =
   | misplaced(ladders.Problem)
   | asks_nothing
+  | no_alternatives
   | unknown_level(UnknownLevel)
   | unknown_criterion(Text)
   | bad_threshold(Text)
@@ -141,13 +146,15 @@ fn Scheme.add_grade(edit self, grade: GradeDefinition) fails Mistake {
 
   // Only the lowest grade may be free. Any other would be awarded in place of those below it.
   if grade.requires.is_empty() and not previous.is_empty() { fail :asks_nothing }
+  if grade.builds_on_any is some([]) { fail :no_alternatives }
 
   requirements = grade.requires.map((name, threshold) => Requirement {
     criterion: @criteria.find(name) else fail Mistake.unknown_criterion(name),
     threshold: Threshold.read(threshold) else fail Mistake.bad_threshold(threshold),
   })
 
-  @grades.add(grade.name, grade.builds_on else previous, requirements) catch e {
+  bases = grade.builds_on else if grade.builds_on_any is none { previous } else { [] }
+  @grades.add(grade.name, bases, requirements, grade.builds_on_any else []) catch e {
     fail :misplaced(e)
   }
 }
@@ -168,6 +175,7 @@ Mistake is Shown {
     match self {
       :misplaced(problem) => "{problem}"
       :asks_nothing => "asks for nothing"
+      :no_alternatives => "has an empty builds_on_any"
       :unknown_level(level) => "needs {level}"
       :unknown_criterion(name) => "requires \"{name}\", which isn't a criterion"
       :bad_threshold(text) => "requires \"{text}\", which isn't a share such as \"1/3\" or \"25%\""

@@ -17,6 +17,19 @@ test "a grade builds on the one before it, unless it names others" {
   expect Scheme.from_json(alone).grades.rungs[4].builds_on.is_empty()
 }
 
+test "alternatives take the place of the grade before, and each is kept once, as listed" {
+  scheme =
+    Scheme.from_json(example.replace(`"E9a",`, `"E9a", "builds_on_any": ["E6", "E5", "E6"],`))
+  expect scheme.grades.rungs[4].builds_on.is_empty()
+  expect scheme.grades.rungs[4].builds_on_any == [2, 1]
+}
+
+test "mistakes in alternatives are refused" {
+  expect refusal(`"E6",`, `"E6", "builds_on_any": [],`) == `grade "E6" has an empty builds_on_any`
+  expect refusal(`"E6",`, `"E6", "builds_on_any": ["E5", "E6"],`)
+    == `grade "E6" builds on "E6", which isn't defined before it`
+}
+
 test "names are looked up" {
   scheme = Scheme.from_json(example)
   expect scheme.criteria.rungs[2].builds_on == [1]

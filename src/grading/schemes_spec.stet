@@ -32,6 +32,13 @@ spec fn Definitions.is_valid_grade(self, at: Int) -> Bool {
     } else {
       true
     })
+    and (if grade.builds_on_any is some(bases) {
+      bases.size > 0 and every base in bases {
+        any earlier in 0..at { @grades[earlier].name == base }
+      }
+    } else {
+      true
+    })
     and (grade.requires.size > 0 or at == 0)
     and every name, threshold in grade.requires {
       (any criterion in @criteria { criterion.name == name })
@@ -75,8 +82,12 @@ spec fn Definitions.gives_grade(self, at: Int, rung: Rung<Requirement>) -> Bool 
         == if grade.builds_on is some(bases) {
           bases.has(@grades[base].name)
         } else {
-          base == at - 1
+          grade.builds_on_any is none and base == at - 1
         }
+    })
+    and (every base in 0..at {
+      rung.builds_on_any.has(base)
+        == (grade.builds_on_any is some(bases) and bases.has(@grades[base].name))
     })
     and rung.demands.size == requires.size
     and every i in 0..requires.size {

@@ -114,7 +114,9 @@ fn draw_grade(edit rng: Rng, world: World) -> Grade {
     requires[criterion] = draw_fraction(edit rng, world, criterion)
   }
 
-  Grade { bases: if rng.below(2) == 0 { earlier_ones(edit rng, at) } else { none }, requires }
+  bases = if rng.below(2) == 0 { earlier_ones(edit rng, at) } else { none }
+  count = if at > 0 and rng.below(3) == 0 { 1 + rng.below(3) } else { 0 }
+  Grade { bases, alternatives: List.filled_by(count, _ => rng.below(at)), requires }
 }
 
 // Half are within a hundredth of the time that the job has, or would have after its disputes.
@@ -154,6 +156,10 @@ pub fn grades_json(world: World) -> Text {
     requires = grade.requires.map((criterion, least) => field("C{criterion}", threshold(least)))
     var fields: List<Text> = [field("name", quoted("G{at}")), field("requires", object(requires))]
     if grade.bases is some(bases) { fields.push(field("builds_on", names("G", bases))) }
+    if grade.alternatives.size > 0 {
+      fields.push(field("builds_on_any", names("G", grade.alternatives)))
+    }
+
     grades.push(object(fields))
   }
 
