@@ -15,6 +15,7 @@ import ./src/grading/shifts
 pub type Definitions = schemes.Definitions
 pub type CriterionDefinition = schemes.CriterionDefinition
 pub type GradeDefinition = schemes.GradeDefinition
+pub type CaseGroupDefinition = schemes.CaseGroupDefinition
 pub type Description = jobs.Description
 pub type ProcessDescription = jobs.ProcessDescription
 pub type TaskDescription = jobs.TaskDescription
@@ -35,6 +36,7 @@ pub type Ladder<Demand> = ladders.Ladder<Demand>
 pub type Rung<Demand> = ladders.Rung<Demand>
 pub type Level = schemes.Level
 pub type Requirement = schemes.Requirement
+pub type CaseGroup = schemes.CaseGroup
 pub type Threshold = shares.Threshold
 pub type Job = jobs.Job
 pub type Process = jobs.Process

@@ -12,7 +12,7 @@ pub data Finding { process: Process, time: Percent, meets: List<Bool> }
 pub type Assessment {
   pub readonly findings: List<Finding>,
   pub readonly time_on: List<Percent>,  // for each criterion
-  pub readonly reached: List<Bool>,  // for each grade
+  pub readonly reached: List<Bool>,  // for each grade and case group, as in the scheme's grades
   pub readonly grade: Size?,  // a position in the scheme's grades, or none if none is reached
 }
 
@@ -41,7 +41,7 @@ pub fn assess(job: Job) -> Assessment {
   // No criterion is credited with more time than the position has.
   claim every time in result.time_on { 0 <= time <= 100 }
 
-  // A grade is reached just when it has its prerequisites, and the time meets its exact fractions.
+  // A rung is reached just when it has its prerequisites, and the time meets its exact fractions.
   claim result.reached.size == grades.size
   claim every at in 0..grades.size {
     result.reached[at]

@@ -9,7 +9,9 @@ import ./worlds { draw, job_of }
 // hundredths of a percent.
 pub data Criterion { bases: List<Int>, needs: Map<Int, Int> }  // a level for each quality
 pub data Fraction { above: Int, below: Int }
-pub data Grade { bases: List<Int>?, alternatives: List<Int> = [], requires: Map<Int, Fraction> }
+pub data Way { bases: List<Base>?, alternatives: List<Base> = [], requires: Map<Int, Fraction> }
+pub data Grade { ways: List<Way>, is_grouped: Bool = false }  // a plain grade has one way in
+pub data Base { grade: Int, group: Int? = none }
 pub data Task { time: Int, levels: List<Int>, process: Int }
 pub data Dispute { moves: Map<Int, Int> }  // a process for each task
 
@@ -42,27 +44,54 @@ pub fn World.time_on(self, criterion: Int) -> Int {
   @tasks.filter(task => @meets(task.process, criterion)).sum(task => task.time)
 }
 
-pub fn World.bases_of(self, grade: Int) -> List<Int> {
-  if @grades[grade].bases is some(bases) { return bases }
-  if grade > 0 and @grades[grade].alternatives.is_empty() { [grade - 1] } else { [] }
+pub fn Base.name(self) -> Text {
+  if @group is some(group) { "G{@grade}/{group_name(group)}" } else { "G{@grade}" }
 }
 
-pub fn World.reaches(self, at: Int) -> Bool {
-  alternatives = @grades[at].alternatives
-  if alternatives.size > 0 and not alternatives.any(base => @reaches(base)) { return false }
+// The names aren't in the order of the list.
+pub fn group_name(at: Int) -> Text { "{(at + 1) % 3}" }
 
-  @bases_of(at).all(base => @reaches(base)) and @grades[at].requires.all((criterion, least) => {
-    @time_on(criterion) * least.below >= 10_000 * least.above
-  })
+pub fn Way.bases_in(self, grade: Int) -> List<Base> {
+  if @bases is some(bases) { return bases }
+  if grade > 0 and @alternatives.is_empty() { [Base { grade: grade - 1 }] } else { [] }
 }
 
-pub fn World.grade(self) -> Size? {
+// Each grade, after its case groups.
+pub fn World.rungs(self) -> List<Base> {
+  var rungs = List<Base>()
+  for at, grade in @grades {
+    if grade.is_grouped {
+      for group in 0..grade.ways.size { rungs.push(Base { grade: at, group }) }
+    }
+
+    rungs.push(Base { grade: at })
+  }
+
+  rungs
+}
+
+pub fn World.reaches(self, named: Base) -> Bool {
+  ways = @grades[named.grade].ways
+  if named.group is some(group) { return @satisfies(named.grade, ways[group]) }
+  ways.any(way => @satisfies(named.grade, way))
+}
+
+fn World.satisfies(self, grade: Int, way: Way) -> Bool {
+  way.requires.all((criterion, least) => @time_on(criterion) * least.below >= 10_000 * least.above)
+    and way.bases_in(grade).all(base => @reaches(base))
+    and (way.alternatives.is_empty() or way.alternatives.any(base => @reaches(base)))
+}
+
+fn World.highest(self) -> Size? {
   for at in reverse 0..@grades.size {
-    if @reaches(at) { return at }
+    if @reaches(Base { grade: at }) { return at }
   }
 
   none
 }
+
+// The library knows a grade by its position among the grades and case groups.
+pub fn World.grade(self) -> Size? { @rungs().find(Base { grade: try @highest() }) }
 
 pub fn World.after_shift(take self, from: [Text], to: Str, time: Int) -> World {
   var left = time
@@ -169,7 +198,7 @@ test "the grade is the model's" (seed: u64) {
   world = draw(seed)
   assessment = assessments.assess(job_of(world))
   expect assessment.grade == world.grade()
-  expect assessment.reached == numbers(world.grades.size).map(at => world.reaches(at))
+  expect assessment.reached == world.rungs().map(rung => world.reaches(rung))
   expect assessment.time_on.map(time => time.units)
     == numbers(world.criteria.size).map(at => world.time_on(at))
 }

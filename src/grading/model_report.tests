@@ -1,13 +1,13 @@
 // The whole report that the model expects, since that's what the officer reads. Like the model, it
 // calls nothing of the library's.
-import ./model { Fraction, World, numbers, percent_text }
+import ./model { Base, Fraction, Way, World, numbers, percent_text }
 import ./reports
 import ./worlds { draw, job_of }
 
 pub fn expected_report(world: World, together: Int) -> Text {
   criteria = numbers(world.criteria.size)
   sections: List<Text> = [
-    section("Job: {grade_name(world.grade())}", ["under Scheme"]),
+    section("Job: {grade_name(world, world.grade())}", ["under Scheme"]),
     section("Work processes", world.processes().flat_map(process => process_lines(world, process))),
     section(
       "Time on each criterion",
@@ -56,21 +56,38 @@ fn find_witnesses(world: World, process: Int, needs: Map<Int, Int>) -> List<Int>
 }
 
 fn grade_lines(world: World, at: Int) -> List<Text> {
-  var lines: List<Text> = ["G{at}: {if world.reaches(at) { "reached" } else { "not reached" }}"]
-  for base in world.bases_of(at) {
+  grade = world.grades[at]
+  var lines: List<Text> = [status_line(world, Base { grade: at })]
+  if not grade.is_grouped { return lines + way_lines(world, at, grade.ways[0]) }
+
+  for group, way in grade.ways {
+    lines.push("  case group {status_line(world, Base { grade: at, group })}")
+    for line in way_lines(world, at, way) { lines.push("  {line}") }
+  }
+
+  lines
+}
+
+fn status_line(world: World, named: Base) -> Text {
+  "{named.name()}: {if world.reaches(named) { "reached" } else { "not reached" }}"
+}
+
+fn way_lines(world: World, grade: Int, way: Way) -> List<Text> {
+  var lines = List<Text>()
+  for base in way.bases_in(grade) {
     lines.push(
-      "  builds on G{base}{if world.reaches(base) { "" } else { ", which isn't reached" }}"
+      "  builds on {base.name()}{if world.reaches(base) { "" } else { ", which isn't reached" }}"
     )
   }
 
-  alternatives = Set.of(world.grades[at].alternatives).keys()
-  if alternatives.size > 0 {
-    reached = alternatives.filter(base => world.reaches(base))
-    ending = if reached is [first, ..] { "through G{first}" } else { "none of which is reached" }
-    lines.push("  builds on {alternatives.map(base => "G{base}").join(" or ")}, {ending}")
+  if way.alternatives.size > 0 {
+    listed = Set.of(way.alternatives.map(base => base.name())).keys()
+    reached = way.alternatives.filter(base => world.reaches(base)).map(base => base.name())
+    ending = if reached is [first, ..] { "through {first}" } else { "none of which is reached" }
+    lines.push("  builds on {listed.join(" or ")}, {ending}")
   }
 
-  for criterion, fraction in world.grades[at].requires {
+  for criterion, fraction in way.requires {
     (time, least) = (world.time_on(criterion), least_time(fraction))
     margin = "{percent((time - least).abs())} {if time < least { "short" } else { "to spare" }}"
     lines.push("  needs {percent(least)} C{criterion}, has {percent(time)} ({margin})")
@@ -93,7 +110,7 @@ fn shift_lines(world: World) -> List<Text> {
 
   for task, grade in world.decisive_tasks() {
     lines.push("from the task \"T{task}\" to the rest of \"P{world.tasks[task].process}\"")
-    lines.push("  all of its time gives {grade_name(grade)}")
+    lines.push("  all of its time gives {grade_name(world, grade)}")
   }
 
   for to in pools {
@@ -112,7 +129,7 @@ fn ending_lines(world: World, to: [Int]) -> List<Text> {
     heir = to.first_where(process => process != task.process) else continue
     grade = (world.after_ending(at, heir) else panic("a process has tasks")).grade()
     if grade != world.after_shift(["P{task.process}"], "P{heir}", task.time).grade() {
-      lines.push("  all of \"T{at}\" gives {grade_name(grade)}")
+      lines.push("  all of \"T{at}\" gives {grade_name(world, grade)}")
     }
   }
 
@@ -123,8 +140,8 @@ fn ending_lines(world: World, to: [Int]) -> List<Text> {
 // gained or lost, and grades the changed job from scratch.
 fn tipping_lines(world: World, from: [Int], to: Int) -> List<Text> {
   var amounts = Set<Int>(), lines = List<Text>()
-  for grade in world.grades {
-    for criterion, fraction in grade.requires {
+  for way in world.grades.flat_map(grade => grade.ways) {
+    for criterion, fraction in way.requires {
       lacking = least_time(fraction) - world.time_on(criterion)
       amounts.add(if lacking > 0 { lacking } else { 1 - lacking })
     }
@@ -135,7 +152,7 @@ fn tipping_lines(world: World, from: [Int], to: Int) -> List<Text> {
     if time > from.sum(process => time_of(world, process)) { break }
     grade = world.after_shift(givers, "P{to}", time).grade()
     if grade != world.after_shift(givers, "P{to}", time - 1).grade() {
-      lines.push("  {percent(time)} gives {grade_name(grade)}")
+      lines.push("  {percent(time)} gives {grade_name(world, grade)}")
     }
   }
 
@@ -148,7 +165,7 @@ fn dispute_lines(world: World, together: Int) -> List<Text> {
   var lines = List<Text>()
   for (upheld, grade) in world.outcomes(together) {
     verb = if upheld.size == 1 { "alone gives" } else { "together give" }
-    lines.push("{names("D", upheld, "and")} {verb} {grade_name(grade)}")
+    lines.push("{names("D", upheld, "and")} {verb} {grade_name(world, grade)}")
     for at in 0..world.criteria.size {
       (before, after) = (world.time_on(at), world.regrouped(upheld).time_on(at))
       if after != before {
@@ -192,8 +209,8 @@ fn names(prefix: Str, chosen: [Int], conjunction: Str) -> Text {
   Set.of(chosen).keys().map(at => "\"{prefix}{at}\"").join(" {conjunction} ")
 }
 
-fn grade_name(grade: Size?) -> Text {
-  if grade is some(at) { "G{at}" } else { "no grade" }
+fn grade_name(world: World, grade: Size?) -> Text {
+  if grade is some(at) { world.rungs()[at].name() } else { "no grade" }
 }
 
 fn percent(time: Int) -> Text { "{percent_text(time)}%" }
@@ -213,7 +230,7 @@ fn promised_grade(report: Str, world: World, at: Int, heir: Int) -> Text {
   (name, from, to) = ("\"T{at}\"", "\"P{task.process}\"", "\"P{heir}\"")
   lines = report.lines()
   start = lines.find("Shifts of time that would change the grade") else panic("no shifts section")
-  var promised = grade_name(world.grade()), givers = "", takers = ""
+  var promised = grade_name(world, world.grade()), givers = "", takers = ""
   for line in lines[start + 1..] {
     if line.is_empty() { break }
     if line.strip_prefix("  from ") is some(heading) and heading.cut_text(" to ") is (a, some(b)) {
@@ -242,7 +259,7 @@ test "wherever a task's time goes, the report foretells the grade" (seed: u64) {
   for at in 0..world.tasks.size {
     for heir in world.processes() {
       changed = world.after_ending(at, heir) else continue
-      expect promised_grade(report, world, at, heir) == grade_name(changed.grade())
+      expect promised_grade(report, world, at, heir) == grade_name(world, changed.grade())
     }
   }
 }

@@ -3,7 +3,7 @@ import printf
 import ./assessments { Assessment, Finding }
 import ./disputes { Outcome, Together, default_together }
 import ./jobs { Job, Task }
-import ./schemes { Requirement, Scheme }
+import ./schemes { CaseGroup, Requirement, Scheme }
 import ./shifts
 
 pub fn explain(job: Job, together: Together = default_together) -> Text {
@@ -76,21 +76,49 @@ fn criterion_lines(scheme: Scheme, assessment: Assessment) -> List<Text> {
 }
 
 fn grade_lines(scheme: Scheme, assessment: Assessment) -> List<Text> {
+  in_a_grade =
+    Set.of(scheme.case_groups.values().flat_map(groups => groups.map(group => group.rung)))
   var lines = List<Text>()
   for at, grade in scheme.grades.rungs {
-    lines.push("{grade.name}: {if assessment.reached[at] { "reached" } else { "not reached" }}")
-    for base in grade.builds_on {
-      remark = if assessment.reached[base] { "" } else { ", which isn't reached" }
-      lines.push("  builds on {scheme.grade_name(base)}{remark}")
+    if in_a_grade.has(at) { continue }
+
+    lines.push("{grade.name}: {status(assessment, at)}")
+    details = if scheme.case_groups.get(at) is some(groups) {
+      groups.flat_map(group => case_group_lines(scheme, assessment, group))
+    } else {
+      rung_lines(scheme, assessment, at)
     }
 
-    if not grade.builds_on_any.is_empty() {
-      lines.push("  {alternatives_line(scheme, assessment, grade.builds_on_any)}")
-    }
-
-    for required in grade.demands { lines.push("  {margin_line(scheme, assessment, required)}") }
+    for line in details { lines.push("  {line}") }
   }
 
+  lines
+}
+
+fn case_group_lines(scheme: Scheme, assessment: Assessment, group: CaseGroup) -> List<Text> {
+  var lines: List<Text> = ["case group {group.name}: {status(assessment, group.rung)}"]
+  for line in rung_lines(scheme, assessment, group.rung) { lines.push("  {line}") }
+  lines
+}
+
+fn status(assessment: Assessment, rung: Size) -> Text {
+  if assessment.reached[rung] { "reached" } else { "not reached" }
+}
+
+// The prerequisites and requirements of a plain grade or a case group.
+fn rung_lines(scheme: Scheme, assessment: Assessment, at: Size) -> List<Text> {
+  rung = scheme.grades.rungs[at]
+  var lines = List<Text>()
+  for base in rung.builds_on {
+    remark = if assessment.reached[base] { "" } else { ", which isn't reached" }
+    lines.push("builds on {scheme.grade_name(base)}{remark}")
+  }
+
+  if not rung.builds_on_any.is_empty() {
+    lines.push(alternatives_line(scheme, assessment, rung.builds_on_any))
+  }
+
+  for required in rung.demands { lines.push(margin_line(scheme, assessment, required)) }
   lines
 }
 

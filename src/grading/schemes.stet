@@ -23,12 +23,21 @@ pub data CriterionDefinition is Json {
   needs: Map<Text, Text>,  // the least level of each quality
 }
 
-// With neither `builds_on` nor `builds_on_any`, it builds on the grade before it.
+// A grade has either `case_groups`, or requirements and prerequisites of its own. With neither
+// `builds_on` nor `builds_on_any`, it builds on the grade before it, and so does a case group.
 pub data GradeDefinition is Json {
   name: Text,
   builds_on: List<Text>? = none,
   builds_on_any: List<Text>? = none,
-  requires: Map<Text, Text>,  // the least time on each criterion, as "1/3" or "25%"
+  requires: Map<Text, Text>? = none,  // the least time on each criterion, as "1/3" or "25%"
+  case_groups: List<CaseGroupDefinition>? = none,
+}
+
+pub data CaseGroupDefinition is Json {
+  name: Text,
+  builds_on: List<Text>? = none,
+  builds_on_any: List<Text>? = none,
+  requires: Map<Text, Text>? = none,  // optional only so that the refusal can name the case group
 }
 
 // A level of a quality. Its rank is its position among that quality's levels.
@@ -37,13 +46,23 @@ pub data Level { quality: Text, name: Text, rank: Size }
 // The criterion is a position in the scheme's criteria.
 pub data Requirement { criterion: Size, threshold: Threshold }
 
+// One way into a grade. Its name is the full one, and its rung is a position in the scheme's
+// grades.
+pub data CaseGroup { name: Text, rung: Size }
+
 // Definitions that have been checked, and whose names have been looked up.
 pub type Scheme {
   pub readonly title: Text,
   pub readonly qualities: Qualities,
   pub readonly criteria: Ladder<Level>,
+  // Each case group is a rung too. Its grade comes after it, and builds on any of its case groups.
   pub readonly grades: Ladder<Requirement>,
+  pub readonly case_groups: Map<Size, List<CaseGroup>>,  // for each grade that has them
 }
+  claim every grade, groups in @case_groups {
+    grade < @grades.rungs.size and every group in groups { group.rung < grade }
+  }
+
   claim every grade in @grades.rungs {
     every required in grade.demands { required.criterion < @criteria.rungs.size }
   }
@@ -61,11 +80,15 @@ pub type Problem =
   | no_grades
   | in_criterion(name: Text, mistake: Mistake)
   | in_grade(name: Text, mistake: Mistake)
+  | in_case_group(name: Text, mistake: Mistake)
 
 pub type Mistake =
   | misplaced(ladders.Problem)
   | asks_nothing
+  | no_requires
   | no_alternatives
+  | no_case_groups
+  | beside_case_groups
   | unknown_level(UnknownLevel)
   | unknown_criterion(Text)
   | bad_threshold(Text)
@@ -87,6 +110,7 @@ pub fn Scheme.new(definitions: Definitions) -> Scheme fails Problem {
     qualities: definitions.qualities,
     criteria: Ladder.new(),
     grades: Ladder.new(),
+    case_groups: Map(),
   }
 
   for at, criterion in definitions.criteria {
@@ -105,11 +129,12 @@ pub fn Scheme.new(definitions: Definitions) -> Scheme fails Problem {
   for at, grade in definitions.grades {
     invariant identical(scheme.qualities, definitions.qualities)
       and scheme.title == definitions.title
-    invariant scheme.grades.rungs.size == at and identical(scheme.criteria, criteria)
+    invariant identical(scheme.criteria, criteria)
+    invariant scheme.rung_names() == names_of(definitions.grades[..at])
     invariant every done in 0..at { definitions.is_valid_grade(done) }
-    invariant every done in 0..at { definitions.gives_grade(done, scheme.grades.rungs[done]) }
+    invariant every done in 0..at { definitions.gives_grade(done, scheme) }
 
-    scheme.add_grade(grade) catch e { fail :in_grade(grade.name, e) }
+    scheme.add_grade(grade)
   }
 
   scheme
@@ -141,22 +166,68 @@ fn Scheme.add_criterion(edit self, criterion: CriterionDefinition) fails Mistake
   @criteria.add(criterion.name, criterion.builds_on, needs) catch e { fail :misplaced(e) }
 }
 
-fn Scheme.add_grade(edit self, grade: GradeDefinition) fails Mistake {
+fn Scheme.add_grade(edit self, grade: GradeDefinition) fails Problem {
   previous = @grades.rungs.last_items(1).map(rung => rung.name)
+  if grade.case_groups is some(groups) {
+    if grade.requires is not none
+        or grade.builds_on is not none
+        or grade.builds_on_any is not none {
+      fail :in_grade(grade.name, :beside_case_groups)
+    }
 
-  // Only the lowest grade may be free. Any other would be awarded in place of those below it.
-  if grade.requires.is_empty() and not previous.is_empty() { fail :asks_nothing }
-  if grade.builds_on_any is some([]) { fail :no_alternatives }
+    @add_grouped_grade(grade.name, groups, previous)
+  } else {
+    @add_rung(grade.name, grade.builds_on, grade.builds_on_any, grade.requires, previous) catch e {
+      fail :in_grade(grade.name, e)
+    }
+  }
+}
 
-  requirements = grade.requires.map((name, threshold) => Requirement {
-    criterion: @criteria.find(name) else fail Mistake.unknown_criterion(name),
+fn Scheme.add_grouped_grade(edit self, grade: Text, groups: [CaseGroupDefinition], previous: [Text])
+    fails Problem {
+  if groups.is_empty() { fail :in_grade(grade, :no_case_groups) }
+
+  var added = List<CaseGroup>()
+  for group in groups {
+    name = full_name(grade, group.name)
+    @add_rung(name, group.builds_on, group.builds_on_any, group.requires, previous) catch e {
+      fail :in_case_group(name, e)
+    }
+
+    added.push(CaseGroup { name, rung: @grades.rungs.size - 1 })
+  }
+
+  @grades.add(grade, [], [], alternatives: added.map(group => group.name)) catch e {
+    fail :in_grade(grade, :misplaced(e))
+  }
+
+  @case_groups[@grades.rungs.size - 1] = added
+}
+
+fn full_name(grade: Str, case_group: Str) -> Text { "{grade}/{case_group}" }
+
+// Adds a plain grade or a case group. `previous` names the grade before, if there is one.
+fn Scheme.add_rung(
+  edit self,
+  name: Text,
+  builds_on: List<Text>?,
+  builds_on_any: List<Text>?,
+  requires: Map<Text, Text>?,
+  previous: [Text],
+) fails Mistake {
+  thresholds = requires else fail :no_requires
+
+  // Only the lowest rung may be free. Any other would be awarded in place of those below it.
+  if thresholds.is_empty() and not @grades.rungs.is_empty() { fail :asks_nothing }
+  if builds_on_any is some([]) { fail :no_alternatives }
+
+  requirements = thresholds.map((criterion, threshold) => Requirement {
+    criterion: @criteria.find(criterion) else fail Mistake.unknown_criterion(criterion),
     threshold: Threshold.read(threshold) else fail Mistake.bad_threshold(threshold),
   })
 
-  bases = grade.builds_on else if grade.builds_on_any is none { previous } else { [] }
-  @grades.add(grade.name, bases, requirements, grade.builds_on_any else []) catch e {
-    fail :misplaced(e)
-  }
+  bases = builds_on else if builds_on_any is none { copy previous } else { [] }
+  @grades.add(name, bases, requirements, builds_on_any else []) catch e { fail :misplaced(e) }
 }
 
 Problem is Shown {
@@ -166,6 +237,7 @@ Problem is Shown {
       :no_grades => "no grades are defined"
       :in_criterion(name, mistake) => "criterion \"{name}\" {mistake}"
       :in_grade(name, mistake) => "grade \"{name}\" {mistake}"
+      :in_case_group(name, mistake) => "case group \"{name}\" {mistake}"
     }
   }
 }
@@ -175,7 +247,10 @@ Mistake is Shown {
     match self {
       :misplaced(problem) => "{problem}"
       :asks_nothing => "asks for nothing"
+      :no_requires => "doesn't say what it requires"
       :no_alternatives => "has an empty builds_on_any"
+      :no_case_groups => "has an empty case_groups"
+      :beside_case_groups => "has case_groups beside requires, builds_on or builds_on_any"
       :unknown_level(level) => "needs {level}"
       :unknown_criterion(name) => "requires \"{name}\", which isn't a criterion"
       :bad_threshold(text) => "requires \"{text}\", which isn't a share such as \"1/3\" or \"25%\""

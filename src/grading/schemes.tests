@@ -71,3 +71,70 @@ test "mistakes in grades are refused" {
 test "a misspelled field can't drop a prerequisite" {
   expect refusal("builds_on", "build_on").contains("build_on")
 }
+
+const half = `"requires": {"work": "1/2"}`
+const nothing = `"requires": {}`
+
+// A grade or a case group, in JSON.
+fn entry(name: Str, fields: Str = half) -> Text { "\{\"name\": \"{name}\", {fields}}" }
+
+fn groups(entries: [Text]) -> Text { "\"case_groups\": [{entries.join(", ")}]" }
+
+fn refusal_of(grades: [Text]) -> Text {
+  source = """
+    \{"title": "", "qualities": \{"skill": ["some"]},
+      "criteria": [\{"name": "work", "needs": \{"skill": "some"}}], "grades": [{grades.join(", ")}]}
+    """
+  _ = Scheme.from_json(source) catch e { return "{e}" }
+  "accepted"
+}
+
+test "a grade has either case groups or terms of its own" {
+  own = each(half, nothing, `"builds_on": []`, `"builds_on": ["A"]`, `"builds_on_any": ["A"]`)
+  expect refusal_of([entry("A"), entry("B", "{groups([entry("1")])}, {own}")])
+    == `grade "B" has case_groups beside requires, builds_on or builds_on_any`
+  expect refusal_of([`{"name": "A"}`]) == `grade "A" doesn't say what it requires`
+  expect refusal_of([entry("A", groups([]))]) == `grade "A" has an empty case_groups`
+  expect refusal_of([entry("A", groups([entry("1")]) + `, "requires": null`)]) == "accepted"
+}
+
+test "a mistake in a case group is refused by its full name" {
+  (fields, mistake) = each(
+    (`"builds_on": []`, "doesn't say what it requires"),
+    (`"requires": {"charm": "1/2"}`, `requires "charm", which isn't a criterion`),
+    (`"requires": {}, "builds_on_any": []`, "has an empty builds_on_any"),
+  )
+  expect refusal_of([entry("A", groups([entry("1", fields)]))]) == "case group \"A/1\" {mistake}"
+}
+
+test "a case group builds only on what's before it, and not on its own grade" {
+  field = each("builds_on", "builds_on_any")
+  base = each("A", "B/1", "B", "B/2", "B/3", "1")
+  second = entry("2", "{half}, \"{field}\": [\"{base}\"]")
+  answer = refusal_of([entry("A"), entry("B", groups([entry("1"), second, entry("3")]))])
+  if base == "A" or base == "B/1" {
+    expect answer == "accepted"
+  } else {
+    expect answer == "case group \"B/2\" builds on \"{base}\", which isn't defined before it"
+  }
+}
+
+test "no name is spelled twice among grades and full names" {
+  grouped = entry("A", groups([entry("1/x")]))
+  expect refusal_of([entry("A", groups([entry("1"), entry("1")]))])
+    == `case group "A/1" is defined twice`
+  expect refusal_of([grouped, entry("A/1/x")]) == `grade "A/1/x" is defined twice`
+  expect refusal_of([entry("A/1/x"), grouped]) == `case group "A/1/x" is defined twice`
+  expect refusal_of([grouped, entry("A/1", groups([entry("x")]))])
+    == `case group "A/1/x" is defined twice`
+  expect refusal_of([entry("A"), grouped]) == `grade "A" is defined twice`
+  expect refusal_of([grouped, entry("A/1"), entry("B", groups([entry("1/x")]))]) == "accepted"
+}
+
+test "only the first case group of the lowest grade may require nothing" {
+  expect refusal_of([entry("A", groups([entry("1", nothing), entry("2")]))]) == "accepted"
+  expect refusal_of([entry("A", groups([entry("1"), entry("2", nothing)]))])
+    == `case group "A/2" asks for nothing`
+  expect refusal_of([entry("A"), entry("B", groups([entry("1", nothing)]))])
+    == `case group "B/1" asks for nothing`
+}

@@ -20,29 +20,79 @@ spec fn Definitions.is_valid_criterion(self, at: Int) -> Bool {
     and knows_levels(@qualities, criterion.needs)
 }
 
+// The full names of the grade's case groups.
+spec fn GradeDefinition.full_names(self) -> [Text] {
+  if @case_groups is some(groups) { groups.map(group => full_name(@name, group.name)) } else { [] }
+}
+
+// The names that these grades define, in order. A grade's own comes after those of its case groups,
+// so they can't build on it.
+spec fn names_of(grades: [GradeDefinition]) -> [Text] {
+  last = grades.last() else return []
+  names_of(grades[..grades.size - 1]) + last.full_names() + [last.name]
+}
+
+// What's written for a plain grade or a case group. `previous` is the grade before, if there is
+// one.
+spec data Terms {
+  builds_on: List<Text>?,
+  builds_on_any: List<Text>?,
+  requires: Map<Text, Text>?,
+  previous: List<Text>,
+}
+
+spec fn GradeDefinition.terms(self, previous: [Text]) -> Terms {
+  Terms { builds_on: @builds_on, builds_on_any: @builds_on_any, requires: @requires, previous }
+}
+
+spec fn CaseGroupDefinition.terms(self, previous: [Text]) -> Terms {
+  Terms { builds_on: @builds_on, builds_on_any: @builds_on_any, requires: @requires, previous }
+}
+
+spec fn Terms.bases(self) -> [Text] {
+  if @builds_on is some(named) { named } else if @builds_on_any is none { @previous } else { [] }
+}
+
+spec fn Terms.alternatives(self) -> [Text] { @builds_on_any else [] }
+
+spec fn Definitions.previous(self, at: Int) -> [Text] {
+  if @grades.get(at - 1) is some(grade) { [grade.name] } else { [] }
+}
+
+spec fn Definitions.criterion_names(self) -> [Text] { @criteria.map(criterion => criterion.name) }
+
 spec fn Definitions.is_valid_grade(self, at: Int) -> Bool {
   require 0 <= at < @grades.size
 
-  grade = @grades[at]
-  (every earlier in 0..at { @grades[earlier].name != grade.name })
-    and (if grade.builds_on is some(bases) {
-      every base in bases {
-        any earlier in 0..at { @grades[earlier].name == base }
-      }
-    } else {
-      true
-    })
-    and (if grade.builds_on_any is some(bases) {
-      bases.size > 0 and every base in bases {
-        any earlier in 0..at { @grades[earlier].name == base }
-      }
-    } else {
-      true
-    })
-    and (grade.requires.size > 0 or at == 0)
-    and every name, threshold in grade.requires {
-      (any criterion in @criteria { criterion.name == name })
-        and Threshold.read(threshold) is not none
+  @grades[at].is_valid(names_of(@grades[..at]), @previous(at), @criterion_names())
+}
+
+spec fn GradeDefinition.is_valid(
+  self,
+  earlier: [Text],
+  previous: [Text],
+  criteria: [Text],
+) -> Bool {
+  groups = @case_groups else return @terms(previous).are_valid(@name, earlier, criteria)
+  @requires is none
+    and @builds_on is none
+    and @builds_on_any is none
+    and groups.size > 0
+    and not (earlier + @full_names()).has(@name)
+    and every at, group in groups {
+      group.terms(previous).are_valid(@full_names()[at], earlier + @full_names()[..at], criteria)
+    }
+}
+
+spec fn Terms.are_valid(self, name: Text, earlier: [Text], criteria: [Text]) -> Bool {
+  not earlier.has(name)
+    and (every base in @bases() { earlier.has(base) })
+    and (every base in @alternatives() { earlier.has(base) })
+    and (@builds_on_any is none or @alternatives().size > 0)
+    and @requires is some(requires)
+    and (requires.size > 0 or earlier.size == 0)
+    and every criterion, threshold in requires {
+      criteria.has(criterion) and Threshold.read(threshold) is not none
     }
 }
 
@@ -55,9 +105,9 @@ pub spec fn Scheme.keeps(self, written: Definitions) -> Bool {
   @title == written.title
     and identical(@qualities, written.qualities)
     and @criteria.rungs.size == written.criteria.size
-    and @grades.rungs.size == written.grades.size
+    and @rung_names() == names_of(written.grades)
     and (every at in 0..written.criteria.size { written.gives_criterion(at, @criteria.rungs[at]) })
-    and every at in 0..written.grades.size { written.gives_grade(at, @grades.rungs[at]) }
+    and every at in 0..written.grades.size { written.gives_grade(at, self) }
 }
 
 spec fn Definitions.gives_criterion(self, at: Int, rung: Rung<Level>) -> Bool {
@@ -71,28 +121,53 @@ spec fn Definitions.gives_criterion(self, at: Int, rung: Rung<Level>) -> Bool {
     and are_levels(rung.demands, @qualities, criterion.needs)
 }
 
-spec fn Definitions.gives_grade(self, at: Int, rung: Rung<Requirement>) -> Bool {
+spec fn Scheme.rung_names(self) -> [Text] { @grades.rungs.map(rung => rung.name) }
+
+spec fn Definitions.gives_grade(self, at: Int, scheme: Scheme) -> Bool {
   require 0 <= at < @grades.size
 
-  grade = @grades[at]
-  requires = grade.requires.entry_list()
-  rung.name == grade.name
-    and (every base in 0..at {
-      rung.builds_on.has(base)
-        == if grade.builds_on is some(bases) {
-          bases.has(@grades[base].name)
-        } else {
-          grade.builds_on_any is none and base == at - 1
-        }
-    })
-    and (every base in 0..at {
-      rung.builds_on_any.has(base)
-        == (grade.builds_on_any is some(bases) and bases.has(@grades[base].name))
-    })
+  @grades[at].is_kept_in(scheme, names_of(@grades[..at]), @previous(at), @criterion_names())
+}
+
+// The grade's rungs follow those that are named `earlier`.
+spec fn GradeDefinition.is_kept_in(
+  self,
+  scheme: Scheme,
+  earlier: [Text],
+  previous: [Text],
+  criteria: [Text],
+) -> Bool {
+  rungs = scheme.grades.rungs
+  own = earlier.size + @full_names().size
+  if own >= rungs.size { return false }
+
+  groups = @case_groups
+    else return @terms(previous).give(rungs[own], earlier, criteria)
+      and not scheme.case_groups.has(own)
+
+  rungs[own].builds_on.size == 0
+    and rungs[own].demands.size == 0
+    and (every base in 0..own { rungs[own].builds_on_any.has(base) == (base >= earlier.size) })
+    and scheme.case_groups.get(own) is some(kept)
+    and kept.size == groups.size
+    and every at, group in groups {
+      kept[at].name == @full_names()[at]
+        and kept[at].rung == earlier.size + at
+        and group.terms(previous)
+          .give(rungs[earlier.size + at], earlier + @full_names()[..at], criteria)
+    }
+}
+
+spec fn Terms.give(self, rung: Rung<Requirement>, earlier: [Text], criteria: [Text]) -> Bool {
+  written = @requires else return false
+  requires = written.entry_list()
+  (every base, name in earlier {
+    rung.builds_on.has(base) == @bases().has(name)
+      and rung.builds_on_any.has(base) == @alternatives().has(name)
+  })
     and rung.demands.size == requires.size
     and every i in 0..requires.size {
-      @criteria.get(rung.demands[i].criterion) is some(criterion)
-        and criterion.name == requires[i].key
+      criteria.get(rung.demands[i].criterion) == requires[i].key
         and Threshold.read(requires[i].value) == rung.demands[i].threshold
     }
 }

@@ -1,7 +1,9 @@
 // Draws schemes and jobs for the model, and writes them as the JSON that an officer would.
 import random { Rng }
 import ./jobs { Job }
-import ./model { Criterion, Dispute, Fraction, Grade, Task, World, numbers, percent_text }
+import ./model {
+  Base, Criterion, Dispute, Fraction, Grade, Task, Way, World, numbers, percent_text,
+}
 import ./schemes { Scheme }
 
 const process_count = 6
@@ -17,7 +19,7 @@ pub fn draw(seed: u64) -> World {
   for _ in 0..rng.below(7) { world.disputes.push(draw_dispute(edit rng, world)) }
   for _ in 0..1 + rng.below(5) { world.grades.push(draw_grade(edit rng, world)) }
   match rng.below(4) {
-    0 => need_every_dispute(edit world, 3 + rng.below(3))
+    0 => need_every_dispute(edit world, [3, 4, 5, 5][rng.below(4)])
     1 => chain_mergers(edit rng, edit world)
     else => {}
   }
@@ -103,20 +105,35 @@ fn add_top_grade(edit world: World) {
   time = world.regrouped(numbers(world.disputes.size)).time_on(0)
   if time == 0 { return }
   requires = Map.of_pairs([(0, Fraction { above: time, below: 10_000 })])
-  world.grades.push(Grade { bases: [], requires })
+  world.grades.push(Grade { ways: [Way { bases: [], requires }] })
 }
 
 fn draw_grade(edit rng: Rng, world: World) -> Grade {
-  at = world.grades.size
+  var earlier = world.rungs(), ways = List<Way>()
+  if rng.below(2) == 0 { return Grade { ways: [draw_way(edit rng, world, earlier)] } }
+
+  for group in 0..1 + rng.below(3) {
+    ways.push(draw_way(edit rng, world, earlier))
+    earlier.push(Base { grade: world.grades.size, group })
+  }
+
+  Grade { ways, is_grouped: true }
+}
+
+fn draw_way(edit rng: Rng, world: World, earlier: [Base]) -> Way {
   var requires = Map<Int, Fraction>()
-  for _ in 0..max(rng.below(3), min(at, 1)) {
+  for _ in 0..max(rng.below(3), min(earlier.size, 1)) {
     criterion = rng.below(world.criteria.size)
     requires[criterion] = draw_fraction(edit rng, world, criterion)
   }
 
-  bases = if rng.below(2) == 0 { earlier_ones(edit rng, at) } else { none }
-  count = if at > 0 and rng.below(3) == 0 { 1 + rng.below(3) } else { 0 }
-  Grade { bases, alternatives: List.filled_by(count, _ => rng.below(at)), requires }
+  bases = earlier_ones(edit rng, earlier.size).map(at => earlier[at])
+  count = if earlier.size > 0 and rng.below(3) == 0 { 1 + rng.below(3) } else { 0 }
+  Way {
+    bases: if rng.below(2) == 0 { bases } else { none },
+    alternatives: List.filled_by(count, _ => earlier[rng.below(earlier.size)]),
+    requires,
+  }
 }
 
 // Half are within a hundredth of the time that the job has, or would have after its disputes.
@@ -152,16 +169,7 @@ pub fn grades_json(world: World) -> Text {
     ]))
   }
 
-  for at, grade in world.grades {
-    requires = grade.requires.map((criterion, least) => field("C{criterion}", threshold(least)))
-    var fields: List<Text> = [field("name", quoted("G{at}")), field("requires", object(requires))]
-    if grade.bases is some(bases) { fields.push(field("builds_on", names("G", bases))) }
-    if grade.alternatives.size > 0 {
-      fields.push(field("builds_on_any", names("G", grade.alternatives)))
-    }
-
-    grades.push(object(fields))
-  }
+  for at, grade in world.grades { grades.push(grade_json("G{at}", grade)) }
 
   object([
     field("title", quoted("Scheme")),
@@ -170,6 +178,26 @@ pub fn grades_json(world: World) -> Text {
     field("grades", list(grades)),
   ])
 }
+
+fn grade_json(name: Str, grade: Grade) -> Text {
+  if not grade.is_grouped { return way_json(name, grade.ways[0]) }
+
+  groups = List.filled_by(grade.ways.size, at => way_json(model.group_name(at), grade.ways[at]))
+  object([field("name", quoted(name)), field("case_groups", list(groups))])
+}
+
+fn way_json(name: Str, way: Way) -> Text {
+  requires = way.requires.map((criterion, least) => field("C{criterion}", threshold(least)))
+  var fields: List<Text> = [field("name", quoted(name)), field("requires", object(requires))]
+  if way.bases is some(bases) { fields.push(field("builds_on", base_names(bases))) }
+  if way.alternatives.size > 0 {
+    fields.push(field("builds_on_any", base_names(way.alternatives)))
+  }
+
+  object(fields)
+}
+
+fn base_names(bases: [Base]) -> Text { list(bases.map(base => quoted(base.name()))) }
 
 pub fn job_json(world: World) -> Text {
   processes = world.processes().map(process => object([
@@ -265,6 +293,9 @@ fn is_common(drawn: [World], holds: fn(World) -> Bool) -> Bool { drawn.count(hol
 
 fn is_held_back_by_default_base(world: World) -> Bool {
   var unchained = copy world
-  for edit grade in unchained.grades { grade.bases = grade.bases else [] }
+  for edit grade in unchained.grades {
+    for edit way in grade.ways { way.bases = way.bases else [] }
+  }
+
   unchained.grade() != world.grade()
 }
