@@ -44,6 +44,7 @@ pub type Task = jobs.Task
 
 // The results.
 pub type Assessment = assessments.Assessment
+pub type Pay = schemes.Pay
 pub type Finding = assessments.Finding
 pub type Shift = shifts.Shift
 pub type TippingPoint = shifts.TippingPoint
@@ -55,7 +56,7 @@ pub type Outcome = disputes.Outcome
 // The most disputes that are tried together.
 pub type Together = disputes.Together
 
-// The grade, and the findings that it rests on.
+// The grade, case group and allowance, and the findings that they rest on.
 pub fn assess(job: Job) -> Assessment { assessments.assess(job) }
 
 // The report for the personnel file.

@@ -3,7 +3,7 @@ part assessments_proofs
 
 import ./jobs { Job, Process, Task }
 import ./rules
-import ./schemes { Level, Requirement, Scheme }
+import ./schemes { CaseGroup, Level, Pay, Requirement, Scheme }
 import ./shares { Percent }
 
 // What was found of one process. `meets` has an entry for each of the scheme's criteria.
@@ -14,15 +14,20 @@ pub type Assessment {
   pub readonly time_on: List<Percent>,  // for each criterion
   pub readonly reached: List<Bool>,  // for each grade and case group, as in the scheme's grades
   pub readonly grade: Size?,  // a position in the scheme's grades, or none if none is reached
+  pub readonly case_group: CaseGroup?,  // the one that applies, if that grade has case groups
 }
+
+pub fn Assessment.pay(self) -> Pay { Pay { grade: @grade, allowance: @case_group?.allowance } }
 
 pub fn assess(job: Job) -> Assessment {
   spec criteria = job.scheme.criteria.rungs
   spec grades = job.scheme.grades.rungs
 
-  // The time on each criterion, the grade and the findings are those that the rules give.
+  // The time on each criterion, the award and the findings are those that the rules give.
   claim in_hundredths(result.time_on) == rules.times(job)
   claim result.grade == rules.grade(job)
+  claim result.case_group == rules.case_group_for(job.scheme, rules.times(job))
+  claim result.pay() == rules.pay(job)
   claim every finding in result.findings { is_finding_of(job, finding) }
 
   // Each process is judged once, and counts toward a criterion with all of its time or none.
@@ -64,7 +69,8 @@ pub fn assess(job: Job) -> Assessment {
   prove in_hundredths(time_on) == rules.times(job)
   reached = reached_grades(job.scheme, time_on)
   proof highest_follows_the_rules(job.scheme, rules.times(job), reached)
-  Assessment { findings, time_on, reached, grade: highest(reached) }
+  grade = highest(reached)
+  Assessment { findings, time_on, reached, grade, case_group: applying(job.scheme, grade, reached) }
 }
 
 // The grade of a position that spends this much time on each criterion.
@@ -114,6 +120,13 @@ fn reached_grades(scheme: Scheme, time_on: [Percent]) -> List<Bool> {
 }
 
 fn highest(reached: [Bool]) -> Size? { reached.find_last_where(is_reached => is_reached) }
+
+// The case group that applies, if this grade is awarded.
+fn applying(scheme: Scheme, grade: Size?, reached: [Bool]) -> read CaseGroup? {
+  groups = try scheme.case_groups.get(try grade)
+  groups.last_where(group => reached[group.rung] and group.allowance is not none)
+    else groups.last_where(group => reached[group.rung])
+}
 
 pub spec fn has_time(time_on: [Percent], required: Requirement) -> Bool {
   time_on.get(required.criterion) is some(time)

@@ -2,6 +2,7 @@
 // calls nothing of the library's.
 import ./assessments
 import ./disputes
+import ./schemes { Pay }
 import ./shifts
 import ./worlds { draw, job_of }
 
@@ -9,7 +10,14 @@ import ./worlds { draw, job_of }
 // hundredths of a percent.
 pub data Criterion { bases: List<Int>, needs: Map<Int, Int> }  // a level for each quality
 pub data Fraction { above: Int, below: Int }
-pub data Way { bases: List<Base>?, alternatives: List<Base> = [], requires: Map<Int, Fraction> }
+
+pub data Way {
+  bases: List<Base>?,
+  alternatives: List<Base> = [],
+  requires: Map<Int, Fraction>,
+  allowance: Text? = none,
+}
+
 pub data Grade { ways: List<Way>, is_grouped: Bool = false }  // a plain grade has one way in
 pub data Base { grade: Int, group: Int? = none }
 pub data Task { time: Int, levels: List<Int>, process: Int }
@@ -92,6 +100,23 @@ fn World.highest(self) -> Size? {
 
 // The library knows a grade by its position among the grades and case groups.
 pub fn World.grade(self) -> Size? { @rungs().find(Base { grade: try @highest() }) }
+
+pub fn World.case_group(self) -> Base? {
+  grade = try @highest()
+  if not @grades[grade].is_grouped { return none }
+
+  ways = @grades[grade].ways
+  reached = numbers(ways.size).filter(group => @reaches(Base { grade, group }))
+  Base { grade, group: reached.max_by(group => (ways[group].allowance is not none, group)) }
+}
+
+pub fn World.pay(self) -> Pay {
+  if @case_group() is some(named) and named.group is some(group) {
+    Pay { grade: @grade(), allowance: @grades[named.grade].ways[group].allowance }
+  } else {
+    Pay { grade: @grade() }
+  }
+}
 
 pub fn World.after_shift(take self, from: [Text], to: Str, time: Int) -> World {
   var left = time
@@ -198,6 +223,8 @@ test "the grade is the model's" (seed: u64) {
   world = draw(seed)
   assessment = assessments.assess(job_of(world))
   expect assessment.grade == world.grade()
+  expect assessment.case_group?.name == world.case_group().map(group => group.name())
+  expect assessment.pay() == world.pay()
   expect assessment.reached == world.rungs().map(rung => world.reaches(rung))
   expect assessment.time_on.map(time => time.units)
     == numbers(world.criteria.size).map(at => world.time_on(at))

@@ -2,12 +2,13 @@
 // calls nothing of the library's.
 import ./model { Base, Fraction, Way, World, numbers, percent_text }
 import ./reports
+import ./schemes { Pay }
 import ./worlds { draw, job_of }
 
 pub fn expected_report(world: World, together: Int) -> Text {
   criteria = numbers(world.criteria.size)
   sections: List<Text> = [
-    section("Job: {grade_name(world, world.grade())}", ["under Scheme"]),
+    section("Job: {pay_name(world, world.pay())}", award_lines(world)),
     section("Work processes", world.processes().flat_map(process => process_lines(world, process))),
     section(
       "Time on each criterion",
@@ -19,6 +20,11 @@ pub fn expected_report(world: World, together: Int) -> Text {
   ]
 
   sections.join("\n")
+}
+
+fn award_lines(world: World) -> List<Text> {
+  group = world.case_group() else return ["under Scheme"]
+  ["under Scheme", "in case group {group.name()}"]
 }
 
 fn process_lines(world: World, process: Int) -> List<Text> {
@@ -63,6 +69,7 @@ fn grade_lines(world: World, at: Int) -> List<Text> {
   for group, way in grade.ways {
     lines.push("  case group {status_line(world, Base { grade: at, group })}")
     for line in way_lines(world, at, way) { lines.push("  {line}") }
+    if way.allowance is some(name) { lines.push("    carries {name}") }
   }
 
   lines
@@ -211,6 +218,11 @@ fn names(prefix: Str, chosen: [Int], conjunction: Str) -> Text {
 
 fn grade_name(world: World, grade: Size?) -> Text {
   if grade is some(at) { world.rungs()[at].name() } else { "no grade" }
+}
+
+fn pay_name(world: World, pay: Pay) -> Text {
+  grade = world.rungs()[pay.grade else return "no grade"].name()
+  if pay.allowance is some(name) { "{grade} with {name}" } else { grade }
 }
 
 fn percent(time: Int) -> Text { "{percent_text(time)}%" }

@@ -10,7 +10,7 @@ pub fn explain(job: Job, together: Together = default_together) -> Text {
   scheme = job.scheme
   assessment = assessments.assess(job)
   sections: List<Text> = [
-    section("{job.title}: {scheme.grade_name(assessment.grade)}", ["under {scheme.title}"]),
+    section("{job.title}: {scheme.pay_name(assessment.pay())}", award_lines(scheme, assessment)),
     section(
       "Work processes",
       assessment.findings.flat_map(finding => process_lines(scheme, finding)),
@@ -29,6 +29,12 @@ fn section(heading: Str, lines: [Text]) -> Text {
   var text = "{printf.replace_control_chars(heading)}\n"
   for line in lines { text.add("  {printf.replace_control_chars(line)}\n") }
   text
+}
+
+fn award_lines(scheme: Scheme, assessment: Assessment) -> List<Text> {
+  var lines: List<Text> = ["under {scheme.title}"]
+  if assessment.case_group is some(group) { lines.push("in case group {group.name}") }
+  lines
 }
 
 fn process_lines(scheme: Scheme, finding: Finding) -> List<Text> {
@@ -98,6 +104,7 @@ fn grade_lines(scheme: Scheme, assessment: Assessment) -> List<Text> {
 fn case_group_lines(scheme: Scheme, assessment: Assessment, group: CaseGroup) -> List<Text> {
   var lines: List<Text> = ["case group {group.name}: {status(assessment, group.rung)}"]
   for line in rung_lines(scheme, assessment, group.rung) { lines.push("  {line}") }
+  if group.allowance is some(allowance) { lines.push("  carries {allowance}") }
   lines
 }
 

@@ -1,7 +1,7 @@
-// What a job's grade is, stated for the claims. Nothing here runs, and it calls none of the code
+// What a job's pay is, stated for the claims. Nothing here runs, and it calls none of the code
 // that it judges.
 import ./jobs { Job, Task }
-import ./schemes { Level, Qualities, Scheme }
+import ./schemes { CaseGroup, Level, Pay, Qualities, Scheme }
 
 // A level includes those that are listed before it. This goes by their names, and not by ranks.
 pub spec fn includes(qualities: Qualities, had: Level, needed: Level) -> Bool {
@@ -82,3 +82,23 @@ spec fn highest_below(scheme: Scheme, hundredths: [Int], end: Int) -> Int? {
 }
 
 pub spec fn grade(job: Job) -> Int? { highest_grade(job.scheme, times(job)) }
+
+// Of the awarded grade's case groups that are reached, the last with an allowance, or else the
+// last.
+pub spec fn case_group_for(scheme: Scheme, hundredths: [Int]) -> CaseGroup? {
+  awarded = highest_grade(scheme, hundredths) else return none
+  groups = scheme.case_groups.get(awarded) else return none
+  reached = groups.filter(group => reaches(scheme, hundredths, group.rung))
+  reached.filter(group => group.allowance is not none).last() else reached.last()
+}
+
+pub spec fn pay_for(scheme: Scheme, hundredths: [Int]) -> Pay {
+  opaque
+
+  Pay {
+    grade: highest_grade(scheme, hundredths),
+    allowance: case_group_for(scheme, hundredths)?.allowance,
+  }
+}
+
+pub spec fn pay(job: Job) -> Pay { pay_for(job.scheme, times(job)) }

@@ -38,6 +38,7 @@ pub data CaseGroupDefinition is Json {
   builds_on: List<Text>? = none,
   builds_on_any: List<Text>? = none,
   requires: Map<Text, Text>? = none,  // optional only so that the refusal can name the case group
+  allowance: Text? = none,
 }
 
 // A level of a quality. Its rank is its position among that quality's levels.
@@ -48,7 +49,10 @@ pub data Requirement { criterion: Size, threshold: Threshold }
 
 // One way into a grade. Its name is the full one, and its rung is a position in the scheme's
 // grades.
-pub data CaseGroup { name: Text, rung: Size }
+pub data CaseGroup { name: Text, rung: Size, allowance: Text? }
+
+// The grade is a position in the scheme's grades, or none if none is reached.
+pub data Pay { grade: Size?, allowance: Text? = none }
 
 // Definitions that have been checked, and whose names have been looked up.
 pub type Scheme {
@@ -89,6 +93,7 @@ pub type Mistake =
   | no_alternatives
   | no_case_groups
   | beside_case_groups
+  | blank_allowance
   | unknown_level(UnknownLevel)
   | unknown_criterion(Text)
   | bad_threshold(Text)
@@ -148,6 +153,11 @@ pub fn Scheme.grade_name(self, grade: Size?) -> Text {
   if grade is some(at) { @grades.rungs[at].name } else { "no grade" }
 }
 
+pub fn Scheme.pay_name(self, pay: Pay) -> Text {
+  grade = @grade_name(pay.grade)
+  if pay.allowance is some(allowance) { "{grade} with {allowance}" } else { grade }
+}
+
 // Looks up the level that's named for each quality.
 pub fn Scheme.levels(self, names: Map<Text, Text>) -> List<Level> fails UnknownLevel {
   claim succeeds == knows_levels(@qualities, names)
@@ -190,11 +200,15 @@ fn Scheme.add_grouped_grade(edit self, grade: Text, groups: [CaseGroupDefinition
   var added = List<CaseGroup>()
   for group in groups {
     name = full_name(grade, group.name)
+    if group.allowance is some(allowance) and allowance.is_blank() {
+      fail :in_case_group(name, :blank_allowance)
+    }
+
     @add_rung(name, group.builds_on, group.builds_on_any, group.requires, previous) catch e {
       fail :in_case_group(name, e)
     }
 
-    added.push(CaseGroup { name, rung: @grades.rungs.size - 1 })
+    added.push(CaseGroup { name, rung: @grades.rungs.size - 1, allowance: group.allowance })
   }
 
   @grades.add(grade, [], [], alternatives: added.map(group => group.name)) catch e {
@@ -251,6 +265,7 @@ Mistake is Shown {
       :no_alternatives => "has an empty builds_on_any"
       :no_case_groups => "has an empty case_groups"
       :beside_case_groups => "has case_groups beside requires, builds_on or builds_on_any"
+      :blank_allowance => "has a blank allowance"
       :unknown_level(level) => "needs {level}"
       :unknown_criterion(name) => "requires \"{name}\", which isn't a criterion"
       :bad_threshold(text) => "requires \"{text}\", which isn't a share such as \"1/3\" or \"25%\""

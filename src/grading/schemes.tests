@@ -103,6 +103,8 @@ test "a mistake in a case group is refused by its full name" {
     (`"builds_on": []`, "doesn't say what it requires"),
     (`"requires": {"charm": "1/2"}`, `requires "charm", which isn't a criterion`),
     (`"requires": {}, "builds_on_any": []`, "has an empty builds_on_any"),
+    (`"requires": {}, "allowance": ""`, "has a blank allowance"),
+    (`"requires": {}, "allowance": " \t\u00a0"`, "has a blank allowance"),
   )
   expect refusal_of([entry("A", groups([entry("1", fields)]))]) == "case group \"A/1\" {mistake}"
 }

@@ -81,6 +81,7 @@ spec fn GradeDefinition.is_valid(
     and not (earlier + @full_names()).has(@name)
     and every at, group in groups {
       group.terms(previous).are_valid(@full_names()[at], earlier + @full_names()[..at], criteria)
+        and not (group.allowance is some(allowance) and allowance.is_blank())
     }
 }
 
@@ -152,6 +153,7 @@ spec fn GradeDefinition.is_kept_in(
     and kept.size == groups.size
     and every at, group in groups {
       kept[at].name == @full_names()[at]
+        and kept[at].allowance == group.allowance
         and kept[at].rung == earlier.size + at
         and group.terms(previous)
           .give(rungs[earlier.size + at], earlier + @full_names()[..at], criteria)

@@ -69,6 +69,8 @@ fn draw_dispute(edit rng: Rng, world: World) -> Dispute {
 // Chance seldom makes a grade depend on many disputes at once. Here each one feeds a process that
 // meets the first criterion, and a new top grade needs all of that time.
 fn need_every_dispute(edit world: World, count: Int) {
+  if world.time_on(0) == 0 { world.tasks[0].levels = scales.map(scale => scale.size) }
+
   target = world.processes().first_where(process => world.meets(process, 0)) else return
   plain = numbers(world.tasks.size).filter(at => not world.meets(world.tasks[at].process, 0))
   world.disputes =
@@ -113,7 +115,8 @@ fn draw_grade(edit rng: Rng, world: World) -> Grade {
   if rng.below(2) == 0 { return Grade { ways: [draw_way(edit rng, world, earlier)] } }
 
   for group in 0..1 + rng.below(3) {
-    ways.push(draw_way(edit rng, world, earlier))
+    allowance = if rng.below(2) == 0 { "A{rng.below(2)}" } else { none }
+    ways.push(Way { ..draw_way(edit rng, world, earlier), allowance })
     earlier.push(Base { grade: world.grades.size, group })
   }
 
@@ -193,6 +196,8 @@ fn way_json(name: Str, way: Way) -> Text {
   if way.alternatives.size > 0 {
     fields.push(field("builds_on_any", base_names(way.alternatives)))
   }
+
+  if way.allowance is some(allowance) { fields.push(field("allowance", quoted(allowance))) }
 
   object(fields)
 }
