@@ -64,16 +64,16 @@ pub fn explain(job: Job, together: Together = disputes.default_together) -> Text
   reports.explain(job, together)
 }
 
-// The shifts of time that change the grade while each process keeps its qualities.
+// The shifts of time that change the pay while each process keeps its qualities.
 pub fn shifts_between_processes(job: Job) -> List<Shift> { shifts.between_processes(job) }
 
-// The tasks that change the grade if they end, and their time stays in their process.
+// The tasks that change the pay if they end, and their time stays in their process.
 pub fn shifts_within_processes(job: Job) -> List<DecisiveTask> { shifts.within_processes(job) }
 
-// The tasks whose time, in another process, gives another grade than a plain shift would.
+// The tasks whose time, in another process, gives another pay than a plain shift would.
 pub fn shifts_out_of_processes(job: Job) -> List<Handover> { shifts.out_of_processes(job) }
 
-// The disputes that change the grade, alone or together.
+// The disputes that change the pay, alone or together.
 pub fn decisive_disputes(
   job: Job,
   together: Together = disputes.default_together,

@@ -9,8 +9,10 @@ test "a user can get each result, and it's the model's" (seed: u64) {
   report = expected_report(world, 2)
   expect grading.explain(job, 2) == report
   expect grading.assess(job).grade == world.grade()
-  expect grading.decisive_disputes(job, 2).map(outcome => outcome.grade)
-    == world.outcomes(2).map(((_, grade)) => grade)
+  expect grading.assess(job).pay() == world.pay()
+  expect grading.assess(job).case_group?.name == world.case_group().map(group => group.name())
+  expect grading.decisive_disputes(job, 2).map(outcome => outcome.pay)
+    == world.outcomes(2).map(((_, pay)) => pay)
   expect grading.shifts_between_processes(job).size == report.count("\n  from \"")
   expect grading.shifts_within_processes(job).size == report.count("\n  from the task ")
   expect grading.shifts_out_of_processes(job).size == report.count("\n  from a task ")
@@ -22,7 +24,7 @@ test "a user can get the job that disputes would give, and it's graded as the re
   job = worlds.job_of(worlds.draw(seed))
   for outcome in grading.decisive_disputes(job) {
     assessment = grading.assess(job.regrouped(outcome.upheld) else panic("they can all be upheld"))
-    expect assessment.grade == outcome.grade and assessment.time_on == outcome.time_on
+    expect assessment.pay() == outcome.pay and assessment.time_on == outcome.time_on
   }
 }
 

@@ -73,11 +73,13 @@ pub fn assess(job: Job) -> Assessment {
   Assessment { findings, time_on, reached, grade, case_group: applying(job.scheme, grade, reached) }
 }
 
-// The grade of a position that spends this much time on each criterion.
-internal fn grade_for(scheme: Scheme, time_on: [Percent]) -> Size? {
-  claim result == rules.highest_grade(scheme, in_hundredths(time_on))
+// The pay of a position that spends this much time on each criterion.
+internal fn pay_for(scheme: Scheme, time_on: [Percent]) -> Pay {
+  claim result == rules.pay_for(scheme, in_hundredths(time_on))
 
-  highest(reached_grades(scheme, time_on))
+  reached = reached_grades(scheme, time_on)
+  grade = highest(reached)
+  Pay { grade, allowance: applying(scheme, grade, reached)?.allowance }
 }
 
 // A process is judged as a whole, so a quality that any of its tasks shows is the process's.

@@ -1,10 +1,10 @@
-// Finds the disputed groupings that would change a job's grade, alone or together.
+// Finds the disputed groupings that would change a job's pay, alone or together.
 part disputes_spec, disputes_proofs
 
 import ./assessments { assess, in_hundredths }
 import ./jobs { Dispute, Job, Task, disagree, is_regrouped }
 import ./rules
-import ./schemes { Scheme }
+import ./schemes { Pay, Scheme }
 import ./shares { Percent }
 
 // The most disputes that are tried together. It's the caller's choice, since each further dispute
@@ -14,21 +14,21 @@ pub type Together = Int where it >= 1
 pub const default_together: Together = 4
 
 // What upholding just these disputes would give.
-pub data Outcome { upheld: List<Text>, time_on: List<Percent>, grade: Size? }
+pub data Outcome { upheld: List<Text>, time_on: List<Percent>, pay: Pay }
 
 // Some of a job's disputes, which are known by their positions. Only those from `next` on may be
 // added, so that each combination is tried once.
 data Trial { upheld: List<Size>, next: Size }
 
-// Lists the outcomes whose grade isn't the job's, with the fewest disputes first. A combination is
-// left out if a part of it already gives the same grade.
+// Lists the outcomes whose pay isn't the job's, with the fewest disputes first. A combination is
+// left out if a part of it already gives the same pay.
 pub fn decisive(job: Job, together: Together = default_together) -> List<Outcome> {
   claim every outcome in result { outcome.is_true_of(job) }
   claim every names: List<Text> {
     if 1 <= count_named(job.disputes, names) <= together { is_accounted_for(job, names, result) }
   }
 
-  grade = assess(job).grade
+  pay = assess(job).pay()
   start = Trial { upheld: [], next: 0 }
   var found = List<Outcome>()
   for count in 1..min(together, job.disputes.size) + 1 {
@@ -36,19 +36,19 @@ pub fn decisive(job: Job, together: Together = default_together) -> List<Outcome
       if 1 <= count_named(job.disputes, names) < count { is_accounted_for(job, names, found) }
     }
 
-    search(job, grade, start, count, edit found)
+    search(job, pay, start, count, edit found)
   }
 
   found
 }
 
 fn Outcome.accounts_for(self, larger: Outcome) -> Bool {
-  @grade == larger.grade and @upheld.all(name => larger.upheld.has(name))
+  @pay == larger.pay and @upheld.all(name => larger.upheld.has(name))
 }
 
 // Tries each way to uphold `count` more disputes, and adds the outcomes that are worth showing.
-fn search(job: Job, grade: Size?, trial: Trial, count: Int, edit found: List<Outcome>) {
-  proved require grade == rules.grade(job) and trial.is_of(job)
+fn search(job: Job, pay: Pay, trial: Trial, count: Int, edit found: List<Outcome>) {
+  proved require pay == rules.pay(job) and trial.is_of(job)
   proved require every outcome in found { outcome.is_true_of(job) }
   claim every outcome in found { outcome.is_true_of(job) }
   claim every names: List<Text> {
@@ -61,7 +61,7 @@ fn search(job: Job, grade: Size?, trial: Trial, count: Int, edit found: List<Out
   if count == 0 {
     outcome = trial.outcome(job)
     spec tried = outcome
-    if outcome.grade != grade and not found.any(smaller => smaller.accounts_for(outcome)) {
+    if outcome.pay != pay and not found.any(smaller => smaller.accounts_for(outcome)) {
       found.push(outcome)
     }
 
@@ -80,7 +80,7 @@ fn search(job: Job, grade: Size?, trial: Trial, count: Int, edit found: List<Out
     if trial.upheld.any(other => contradict(job.disputes[at], job.disputes[other])) { continue }
 
     longer = Trial { upheld: copy trial.upheld + [at], next: at + 1 }
-    search(job, grade, longer, count - 1, edit found)
+    search(job, pay, longer, count - 1, edit found)
   }
 }
 
@@ -93,14 +93,13 @@ fn Trial.outcome(self, job: Job) -> Outcome {
   assessment = assess(regrouped)
   prove every changed: Job {
     if is_regrouped(job, changed, names) {
-      rules.grade(changed) == rules.grade(regrouped)
-        and rules.times(changed) == rules.times(regrouped)
+      rules.pay(changed) == rules.pay(regrouped) and rules.times(changed) == rules.times(regrouped)
     }
   } by {
     regrouping_is_unique(job, names, changed, regrouped)
   }
 
-  Outcome { upheld: names, time_on: assessment.time_on, grade: assessment.grade }
+  Outcome { upheld: names, time_on: assessment.time_on, pay: assessment.pay() }
 }
 
 // Two disputes can't both be upheld if they want one task in different processes.

@@ -10,7 +10,7 @@ fn move(task: Str, process: Str) -> Dispute {
 
 fn summary(job: Job, together: Together = default_together) -> List<Text> {
   decisive(job, together)
-    .map(outcome => "{outcome.upheld.join(" + ")}: {job.scheme.grade_name(outcome.grade)}")
+    .map(outcome => "{outcome.upheld.join(" + ")}: {job.scheme.pay_name(outcome.pay)}")
 }
 
 test "a split or a move can lower or raise the grade" {

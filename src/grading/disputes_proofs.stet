@@ -17,20 +17,20 @@ proof fn names_are_positions(job: Job, positions: [Size]) {
   }
 }
 
-// The disputes can all be upheld at once, and that gives this grade and these times.
+// The disputes can all be upheld at once, and that gives this pay and these times.
 spec fn Outcome.follows_in(self, job: Job) -> Bool {
   (any changed: Job { is_regrouped(job, changed, @upheld) }) and every changed: Job {
     if is_regrouped(job, changed, @upheld) {
-      rules.grade(changed) == @grade and rules.times(changed) == in_hundredths(@time_on)
+      rules.pay(changed) == @pay and rules.times(changed) == in_hundredths(@time_on)
     }
   }
 }
 
-// What the processes are called makes no difference to the grade.
+// What the processes are called makes no difference to the pay.
 proof fn regrouping_is_unique(job: Job, upheld: [Text], first: Job, second: Job) {
   require is_regrouped(job, first, upheld) and is_regrouped(job, second, upheld)
 
-  claim rules.times(first) == rules.times(second) and rules.grade(first) == rules.grade(second)
+  claim rules.times(first) == rules.times(second) and rules.pay(first) == rules.pay(second)
 
   prove jobs.are_grouped_alike(first, second)
 
@@ -105,8 +105,7 @@ proof fn next_is_upheld_or_not(job: Job, upheld: [Size], at: Size, count: Int) {
 proof fn trial_is_accounted_for(job: Job, trial: Trial, outcome: Outcome, shown: [Outcome]) {
   require trial.is_of(job) and outcome.upheld == names_at(job, trial.upheld)
   require outcome.follows_in(job)
-  require outcome.grade == rules.grade(job)
-    or any smaller in shown { smaller.accounts_for(outcome) }
+  require outcome.pay == rules.pay(job) or any smaller in shown { smaller.accounts_for(outcome) }
 
   claim every names: List<Text> {
     if leads_to(job, trial.upheld, trial.next, names, 0) { is_accounted_for(job, names, shown) }

@@ -5,14 +5,14 @@ part of disputes
 pub spec fn Outcome.is_true_of(self, job: Job) -> Bool {
   opaque
 
-  @grade != rules.grade(job)
+  @pay != rules.pay(job)
     and (every name in @upheld {
       any dispute in job.disputes { dispute.name == name }
     })
     and (any changed: Job { is_regrouped(job, changed, @upheld) })
     and every changed: Job {
       if is_regrouped(job, changed, @upheld) {
-        rules.grade(changed) == @grade and rules.times(changed) == in_hundredths(@time_on)
+        rules.pay(changed) == @pay and rules.times(changed) == in_hundredths(@time_on)
       }
     }
 }
@@ -21,15 +21,15 @@ pub spec fn count_named(disputes: [Dispute], names: [Text]) -> Int {
   disputes.count(dispute => names.has(dispute.name))
 }
 
-// If upholding these disputes would change the grade, then they or a part of them are shown with
-// that grade.
+// If upholding these disputes would change the pay, then they or a part of them are shown with
+// that pay.
 pub spec fn is_accounted_for(job: Job, upheld: [Text], shown: [Outcome]) -> Bool {
   opaque
 
   every changed: Job {
-    if is_regrouped(job, changed, upheld) and rules.grade(changed) != rules.grade(job) {
+    if is_regrouped(job, changed, upheld) and rules.pay(changed) != rules.pay(job) {
       any outcome in shown {
-        outcome.grade == rules.grade(changed) and every name in outcome.upheld { upheld.has(name) }
+        outcome.pay == rules.pay(changed) and every name in outcome.upheld { upheld.has(name) }
       }
     }
   }

@@ -141,12 +141,12 @@ pub fn World.after_ending(take self, at: Int, process: Int) -> World? {
   self
 }
 
-// The grade without each task that it depends on.
-pub fn World.decisive_tasks(self) -> Map<Int, Size?> {
-  var found = Map<Int, Size?>()
+// The pay without each task that it depends on.
+pub fn World.decisive_tasks(self) -> Map<Int, Pay> {
+  var found = Map<Int, Pay>()
   for at in 0..@tasks.size {
     without = @after_ending(at, @tasks[at].process) else continue
-    if without.grade() != @grade() { found[at] = without.grade() }
+    if without.pay() != @pay() { found[at] = without.pay() }
   }
 
   found
@@ -205,15 +205,15 @@ pub fn World.combinations(self) -> List<List<Int>> {
     .map(bits => numbers(@disputes.size).filter(at => (bits >> at) % 2 == 1))
 }
 
-// The grade after each combination of up to `together` disputes that's worth showing.
-pub fn World.decisive_disputes(self, together: Int) -> Map<List<Int>, Size?> {
-  var found = Map<List<Int>, Size?>()
+// The pay after each combination of up to `together` disputes that's worth showing.
+pub fn World.decisive_disputes(self, together: Int) -> Map<List<Int>, Pay> {
+  var found = Map<List<Int>, Pay>()
   for upheld in @combinations() {
     if upheld.size > together or not @can_uphold(upheld) { continue }
 
-    grade = @regrouped(upheld).grade()
-    is_known = found.any((fewer, same) => same == grade and fewer.all(at => upheld.has(at)))
-    if grade != @grade() and not is_known { found[upheld] = grade }
+    pay = @regrouped(upheld).pay()
+    is_known = found.any((fewer, same) => same == pay and fewer.all(at => upheld.has(at)))
+    if pay != @pay() and not is_known { found[upheld] = pay }
   }
 
   found
@@ -234,42 +234,42 @@ test "each shift between processes gives the grade that's shown" (seed: u64) {
   world = draw(seed)
   found = shifts.between_processes(job_of(world))
   for shift in found {
-    var before = world.grade()
+    var before = world.pay()
     for point in shift.tipping_points {
       for to in shift.to {
-        expect world.after_shift(shift.from, to, point.time.units - 1).grade() == before
-        expect world.after_shift(shift.from, to, point.time.units).grade() == point.grade
+        expect world.after_shift(shift.from, to, point.time.units - 1).pay() == before
+        expect world.after_shift(shift.from, to, point.time.units).pay() == point.pay
       }
 
-      before = point.grade
+      before = point.pay
     }
   }
 
-  // None is missing: what's shown predicts the grade after other shifts too.
+  // None is missing: what's shown predicts the pay after other shifts too.
   for giver in world.tasks {
     for taker in world.tasks {
       (from, to) = ("P{giver.process}", "P{taker.process}")
-      var predicted = world.grade()
+      var predicted = world.pay()
       if found.first_where(shift => shift.from.has(from) and shift.to.has(to)) is some(shown) {
         for point in shown.tipping_points {
-          if point.time.units <= giver.time { predicted = point.grade }
+          if point.time.units <= giver.time { predicted = point.pay }
         }
       }
 
-      expect world.after_shift([from], to, giver.time).grade() == predicted
+      expect world.after_shift([from], to, giver.time).pay() == predicted
     }
   }
 }
 
 test "the decisive tasks are the model's" (seed: u64) {
   world = draw(seed)
-  expect shifts.within_processes(job_of(world)).map(task => (task.name, task.grade))
-    == world.decisive_tasks().map((at, grade) => ("T{at}", grade))
+  expect shifts.within_processes(job_of(world)).map(task => (task.name, task.pay))
+    == world.decisive_tasks().map((at, pay) => ("T{at}", pay))
 }
 
 // The model's outcomes, in the order in which they're shown.
-pub fn World.outcomes(self, together: Int) -> List<(List<Int>, Size?)> {
-  outcomes = @decisive_disputes(together).map((upheld, grade) => (upheld, grade))
+pub fn World.outcomes(self, together: Int) -> List<(List<Int>, Pay)> {
+  outcomes = @decisive_disputes(together).map((upheld, pay) => (upheld, pay))
   outcomes.sorted_by(((upheld, _)) => (upheld.size, copy upheld))
 }
 
@@ -278,8 +278,8 @@ test "the decisive disputes are the model's" (seed: u64) {
   job = job_of(world)
   expect disputes.decisive(job) == disputes.decisive(job, 4)
   for together in 1..=max(4, world.disputes.size) {
-    expect disputes.decisive(job, together).map(outcome => (outcome.upheld, outcome.grade))
-      == world.outcomes(together).map(((upheld, grade)) => (upheld.map(at => "D{at}"), grade))
+    expect disputes.decisive(job, together).map(outcome => (outcome.upheld, outcome.pay))
+      == world.outcomes(together).map(((upheld, pay)) => (upheld.map(at => "D{at}"), pay))
   }
 }
 

@@ -115,9 +115,9 @@ fn shift_lines(world: World) -> List<Text> {
     }
   }
 
-  for task, grade in world.decisive_tasks() {
+  for task, pay in world.decisive_tasks() {
     lines.push("from the task \"T{task}\" to the rest of \"P{world.tasks[task].process}\"")
-    lines.push("  all of its time gives {grade_name(world, grade)}")
+    lines.push("  all of its time gives {pay_name(world, pay)}")
   }
 
   for to in pools {
@@ -134,9 +134,9 @@ fn ending_lines(world: World, to: [Int]) -> List<Text> {
   var lines = List<Text>()
   for at, task in world.tasks {
     heir = to.first_where(process => process != task.process) else continue
-    grade = (world.after_ending(at, heir) else panic("a process has tasks")).grade()
-    if grade != world.after_shift(["P{task.process}"], "P{heir}", task.time).grade() {
-      lines.push("  all of \"T{at}\" gives {grade_name(world, grade)}")
+    pay = (world.after_ending(at, heir) else panic("a process has tasks")).pay()
+    if pay != world.after_shift(["P{task.process}"], "P{heir}", task.time).pay() {
+      lines.push("  all of \"T{at}\" gives {pay_name(world, pay)}")
     }
   }
 
@@ -157,9 +157,9 @@ fn tipping_lines(world: World, from: [Int], to: Int) -> List<Text> {
   givers = from.map(process => "P{process}")
   for time in amounts.keys().sorted() {
     if time > from.sum(process => time_of(world, process)) { break }
-    grade = world.after_shift(givers, "P{to}", time).grade()
-    if grade != world.after_shift(givers, "P{to}", time - 1).grade() {
-      lines.push("  {percent(time)} gives {grade_name(world, grade)}")
+    pay = world.after_shift(givers, "P{to}", time).pay()
+    if pay != world.after_shift(givers, "P{to}", time - 1).pay() {
+      lines.push("  {percent(time)} gives {pay_name(world, pay)}")
     }
   }
 
@@ -170,9 +170,9 @@ fn dispute_lines(world: World, together: Int) -> List<Text> {
   if world.disputes.is_empty() { return ["none"] }
 
   var lines = List<Text>()
-  for (upheld, grade) in world.outcomes(together) {
+  for (upheld, pay) in world.outcomes(together) {
     verb = if upheld.size == 1 { "alone gives" } else { "together give" }
-    lines.push("{names("D", upheld, "and")} {verb} {grade_name(world, grade)}")
+    lines.push("{names("D", upheld, "and")} {verb} {pay_name(world, pay)}")
     for at in 0..world.criteria.size {
       (before, after) = (world.time_on(at), world.regrouped(upheld).time_on(at))
       if after != before {
@@ -182,7 +182,7 @@ fn dispute_lines(world: World, together: Int) -> List<Text> {
   }
 
   for at in 0..world.disputes.size {
-    if world.regrouped([at]).grade() == world.grade() {
+    if world.regrouped([at]).pay() == world.pay() {
       lines.push("\"D{at}\" alone leaves the grade as it is")
     }
   }
@@ -216,10 +216,6 @@ fn names(prefix: Str, chosen: [Int], conjunction: Str) -> Text {
   Set.of(chosen).keys().map(at => "\"{prefix}{at}\"").join(" {conjunction} ")
 }
 
-fn grade_name(world: World, grade: Size?) -> Text {
-  if grade is some(at) { world.rungs()[at].name() } else { "no grade" }
-}
-
 fn pay_name(world: World, pay: Pay) -> Text {
   grade = world.rungs()[pay.grade else return "no grade"].name()
   if pay.allowance is some(name) { "{grade} with {name}" } else { grade }
@@ -234,20 +230,20 @@ test "the report is the model's, line for line" (seed: u64, together: Together) 
   expect reports.explain(job_of(world), together) == expected_report(world, together)
 }
 
-// The grade that an officer who reads the report would expect, if all of this task's time went to
+// The pay that an officer who reads the report would expect, if all of this task's time went to
 // the process. A line about the task itself comes after those about its process, and overrides
 // them.
-fn promised_grade(report: Str, world: World, at: Int, heir: Int) -> Text {
+fn promised_pay(report: Str, world: World, at: Int, heir: Int) -> Text {
   task = world.tasks[at]
   (name, from, to) = ("\"T{at}\"", "\"P{task.process}\"", "\"P{heir}\"")
   lines = report.lines()
   start = lines.find("Shifts of time that would change the grade") else panic("no shifts section")
-  var promised = grade_name(world, world.grade()), givers = "", takers = ""
+  var promised = pay_name(world, world.pay()), givers = "", takers = ""
   for line in lines[start + 1..] {
     if line.is_empty() { break }
     if line.strip_prefix("  from ") is some(heading) and heading.cut_text(" to ") is (a, some(b)) {
       (givers, takers) = (a, b)
-    } else if takers.contains(to) and line.trim().cut_text(" gives ") is (amount, some(grade)) {
+    } else if takers.contains(to) and line.trim().cut_text(" gives ") is (amount, some(pay)) {
       applies = if amount.strip_suffix("%") is some(number) {
         givers.contains(from)
           and number.replace(".", "").to_int() is some(least)
@@ -258,7 +254,7 @@ fn promised_grade(report: Str, world: World, at: Int, heir: Int) -> Text {
         amount == "all of {name}" and heir != task.process
       }
 
-      if applies { promised = grade }
+      if applies { promised = pay }
     }
   }
 
@@ -271,7 +267,7 @@ test "wherever a task's time goes, the report foretells the grade" (seed: u64) {
   for at in 0..world.tasks.size {
     for heir in world.processes() {
       changed = world.after_ending(at, heir) else continue
-      expect promised_grade(report, world, at, heir) == grade_name(world, changed.grade())
+      expect promised_pay(report, world, at, heir) == pay_name(world, changed.pay())
     }
   }
 }

@@ -150,19 +150,19 @@ fn shift_lines(job: Job) -> List<Text> {
   for shift in shifts.between_processes(job) {
     lines.push("from {quoted(shift.from, "or")} to {quoted(shift.to, "or")}")
     for point in shift.tipping_points {
-      lines.push("  {point.time}% gives {job.scheme.grade_name(point.grade)}")
+      lines.push("  {point.time}% gives {job.scheme.pay_name(point.pay)}")
     }
   }
 
   for task in shifts.within_processes(job) {
     lines.push("from the task \"{task.name}\" to the rest of \"{task.process}\"")
-    lines.push("  all of its time gives {job.scheme.grade_name(task.grade)}")
+    lines.push("  all of its time gives {job.scheme.pay_name(task.pay)}")
   }
 
   for handover in shifts.out_of_processes(job) {
     lines.push("from a task of another process to {quoted(handover.to, "or")}")
     for task in handover.tasks {
-      lines.push("  all of \"{task.name}\" gives {job.scheme.grade_name(task.grade)}")
+      lines.push("  all of \"{task.name}\" gives {job.scheme.pay_name(task.pay)}")
     }
   }
 
@@ -191,9 +191,7 @@ fn dispute_lines(job: Job, assessment: Assessment, together: Together) -> List<T
 
 fn outcome_lines(scheme: Scheme, assessment: Assessment, outcome: Outcome) -> List<Text> {
   verb = if outcome.upheld.size == 1 { "alone gives" } else { "together give" }
-  var lines: List<Text> = [
-    "{quoted(outcome.upheld, "and")} {verb} {scheme.grade_name(outcome.grade)}",
-  ]
+  var lines: List<Text> = ["{quoted(outcome.upheld, "and")} {verb} {scheme.pay_name(outcome.pay)}"]
   for at, criterion in scheme.criteria.rungs {
     (before, after) = (assessment.time_on[at], outcome.time_on[at])
     if after != before {

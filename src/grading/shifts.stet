@@ -1,26 +1,26 @@
-// Finds the shifts of time that would change a job's grade.
+// Finds the shifts of time that would change a job's pay.
 part shifts_spec, shifts_proofs, shifts_task_proofs, shifts_handover_proofs
 
-import ./assessments { Assessment, Finding, assess, grade_for, in_hundredths, is_finding_of, judge }
+import ./assessments { Assessment, Finding, assess, pay_for, in_hundredths, is_finding_of, judge }
 import ./jobs { Job, Process, Task }
 import ./rules
-import ./schemes { Scheme }
+import ./schemes { Pay, Scheme }
 import ./shares { Percent }
 
 // What moving time out of the processes `from` and into those in `to` would do. The processes on
 // each side meet the same criteria, so it doesn't matter how the time is divided among them.
 pub data Shift { from: List<Text>, to: List<Text>, tipping_points: List<TippingPoint> }
 
-// Moving this much time gives this grade, and so does moving more, up to the next tipping point.
-pub data TippingPoint { time: Percent, grade: Size? }
+// Moving this much time gives this pay, and so does moving more, up to the next tipping point.
+pub data TippingPoint { time: Percent, pay: Pay }
 
-// If all of this task's time went to the rest of its process, the job would get this grade.
-pub data DecisiveTask { name: Text, process: Text, grade: Size? }
+// If all of this task's time went to the rest of its process, the job would get this pay.
+pub data DecisiveTask { name: Text, process: Text, pay: Pay }
 
 // What ending a task would do, if all of its time went to the processes `to`, other than its own.
 // They meet the same criteria.
 pub data Handover { to: List<Text>, tasks: List<EndedTask> }
-pub data EndedTask { name: Text, grade: Size? }
+pub data EndedTask { name: Text, pay: Pay }
 
 // Processes that meet the same criteria.
 data Pool { names: List<Text>, time: Percent, meets: List<Bool> }
@@ -88,9 +88,9 @@ pub fn within_processes(job: Job) -> List<DecisiveTask> {
 
       invariant every other in process.tasks[..column] { is_shown_if_decisive(found, job, other) }
 
-      grade = grade_without(job, assessment, finding, task)
-      if grade != assessment.grade {
-        found.push(DecisiveTask { name: task.name, process: process.name, grade })
+      pay = pay_without(job, assessment, finding, task)
+      if pay != assessment.pay() {
+        found.push(DecisiveTask { name: task.name, process: process.name, pay })
       }
     }
   }
@@ -99,7 +99,7 @@ pub fn within_processes(job: Job) -> List<DecisiveTask> {
 }
 
 // The exceptions to `between_processes`: tasks that take a quality with them when they end, so that
-// their time gives another grade than as much of their process's would.
+// their time gives another pay than as much of their process's would.
 pub fn out_of_processes(job: Job) -> List<Handover> {
   claim every handover in result { handover.is_true_of(job) }
   claim every task in job.tasks {
@@ -152,23 +152,23 @@ fn exceptional_tasks(job: Job, assessment: Assessment, to: Pool) -> List<EndedTa
 
       meets = meets_without(job, from, task)
       kept = shifted(assessment.time_on, task.time, from.meets, to.meets)
-      grade = grade_for(job.scheme, shifted(kept, from.time - task.time, from.meets, meets))
-      proof handover_changes_the_grade(job, task, from, meets, to, in_hundredths(kept), grade)
-      if grade != grade_for(job.scheme, kept) { found.push(EndedTask { name: task.name, grade }) }
+      pay = pay_for(job.scheme, shifted(kept, from.time - task.time, from.meets, meets))
+      proof handover_changes_the_pay(job, task, from, meets, to, in_hundredths(kept), pay)
+      if pay != pay_for(job.scheme, kept) { found.push(EndedTask { name: task.name, pay }) }
     }
   }
 
   found
 }
 
-fn grade_without(job: Job, assessment: Assessment, finding: Finding, task: Task) -> Size? {
+fn pay_without(job: Job, assessment: Assessment, finding: Finding, task: Task) -> Pay {
   proved require in_hundredths(assessment.time_on) == rules.times(job)
   proved require is_finding_of(job, finding) and finding.process.tasks.has(task)
   claim ending_gives(job, task, result)
 
   meets = meets_without(job, finding, task)
-  proof ending_changes_the_grade(job, task, finding, meets)
-  grade_for(job.scheme, shifted(assessment.time_on, finding.time, finding.meets, meets))
+  proof ending_changes_the_pay(job, task, finding, meets)
+  pay_for(job.scheme, shifted(assessment.time_on, finding.time, finding.meets, meets))
 }
 
 // The criteria that the rest of the task's process meets.
@@ -213,7 +213,7 @@ fn pooled(findings: [Finding]) -> List<Pool> {
   })
 }
 
-// Tries each hundredth of a percent. A grade can rise and then fall as more time moves, so a binary
+// Tries each hundredth of a percent. The pay can rise and then fall as more time moves, so a binary
 // search would miss some. All of the pools together have only 10,000 hundredths to move.
 fn find_tipping_points(
   scheme: Scheme,
@@ -223,10 +223,10 @@ fn find_tipping_points(
 ) -> List<TippingPoint> {
   spec hundredths = in_hundredths(time_on)
 
-  // Each point gives its grade, which a hundredth less doesn't.
+  // Each point gives its pay, which a hundredth less doesn't.
   claim are_tipping_points(result, scheme, hundredths, from, to)
 
-  // The grade changes nowhere else.
+  // The pay changes nowhere else.
   claim every moved in 1..=from.time.units {
     if rule_after(scheme, hundredths, from, to, moved)
         != rule_after(scheme, hundredths, from, to, moved - 1) {
@@ -234,34 +234,34 @@ fn find_tipping_points(
     }
   }
 
-  var points = List<TippingPoint>(), before = grade_after(scheme, time_on, from, to, 0)
+  var points = List<TippingPoint>(), before = pay_after(scheme, time_on, from, to, 0)
   for moved in 1..from.time.units + 1 {
     invariant before == rule_after(scheme, hundredths, from, to, moved - 1)
     invariant every point in points {
       point.time.units < moved and is_tipping_point(point, scheme, hundredths, from, to)
     }
 
-    // The points so far give the grade for every smaller amount.
+    // The points so far give the pay for every smaller amount.
     invariant every earlier in 0..moved {
-      grade_shown(points, rule_after(scheme, hundredths, from, to, 0), earlier)
+      pay_shown(points, rule_after(scheme, hundredths, from, to, 0), earlier)
         == rule_after(scheme, hundredths, from, to, earlier)
     }
 
-    grade = grade_after(scheme, time_on, from, to, moved)
-    if grade != before {
-      points.push(TippingPoint { time: Percent.units(moved), grade })
+    pay = pay_after(scheme, time_on, from, to, moved)
+    if pay != before {
+      points.push(TippingPoint { time: Percent.units(moved), pay })
     }
 
-    before = grade
+    before = pay
   }
 
   points
 }
 
-fn grade_after(scheme: Scheme, time_on: [Percent], from: Pool, to: Pool, hundredths: Int) -> Size? {
+fn pay_after(scheme: Scheme, time_on: [Percent], from: Pool, to: Pool, hundredths: Int) -> Pay {
   claim result == rule_after(scheme, in_hundredths(time_on), from, to, hundredths)
 
-  grade_for(scheme, shifted(time_on, Percent.units(hundredths), from.meets, to.meets))
+  pay_for(scheme, shifted(time_on, Percent.units(hundredths), from.meets, to.meets))
 }
 
 // The time on each criterion, after some has moved from work that meets the criteria `from` to work

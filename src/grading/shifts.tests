@@ -2,7 +2,7 @@ import ./samples { job_json, job_of, read_job }
 
 fn summary(job: Job) -> List<Text> {
   between_processes(job).map(shift => {
-    points = shift.tipping_points.map(point => "{point.time} {job.scheme.grade_name(point.grade)}")
+    points = shift.tipping_points.map(point => "{point.time} {job.scheme.pay_name(point.pay)}")
     "{shift.from.join("+")} > {shift.to.join("+")}: {points.join(", ")}"
   })
 }
@@ -34,8 +34,12 @@ test "one process has nowhere to shift time to" { expect summary(job_of([(100, "
 
 test "a task is decisive if the grade falls without it" {
   expect within_processes(read_job()) == [
-    DecisiveTask { name: "Decide hardship cases", process: "Applications decided", grade: 2 },
-    DecisiveTask { name: "Advise applicants", process: "Citizens advised", grade: 1 },
+    DecisiveTask {
+      name: "Decide hardship cases",
+      process: "Applications decided",
+      pay: Pay { grade: 2 },
+    },
+    DecisiveTask { name: "Advise applicants", process: "Citizens advised", pay: Pay { grade: 1 } },
   ]
 }
 
@@ -62,5 +66,5 @@ test "a task's time can go to a process that's like its own" {
     ]}
     """)
   expect out_of_processes(job)
-    == [Handover { to: ["P0", "P1"], tasks: [EndedTask { name: "key", grade: 0 }] }]
+    == [Handover { to: ["P0", "P1"], tasks: [EndedTask { name: "key", pay: Pay { grade: 0 } }] }]
 }

@@ -1,4 +1,4 @@
-// Why the grade that's worked out for a task's time in another process is that of the changed job.
+// Why the pay that's worked out for a task's time in another process is that of the changed job.
 part of shifts
 
 spec fn is_settled(shown: [EndedTask], job: Job, task: Task, to: Pool) -> Bool {
@@ -83,14 +83,14 @@ proof fn handover_changes_the_time(
   time_never_changes_criteria(job, changed, heir)
 }
 
-proof fn handover_changes_the_grade(
+proof fn handover_changes_the_pay(
   job: Job,
   ended: Task,
   from: Finding,
   meets: [Bool],
   to: Pool,
   kept: [Int],
-  grade: Int?,
+  pay: Pay,
 ) {
   spec after = times_after(kept, from.time.units - ended.time.units, from.meets, meets)
 
@@ -101,17 +101,17 @@ proof fn handover_changes_the_grade(
   }
 
   require kept == times_after(rules.times(job), ended.time.units, from.meets, to.meets)
-  require grade == rules.highest_grade(job.scheme, after)
+  require pay == rules.pay_for(job.scheme, after)
 
-  claim every heir in to.names { handover_gives(job, ended, heir, grade) }
+  claim every heir in to.names { handover_gives(job, ended, heir, pay) }
   claim every heir in to.names {
-    if grade == rules.highest_grade(job.scheme, kept) { is_like_a_shift(job, ended, heir) }
+    if pay == rules.pay_for(job.scheme, kept) { is_like_a_shift(job, ended, heir) }
   } by {
     giver = Pool { names: [ended.process], time: from.time, meets: from.meets }
     prove every plain: Job {
       if heir != ended.process
           and is_shifted(job, plain, [ended.process], [heir], ended.time.units) {
-        rules.grade(plain) == grade
+        rules.pay(plain) == pay
       }
     } by {
       shift_changes_the_times(job, plain, giver, Pool { ..to, names: [heir] }, ended.time.units)

@@ -1,4 +1,4 @@
-// Why the grades that are worked out from the time on each criterion are those of the changed jobs.
+// Why the pay that's worked out from the time on each criterion is that of the changed job.
 part of shifts
 
 spec fn times_after(hundredths: [Int], moved: Int, from: [Bool], to: [Bool]) -> [Int] {
@@ -9,10 +9,10 @@ spec fn times_after(hundredths: [Int], moved: Int, from: [Bool], to: [Bool]) -> 
   )
 }
 
-spec fn rule_after(scheme: Scheme, hundredths: [Int], from: Pool, to: Pool, moved: Int) -> Int? {
+spec fn rule_after(scheme: Scheme, hundredths: [Int], from: Pool, to: Pool, moved: Int) -> Pay {
   opaque
 
-  rules.highest_grade(scheme, times_after(hundredths, moved, from.meets, to.meets))
+  rules.pay_for(scheme, times_after(hundredths, moved, from.meets, to.meets))
 }
 
 spec fn is_tipping_point(
@@ -23,8 +23,8 @@ spec fn is_tipping_point(
   to: Pool,
 ) -> Bool {
   0 < point.time <= from.time
-    and point.grade == rule_after(scheme, hundredths, from, to, point.time.units)
-    and point.grade != rule_after(scheme, hundredths, from, to, point.time.units - 1)
+    and point.pay == rule_after(scheme, hundredths, from, to, point.time.units)
+    and point.pay != rule_after(scheme, hundredths, from, to, point.time.units - 1)
 }
 
 spec fn are_tipping_points(
@@ -36,7 +36,7 @@ spec fn are_tipping_points(
 ) -> Bool {
   (every point in points { is_tipping_point(point, scheme, hundredths, from, to) })
     and every moved in 0..=from.time.units {
-      grade_shown(points, rule_after(scheme, hundredths, from, to, 0), moved)
+      pay_shown(points, rule_after(scheme, hundredths, from, to, 0), moved)
         == rule_after(scheme, hundredths, from, to, moved)
     }
 }
@@ -175,7 +175,7 @@ proof fn shift_changes_the_times(job: Job, changed: Job, from: Pool, to: Pool, m
   require all_meet(job, from.names, from.meets) and all_meet(job, to.names, to.meets)
   require is_shifted(job, changed, from.names, to.names, moved)
 
-  claim rules.grade(changed) == rule_after(job.scheme, rules.times(job), from, to, moved)
+  claim rules.pay(changed) == rule_after(job.scheme, rules.times(job), from, to, moved)
 
   after = times_after(rules.times(job), moved, from.meets, to.meets)
   prove every criterion in 0..job.scheme.criteria.rungs.size {
@@ -187,7 +187,7 @@ proof fn shift_changes_the_times(job: Job, changed: Job, from: Pool, to: Pool, m
 }
 
 proof fn no_time_changes_nothing(job: Job, from: Pool, to: Pool) {
-  claim rule_after(job.scheme, rules.times(job), from, to, 0) == rules.grade(job)
+  claim rule_after(job.scheme, rules.times(job), from, to, 0) == rules.pay(job)
 }
 
 proof fn tipping_points_are_true(job: Job, from: Pool, to: Pool, shift: Shift) {
@@ -201,7 +201,7 @@ proof fn tipping_points_are_true(job: Job, from: Pool, to: Pool, shift: Shift) {
   prove every changed: Job {
     every moved in 0..=time_in(job.tasks, shift.from) {
       if is_shifted(job, changed, shift.from, shift.to, moved) {
-        shift.shows(rules.grade(job), moved, rules.grade(changed))
+        shift.shows(rules.pay(job), moved, rules.pay(changed))
       }
     }
   } by {
@@ -232,7 +232,7 @@ proof fn pools_cover_the_processes(shown: [Shift], job: Job, pools: [Pool]) {
         or (any shift in shown {
           shift.from.has(giver.process) and shift.to.has(taker.process)
         })
-        or never_changes_grade(job, giver.process, taker.process)
+        or never_changes_pay(job, giver.process, taker.process)
     }
   } by {
     if pools.first_where(pool => pool.names.has(giver.process)) is some(from)
@@ -248,15 +248,13 @@ proof fn flat_pools_change_nothing(job: Job, from: Pool, to: Pool, giver: Text, 
   require from.is_of(job) and to.is_of(job) and is_flat(job, from, to)
   require from.names.has(giver) and to.names.has(taker) and giver != taker
 
-  claim never_changes_grade(job, giver, taker)
+  claim never_changes_pay(job, giver, taker)
 
   no_time_changes_nothing(job, from, to)
   prove time_in(job.tasks, [giver]) <= from.time.units
   prove every changed: Job {
     every moved in 0..=time_in(job.tasks, [giver]) {
-      if is_shifted(job, changed, [giver], [taker], moved) {
-        rules.grade(changed) == rules.grade(job)
-      }
+      if is_shifted(job, changed, [giver], [taker], moved) { rules.pay(changed) == rules.pay(job) }
     }
   } by {
     shift_changes_the_times(
@@ -266,7 +264,7 @@ proof fn flat_pools_change_nothing(job: Job, from: Pool, to: Pool, giver: Text, 
       Pool { ..to, names: [taker] },
       moved,
     )
-    prove rules.grade(changed) == rule_after(job.scheme, rules.times(job), from, to, moved)
+    prove rules.pay(changed) == rule_after(job.scheme, rules.times(job), from, to, moved)
     prove if from.meets == to.meets {
       times_after(rules.times(job), moved, from.meets, to.meets) == rules.times(job)
     }

@@ -35,30 +35,30 @@ pub spec fn Shift.is_true_of(self, job: Job) -> Bool {
     and every changed: Job {
       every moved in 0..=time_in(job.tasks, @from) {
         if is_shifted(job, changed, @from, @to, moved) {
-          @shows(rules.grade(job), moved, rules.grade(changed))
+          @shows(rules.pay(job), moved, rules.pay(changed))
         }
       }
     }
 }
 
-// Each point gives its grade, which a hundredth less doesn't, and which holds up to the next point.
-spec fn Shift.shows(self, before: Int?, moved: Int, after: Int?) -> Bool {
-  after == grade_shown(@tipping_points, before, moved) and every point in @tipping_points {
-    (point.time.units != moved or after == point.grade)
-      and (point.time.units != moved + 1 or after != point.grade)
+// Each point gives its pay, which a hundredth less doesn't, and which holds up to the next point.
+spec fn Shift.shows(self, before: Pay, moved: Int, after: Pay) -> Bool {
+  after == pay_shown(@tipping_points, before, moved) and every point in @tipping_points {
+    (point.time.units != moved or after == point.pay)
+      and (point.time.units != moved + 1 or after != point.pay)
   }
 }
 
-spec fn grade_shown(points: [TippingPoint], before: Int?, moved: Int) -> Int? {
+spec fn pay_shown(points: [TippingPoint], before: Pay, moved: Int) -> Pay {
   last = points.last() else return before
   if last.time.units <= moved {
-    last.grade
+    last.pay
   } else {
-    grade_shown(points[..points.size - 1], before, moved)
+    pay_shown(points[..points.size - 1], before, moved)
   }
 }
 
-// If two processes aren't in any of the shifts, no time that goes between them changes the grade.
+// If two processes aren't in any of the shifts, no time that goes between them changes the pay.
 pub spec fn misses_no_shift(shown: [Shift], job: Job) -> Bool {
   opaque
 
@@ -68,15 +68,15 @@ pub spec fn misses_no_shift(shown: [Shift], job: Job) -> Bool {
         or (any shift in shown {
           shift.from.has(giver.process) and shift.to.has(taker.process)
         })
-        or never_changes_grade(job, giver.process, taker.process)
+        or never_changes_pay(job, giver.process, taker.process)
     }
   }
 }
 
-spec fn never_changes_grade(job: Job, from: Text, to: Text) -> Bool {
+spec fn never_changes_pay(job: Job, from: Text, to: Text) -> Bool {
   every changed: Job {
     every moved in 0..=time_in(job.tasks, [from]) {
-      if is_shifted(job, changed, [from], [to], moved) { rules.grade(changed) == rules.grade(job) }
+      if is_shifted(job, changed, [from], [to], moved) { rules.pay(changed) == rules.pay(job) }
     }
   }
 }
@@ -113,26 +113,25 @@ spec fn rest_of(job: Job, ended: Task) -> [Task] {
 
 spec fn untimed(tasks: [Task]) -> [Task] { tasks.map(task => Task { ..task, time: 100 }) }
 
-spec fn ending_gives(job: Job, task: Task, grade: Int?) -> Bool {
+spec fn ending_gives(job: Job, task: Task, pay: Pay) -> Bool {
   opaque
 
   every changed: Job {
-    if is_ended(job, changed, task) { rules.grade(changed) == grade }
+    if is_ended(job, changed, task) { rules.pay(changed) == pay }
   }
 }
 
 pub spec fn DecisiveTask.is_true_of(self, job: Job) -> Bool {
-  @grade != rules.grade(job) and any task in job.tasks {
+  @pay != rules.pay(job) and any task in job.tasks {
     task.name == @name
       and task.process == @process
       and tasks_of(job, @process).size > 1
-      and ending_gives(job, task, @grade)
+      and ending_gives(job, task, @pay)
   }
 }
 
 pub spec fn is_shown_if_decisive(shown: [DecisiveTask], job: Job, task: Task) -> Bool {
-  (any decisive in shown { decisive.name == task.name })
-    or ending_gives(job, task, rules.grade(job))
+  (any decisive in shown { decisive.name == task.name }) or ending_gives(job, task, rules.pay(job))
 }
 
 // Whether `changed` is the job without this task, and otherwise differs only in the times of the
@@ -150,15 +149,15 @@ spec fn tasks_beside_both(job: Job, first: Text, second: Text) -> [Task] {
   tasks_beside(job, first).filter(task => task.process != second)
 }
 
-spec fn handover_gives(job: Job, task: Task, heir: Text, grade: Int?) -> Bool {
+spec fn handover_gives(job: Job, task: Task, heir: Text, pay: Pay) -> Bool {
   opaque
 
   every changed: Job {
-    if is_handed_over(job, changed, task, heir) { rules.grade(changed) == grade }
+    if is_handed_over(job, changed, task, heir) { rules.pay(changed) == pay }
   }
 }
 
-// Whether the task's ending gives the grade of any plain shift of as much time from its process.
+// Whether the task's ending gives the pay of any plain shift of as much time from its process.
 spec fn is_like_a_shift(job: Job, task: Task, heir: Text) -> Bool {
   opaque
 
@@ -166,7 +165,7 @@ spec fn is_like_a_shift(job: Job, task: Task, heir: Text) -> Bool {
     every plain: Job {
       if is_handed_over(job, changed, task, heir)
           and is_shifted(job, plain, [task.process], [heir], task.time.units) {
-        rules.grade(changed) == rules.grade(plain)
+        rules.pay(changed) == rules.pay(plain)
       }
     }
   }
@@ -174,7 +173,7 @@ spec fn is_like_a_shift(job: Job, task: Task, heir: Text) -> Bool {
 
 pub spec fn EndedTask.is_true_of(self, job: Job, to: [Text]) -> Bool {
   any task in job.tasks {
-    task.name == @name and every heir in to { handover_gives(job, task, heir, @grade) }
+    task.name == @name and every heir in to { handover_gives(job, task, heir, @pay) }
   }
 }
 

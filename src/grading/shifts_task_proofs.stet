@@ -1,4 +1,4 @@
-// Why the grade that's worked out without a task is that of the changed job.
+// Why the pay that's worked out without a task is that of the changed job.
 part of shifts
 
 spec fn total(tasks: [Task]) -> Int { tasks.sum(task => task.time.units) }
@@ -26,7 +26,7 @@ proof fn total_splits(tasks: [Task], process: Text) {
 proof fn only_task_cannot_end(job: Job, ended: Task) {
   require tasks_of(job, ended.process) == [ended]
 
-  claim ending_gives(job, ended, rules.grade(job))
+  claim ending_gives(job, ended, rules.pay(job))
 
   prove every changed: Job { not is_ended(job, changed, ended) } by {
     process_keeps_its_time(job, changed, ended)
@@ -131,7 +131,7 @@ proof fn ending_changes_the_time(job: Job, changed: Job, ended: Task, criterion:
   time_splits_at(changed, changed.tasks, ended.process, criterion)
 }
 
-proof fn ending_changes_the_grade(job: Job, ended: Task, finding: Finding, meets: [Bool]) {
+proof fn ending_changes_the_pay(job: Job, ended: Task, finding: Finding, meets: [Bool]) {
   require is_finding_of(job, finding) and finding.process.name == ended.process
   require meets.size == job.scheme.criteria.rungs.size
   require every at in 0..meets.size {
@@ -139,7 +139,7 @@ proof fn ending_changes_the_grade(job: Job, ended: Task, finding: Finding, meets
   }
 
   spec after = times_after(rules.times(job), finding.time.units, finding.meets, meets)
-  claim ending_gives(job, ended, rules.highest_grade(job.scheme, after))
+  claim ending_gives(job, ended, rules.pay_for(job.scheme, after))
 
   prove every changed: Job {
     if is_ended(job, changed, ended) { rules.times(changed) == after }

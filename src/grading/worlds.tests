@@ -272,6 +272,32 @@ test "the draws reach the hard cases" {
   expect is_common(drawn, is_held_back_by_default_base)
 }
 
+test "the draws reach case groups and allowances" {
+  drawn = List.filled_by(1_000, seed => draw(u64(seed)))
+  expect is_common(drawn, world => world.pay().allowance is not none)
+  expect is_common(drawn, world => can_become(world, changed => {
+    changed.pay() == world.pay() and changed.case_group() != world.case_group()
+  }))
+
+  // An allowance is gained, lost or exchanged within a grade.
+  for (had, has) in [(false, true), (true, false), (true, true)] {
+    expect is_common(drawn, world => can_become(world, changed => {
+      (before, after) = (world.pay(), changed.pay())
+      before != after
+        and before.grade == after.grade
+        and (before.allowance is not none, after.allowance is not none) == (had, has)
+    }))
+  }
+}
+
+// Whether handing all of one process's time to another gives such a job.
+fn can_become(world: World, holds: fn(World) -> Bool) -> Bool {
+  world.processes().any(from => world.processes().any(to => {
+    time = world.tasks_of(from).sum(at => world.tasks[at].time)
+    holds(world.after_shift(["P{from}"], "P{to}", time))
+  }))
+}
+
 test "the draws reach chains and rings of mergers" {
   drawn = List.filled_by(300, seed => draw(u64(seed)))
   for size in 2..=4 {
@@ -283,7 +309,7 @@ test "the draws reach chains and rings of mergers" {
   }))
 
   expect is_common(drawn, world => world.outcomes(4)
-    .any(((upheld, grade)) => { world.as_written(upheld).grade() != grade }))
+    .any(((upheld, pay)) => { world.as_written(upheld).grade() != pay.grade }))
 }
 
 // Whether some disputes that can be upheld together make such a chain of mergers.
