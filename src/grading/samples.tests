@@ -1,6 +1,7 @@
-// Jobs for the other tests to share, all under the scheme in examples/.
+// Helpers for the other tests to share. Their jobs are under the scheme in examples/grades.json.
 import json
 import ./jobs { Dispute, Job }
+import ./reports
 import ./schemes { Scheme }
 import ./shares { Percent }
 
@@ -27,4 +28,8 @@ pub fn job_of(tasks: [(Percent, Text)], disputes: List<Dispute> = []) -> Job {
   read_job("""
     \{"title": "Clerk", "processes": [{processes.join(",")}], "disputes": {json.encode(disputes)}}
     """)
+}
+
+pub fn report(definitions: Str, description: Str) -> Text {
+  reports.explain(Job.from_json(Scheme.from_json(definitions), description))
 }
