@@ -70,6 +70,10 @@ pub fn assess(job: Job) -> Assessment {
   reached = reached_grades(job.scheme, time_on)
   proof highest_follows_the_rules(job.scheme, rules.times(job), reached)
   grade = highest(reached)
+  proof if grade is some(awarded) and job.scheme.case_groups.get(awarded) is some(groups) {
+    last_reached_is_found(job.scheme, rules.times(job), reached, groups)
+  }
+
   Assessment { findings, time_on, reached, grade, case_group: applying(job.scheme, grade, reached) }
 }
 
@@ -79,6 +83,10 @@ internal fn pay_for(scheme: Scheme, time_on: [Percent]) -> Pay {
 
   reached = reached_grades(scheme, time_on)
   grade = highest(reached)
+  proof if grade is some(awarded) and scheme.case_groups.get(awarded) is some(groups) {
+    last_reached_is_found(scheme, in_hundredths(time_on), reached, groups)
+  }
+
   Pay { grade, allowance: applying(scheme, grade, reached)?.allowance }
 }
 

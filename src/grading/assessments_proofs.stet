@@ -42,6 +42,28 @@ proof fn highest_follows_the_rules(scheme: Scheme, hundredths: [Int], reached: [
   claim highest(reached) == rules.highest_grade(scheme, hundredths)
 }
 
+proof fn last_reached_is_found(
+  scheme: Scheme,
+  hundredths: [Int],
+  reached: [Bool],
+  groups: [CaseGroup],
+) {
+  require reached.size == scheme.grades.rungs.size
+  require every group in groups {
+    group.rung < reached.size
+      and reached[group.rung] == rules.reaches(scheme, hundredths, group.rung)
+  }
+
+  spec chosen = groups.filter(group => rules.reaches(scheme, hundredths, group.rung))
+  claim groups.last_where(group => reached[group.rung]) == chosen.last()
+  claim groups.last_where(group => reached[group.rung] and group.allowance is not none)
+    == chosen.filter(group => group.allowance is not none).last()
+
+  if groups.size > 0 {
+    last_reached_is_found(scheme, hundredths, reached, groups[..groups.size - 1])
+  }
+}
+
 // Adding up whole processes gives the same time as adding up their tasks.
 proof fn findings_add_up(job: Job, findings: [Finding]) {
   require every finding in findings { is_finding_of(job, finding) }

@@ -79,6 +79,8 @@ fn Ladder.find_all(self, names: [Text]) -> List<Size> fails Problem {
   found
 }
 
+pub spec fn Ladder.names(self) -> [Text] { @rungs.map(rung => rung.name) }
+
 pub spec fn has_rung<Demand>(rungs: [Rung<Demand>], name: Str) -> Bool {
   any rung in rungs { rung.name == name }
 }

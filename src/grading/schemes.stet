@@ -1,6 +1,6 @@
 // A grading scheme: the qualities of work, the criteria that ask for them, and the grades that
 // require time on those criteria.
-part schemes_spec
+part schemes_spec, schemes_proofs
 
 import json { Json }
 import ./ladders { Ladder, Rung }
@@ -135,11 +135,17 @@ pub fn Scheme.new(definitions: Definitions) -> Scheme fails Problem {
     invariant identical(scheme.qualities, definitions.qualities)
       and scheme.title == definitions.title
     invariant identical(scheme.criteria, criteria)
-    invariant scheme.rung_names() == names_of(definitions.grades[..at])
+    invariant scheme.grades.names() == names_of(definitions.grades[..at])
     invariant every done in 0..at { definitions.is_valid_grade(done) }
     invariant every done in 0..at { definitions.gives_grade(done, scheme) }
 
+    spec before = scheme
+    prove scheme.criteria.names() == definitions.criterion_names()
+    prove scheme.grades.names().last_items(1) == definitions.previous(at)
     scheme.add_grade(grade)
+    prove every done in 0..at { definitions.gives_grade(done, scheme) } by {
+      grade_stays(definitions, done, before, scheme)
+    }
   }
 
   scheme
@@ -177,29 +183,57 @@ fn Scheme.add_criterion(edit self, criterion: CriterionDefinition) fails Mistake
 }
 
 fn Scheme.add_grade(edit self, grade: GradeDefinition) fails Problem {
-  previous = @grades.rungs.last_items(1).map(rung => rung.name)
-  if grade.case_groups is some(groups) {
-    if grade.requires is not none
-        or grade.builds_on is not none
-        or grade.builds_on_any is not none {
-      fail :in_grade(grade.name, :beside_case_groups)
-    }
+  spec earlier = (old self).grades.names()
+  spec criteria = (old self).criteria.names()
 
-    @add_grouped_grade(grade.name, groups, previous)
-  } else {
-    @add_rung(grade.name, grade.builds_on, grade.builds_on_any, grade.requires, previous) catch e {
-      fail :in_grade(grade.name, e)
-    }
+  claim succeeds == grade.is_valid(earlier, earlier.last_items(1), criteria)
+  claim if succeeds { @adds(old self, grade, earlier.last_items(1)) }
+
+  previous = @grades.rungs.last_items(1).map(rung => rung.name)
+  prove previous == earlier.last_items(1)
+  if grade.case_groups is some(groups) { return @add_grouped_grade(grade, groups, previous) }
+
+  @add_rung(grade.name, grade.builds_on, grade.builds_on_any, grade.requires, previous) catch e {
+    fail :in_grade(grade.name, e)
   }
 }
 
-fn Scheme.add_grouped_grade(edit self, grade: Text, groups: [CaseGroupDefinition], previous: [Text])
-    fails Problem {
-  if groups.is_empty() { fail :in_grade(grade, :no_case_groups) }
+fn Scheme.add_grouped_grade(
+  edit self,
+  grade: GradeDefinition,
+  groups: [CaseGroupDefinition],
+  previous: [Text],
+) fails Problem {
+  spec earlier = (old self).grades.names()
+  spec criteria = (old self).criteria.names()
+
+  proved require grade.case_groups is some(written) and identical(written, groups)
+  claim succeeds == grade.is_valid(earlier, previous, criteria)
+  claim if succeeds { @adds(old self, grade, previous) }
+
+  if grade.requires is not none or grade.builds_on is not none or grade.builds_on_any is not none {
+    fail :in_grade(grade.name, :beside_case_groups)
+  }
+
+  if groups.is_empty() { fail :in_grade(grade.name, :no_case_groups) }
 
   var added = List<CaseGroup>()
-  for group in groups {
-    name = full_name(grade, group.name)
+  for at, group in groups {
+    invariant @extends(old self) and added.size == at
+    invariant @grades.names() == earlier + grade.full_names()[..at]
+    invariant every done in 0..at { grade.has_valid_group(done, earlier, previous, criteria) }
+    invariant every done in 0..at {
+      grade.gives_group(
+        done,
+        added[done],
+        @grades.rungs[earlier.size + done],
+        earlier,
+        previous,
+        criteria,
+      )
+    }
+
+    name = full_name(grade.name, group.name)
     if group.allowance is some(allowance) and allowance.is_blank() {
       fail :in_case_group(name, :blank_allowance)
     }
@@ -211,8 +245,8 @@ fn Scheme.add_grouped_grade(edit self, grade: Text, groups: [CaseGroupDefinition
     added.push(CaseGroup { name, rung: @grades.rungs.size - 1, allowance: group.allowance })
   }
 
-  @grades.add(grade, [], [], alternatives: added.map(group => group.name)) catch e {
-    fail :in_grade(grade, :misplaced(e))
+  @grades.add(grade.name, [], [], alternatives: added.map(group => group.name)) catch e {
+    fail :in_grade(grade.name, :misplaced(e))
   }
 
   @case_groups[@grades.rungs.size - 1] = added
@@ -229,6 +263,18 @@ fn Scheme.add_rung(
   requires: Map<Text, Text>?,
   previous: [Text],
 ) fails Mistake {
+  spec earlier = (old self).grades.names()
+  spec criteria = (old self).criteria.names()
+  spec terms = Terms { builds_on, builds_on_any, requires, previous }
+
+  claim succeeds == terms.are_valid(name, earlier, criteria)
+  claim if succeeds {
+    @extends(old self)
+      and @grades.names() == earlier + [name]
+      and terms.give(@grades.rungs[earlier.size], earlier, criteria)
+      and not @case_groups.has(earlier.size)
+  }
+
   thresholds = requires else fail :no_requires
 
   // Only the lowest rung may be free. Any other would be awarded in place of those below it.

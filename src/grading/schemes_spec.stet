@@ -20,9 +20,10 @@ spec fn Definitions.is_valid_criterion(self, at: Int) -> Bool {
     and knows_levels(@qualities, criterion.needs)
 }
 
-// The full names of the grade's case groups.
+spec fn GradeDefinition.groups(self) -> [CaseGroupDefinition] { @case_groups else [] }
+
 spec fn GradeDefinition.full_names(self) -> [Text] {
-  if @case_groups is some(groups) { groups.map(group => full_name(@name, group.name)) } else { [] }
+  @groups().map(group => full_name(@name, group.name))
 }
 
 // The names that these grades define, in order. A grade's own comes after those of its case groups,
@@ -79,13 +80,24 @@ spec fn GradeDefinition.is_valid(
     and @builds_on_any is none
     and groups.size > 0
     and not (earlier + @full_names()).has(@name)
-    and every at, group in groups {
-      group.terms(previous).are_valid(@full_names()[at], earlier + @full_names()[..at], criteria)
-        and not (group.allowance is some(allowance) and allowance.is_blank())
-    }
+    and every at in 0..groups.size { @has_valid_group(at, earlier, previous, criteria) }
+}
+
+spec fn GradeDefinition.has_valid_group(
+  self,
+  at: Int,
+  earlier: [Text],
+  previous: [Text],
+  criteria: [Text],
+) -> Bool {
+  group = @groups().get(at) else return false
+  group.terms(previous).are_valid(@full_names()[at], earlier + @full_names()[..at], criteria)
+    and not (group.allowance is some(allowance) and allowance.is_blank())
 }
 
 spec fn Terms.are_valid(self, name: Text, earlier: [Text], criteria: [Text]) -> Bool {
+  opaque
+
   not earlier.has(name)
     and (every base in @bases() { earlier.has(base) })
     and (every base in @alternatives() { earlier.has(base) })
@@ -106,7 +118,7 @@ pub spec fn Scheme.keeps(self, written: Definitions) -> Bool {
   @title == written.title
     and identical(@qualities, written.qualities)
     and @criteria.rungs.size == written.criteria.size
-    and @rung_names() == names_of(written.grades)
+    and @grades.names() == names_of(written.grades)
     and (every at in 0..written.criteria.size { written.gives_criterion(at, @criteria.rungs[at]) })
     and every at in 0..written.grades.size { written.gives_grade(at, self) }
 }
@@ -121,8 +133,6 @@ spec fn Definitions.gives_criterion(self, at: Int, rung: Rung<Level>) -> Bool {
     })
     and are_levels(rung.demands, @qualities, criterion.needs)
 }
-
-spec fn Scheme.rung_names(self) -> [Text] { @grades.rungs.map(rung => rung.name) }
 
 spec fn Definitions.gives_grade(self, at: Int, scheme: Scheme) -> Bool {
   require 0 <= at < @grades.size
@@ -151,16 +161,30 @@ spec fn GradeDefinition.is_kept_in(
     and (every base in 0..own { rungs[own].builds_on_any.has(base) == (base >= earlier.size) })
     and scheme.case_groups.get(own) is some(kept)
     and kept.size == groups.size
-    and every at, group in groups {
-      kept[at].name == @full_names()[at]
-        and kept[at].allowance == group.allowance
-        and kept[at].rung == earlier.size + at
-        and group.terms(previous)
-          .give(rungs[earlier.size + at], earlier + @full_names()[..at], criteria)
+    and every at in 0..groups.size {
+      @gives_group(at, kept[at], rungs[earlier.size + at], earlier, previous, criteria)
     }
 }
 
+spec fn GradeDefinition.gives_group(
+  self,
+  at: Int,
+  kept: CaseGroup,
+  rung: Rung<Requirement>,
+  earlier: [Text],
+  previous: [Text],
+  criteria: [Text],
+) -> Bool {
+  group = @groups().get(at) else return false
+  kept.name == @full_names()[at]
+    and kept.allowance == group.allowance
+    and kept.rung == earlier.size + at
+    and group.terms(previous).give(rung, earlier + @full_names()[..at], criteria)
+}
+
 spec fn Terms.give(self, rung: Rung<Requirement>, earlier: [Text], criteria: [Text]) -> Bool {
+  opaque
+
   written = @requires else return false
   requires = written.entry_list()
   (every base, name in earlier {
