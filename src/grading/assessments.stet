@@ -49,6 +49,10 @@ pub fn assess(job: Job) -> Assessment {
   // A rung is reached just when it has its prerequisites, and the time meets its exact fractions.
   claim result.reached.size == grades.size
   claim every at in 0..grades.size {
+    result.reached[at] == rules.reaches(job.scheme, rules.times(job), at)
+  }
+
+  claim every at in 0..grades.size {
     result.reached[at]
       == (grades[at].has_prerequisites(result.reached)
         and every required in grades[at].demands { has_time(result.time_on, required) })

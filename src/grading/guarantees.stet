@@ -44,10 +44,11 @@ pub proof fn no_lower_level_passes(job: Job, task: Task, needed: Level, scale: [
     }
 }
 
-// `chain` begins with the awarded grade, and each grade in it builds on the next. However long it
-// is, the job has the time that each of them requires.
+// `chain` begins with the awarded grade, or any grade or case group that's reached, and each in it
+// builds on the next. However long it is, the job has the time that each of them requires.
 pub proof fn no_prerequisite_is_skipped(job: Job, chain: [Size]) {
-  require chain.size > 0 and assess(job).grade == chain[0]
+  require chain.size > 0
+  require assess(job).grade == chain[0] or assess(job).reached.get(chain[0]) == true
   require every grade in chain { grade < job.scheme.grades.rungs.size }
   require every at in 1..chain.size {
     job.scheme.grades.rungs[chain[at - 1]].builds_on.has(chain[at])

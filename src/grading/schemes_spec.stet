@@ -20,43 +20,43 @@ spec fn Definitions.is_valid_criterion(self, at: Int) -> Bool {
     and knows_levels(@qualities, criterion.needs)
 }
 
-spec fn GradeDefinition.groups(self) -> [CaseGroupDefinition] { @case_groups else [] }
+internal spec fn GradeDefinition.groups(self) -> [CaseGroupDefinition] { @case_groups else [] }
 
-spec fn GradeDefinition.full_names(self) -> [Text] {
+internal spec fn GradeDefinition.full_names(self) -> [Text] {
   @groups().map(group => full_name(@name, group.name))
 }
 
 // The names that these grades define, in order. A grade's own comes after those of its case groups,
 // so they can't build on it.
-spec fn names_of(grades: [GradeDefinition]) -> [Text] {
+internal spec fn names_of(grades: [GradeDefinition]) -> [Text] {
   last = grades.last() else return []
   names_of(grades[..grades.size - 1]) + last.full_names() + [last.name]
 }
 
 // What's written for a plain grade or a case group. `previous` is the grade before, if there is
 // one.
-spec data Terms {
+internal spec data Terms {
   builds_on: List<Text>?,
   builds_on_any: List<Text>?,
   requires: Map<Text, Text>?,
   previous: List<Text>,
 }
 
-spec fn GradeDefinition.terms(self, previous: [Text]) -> Terms {
+internal spec fn GradeDefinition.terms(self, previous: [Text]) -> Terms {
   Terms { builds_on: @builds_on, builds_on_any: @builds_on_any, requires: @requires, previous }
 }
 
-spec fn CaseGroupDefinition.terms(self, previous: [Text]) -> Terms {
+internal spec fn CaseGroupDefinition.terms(self, previous: [Text]) -> Terms {
   Terms { builds_on: @builds_on, builds_on_any: @builds_on_any, requires: @requires, previous }
 }
 
-spec fn Terms.bases(self) -> [Text] {
+internal spec fn Terms.bases(self) -> [Text] {
   if @builds_on is some(named) { named } else if @builds_on_any is none { @previous } else { [] }
 }
 
-spec fn Terms.alternatives(self) -> [Text] { @builds_on_any else [] }
+internal spec fn Terms.alternatives(self) -> [Text] { @builds_on_any else [] }
 
-spec fn Definitions.previous(self, at: Int) -> [Text] {
+internal spec fn Definitions.previous(self, at: Int) -> [Text] {
   if @grades.get(at - 1) is some(grade) { [grade.name] } else { [] }
 }
 
@@ -95,7 +95,7 @@ spec fn GradeDefinition.has_valid_group(
     and not (group.allowance is some(allowance) and allowance.is_blank())
 }
 
-spec fn Terms.are_valid(self, name: Text, earlier: [Text], criteria: [Text]) -> Bool {
+internal spec fn Terms.are_valid(self, name: Text, earlier: [Text], criteria: [Text]) -> Bool {
   opaque
 
   not earlier.has(name)
@@ -182,7 +182,12 @@ spec fn GradeDefinition.gives_group(
     and group.terms(previous).give(rung, earlier + @full_names()[..at], criteria)
 }
 
-spec fn Terms.give(self, rung: Rung<Requirement>, earlier: [Text], criteria: [Text]) -> Bool {
+internal spec fn Terms.give(
+  self,
+  rung: Rung<Requirement>,
+  earlier: [Text],
+  criteria: [Text],
+) -> Bool {
   opaque
 
   written = @requires else return false
