@@ -25,6 +25,25 @@ grep -qxF 'Clerk: E3' out
 grep -qxF '    0.01% gives E5' out
 grep -qxF '  "D" alone gives E5' out
 
+# A grade has 1,000 case groups, each with its own allowance. Each builds on either of the two before
+# it, and needs a thousandth more of the time.
+awk 'BEGIN {
+  printf "{\"title\": \"Many ways\", \"qualities\": {\"knowledge\": [\"thorough\"]},"
+  printf "\"criteria\": [{\"name\": \"C\", \"needs\": {\"knowledge\": \"thorough\"}}],"
+  printf "\"grades\": [{\"name\": \"E5\", \"case_groups\": ["
+  for (at = 1; at <= 1000; at++) {
+    printf "%s{\"name\": \"%d\", \"allowance\": \"A%d\", ", at == 1 ? "" : ",", at, at
+    if (at > 2) printf "\"builds_on_any\": [\"E5/%d\", \"E5/%d\"], ", at - 1, at - 2
+    printf "\"requires\": {\"C\": \"%d/1000\"}}", at
+  }
+  printf "]}]}"
+}' > groups.json
+"$PROGRAM" groups.json apart.json > out
+grep -qxF 'Clerk: E5 with A499' out
+grep -qxF '  in case group E5/499' out
+grep -qxF '    50.01% gives E5 with A1000' out
+grep -qxF '  "D" alone gives E5 with A500' out
+
 largest_job 10000 > together.json
 "$PROGRAM" "$grades" together.json > out
 grep -qxF 'Clerk: E5' out
