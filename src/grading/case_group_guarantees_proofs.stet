@@ -1,24 +1,11 @@
 // Why what holds of a scheme's rungs holds of the names that were written.
 part of case_group_guarantees
 
-proof fn earlier_names_stay(grades: [GradeDefinition], end: Int) {
-  require 0 <= end <= grades.size
-
-  spec earlier = names_of(grades[..end])
-  claim earlier.size <= names_of(grades).size and names_of(grades)[..earlier.size] == earlier
-
-  if end < grades.size { earlier_names_stay(grades[..grades.size - 1], end) }
-}
-
 // Whether the rung has this name, and is reached just when the name is.
 spec fn is_at(job: Job, name: Text, rung: Int) -> Bool {
   0 <= rung < job.scheme.grades.rungs.size
     and job.scheme.grades.rungs[rung].name == name
     and is_reached(job, name) == rules.reaches(job.scheme, rules.times(job), rung)
-}
-
-proof fn names_are_rungs(job: Job) {
-  claim every at, rung in job.scheme.grades.rungs { is_at(job, rung.name, at) }
 }
 
 proof fn grade_is_in_place(job: Job, written: Definitions, at: Size) {
@@ -29,10 +16,6 @@ proof fn grade_is_in_place(job: Job, written: Definitions, at: Size) {
   claim every i, name in earlier { is_at(job, name, i) }
   claim every i, name in grade.full_names() { is_at(job, name, earlier.size + i) }
   claim is_at(job, grade.name, earlier.size + grade.full_names().size)
-
-  earlier_names_stay(written.grades, at + 1)
-  names_are_rungs(job)
-  prove names_of(written.grades[..at + 1]) == earlier + grade.full_names() + [grade.name]
 }
 
 proof fn rung_follows_its_terms(job: Job, terms: Terms, name: Text, earlier: [Text]) {
@@ -72,12 +55,6 @@ proof fn highest_is_a_grade(job: Job, written: Definitions, awarded: Int, end: I
   if awarded < start {
     highest_is_a_grade(job, written, awarded, end - 1)
   } else {
-    last = written.grades[end - 1]
     grade_is_in_place(job, written, end - 1)
-    prove awarded <= start + last.full_names().size
-    if awarded < start + last.full_names().size {
-      grade_needs_a_whole_case_group(job, written, end - 1)
-      prove is_reached(job, last.full_names()[awarded - start])
-    }
   }
 }

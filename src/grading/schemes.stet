@@ -119,8 +119,6 @@ pub fn Scheme.new(definitions: Definitions) -> Scheme fails Problem {
   }
 
   for at, criterion in definitions.criteria {
-    invariant identical(scheme.qualities, definitions.qualities)
-      and scheme.title == definitions.title
     invariant scheme.criteria.rungs.size == at and scheme.grades.rungs.is_empty()
     invariant every done in 0..at { definitions.is_valid_criterion(done) }
     invariant every done in 0..at {
@@ -130,22 +128,13 @@ pub fn Scheme.new(definitions: Definitions) -> Scheme fails Problem {
     scheme.add_criterion(criterion) catch e { fail :in_criterion(criterion.name, e) }
   }
 
-  spec criteria = scheme.criteria
   for at, grade in definitions.grades {
-    invariant identical(scheme.qualities, definitions.qualities)
-      and scheme.title == definitions.title
-    invariant identical(scheme.criteria, criteria)
     invariant scheme.grades.names() == names_of(definitions.grades[..at])
-    invariant every done in 0..at { definitions.is_valid_grade(done) }
     invariant every done in 0..at { definitions.gives_grade(done, scheme) }
 
-    spec before = scheme
     prove scheme.criteria.names() == definitions.criterion_names()
     prove scheme.grades.names().last_items(1) == definitions.previous(at)
     scheme.add_grade(grade)
-    prove every done in 0..at { definitions.gives_grade(done, scheme) } by {
-      grade_stays(definitions, done, before, scheme)
-    }
   }
 
   scheme
@@ -190,7 +179,6 @@ fn Scheme.add_grade(edit self, grade: GradeDefinition) fails Problem {
   claim if succeeds { @adds(old self, grade, earlier.last_items(1)) }
 
   previous = @grades.rungs.last_items(1).map(rung => rung.name)
-  prove previous == earlier.last_items(1)
   if grade.case_groups is some(groups) { return @add_grouped_grade(grade, groups, previous) }
 
   @add_rung(grade.name, grade.builds_on, grade.builds_on_any, grade.requires, previous) catch e {

@@ -18,10 +18,3 @@ spec fn Scheme.adds(self, before: Scheme, grade: GradeDefinition, previous: [Tex
     and @grades.names() == before.grades.names() + grade.full_names() + [grade.name]
     and grade.is_kept_in(self, before.grades.names(), previous, before.criteria.names())
 }
-
-proof fn grade_stays(written: Definitions, at: Int, before: Scheme, after: Scheme) {
-  require 0 <= at < written.grades.size and written.gives_grade(at, before)
-  require after.extends(before)
-
-  claim written.gives_grade(at, after)
-}

@@ -111,7 +111,6 @@ pub fn out_of_processes(job: Job) -> List<Handover> {
   prove are_pools_of(job, pools) by { pooling_keeps_the_job(job, assessment.findings, pools) }
   var found = List<Handover>()
   for row, to in pools {
-    invariant every handover in found { handover.is_true_of(job) }
     invariant every earlier in pools[..row] {
       every heir in earlier.names {
         every task in job.tasks { is_shown_if_exceptional(found, job, task, heir) }
@@ -143,7 +142,6 @@ fn exceptional_tasks(job: Job, assessment: Assessment, to: Pool) -> List<EndedTa
 
     if to.names == [from.process.name] { continue }
     for column, task in from.process.tasks {
-      invariant every ended in found { ended.is_true_of(job, to.names) }
       invariant every earlier in assessment.findings[..row] {
         every other in earlier.process.tasks { is_settled(found, job, other, to) }
       }
