@@ -10,18 +10,51 @@ That prints [examples/report.txt](examples/report.txt). The example's grades are
 The **grade definitions** ([example](examples/grades.json)) have a `title` and:
 - `qualities`, each with its levels from the lowest up. A level includes those below it.
 - `criteria`. A process meets one if its tasks show each level that it `needs`, and the process meets each earlier criterion that it `builds_on`.
-- `grades`, from the lowest up. Each `requires` a least share of time on some criteria, such as `"1/3"` or `"25%"`. It builds on the grade before it, unless `builds_on` lists other earlier grades, or is `[]`. A job that reaches none gets "no grade".
+- `grades`, from the lowest up. Each `requires` a least share of time on some criteria, such as `"1/3"` or `"25%"`. It needs all of the earlier grades in `builds_on`, which may be `[]`, and at least one of those in `builds_on_any`. With neither field, it builds on the grade before it. A job that reaches none gets "no grade".
 
 The **job description** ([example](examples/job.json)) has a `title` and:
 - `processes`, each with one `result` and its `tasks`. A task has a `name`, its `percent` of the whole working time, to two decimals, and any `qualities` that it calls for.
 - `disputes`, if any. Each `moves` some tasks to other processes, which may be among its `new_results`. That covers splits and mergers.
 - `jobholder`, which is optional and ignored.
 
-## What would change the grade
+## Case groups
+A grade may have `case_groups` in place of its own requirements and prerequisites. It's reached if any of them is.
+
+```json
+{
+  "name": "E6",
+  "case_groups": [
+    { "name": "4", "requires": { "registry work": "1/2" } },
+    {
+      "name": "2",
+      "builds_on": ["E6/4"],
+      "requires": { "difficult work": "1/5" },
+      "allowance": "registry allowance"
+    },
+    { "name": "3", "requires": { "court minutes": "1/2" } }
+  ]
+}
+```
+
+A case group is written like a plain grade, and may have an `allowance`. Its full name is the grade's, a slash and its own. A prerequisite names an earlier grade, however that's reached, or an earlier case group by its full name, as in `"builds_on_any": ["E6/2", "E6/3"]`. A case group may build on earlier ones of its own grade, but not on that grade. No name may be spelled the same twice among grades and full names.
+
+The highest grade that's reached is awarded. Of its reached case groups, the last listed with an allowance applies, or else the last listed. The position gets that case group's allowance and no other. Its **pay** is the grade and that allowance.
+
+    tmp/main examples/registry_grades.json examples/registry_job.json
+
+That clerk reaches all three case groups above, so [the report](examples/registry_report.txt) begins:
+
+    Criminal registry clerk: E6 with registry allowance
+      under Court registries
+      in case group E6/2
+
+## What would change the pay
+Gaining or losing an allowance is a change, and so is getting one of another name. Moving to another case group with the same pay isn't.
+
 - Each requirement is shown with the time that it lacks or has to spare.
-- Each shift between two processes is shown with the least time, as a percentage of the whole, that gives another grade. Processes that meet the same criteria are pooled, and keep their qualities. Several different shifts at once aren't tried.
-- A task is shown if the grade would fall when its time went to the rest of its process.
-- A task that ends may take a quality with it. So it's also shown if handing all of its time to another process gives another grade than the shift between the two processes does. That grade may be the present one.
+- Each shift between two processes is shown with the least time, as a percentage of the whole, that gives another pay. Processes that meet the same criteria are pooled, and keep their qualities. Several different shifts at once aren't tried.
+- A task is shown if the pay would change when its time went to the rest of its process.
+- A task that ends may take a quality with it. So it's also shown if handing all of its time to another process gives another pay than the shift between the two processes does. That pay may be the present one.
 - Disputes are tried alone, and up to four together. The report says if that left combinations out. `--together N` changes the number, and every combination is graded. At four, a job of 100 tasks takes about 3 seconds with 50 disputes, and 25 with 80.
 
 ## Disputes that are upheld together
@@ -44,17 +77,19 @@ pub fn grade_of(definitions: Str, description: Str) -> Text {
 }
 ```
 
-`Scheme.new` and `Job.new` take records in place of JSON. `grading.explain(job)` gives the report. `shifts_between_processes`, `shifts_within_processes`, `shifts_out_of_processes` and `decisive_disputes` give its last two parts as data.
+`Scheme.new` and `Job.new` take records in place of JSON. `grading.explain(job)` gives the report. `shifts_between_processes`, `shifts_within_processes`, `shifts_out_of_processes` and `decisive_disputes` give its last two parts as data, with each changed `pay`.
+
+An assessment has the `grade`, any `case_group` that applies, with its full `name` and its `allowance`, and `pay()`. A `Pay` has a `grade` and an `allowance`, and `scheme.pay_name(pay)` writes it as the report does. A grade is a position in `scheme.grades.rungs`, which lists each grade's case groups just before it, and an assessment's `reached` follows that list. `scheme.case_groups` has the case groups of each grade that has any.
 
 `job.regrouped(names)` gives the job as it would be with those disputes upheld together, such as an outcome's `upheld`. It's none if a name is unknown or two of them contradict each other. The result has no disputes left, so name all of them in one call.
 
 ## What's proved
-These hold for every call that returns. src/grading/rules.stet says what a job's grade is, without using the code that works it out, and the files that end in _spec.stet define the claims' other terms.
+These hold for every call that returns. src/grading/rules.stet says what a job's pay is, without using the code that works it out, and the files that end in _spec.stet define the claims' other terms.
 
 **The input,** from the records that `Scheme.new` and `Job.new` are given:
-- A scheme has just the levels, needs, prerequisites and thresholds that were written. A grade with no `builds_on` builds on the one before it.
+- A scheme has just the levels, needs, case groups, allowances, prerequisites and thresholds that were written. A plain grade or a case group with neither `builds_on` nor `builds_on_any` builds on the grade before.
 - A job has just the tasks that were written, each with its time, qualities and process, and just the disputes.
-- Definitions and descriptions are accepted if they're valid, and refused if they aren't. Whether two names are alike is left to Stet's `unicode.name_key`.
+- Definitions and descriptions are accepted if they're valid, and refused if they aren't. Whether two names are alike is left to Stet's `unicode.name_key`, and whether an allowance is blank to its `is_blank`.
 - The shares of a job that's accepted total exactly 100%, after any regrouping too. A regrouping changes nothing of a task but its process, and only to one that the job's own disputes name.
 
 **Disputes that are upheld together:**
@@ -66,13 +101,15 @@ These hold for every call that returns. src/grading/rules.stet says what a job's
 **The grade:**
 - A task shows a level just when it's rated at that level, or at one that's listed after it.
 - Each process counts once toward a criterion, with all of its time or none. It counts just when its tasks show each need, and it meets the criteria that this one builds on.
-- The highest grade whose requirements and prerequisites are met is awarded, by exact fractions. The job has the time that each grade beneath it in the chain of prerequisites requires.
+- The highest grade whose requirements and prerequisites are met is awarded, by exact fractions. The job has the time that's required all the way down the `builds_on` of any grade or case group that it reaches.
+- A plain grade or a case group is reached just when its own requirements are met, all that it names in `builds_on` are reached, and so is one of any `builds_on_any`. A grade with case groups is reached just when one of them is.
+- Of the awarded grade's reached case groups, the last with an allowance applies, or else the last. A position gets an allowance just when one of those carries one, and gets that of the one that applies.
 
 **What would change it,** as the library returns it:
-- A shift between processes gives the grade that's shown, which a hundredth less doesn't, and which holds up to the next amount that's shown. If two processes aren't in any shift together, no time that goes from one to the other changes the grade. Both are about any changed job in which the remaining processes meet the criteria that they did. They always do if only times change, but may not if a task ends.
-- A task is listed just when the grade would change if its time went to the rest of its process, and it's listed with that grade.
-- A task that's listed for another process gives the grade that's shown, if it ends and its time goes there. One that isn't listed gives the same grade as a shift of as much time between the two processes.
-- Disputes that are shown together can all be upheld at once, and the job that `regrouped` gives for them has the grade and the times that are shown. Any combination of up to `--together` that changes the grade is shown with that grade, or else a part of it is.
+- A shift between processes gives the pay that's shown, which a hundredth less doesn't, and which holds up to the next amount that's shown. If two processes aren't in any shift together, no time that goes from one to the other changes the pay. Both are about any changed job in which the remaining processes meet the criteria that they did. They always do if only times change, but may not if a task ends.
+- A task is listed just when the pay would change if its time went to the rest of its process, and it's listed with that pay.
+- A task that's listed for another process gives the pay that's shown, if it ends and its time goes there. One that isn't listed gives the same pay as a shift of as much time between the two processes.
+- Disputes that are shown together can all be upheld at once, and the job that `regrouped` gives for them has the pay and the times that are shown. Any combination of up to `--together` that changes the pay is shown with that pay, or else a part of it is.
 
 **The jobholder:**
 - Two descriptions that differ only in the jobholder are both refused, or give the same job. So do two files, if each is a JSON object that repeats none of its own fields, and their other fields are written alike.
@@ -81,10 +118,11 @@ These hold for every call that returns. src/grading/rules.stet says what a job's
 ## What's only tested
 - Reading the JSON into those records, with its defaults, and refusing unknown fields.
 - Which mistake a refusal names and how it's worded, and the command's options and exit codes.
-- The report's text: that it shows the results above truly, its margins, and the tasks that it names as evidence.
-- The order of the lists, that a combination of disputes is left out if a part of it gives the same grade, and that a task is left out where a plain shift does.
+- The report's text: that it shows the results above truly, its margins, the tasks that it names as evidence, and the order of alternatives.
+- How a full name and a pay are spelled.
+- The order of the lists, that a combination of disputes is left out if a part of it gives the same pay, and that a task is left out where a plain shift does.
 - That a ring's name doesn't depend on the order of the disputes.
 - That grading.stet passes each call on, and that another project can add it.
 - That nothing panics.
 
-The whole report is compared, line for line, with that of a separate, plain model, on generated schemes and jobs that go in as JSON. They have up to five criteria, six grades and six disputes, and a quarter are given a chain or a ring of mergers. Another test reads the report as an officer would, and checks that it foretells the grade wherever one task's time goes. A script grades jobs of 10,000 tasks, the most there can be, among them a chain and a ring of 10,000 processes.
+The whole report is compared, line for line, with that of a separate, plain model, on generated schemes and jobs that go in as JSON. They have up to five criteria, six grades, three case groups in a grade and six disputes, and a quarter are given a chain or a ring of mergers. Another test reads the report as an officer would, and checks that it foretells the pay wherever one task's time goes. A script grades jobs of 10,000 tasks, the most there can be, among them a chain and a ring of 10,000 processes, and one job under 1,000 case groups.
