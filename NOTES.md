@@ -1,7 +1,7 @@
 # Notes
 
 ## Open questions
-- **Are two allowances the same if their names differ only in case or surrounding space?** Here they aren't, as with the other names in the definitions, so going from one to the other is shown as a change of pay.
+- **Should a process that meets several of a combined criterion's parts count more than once?** The ticket on mixed positions says that their times are "added together", but SPEC.md says that each process counts once toward any criterion. Here it counts once. So a process of 30% that's both registry work and court minutes gives 30% clerical work, and not 60%, which would award E6 for less than half of the time. Where no process meets two parts, the time is their sum.
 
 ## Rules that must always hold
 1. A job is graded only if its time shares total exactly 100%, however its tasks are grouped.
@@ -16,6 +16,7 @@
 10. Disputes that are shown together really give the pay and the times that are shown. No combination within the limit that changes the pay is missed, unless a part of it is shown with that pay.
 11. No grade or case group is reached without its own requirements and prerequisites. Parts of different case groups never add up to one, and none stands in for another that's named.
 12. A position gets an allowance just when it reaches a case group of its awarded grade that carries one.
+13. Work that meets a listed criterion is never left out of the combined one, and no other work counts toward it. Rule 2 holds of a combined criterion too.
 
 ## Other rules
 The owner has decided these:
@@ -25,14 +26,17 @@ The owner has decided these:
 - A file that isn't JSON in UTF-8 is refused, even if the fault is in `jobholder`.
 - Every task of a job needs a name of its own, so that the personnel file is unambiguous.
 - A further dispute may still take a task out of the process that others are merged into.
+- Allowance names go by exact spelling. So going from one to another that differs only in case or surrounding space is a change of pay.
 
 These are the program's own choices:
 - Tasks, results and disputes each need names that differ by more than case or surrounding space, and ß counts as ss. A reference to one has to match exactly.
 - Every process has a task, and every task has some time.
-- Every criterion needs a quality or builds on another. Only the lowest grade, or its first case group, may require nothing, and it still has to say `"requires": {}`.
+- Every criterion needs a quality, builds on another or combines others. One that only builds on others still has to say `"needs": {}`.
+- `combines` may list just one criterion, or one twice. It's refused even beside an empty `needs` or `builds_on`.
+- Only the lowest grade, or its first case group, may require nothing, and it still has to say `"requires": {}`.
 - Grades, case groups, allowances, criteria and levels need only differ in spelling. Any name but an allowance's may be blank, and a grade may be called "no grade".
 - A field that's unknown or repeated is refused, except inside `jobholder`, which may be any JSON value.
-- In a grade or a case group, an optional field that's `null` counts as left out.
+- In a grade or a case group, an optional field that's `null` counts as left out. In a criterion, it's refused.
 - A single alternative is worded like several: `builds on E6, through E6`, or `builds on E6, none of which is reached`.
 - Disputes that propose the same new result share one process.
 - In a regrouped job, a ring of mergers has the name of one of its processes, whatever the order of the disputes.
