@@ -101,10 +101,9 @@ internal fn judge(scheme: Scheme, process: Process) -> Finding {
   claim result.meets.size == criteria.size
   claim every at in 0..criteria.size {
     result.meets[at]
-      == ((every base in criteria[at].builds_on { result.meets[base] })
-        and every needed in criteria[at].demands {
-          any task in process.tasks { task.shows(needed) }
-        })
+      == (criteria[at].has_prerequisites(result.meets) and every needed in criteria[at].demands {
+        any task in process.tasks { task.shows(needed) }
+      })
   }
 
   // The rules go by the levels' names, so a lower level can't pass for a higher one.

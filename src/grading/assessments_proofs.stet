@@ -22,10 +22,9 @@ proof fn criteria_follow_the_rules(scheme: Scheme, tasks: [Task], meets: [Bool])
   require are_rated_by(scheme, tasks) and meets.size <= criteria.size
   require every at in 0..meets.size {
     meets[at]
-      == ((every base in criteria[at].builds_on { meets[base] })
-        and every needed in criteria[at].demands {
-          any task in tasks { task.shows(needed) }
-        })
+      == (criteria[at].has_prerequisites(meets) and every needed in criteria[at].demands {
+        any task in tasks { task.shows(needed) }
+      })
   }
 
   claim every at in 0..meets.size { meets[at] == rules.meets(scheme, tasks, at) }

@@ -55,9 +55,11 @@ fn task_line(task: Task) -> Text {
 }
 
 // Why a process meets a criterion, or misses it in spite of having the qualities. It's none if the
-// process lacks them.
+// process lacks them, or meets no part of a combined criterion.
 fn verdict(scheme: Scheme, finding: Finding, at: Size) -> Text? {
   criteria = scheme.criteria.rungs
+  if not criteria[at].builds_on_any.is_empty() and not finding.meets[at] { return none }
+
   var evidence = List<Text>()
   for needed in criteria[at].demands {
     witness = try finding.process.tasks.first_where(task => task.shows(needed))
@@ -75,10 +77,11 @@ fn verdict(scheme: Scheme, finding: Finding, at: Size) -> Text? {
 
 fn criterion_lines(scheme: Scheme, assessment: Assessment) -> List<Text> {
   criteria = scheme.criteria.rungs
-  List.filled_by(
-    criteria.size,
-    at => "{assessment.time_on[at].text().pad_start(6)}% {criteria[at].name}",
-  )
+  List.filled_by(criteria.size, at => {
+    parts = criteria[at].builds_on_any.map(listed => criteria[listed].name)
+    remark = if parts.is_empty() { "" } else { " (combines {parts.join(" and ")})" }
+    "{assessment.time_on[at].text().pad_start(6)}% {criteria[at].name}{remark}"
+  })
 }
 
 fn grade_lines(scheme: Scheme, assessment: Assessment) -> List<Text> {

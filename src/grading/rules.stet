@@ -18,13 +18,16 @@ pub spec fn calls_for(qualities: Qualities, tasks: [Task], needed: Level) -> Boo
   }
 }
 
-// Whether a process that's made up of these tasks meets the criterion.
+// Whether a process that's made up of these tasks meets the criterion. It meets a combined one
+// if it meets any of the parts.
 pub spec fn meets(scheme: Scheme, tasks: [Task], criterion: Int) -> Bool {
   require 0 <= criterion < scheme.criteria.rungs.size
   decreases criterion
 
   rung = scheme.criteria.rungs[criterion]
   (every base in rung.builds_on { meets(scheme, tasks, base) })
+    and (rung.builds_on_any.size == 0
+      or any base in rung.builds_on_any { meets(scheme, tasks, base) })
     and every needed in rung.demands { calls_for(scheme.qualities, tasks, needed) }
 }
 

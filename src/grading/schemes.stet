@@ -17,11 +17,15 @@ pub data Definitions is Json {
   grades: List<GradeDefinition>,  // from the lowest to the highest
 }
 
-pub data CriterionDefinition is Json {
+// A criterion has either `combines`, or `needs` and any `builds_on`.
+pub data CriterionDefinition {
   name: Text,
-  builds_on: List<Text> = [],
-  needs: Map<Text, Text>,  // the least level of each quality
+  builds_on: List<Text>? = none,
+  needs: Map<Text, Text>? = none,  // the least level of each quality
+  combines: List<Text>? = none,    // earlier criteria, any one of which is enough
 }
+
+CriterionDefinition is Json { null_is_none = false }
 
 // A grade has either `case_groups`, or requirements and prerequisites of its own. With neither
 // `builds_on` nor `builds_on_any`, it builds on the grade before it, and so does a case group.
@@ -58,6 +62,7 @@ pub data Pay { grade: Size?, allowance: Text? = none }
 pub type Scheme {
   pub readonly title: Text,
   pub readonly qualities: Qualities,
+  // A combined criterion has its parts in `builds_on_any`, so it's met if any of them is.
   pub readonly criteria: Ladder<Level>,
   // Each case group is a rung too. Its grade comes after it, and builds on any of its case groups.
   pub readonly grades: Ladder<Requirement>,
@@ -71,7 +76,11 @@ pub type Scheme {
     every required in grade.demands { required.criterion < @criteria.rungs.size }
   }
 
-  claim every criterion in @criteria.rungs { criterion.builds_on_any.size == 0 }
+  // A combined criterion asks for nothing but its parts.
+  claim every criterion in @criteria.rungs {
+    criterion.builds_on_any.size == 0
+      or (criterion.builds_on.size == 0 and criterion.demands.size == 0)
+  }
 
   // A level has one rank, and each need has its level's.
   claim every _, scale in @qualities { scale.all_distinct(name => name) }
@@ -89,6 +98,10 @@ pub type Problem =
 pub type Mistake =
   | misplaced(ladders.Problem)
   | asks_nothing
+  | no_needs
+  | no_parts
+  | beside_combines
+  | unknown_part(Text)
   | no_requires
   | no_alternatives
   | no_case_groups
@@ -165,10 +178,25 @@ pub fn Scheme.levels(self, names: Map<Text, Text>) -> List<Level> fails UnknownL
 }
 
 fn Scheme.add_criterion(edit self, criterion: CriterionDefinition) fails Mistake {
-  if criterion.needs.is_empty() and criterion.builds_on.is_empty() { fail :asks_nothing }
+  if criterion.combines is some(parts) {
+    if criterion.needs is not none or criterion.builds_on is not none { fail :beside_combines }
+    return @add_combined_criterion(criterion.name, parts)
+  }
 
-  needs = @levels(criterion.needs) catch e { fail :unknown_level(e) }
-  @criteria.add(criterion.name, criterion.builds_on, needs) catch e { fail :misplaced(e) }
+  named = criterion.needs else fail :no_needs
+  bases = criterion.builds_on else []
+  if named.is_empty() and bases.is_empty() { fail :asks_nothing }
+
+  needs = @levels(named) catch e { fail :unknown_level(e) }
+  @criteria.add(criterion.name, bases, needs) catch e { fail :misplaced(e) }
+}
+
+fn Scheme.add_combined_criterion(edit self, name: Str, parts: [Text]) fails Mistake {
+  if parts.is_empty() { fail :no_parts }
+
+  @criteria.add(name, [], [], alternatives: parts) catch e {
+    fail if e is :unknown_base(unknown) { Mistake.unknown_part(unknown) } else { :misplaced(e) }
+  }
 }
 
 fn Scheme.add_grade(edit self, grade: GradeDefinition) fails Problem {
@@ -295,6 +323,10 @@ Mistake is Shown {
     match self {
       :misplaced(problem) => "{problem}"
       :asks_nothing => "asks for nothing"
+      :no_needs => "doesn't say what it needs or combines"
+      :no_parts => "has an empty combines"
+      :beside_combines => "has combines beside needs or builds_on"
+      :unknown_part(name) => "combines \"{name}\", which isn't a criterion that's defined before it"
       :no_requires => "doesn't say what it requires"
       :no_alternatives => "has an empty builds_on_any"
       :no_case_groups => "has an empty case_groups"

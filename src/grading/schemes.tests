@@ -140,3 +140,47 @@ test "only the first case group of the lowest grade may require nothing" {
   expect refusal_of([entry("A"), entry("B", groups([entry("1", nothing)]))])
     == `case group "B/1" asks for nothing`
 }
+
+// Why a criterion with these fields is refused, between the criteria "work" and "later".
+fn refusal_of_criterion(fields: Str, name: Str = "mixed") -> Text {
+  needs = `"needs": {"skill": "some"}`
+  criteria: List<Text> = [entry("work", needs), entry(name, fields), entry("later", needs)]
+  source = """
+    \{"title": "", "qualities": \{"skill": ["some"]},
+      "criteria": [{criteria.join(", ")}], "grades": [{entry("A")}]}
+    """
+  _ = Scheme.from_json(source) catch e { return "{e}" }
+  "accepted"
+}
+
+test "a criterion combines only earlier criteria, and at least one" {
+  expect refusal_of_criterion(`"combines": ["work"]`) == "accepted"
+  expect refusal_of_criterion(`"combines": []`) == `criterion "mixed" has an empty combines`
+  expect refusal_of_criterion(`"combines": ["work"]`, "work") == `criterion "work" is defined twice`
+
+  name = each("mixed", "later", "Work", "skill", "A")
+  expect refusal_of_criterion("\"combines\": [\"work\", \"{name}\"]")
+    == "criterion \"mixed\" combines \"{name}\", which isn't a criterion that's defined before it"
+}
+
+test "combines stands beside neither needs nor builds_on, even if they're empty" {
+  other =
+    each(`"needs": {"skill": "some"}`, `"needs": {}`, `"builds_on": ["work"]`, `"builds_on": []`)
+  expect refusal_of_criterion("\"combines\": [\"work\"], {other}")
+    == `criterion "mixed" has combines beside needs or builds_on`
+}
+
+test "a criterion that combines nothing has to say what it needs" {
+  expect refusal_of_criterion(`"builds_on": ["work"], "needs": {}`) == "accepted"
+  expect refusal_of_criterion(each(`"builds_on": ["work"]`, `"builds_on": []`))
+    == `criterion "mixed" doesn't say what it needs or combines`
+}
+
+test "no field of a criterion may be null" {
+  (field, other) = each(
+    ("needs", `"combines": ["work"]`),
+    ("builds_on", `"needs": {"skill": "some"}`),
+    ("combines", `"needs": {"skill": "some"}`),
+  )
+  expect refusal_of_criterion("\"{field}\": null, {other}") == "\"criteria[1].{field}\": is null"
+}

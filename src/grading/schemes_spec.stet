@@ -13,12 +13,24 @@ spec fn Definitions.is_valid_criterion(self, at: Int) -> Bool {
 
   criterion = @criteria[at]
   (every earlier in 0..at { @criteria[earlier].name != criterion.name })
-    and (every base in criterion.builds_on {
+    and (every base in criterion.bases() {
       any earlier in 0..at { @criteria[earlier].name == base }
     })
-    and (criterion.needs.size > 0 or criterion.builds_on.size > 0)
-    and knows_levels(@qualities, criterion.needs)
+    and (every listed in criterion.parts() {
+      any earlier in 0..at { @criteria[earlier].name == listed }
+    })
+    and if criterion.needs is some(needs) {
+      criterion.combines is none
+        and (needs.size > 0 or criterion.bases().size > 0)
+        and knows_levels(@qualities, needs)
+    } else {
+      criterion.parts().size > 0 and criterion.builds_on is none
+    }
 }
+
+spec fn CriterionDefinition.bases(self) -> [Text] { @builds_on else [] }
+
+internal spec fn CriterionDefinition.parts(self) -> [Text] { @combines else [] }
 
 internal spec fn GradeDefinition.groups(self) -> [CaseGroupDefinition] { @case_groups else [] }
 
@@ -129,9 +141,14 @@ spec fn Definitions.gives_criterion(self, at: Int, rung: Rung<Level>) -> Bool {
   criterion = @criteria[at]
   rung.name == criterion.name
     and (every base in 0..at {
-      rung.builds_on.has(base) == criterion.builds_on.has(@criteria[base].name)
+      rung.builds_on.has(base) == criterion.bases().has(@criteria[base].name)
+        and rung.builds_on_any.has(base) == criterion.parts().has(@criteria[base].name)
     })
-    and are_levels(rung.demands, @qualities, criterion.needs)
+    and if criterion.needs is some(needs) {
+      are_levels(rung.demands, @qualities, needs)
+    } else {
+      rung.demands.size == 0
+    }
 }
 
 spec fn Definitions.gives_grade(self, at: Int, scheme: Scheme) -> Bool {
