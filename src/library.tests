@@ -28,6 +28,31 @@ test "a user can get the job that disputes would give, and it's graded as the re
   }
 }
 
+test "a user can define a combined criterion" {
+  needs: Map<Text, Text> = Map.of_pairs([("skill", "some")])
+  scheme = Scheme.new(grading.Definitions {
+    title: "",
+    qualities: Map.of_pairs([("skill", ["some"])]),
+    criteria: [
+      grading.CriterionDefinition { name: "skilled", needs },
+      grading.CriterionDefinition { name: "also skilled", builds_on: ["skilled"], needs: Map() },
+      grading.CriterionDefinition { name: "either", combines: ["skilled", "also skilled"] },
+    ],
+    grades: [grading.GradeDefinition { name: "E1", requires: Map.of_pairs([("either", "1/2")]) }],
+  })
+
+  filing = grading.TaskDescription { name: "Filing", percent: 50, qualities: needs }
+  carrying = grading.TaskDescription { name: "Carrying", percent: 50 }
+  processes: List<grading.ProcessDescription> = [
+    grading.ProcessDescription { name: "Files", tasks: [filing] },
+    grading.ProcessDescription { name: "Post", tasks: [carrying] },
+  ]
+
+  assessment = grading.assess(Job.new(scheme, grading.Description { title: "", processes }))
+  expect assessment.time_on == [50, 50, 50]
+  expect scheme.grade_name(assessment.grade) == "E1"
+}
+
 test "a user can give records in place of JSON, and tell why they're refused" {
   grade = grading.GradeDefinition { name: "E1", requires: Map() }
   scheme =
