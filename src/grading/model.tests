@@ -8,7 +8,12 @@ import ./worlds { draw, job_of }
 
 // Everything is known by its number. Level 0 means that a task lacks the quality, and times are in
 // hundredths of a percent.
-pub data Criterion { bases: List<Int>, needs: Map<Int, Int> }  // a level for each quality
+pub data Criterion {
+  bases: List<Int> = [],
+  needs: Map<Int, Int> = Map(),  // a level for each quality
+  parts: List<Int> = [],         // the criteria that it combines, if any
+}
+
 pub data Fraction { above: Int, below: Int }
 
 pub data Way {
@@ -42,6 +47,9 @@ pub fn World.tasks_of(self, process: Int) -> List<Int> {
 }
 
 pub fn World.meets(self, process: Int, at: Int) -> Bool {
+  parts = @criteria[at].parts
+  if parts.size > 0 { return parts.any(listed => @meets(process, listed)) }
+
   @criteria[at].bases.all(base => @meets(process, base))
     and @criteria[at].needs.all((quality, level) => {
       @tasks.any(task => task.process == process and task.levels[quality] >= level)

@@ -10,10 +10,7 @@ pub fn expected_report(world: World, together: Int) -> Text {
   sections: List<Text> = [
     section("Job: {pay_name(world, world.pay())}", award_lines(world)),
     section("Work processes", world.processes().flat_map(process => process_lines(world, process))),
-    section(
-      "Time on each criterion",
-      criteria.map(at => "{percent(world.time_on(at)).pad_start(7)} C{at}"),
-    ),
+    section("Time on each criterion", criteria.map(at => criterion_line(world, at))),
     section("Grades", numbers(world.grades.size).flat_map(at => grade_lines(world, at))),
     section("Shifts of time that would change the grade", shift_lines(world)),
     section("Disputed groupings", dispute_lines(world, together)),
@@ -43,7 +40,7 @@ fn process_lines(world: World, process: Int) -> List<Text> {
     if world.meets(process, at) {
       through = if witnesses.is_empty() { "" } else { ", through {names("T", witnesses, "and")}" }
       lines.push("  meets C{at}{through}")
-    } else if witnesses.size == criterion.needs.size {
+    } else if criterion.parts.is_empty() and witnesses.size == criterion.needs.size {
       missed = criterion.bases.filter(base => not world.meets(process, base))
       lines.push("  misses C{at}, which builds on C{missed[0]}")
     }
@@ -59,6 +56,12 @@ fn find_witnesses(world: World, process: Int, needs: Map<Int, Int>) -> List<Int>
   needs.filter_map((quality, level) => {
     world.tasks_of(process).filter(at => world.tasks[at].levels[quality] >= level).min()
   })
+}
+
+fn criterion_line(world: World, at: Int) -> Text {
+  line = "{percent(world.time_on(at)).pad_start(7)} C{at}"
+  parts = Set.of(world.criteria[at].parts).keys().map(listed => "C{listed}")
+  if parts.is_empty() { line } else { "{line} (combines {parts.join(" and ")})" }
 }
 
 fn grade_lines(world: World, at: Int) -> List<Text> {

@@ -14,7 +14,12 @@ const scales: List<List<Text>> = [["some", "much", "all"], ["much", "some"], ["a
 pub fn draw(seed: u64) -> World {
   var rng = random.new(seed)
   var world = World { scales, criteria: [], grades: [], tasks: draw_tasks(edit rng), disputes: [] }
-  for at in 0..1 + rng.below(5) { world.criteria.push(draw_criterion(edit rng, at)) }
+  for _ in 0..1 + rng.below(5) {
+    world.criteria.push(draw_criterion(edit rng, world.criteria.size))
+    if world.criteria.size > 1 and rng.below(3) == 0 {
+      world.criteria.push(draw_combined(edit rng, world.criteria.size))
+    }
+  }
 
   for _ in 0..rng.below(7) { world.disputes.push(draw_dispute(edit rng, world)) }
   for _ in 0..1 + rng.below(5) { world.grades.push(draw_grade(edit rng, world)) }
@@ -55,6 +60,11 @@ fn draw_criterion(edit rng: Rng, at: Int) -> Criterion {
   }
 
   Criterion { bases, needs }
+}
+
+// The parts come in any order, and may be repeated.
+fn draw_combined(edit rng: Rng, at: Int) -> Criterion {
+  Criterion { parts: List.filled_by(1 + rng.below(4), _ => rng.below(at)) }
 }
 
 fn draw_dispute(edit rng: Rng, world: World) -> Dispute {
@@ -164,14 +174,7 @@ pub fn job_of(world: World) -> Job {
 pub fn grades_json(world: World) -> Text {
   var qualities = List<Text>(), criteria = List<Text>(), grades = List<Text>()
   for at, scale in world.scales { qualities.push(field("Q{at}", list(scale.map(quoted)))) }
-  for at, criterion in world.criteria {
-    criteria.push(object([
-      field("name", quoted("C{at}")),
-      field("builds_on", names("C", criterion.bases)),
-      field("needs", object(criterion.needs.map((quality, level) => rated(world, quality, level)))),
-    ]))
-  }
-
+  for at in 0..world.criteria.size { criteria.push(criterion_json(world, at)) }
   for at, grade in world.grades { grades.push(grade_json("G{at}", grade)) }
 
   object([
@@ -179,6 +182,19 @@ pub fn grades_json(world: World) -> Text {
     field("qualities", object(qualities)),
     field("criteria", list(criteria)),
     field("grades", list(grades)),
+  ])
+}
+
+fn criterion_json(world: World, at: Int) -> Text {
+  (name, criterion) = (field("name", quoted("C{at}")), world.criteria[at])
+  if criterion.parts.size > 0 {
+    return object([name, field("combines", names("C", criterion.parts))])
+  }
+
+  object([
+    name,
+    field("builds_on", names("C", criterion.bases)),
+    field("needs", object(criterion.needs.map((quality, level) => rated(world, quality, level)))),
   ])
 }
 
@@ -264,7 +280,9 @@ test "the draws reach the hard cases" {
   }
 
   for count in 0..=3 {
-    expect is_common(drawn, world => world.criteria.any(criterion => criterion.needs.size == count))
+    expect is_common(drawn, world => world.criteria.any(criterion => {
+      criterion.parts.is_empty() and criterion.needs.size == count
+    }))
   }
 
   for grade in [none, some(0), some(3)] { expect is_common(drawn, world => world.grade() == grade) }
@@ -296,6 +314,41 @@ fn can_become(world: World, holds: fn(World) -> Bool) -> Bool {
     time = world.tasks_of(from).sum(at => world.tasks[at].time)
     holds(world.after_shift(["P{from}"], "P{to}", time))
   }))
+}
+
+test "the draws reach combined criteria" {
+  drawn = List.filled_by(300, seed => draw(u64(seed)))
+  expect is_common(drawn, world => world.criteria.all(criterion => criterion.parts.is_empty()))
+
+  // One has more time than any of its parts, and one has a process that meets two of them.
+  expect is_common(drawn, world => has_combined(world, (at, parts) => {
+    parts.all(listed => world.time_on(listed) < world.time_on(at))
+  }))
+
+  expect is_common(drawn, world => has_combined(world, (at, parts) => {
+    parts.sum(listed => world.time_on(listed)) > world.time_on(at)
+  }))
+
+  // One is built on, combined again, or changed by disputes that change the pay.
+  expect is_common(drawn, world => has_combined(world, (at, _) => {
+    world.criteria.any(later => later.bases.has(at))
+  }))
+
+  expect is_common(drawn, world => has_combined(world, (at, _) => {
+    world.criteria.any(later => later.parts.has(at))
+  }))
+
+  expect is_common(drawn, world => has_combined(world, (at, _) => {
+    world.outcomes(4).any(((upheld, _)) => world.regrouped(upheld).time_on(at) != world.time_on(at))
+  }))
+}
+
+// Whether this holds of some combined criterion and its different parts.
+fn has_combined(world: World, holds: fn(Int, [Int]) -> Bool) -> Bool {
+  numbers(world.criteria.size).any(at => {
+    parts = Set.of(world.criteria[at].parts).keys()
+    parts.size > 0 and holds(at, parts)
+  })
 }
 
 test "the draws reach chains and rings of mergers" {
