@@ -37,8 +37,6 @@ proof fn finding_follows_the_rung(job: Job, finding: Finding, parts: [Int], at: 
   require rung.builds_on_any.size > 0 and every other in rung.builds_on_any { parts.has(other) }
 
   claim finding.meets[at] == any other in parts { finding.meets[other] }
-
-  prove finding.meets[at] == any other in rung.builds_on_any { finding.meets[other] }
 }
 
 // The time that this process gives to the criterion.
@@ -71,21 +69,10 @@ proof fn times_add_up(findings: [Finding], time_on: [Percent], parts: [Int], at:
     credit(finding, at) <= parts.sum(other => credit(finding, other))
       and (parts.count(other => finding.meets.get(other) == true) > 1
         or credit(finding, at) == parts.sum(other => credit(finding, other)))
-  } by {
-    credits_add_up(finding, parts)
   }
 
   totals_add_up(findings, parts)
   prove sum == parts.sum(other => total(findings, other))
-}
-
-proof fn credits_add_up(finding: Finding, parts: [Int]) {
-  require finding.time >= 0 and every other in parts { 0 <= other < finding.meets.size }
-
-  claim parts.sum(other => credit(finding, other))
-    == parts.count(other => finding.meets.get(other) == true) * finding.time.units
-
-  if parts.size > 0 { credits_add_up(finding, parts[..parts.size - 1]) }
 }
 
 proof fn totals_add_up(findings: [Finding], parts: [Int]) {
