@@ -44,6 +44,24 @@ grep -qxF '  in case group E5/499' out
 grep -qxF '    50.01% gives E5 with A1000' out
 grep -qxF '  "D" alone gives E5 with A500' out
 
+# Each of 300 criteria combines all of those before it, so a process meets it in very many ways.
+awk 'BEGIN {
+  printf "{\"title\": \"Many parts\", \"qualities\": {\"knowledge\": [\"thorough\"]},"
+  printf "\"criteria\": [{\"name\": \"C1\", \"needs\": {\"knowledge\": \"thorough\"}}"
+  for (at = 2; at <= 300; at++) {
+    printf ", {\"name\": \"C%d\", \"combines\": [\"C1\"", at
+    for (part = 2; part < at; part++) printf ", \"C%d\"", part
+    printf "]}"
+  }
+  printf "], \"grades\": [{\"name\": \"E5\", \"requires\": {\"C300\": \"1/2\"}}]}"
+}' > combined.json
+"$PROGRAM" combined.json apart.json > out
+grep -qxF 'Clerk: no grade' out
+grep -qxF '   49.99% C3 (combines C1 and C2)' out
+grep -qxF '    needs 50.00% C300, has 49.99% (0.01% short)' out
+grep -qxF '    0.01% gives E5' out
+grep -qxF '  "D" alone gives E5' out
+
 largest_job 10000 > together.json
 "$PROGRAM" "$grades" together.json > out
 grep -qxF 'Clerk: E5' out
