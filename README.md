@@ -9,13 +9,31 @@ That prints [examples/report.txt](examples/report.txt). The example's grades are
 ## Input
 The **grade definitions** ([example](examples/grades.json)) have a `title` and:
 - `qualities`, each with its levels from the lowest up. A level includes those below it.
-- `criteria`. A process meets one if its tasks show each level that it `needs`, and the process meets each earlier criterion that it `builds_on`.
+- `criteria`. A process meets one if its tasks show each level that it `needs`, and the process meets each earlier criterion that it `builds_on`. A criterion may instead be one that `combines` earlier ones.
 - `grades`, from the lowest up. Each `requires` a least share of time on some criteria, such as `"1/3"` or `"25%"`. It needs all of the earlier grades in `builds_on`, which may be `[]`, and at least one of those in `builds_on_any`. With neither field, it builds on the grade before it. A job that reaches none gets "no grade".
 
 The **job description** ([example](examples/job.json)) has a `title` and:
 - `processes`, each with one `result` and its `tasks`. A task has a `name`, its `percent` of the whole working time, to two decimals, and any `qualities` that it calls for.
 - `disputes`, if any. Each `moves` some tasks to other processes, which may be among its `new_results`. That covers splits and mergers.
 - `jobholder`, which is optional and ignored.
+
+## Combined criteria
+A criterion may have `combines`, a list of one or more earlier criteria, in place of `needs` and `builds_on`.
+
+```json
+{ "name": "clerical work", "combines": ["registry work", "court minutes"] }
+```
+
+A process counts toward it if it meets any of those. So its time is theirs added together, except that **a process that meets several of them counts once**. Grades and case groups may require it, and later criteria may build on it or combine it, like any other.
+
+    tmp/main examples/mixed_grades.json examples/mixed_job.json
+
+That clerk reaches E6 by the two kinds of work together, as [the report](examples/mixed_report.txt) shows:
+
+    Time on each criterion
+       30.00% registry work
+       25.00% court minutes
+       55.00% clerical work (combines registry work and court minutes)
 
 ## Case groups
 A grade may have `case_groups` in place of its own requirements and prerequisites. It's reached if any of them is.
@@ -79,6 +97,8 @@ pub fn grade_of(definitions: Str, description: Str) -> Text {
 
 `Scheme.new` and `Job.new` take records in place of JSON. `grading.explain(job)` gives the report. `shifts_between_processes`, `shifts_within_processes`, `shifts_out_of_processes` and `decisive_disputes` give its last two parts as data, with each changed `pay`.
 
+A combined criterion is written as `CriterionDefinition { name: "clerical work", combines: ["registry work", "court minutes"] }`. In `scheme.criteria.rungs`, its `builds_on_any` has the positions of the criteria that it combines.
+
 An assessment has the `grade`, any `case_group` that applies, with its full `name` and its `allowance`, and `pay()`. A `Pay` has a `grade` and an `allowance`, and `scheme.pay_name(pay)` writes it as the report does. A grade is a position in `scheme.grades.rungs`, which lists each grade's case groups just before it, and an assessment's `reached` follows that list. `scheme.case_groups` has the case groups of each grade that has any.
 
 `job.regrouped(names)` gives the job as it would be with those disputes upheld together, such as an outcome's `upheld`. It's none if a name is unknown or two of them contradict each other. The result has no disputes left, so name all of them in one call.
@@ -87,7 +107,7 @@ An assessment has the `grade`, any `case_group` that applies, with its full `nam
 These hold for every call that returns. src/grading/rules.stet says what a job's pay is, without using the code that works it out, and the files that end in _spec.stet define the claims' other terms.
 
 **The input,** from the records that `Scheme.new` and `Job.new` are given:
-- A scheme has just the levels, needs, case groups, allowances, prerequisites and thresholds that were written. A plain grade or a case group with neither `builds_on` nor `builds_on_any` builds on the grade before.
+- A scheme has just the levels, needs, combined criteria, case groups, allowances, prerequisites and thresholds that were written. A plain grade or a case group with neither `builds_on` nor `builds_on_any` builds on the grade before.
 - A job has just the tasks that were written, each with its time, qualities and process, and just the disputes.
 - Definitions and descriptions are accepted if they're valid, and refused if they aren't. Whether two names are alike is left to Stet's `unicode.name_key`, and whether an allowance is blank to its `is_blank`.
 - The shares of a job that's accepted total exactly 100%, after any regrouping too. A regrouping changes nothing of a task but its process, and only to one that the job's own disputes name.
@@ -100,7 +120,8 @@ These hold for every call that returns. src/grading/rules.stet says what a job's
 
 **The grade:**
 - A task shows a level just when it's rated at that level, or at one that's listed after it.
-- Each process counts once toward a criterion, with all of its time or none. It counts just when its tasks show each need, and it meets the criteria that this one builds on.
+- Each process counts once toward a criterion, with all of its time or none. Unless the criterion is a combined one, it counts just when its tasks show each need, and it meets the criteria that this one builds on.
+- For a combined criterion, a process counts just when it meets at least one of those that are listed. The combined time is never less than that of any of them, nor more than their sum. It's exactly their sum if no process meets two of them.
 - The highest grade whose requirements and prerequisites are met is awarded, by exact fractions. The job has the time that's required all the way down the `builds_on` of any grade or case group that it reaches.
 - A plain grade or a case group is reached just when its own requirements are met, all that it names in `builds_on` are reached, and so is one of any `builds_on_any`. A grade with case groups is reached just when one of them is.
 - Of the awarded grade's reached case groups, the last with an allowance applies, or else the last. A position gets an allowance just when one of those carries one, and gets that of the one that applies.
@@ -118,11 +139,11 @@ These hold for every call that returns. src/grading/rules.stet says what a job's
 ## What's only tested
 - Reading the JSON into those records, with its defaults, and refusing unknown fields.
 - Which mistake a refusal names and how it's worded, and the command's options and exit codes.
-- The report's text: that it shows the results above truly, its margins, the tasks that it names as evidence, and the order of alternatives.
+- The report's text: that it shows the results above truly, its margins, the tasks that it names as evidence, and the order of alternatives and of the criteria that one combines.
 - How a full name and a pay are spelled.
 - The order of the lists, that a combination of disputes is left out if a part of it gives the same pay, and that a task is left out where a plain shift does.
 - That a ring's name doesn't depend on the order of the disputes.
 - That grading.stet passes each call on, and that another project can add it.
 - That nothing panics.
 
-The whole report is compared, line for line, with that of a separate, plain model, on generated schemes and jobs that go in as JSON. They have up to five criteria, six grades, three case groups in a grade and six disputes, and a quarter are given a chain or a ring of mergers. Another test reads the report as an officer would, and checks that it foretells the pay wherever one task's time goes. A script grades jobs of 10,000 tasks, the most there can be, among them a chain and a ring of 10,000 processes, and one job under 1,000 case groups.
+The whole report is compared, line for line, with that of a separate, plain model, on generated schemes and jobs that go in as JSON. They have up to five plain criteria, four combined ones, six grades, three case groups in a grade and six disputes, and a quarter are given a chain or a ring of mergers. Another test reads the report as an officer would, and checks that it foretells the pay wherever one task's time goes. A script grades jobs of 10,000 tasks, the most there can be, among them a chain and a ring of 10,000 processes, one job under 1,000 case groups, and one under 300 criteria that combine each other.
