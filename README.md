@@ -104,12 +104,12 @@ An assessment has the `grade`, any `case_group` that applies, with its full `nam
 `job.regrouped(names)` gives the job as it would be with those disputes upheld together, such as an outcome's `upheld`. It's none if a name is unknown or two of them contradict each other. The result has no disputes left, so name all of them in one call.
 
 ## What's proved
-These hold for every call that returns. src/grading/rules.stet says what a job's pay is, without using the code that works it out, and the files that end in _spec.stet define the claims' other terms.
+These hold for every call that returns. They're about the library's results: reading the JSON, and putting those results into the report's words, are only tested. src/grading/rules.stet says what a job's pay is, without using the code that works it out, and the files that end in _spec.stet define the claims' other terms.
 
 **The input,** from the records that `Scheme.new` and `Job.new` are given:
 - A scheme has just the levels, needs, combined criteria, case groups, allowances, prerequisites and thresholds that were written. A plain grade or a case group with neither `builds_on` nor `builds_on_any` builds on the grade before.
 - A job has just the tasks that were written, each with its time, qualities and process, and just the disputes.
-- Definitions and descriptions are accepted if they're valid, and refused if they aren't. Whether two names are alike is left to Stet's `unicode.name_key`, and whether an allowance is blank to its `is_blank`.
+- Definitions and descriptions are accepted if they follow the rules here and in NOTES.md, and refused if they don't. Whether two names are alike is left to Stet's `unicode.name_key`, and whether an allowance is blank to its `is_blank`.
 - The shares of a job that's accepted total exactly 100%, after any regrouping too. A regrouping changes nothing of a task but its process, and only to one that the job's own disputes name.
 
 **Disputes that are upheld together:**
@@ -122,25 +122,28 @@ These hold for every call that returns. src/grading/rules.stet says what a job's
 - A task shows a level just when it's rated at that level, or at one that's listed after it.
 - Each process counts once toward a criterion, with all of its time or none. Unless the criterion is a combined one, it counts just when its tasks show each need, and it meets the criteria that this one builds on.
 - For a combined criterion, a process counts just when it meets at least one of those that are listed. The combined time is never less than that of any of them, nor more than their sum. It's exactly their sum if no process meets two of them.
-- The highest grade whose requirements and prerequisites are met is awarded, by exact fractions. The job has the time that's required all the way down the `builds_on` of any grade or case group that it reaches.
+- The highest grade whose requirements and prerequisites are met is awarded, by exact fractions. No prerequisite is skipped, however long the chain of `builds_on`.
 - A plain grade or a case group is reached just when its own requirements are met, all that it names in `builds_on` are reached, and so is one of any `builds_on_any`. A grade with case groups is reached just when one of them is.
-- Of the awarded grade's reached case groups, the last with an allowance applies, or else the last. A position gets an allowance just when one of those carries one, and gets that of the one that applies.
+- A position gets an allowance just when it reaches a case group of its awarded grade that carries one. The last such case group applies, and gives the allowance. If there's none, the last that's reached applies.
 
 **What would change it,** as the library returns it:
-- A shift between processes gives the pay that's shown, which a hundredth less doesn't, and which holds up to the next amount that's shown. If two processes aren't in any shift together, no time that goes from one to the other changes the pay. Both are about any changed job in which the remaining processes meet the criteria that they did. They always do if only times change, but may not if a task ends.
-- A task is listed just when the pay would change if its time went to the rest of its process, and it's listed with that pay.
+- Shifting the time that's shown gives the pay that's shown, and shifting 0.01% less doesn't. That pay holds up to the next amount that's shown.
+- If no shift is shown from one process to another, moving time from just that one to just that other never changes the pay. Moving time among more processes at once still may.
+- Both of those suppose that each process still meets the same criteria. It always does if only times change, but may not if a task ends.
+- A task is listed just when the pay would change if that task alone ended and its time went to the rest of its process. It's listed with that pay.
 - A task that's listed for another process gives the pay that's shown, if it ends and its time goes there. One that isn't listed gives the same pay as a shift of as much time between the two processes.
-- Disputes that are shown together can all be upheld at once, and the job that `regrouped` gives for them has the pay and the times that are shown. Any combination of up to `--together` that changes the pay is shown with that pay, or else a part of it is.
+- Disputes that are shown together can all be upheld at once, and the job that `regrouped` gives for them has the pay and the times that are shown. If a combination of up to `--together` disputes changes the pay, it's shown, or a part of it that gives the same pay is. One that keeps the present pay is never shown, even if one of its disputes alone would change it.
 
 **The jobholder:**
-- Two descriptions that differ only in the jobholder are both refused, or give the same job. So do two files, if each is a JSON object that repeats none of its own fields, and their other fields are written alike.
-- When the command succeeds, other than with `--help`, it has printed the report on that job and nothing else. The report is worked out from the job alone.
+- Two descriptions that differ only in the jobholder are both refused, or give the same job. So do two such files, if each is a JSON object in UTF-8 that repeats no top-level field.
+- When the command succeeds, other than with `--help`, it has printed just the report on the two files that it was given. The report is worked out from the job, which has no jobholder.
 
 ## What's only tested
 - Reading the JSON into those records, with its defaults, and refusing unknown fields.
 - Which mistake a refusal names and how it's worded, and the command's options and exit codes.
 - The report's text: that it shows the results above truly, its margins, the tasks that it names as evidence, and the order of alternatives and of the criteria that one combines.
 - How a full name and a pay are spelled.
+- That processes which meet the same criteria are pooled, so that a shift is shown even if it needs time from several of them.
 - The order of the lists, that a combination of disputes is left out if a part of it gives the same pay, and that a task is left out where a plain shift does.
 - That a ring's name doesn't depend on the order of the disputes.
 - That grading.stet passes each call on, and that another project can add it.
