@@ -1,7 +1,7 @@
 # Notes
 
 ## Open questions
-- **Should a process that meets several of a combined criterion's parts count more than once?** The ticket on mixed positions says that their times are "added together", but SPEC.md says that each process counts once toward any criterion. Here it counts once. So a process of 30% that's both registry work and court minutes gives 30% clerical work, and not 60%, which would award E6 for less than half of the time. Where no process meets two parts, the time is their sum.
+None.
 
 ## Rules that must always hold
 1. A job is graded only if its time shares total exactly 100%, however its tasks are grouped.
@@ -26,6 +26,7 @@ The owner has decided these:
 - A file that isn't JSON in UTF-8 is refused, even if the fault is in `jobholder`.
 - Every task of a job needs a name of its own, so that the personnel file is unambiguous.
 - A further dispute may still take a task out of the process that others are merged into.
+- A process that meets several parts of a combined criterion counts once. So one of 30% that's both registry work and court minutes gives 30% clerical work.
 - Allowance names go by exact spelling. So going from one to another that differs only in case or surrounding space is a change of pay.
 
 These are the program's own choices:
