@@ -1,0 +1,108 @@
+// What the report's last two parts say would change the grade of a registry clerk.
+import ./jobs { Description, Dispute, Job, ProcessDescription, TaskDescription }
+import ./reports
+import ./schemes { Scheme }
+import ./shares { Share }
+
+const grades = """
+  \{
+    "title": "Court registries",
+    "qualities": \{"registry": ["ordinary", "difficult"]},
+    "criteria": [
+      \{"name": "registry work", "needs": \{"registry": "ordinary"}},
+      \{"name": "difficult work", "needs": \{"registry": "difficult"}}
+    ],
+    "grades": [
+      \{"name": "E3", "requires": \{}},
+      \{"name": "E6", "requires": \{"registry work": "1/2"}},
+      \{"name": "E8", "requires": \{"difficult work": "1/3"}}
+    ]
+  }
+  """
+
+const files = "Files kept"
+const costs = "Costs fixed"
+const post = "Post delivered"
+
+fn task(name: Str, percent: Share, registry: Text? = none) -> TaskDescription {
+  var qualities = Map<Text, Text>()
+  if registry is some(level) { qualities["registry"] = level }
+  TaskDescription { name, percent, qualities }
+}
+
+fn process(name: Str, tasks: List<TaskDescription>) -> ProcessDescription {
+  ProcessDescription { name, tasks }
+}
+
+fn dispute(name: Str, moved: [Text], to: Str) -> Dispute {
+  Dispute { name, moves: Map.of(moved, each_moved => (each_moved, Text(to))) }
+}
+
+fn clerk(processes: List<ProcessDescription>, disputes: List<Dispute> = []) -> Job {
+  Job.new(Scheme.from_json(grades), Description { title: "Clerk", processes, disputes })
+}
+
+// The lines of one part of the report, without their indentation.
+fn section(report: Str, heading: Str) -> List<Text> {
+  (_, some(rest)) = report.cut_text("\n{heading}\n") else panic("no such section")
+  rest.cut_text("\n\n").0.lines().map(line => line.trim())
+}
+
+fn disputed_groupings(job: Job, together: Int = 4) -> List<Text> {
+  section(reports.explain(job, together), "Disputed groupings")
+}
+
+test "disputes that cancel each other are shown with the present pay" {
+  job = clerk(
+    [
+      process(files, [task("Keep files", 45, "ordinary"), task("Copy files", 10)]),
+      process(post, [task("Sort post", 10), task("Carry post", 35)]),
+    ],
+    [dispute("X", ["Copy files"], post), dispute("Y", ["Sort post"], files)],
+  )
+
+  expect disputed_groupings(job) == [
+    `"X" alone gives E3`,
+    "registry work goes from 55.00% to 45.00%",
+    `"X" and "Y" together give E6`,
+    `"Y" alone leaves the grade as it is`,
+  ]
+}
+
+// X, Y and Z are shown though X and Y each give their pay, since X and Z together don't.
+test "a combination is shown unless each of its largest listed parts gives its pay" {
+  job = clerk(
+    [
+      process(files, [
+        task("Keep files", 20, "ordinary"),
+        task("Copy files", 10),
+        task("Label files", 4),
+      ]),
+      process(costs, [task("Fix costs", 21, "difficult")]),
+      process(post, [task("Sort post", 7), task("Carry post", 38)]),
+    ],
+    [
+      dispute("X", ["Copy files"], post),
+      dispute("Y", ["Keep files"], costs),
+      dispute("Z", ["Sort post"], files),
+      dispute("W", ["Label files"], post),
+    ],
+  )
+
+  expect disputed_groupings(job) == [
+    `"X" alone gives E3`,
+    "registry work goes from 55.00% to 45.00%",
+    `"Y" alone gives E3`,
+    "registry work goes from 55.00% to 41.00%",
+    "difficult work goes from 21.00% to 41.00%",
+    `"X" and "Z" together give E6`,
+    "registry work goes from 55.00% to 52.00%",
+    `"X" and "Y" and "Z" together give E3`,
+    "registry work goes from 55.00% to 41.00%",
+    "difficult work goes from 21.00% to 41.00%",
+    `"X" and "Z" and "W" together give E3`,
+    "registry work goes from 55.00% to 48.00%",
+    `"Z" alone leaves the grade as it is`,
+    `"W" alone leaves the grade as it is`,
+  ]
+}
