@@ -25,7 +25,9 @@ data Trial { upheld: List<Size>, next: Size }
 pub fn decisive(job: Job, together: Together = default_together) -> List<Outcome> {
   claim every outcome in result { outcome.is_true_of(job) }
   claim every names: List<Text> {
-    if 1 <= count_named(job.disputes, names) <= together { is_accounted_for(job, names, result) }
+    if 1 <= count_named(job.disputes, names) <= together {
+      is_accounted_for(job, names, result) and is_foretold(job, names, result)
+    }
   }
 
   pay = assess(job).pay()

@@ -34,3 +34,27 @@ pub spec fn is_accounted_for(job: Job, upheld: [Text], shown: [Outcome]) -> Bool
     }
   }
 }
+
+spec fn Outcome.is_part_of(self, upheld: [Text]) -> Bool {
+  every name in @upheld { upheld.has(name) }
+}
+
+// A combination that's shown is its own largest part.
+spec fn Outcome.is_largest_part_of(self, upheld: [Text], shown: [Outcome]) -> Bool {
+  @is_part_of(upheld) and every other in shown {
+    if other.is_part_of(upheld) and @is_part_of(other.upheld) { other.is_part_of(@upheld) }
+  }
+}
+
+// A reader who goes by any of the largest parts that are shown gets these disputes' real pay.
+pub spec fn is_foretold(job: Job, upheld: [Text], shown: [Outcome]) -> Bool {
+  opaque
+
+  every changed: Job {
+    every outcome in shown {
+      if is_regrouped(job, changed, upheld) and outcome.is_largest_part_of(upheld, shown) {
+        outcome.pay == rules.pay(changed)
+      }
+    }
+  }
+}

@@ -38,6 +38,8 @@ pub data World {
 
 pub fn numbers(count: Int) -> List<Int> { List.filled_by(count, at => at) }
 
+pub fn is_within(fewer: [Int], more: [Int]) -> Bool { fewer.all(at => more.has(at)) }
+
 pub fn percent_text(time: Int) -> Text { "{time / 100}.{(time % 100).zero_pad(2)}" }
 
 pub fn World.processes(self) -> List<Int> { Set.of(@tasks.map(task => task.process)).keys() }

@@ -1,9 +1,9 @@
 // The whole report that the model expects, since that's what the officer reads. Like the model, it
 // calls nothing of the library's.
-import ./model { Base, Fraction, Way, World, numbers, percent_text }
+import ./model { Base, Fraction, Way, World, is_within, numbers, percent_text }
 import ./reports
 import ./schemes { Pay }
-import ./worlds { draw, job_of }
+import ./worlds { draw, draw_contested, job_of }
 
 pub fn expected_report(world: World, together: Int) -> Text {
   criteria = numbers(world.criteria.size)
@@ -272,5 +272,37 @@ test "wherever a task's time goes, the report foretells the grade" (seed: u64) {
       changed = world.after_ending(at, heir) else continue
       expect promised_pay(report, world, at, heir) == pay_name(world, changed.pay())
     }
+  }
+}
+
+// The disputes that a line of the report names.
+fn disputes_in(line: Str, world: World) -> List<Int> {
+  numbers(world.disputes.size).filter(at => line.contains("\"D{at}\""))
+}
+
+// Each pay that an officer might expect of these disputes, from the lines that name the most of
+// them and no others. With no such line, it's the present pay.
+fn promised_pays(report: Str, world: World, upheld: [Int]) -> List<Text> {
+  var parts = Map<List<Int>, Text>()
+  parts[List<Int>()] = pay_name(world, world.pay())
+  for line in report.lines() {
+    named = disputes_in(line, world)
+    if named.is_empty() or not is_within(named, upheld) { continue }
+    if line.replace(" gives ", " give ").cut_text(" give ") is (_, some(pay)) { parts[named] = pay }
+  }
+
+  largest = parts.filter((named, _) => parts.count((other, _) => is_within(named, other)) == 1)
+  Set.of(largest.values()).keys()
+}
+
+test "whichever disputes are tried together, the report foretells one pay, and it's theirs" (
+  seed: u64,
+  together: Together,
+) {
+  world = each(draw(seed), draw_contested(seed))
+  report = reports.explain(job_of(world), together)
+  for upheld in world.combinations() {
+    if upheld.size > together or not world.can_uphold(upheld) { continue }
+    expect promised_pays(report, world, upheld) == [pay_name(world, world.regrouped(upheld).pay())]
   }
 }

@@ -32,6 +32,35 @@ pub fn draw(seed: u64) -> World {
   world
 }
 
+// Chance seldom has disputes undo each other. Here seven of them move short tasks in and out of a
+// process that meets the only criterion, and three grades lie within their reach.
+pub fn draw_contested(seed: u64) -> World {
+  var rng = random.new(seed)
+  var tasks = List.filled_by(8, _ => {
+    Task { time: 100 * (1 + rng.below(4)), levels: [0, 0, 0], process: rng.below(2) }
+  })
+
+  for process in 0..2 {
+    left = 5_000 - tasks.filter(task => task.process == process).sum(task => task.time)
+    tasks.push(Task { time: left, levels: [1 - process, 0, 0], process })
+  }
+
+  tasks.sort_by(task => task.process)
+  short = numbers(tasks.size).filter(at => tasks[at].time <= 400)
+  disputes = List.filled_by(7, _ => {
+    at = short[rng.below(short.size)]
+    to = if rng.below(8) == 0 { 2 } else { 1 - tasks[at].process }
+    Dispute { moves: Map.of_pairs([(at, to)]) }
+  })
+
+  grades = List.filled_by(3, at => {
+    least = Fraction { above: 44 + 4 * at + rng.below(4), below: 100 }
+    Grade { ways: [Way { bases: none, requires: Map.of_pairs([(0, least)]) }] }
+  })
+
+  World { scales, criteria: [Criterion { needs: Map.of_pairs([(0, 1)]) }], grades, tasks, disputes }
+}
+
 // Times are multiples of 5%, which often fall on a threshold, or else any number of hundredths.
 fn draw_tasks(edit rng: Rng) -> List<Task> {
   is_round = rng.below(2) == 0
