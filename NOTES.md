@@ -13,7 +13,7 @@ None.
 7. A job is graded by just what the officer wrote, and valid input is never refused.
 8. A lower level of a quality never passes for a higher one.
 9. If upheld disputes merge one process into a second, and the second into a third, their tasks are graded as one process, and each task's time counts once.
-10. Disputes that are shown together really give the pay and the times that are shown. No combination within the limit that changes the pay is missed, unless a part of it is shown with that pay.
+10. Disputes that are shown together really give the pay and the times that are shown. The report tells the pay of every combination that's tried: it's listed, or all its largest listed parts give that pay, or it has none and keeps the present pay.
 11. No grade or case group is reached without its own requirements and prerequisites. Parts of different case groups never add up to one, and none stands in for another that's named.
 12. A position gets an allowance just when it reaches a case group of its awarded grade that carries one.
 13. Work that meets a listed criterion is never left out of the combined one, and no other work counts toward it. Rule 2 holds of a combined criterion too.
@@ -41,5 +41,4 @@ These are the program's own choices:
 - A single alternative is worded like several: `builds on E6, through E6`, or `builds on E6, none of which is reached`.
 - Disputes that propose the same new result share one process.
 - In a regrouped job, a ring of mergers has the name of one of its processes, whatever the order of the disputes.
-- A combination of disputes isn't listed if a part of it already gives the same pay.
 - The report never names the jobholder, and shows a control character in a name as U+FFFD.

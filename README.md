@@ -74,6 +74,7 @@ Gaining or losing an allowance is a change, and so is getting one of another nam
 - A task is shown if the pay would change when its time went to the rest of its process.
 - A task that ends may take a quality with it. So it's also shown if handing all of its time to another process gives another pay than the shift between the two processes does. That pay may be the present one.
 - Disputes are tried alone, and up to four together. The report says if that left combinations out. `--together N` changes the number, and every combination is graded. At four, a job of 100 tasks takes about 3 seconds with 50 disputes, and 25 with 80.
+- A combination is left out just when its pay can be read from the rest: each of its largest listed parts gives that pay, or it has no listed part and keeps the present pay. A largest listed part is one that's inside no other listed part of it. So disputes that undo a listed change are shown, even with the present pay.
 
 ## Disputes that are upheld together
 A dispute **merges a process away** if it moves all the tasks that the description lists for that process to one other process, old or new, and moves no task into it. A task that another upheld dispute moves into that process goes where the process went, along a chain of any length. Processes that are merged in a ring become one. The order of the disputes makes no difference to the grouping.

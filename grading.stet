@@ -73,7 +73,8 @@ pub fn shifts_within_processes(job: Job) -> List<DecisiveTask> { shifts.within_p
 // The tasks whose time, in another process, gives another pay than a plain shift would.
 pub fn shifts_out_of_processes(job: Job) -> List<Handover> { shifts.out_of_processes(job) }
 
-// The disputes that change the pay, alone or together.
+// The disputes that change the pay, alone or together, and those that undo a listed change. Any
+// other combination has the pay of its largest listed parts, or the present pay if it has none.
 pub fn decisive_disputes(
   job: Job,
   together: Together = disputes.default_together,

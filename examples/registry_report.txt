@@ -50,3 +50,5 @@ Disputed groupings
   "Witness pay is a cost" alone gives E8
     difficult work goes from 20.00% to 35.00%
     court minutes goes from 80.00% to 65.00%
+  "Billing is separate" and "Witness pay is a cost" together give E6 with registry allowance
+    court minutes goes from 80.00% to 65.00%

@@ -99,7 +99,14 @@ Disputed groupings
     thorough knowledge goes from 77.50% to 100.00%
     varied knowledge goes from 77.50% to 65.50%
     independent work goes from 42.50% to 30.50%
+  "Hardship cases are separate" and "Advice is part of an application" together give E6
+    varied knowledge goes from 77.50% to 52.50%
+    independent work goes from 42.50% to 10.50%
   "Advice is part of an application" and "Checking is part of filing" together give E5
     thorough knowledge goes from 77.50% to 100.00%
     varied knowledge goes from 77.50% to 40.50%
     independent work goes from 42.50% to 40.50%
+  "Hardship cases are separate" and "Advice is part of an application" and "Checking is part of filing" together give E5
+    thorough knowledge goes from 77.50% to 100.00%
+    varied knowledge goes from 77.50% to 40.50%
+    independent work goes from 42.50% to 10.50%

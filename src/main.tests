@@ -48,8 +48,11 @@ test "the report is the same whoever holds the job, and whatever they earn" with
 
 test "the report says when combinations of disputes were left untried" with scenarios {
   with_tool(() => {
+    // The report ends with the four lines on all three disputes.
+    lines = report.lines()
     expect run_command("grades job --together 2").stdout
-      == report + "  combinations of more than 2 disputes weren't tried\n"
+      == lines[..lines.size - 4].join("\n")
+        + "\n  combinations of more than 2 disputes weren't tried\n"
     expect run_command("grades job --together 3").stdout == report
     expect run_command("grades job --together 0").exit_code == 2
   })

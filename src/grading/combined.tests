@@ -412,6 +412,10 @@ test "ended tasks and disputes change the time on a combined criterion" {
       "Booking is separate" alone gives E3
         court minutes goes from 25.00% to 15.00%
         clerical work goes from 55.00% to 45.00%
+      "Booking is separate" and "Fetching is filing" together give E6
+        registry work goes from 30.00% to 35.00%
+        court minutes goes from 25.00% to 15.00%
+        clerical work goes from 55.00% to 50.00%
       "Fetching is filing" alone leaves the grade as it is
 
     """

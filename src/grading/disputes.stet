@@ -20,8 +20,9 @@ pub data Outcome { upheld: List<Text>, time_on: List<Percent>, pay: Pay }
 // added, so that each combination is tried once.
 data Trial { upheld: List<Size>, next: Size }
 
-// Lists the outcomes whose pay isn't the job's, with the fewest disputes first. A combination is
-// left out if a part of it already gives the same pay.
+// Lists the outcomes that a reader couldn't tell from the others, with the fewest disputes first. A
+// combination is left out if each of its largest listed parts gives its pay, or if it has no listed
+// part and keeps the present pay.
 pub fn decisive(job: Job, together: Together = default_together) -> List<Outcome> {
   claim every outcome in result { outcome.is_true_of(job) }
   claim every names: List<Text> {
@@ -44,8 +45,12 @@ pub fn decisive(job: Job, together: Together = default_together) -> List<Outcome
   found
 }
 
-fn Outcome.accounts_for(self, larger: Outcome) -> Bool {
-  @pay == larger.pay and @upheld.all(name => larger.upheld.has(name))
+fn Outcome.is_within(self, larger: Outcome) -> Bool { @upheld.all(name => larger.upheld.has(name)) }
+
+fn Outcome.goes_without_saying(self, present: Pay, listed: [Outcome]) -> Bool {
+  parts = listed.filter(smaller => smaller.is_within(self))
+  if parts.is_empty() { return @pay == present }
+  parts.all(smaller => parts.any(larger => larger.pay == @pay and smaller.is_within(larger)))
 }
 
 // Tries each way to uphold `count` more disputes, and adds the outcomes that are worth showing.
@@ -63,9 +68,7 @@ fn search(job: Job, pay: Pay, trial: Trial, count: Int, edit found: List<Outcome
   if count == 0 {
     outcome = trial.outcome(job)
     spec tried = outcome
-    if outcome.pay != pay and not found.any(smaller => smaller.accounts_for(outcome)) {
-      found.push(outcome)
-    }
+    if not outcome.goes_without_saying(pay, found) { found.push(outcome) }
 
     proof trial_is_accounted_for(job, trial, tried, found)
     return

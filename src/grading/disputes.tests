@@ -18,8 +18,10 @@ test "a split or a move can lower or raise the grade" {
     "Hardship cases are separate: E6",
     "Advice is part of an application: E9a",
     "Checking is part of filing: E6",
+    "Hardship cases are separate + Advice is part of an application: E6",
     // With both, only 20 + 3 + 10 + 7.5 = 40.5% calls for varied knowledge.
     "Advice is part of an application + Checking is part of filing: E5",
+    "Hardship cases are separate + Advice is part of an application + Checking is part of filing: E5",
   ]
 }
 

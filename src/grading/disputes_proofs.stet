@@ -105,7 +105,8 @@ proof fn next_is_upheld_or_not(job: Job, upheld: [Size], at: Size, count: Int) {
 proof fn trial_is_accounted_for(job: Job, trial: Trial, outcome: Outcome, shown: [Outcome]) {
   require trial.is_of(job) and outcome.upheld == names_at(job, trial.upheld)
   require outcome.follows_in(job)
-  require outcome.pay == rules.pay(job) or any smaller in shown { smaller.accounts_for(outcome) }
+  require outcome.pay == rules.pay(job)
+    or any smaller in shown { smaller.pay == outcome.pay and smaller.is_within(outcome) }
 
   claim every names: List<Text> {
     if leads_to(job, trial.upheld, trial.next, names, 0) { is_accounted_for(job, names, shown) }

@@ -5,10 +5,9 @@ part of disputes
 pub spec fn Outcome.is_true_of(self, job: Job) -> Bool {
   opaque
 
-  @pay != rules.pay(job)
-    and (every name in @upheld {
-      any dispute in job.disputes { dispute.name == name }
-    })
+  (every name in @upheld {
+    any dispute in job.disputes { dispute.name == name }
+  })
     and (any changed: Job { is_regrouped(job, changed, @upheld) })
     and every changed: Job {
       if is_regrouped(job, changed, @upheld) {

@@ -4,7 +4,7 @@ import ./assessments
 import ./disputes
 import ./schemes { Pay }
 import ./shifts
-import ./worlds { draw, job_of }
+import ./worlds { draw, draw_contested, job_of }
 
 // Everything is known by its number. Level 0 means that a task lacks the quality, and times are in
 // hundredths of a percent.
@@ -222,8 +222,15 @@ pub fn World.decisive_disputes(self, together: Int) -> Map<List<Int>, Pay> {
     if upheld.size > together or not @can_uphold(upheld) { continue }
 
     pay = @regrouped(upheld).pay()
-    is_known = found.any((fewer, same) => same == pay and fewer.all(at => upheld.has(at)))
-    if pay != @pay() and not is_known { found[upheld] = pay }
+    parts = found.keys().filter(fewer => is_within(fewer, upheld))
+    largest = parts.filter(fewer => not parts.any(more => more != fewer and is_within(fewer, more)))
+    is_known = if parts.is_empty() {
+      pay == @pay()
+    } else {
+      largest.all(fewer => found.get(fewer) == pay)
+    }
+
+    if not is_known { found[upheld] = pay }
   }
 
   found
@@ -284,7 +291,7 @@ pub fn World.outcomes(self, together: Int) -> List<(List<Int>, Pay)> {
 }
 
 test "the decisive disputes are the model's" (seed: u64) {
-  world = draw(seed)
+  world = each(draw(seed), draw_contested(seed))
   job = job_of(world)
   expect disputes.decisive(job) == disputes.decisive(job, 4)
   for together in 1..=max(4, world.disputes.size) {

@@ -2,7 +2,7 @@
 import random { Rng }
 import ./jobs { Job }
 import ./model {
-  Base, Criterion, Dispute, Fraction, Grade, Task, Way, World, numbers, percent_text,
+  Base, Criterion, Dispute, Fraction, Grade, Task, Way, World, is_within, numbers, percent_text,
 }
 import ./schemes { Scheme }
 
@@ -317,6 +317,19 @@ test "the draws reach the hard cases" {
   for grade in [none, some(0), some(3)] { expect is_common(drawn, world => world.grade() == grade) }
   expect is_common(drawn, world => not world.decisive_tasks().is_empty())
   expect is_common(drawn, is_held_back_by_default_base)
+}
+
+test "the draws reach disputes that undo each other" {
+  drawn = List.filled_by(40, seed => draw_contested(u64(seed)))
+  expect is_common(drawn, world => world.outcomes(4).any(((_, pay)) => pay == world.pay()))
+
+  // A combination is listed though a part of it is, with the same pay.
+  expect is_common(drawn, world => {
+    listed = world.decisive_disputes(4)
+    listed.any(
+      (more, pay) => listed.count((fewer, same) => same == pay and is_within(fewer, more)) > 1
+    )
+  })
 }
 
 test "the draws reach case groups and allowances" {
