@@ -1,8 +1,10 @@
 # Prints a job of 100 tasks of 1%. "Cases" has `cases` of them, with thorough knowledge, and "Post"
 # has the rest. Each of `gains` disputes moves one task to "Cases", and each of `losses` to "Post".
-function process(name, count, qualities,   at) {
+# Those that may leave "Cases" lack the knowledge, or they'd give it to "Post".
+function process(name, count, plain,   at, qualities) {
   printf "{\"result\": \"%s\", \"tasks\": [", name
   for (at = 0; at < count; at++) {
+    qualities = at < plain ? "" : "\"knowledge\": \"thorough\""
     printf "%s{\"name\": \"%s %d\", ", at ? "," : "", name, at
     printf "\"percent\": 1, \"qualities\": {%s}}", qualities
   }
@@ -18,9 +20,9 @@ function disputes(count, from, to,   at) {
 
 BEGIN {
   printf "{\"title\": \"Clerk\", \"processes\": ["
-  process("Cases", cases, "\"knowledge\": \"thorough\"")
+  process("Cases", cases, losses + 0)
   printf ","
-  process("Post", 100 - cases, "")
+  process("Post", 100 - cases, 100)
   printf "], \"disputes\": ["
   disputes(gains, "Post", "Cases")
   disputes(losses, "Cases", "Post")

@@ -35,5 +35,5 @@ compare() {
 
 compare 36 0 4 53 54 "53 54" "51 52 53 54"
 compare 18 18 4 50 "48 50 52"
-compare 16 0 16 55 58 61 "54 61" "$(seq 51 66)"
+compare 16 0 16 55 58 61 "54 61" "$(seq -s " " 51 66)"
 compare 8 8 16 50 53 "47 50 54"

@@ -2,6 +2,7 @@
 part disputes_spec, disputes_proofs
 
 import ./assessments { assess, in_hundredths }
+import ./combinations { Tried }
 import ./jobs { Dispute, Job, Task, disagree, is_regrouped }
 import ./rules
 import ./schemes { Pay, Scheme }
@@ -31,7 +32,11 @@ pub fn decisive(job: Job, together: Together = default_together) -> List<Outcome
     }
   }
 
-  pay = assess(job).pay()
+  nothing = List.filled(job.disputes.size, false)
+  var tried = Tried { pays: Map(), listed: Set() }
+  tried.pays[nothing] = assess(job).pay()
+  tried.listed.add(nothing)
+
   start = Trial { upheld: [], next: 0 }
   var found = List<Outcome>()
   for count in 1..min(together, job.disputes.size) + 1 {
@@ -39,23 +44,22 @@ pub fn decisive(job: Job, together: Together = default_together) -> List<Outcome
       if 1 <= count_named(job.disputes, names) < count { is_accounted_for(job, names, found) }
     }
 
-    search(job, pay, start, count, edit found)
+    search(job, together, start, count, edit tried, edit found)
   }
 
   found
 }
 
-fn Outcome.is_within(self, larger: Outcome) -> Bool { @upheld.all(name => larger.upheld.has(name)) }
-
-fn Outcome.goes_without_saying(self, present: Pay, listed: [Outcome]) -> Bool {
-  parts = listed.filter(smaller => smaller.is_within(self))
-  if parts.is_empty() { return @pay == present }
-  parts.all(smaller => parts.any(larger => larger.pay == @pay and smaller.is_within(larger)))
-}
-
 // Tries each way to uphold `count` more disputes, and adds the outcomes that are worth showing.
-fn search(job: Job, pay: Pay, trial: Trial, count: Int, edit found: List<Outcome>) {
-  proved require pay == rules.pay(job) and trial.is_of(job)
+fn search(
+  job: Job,
+  together: Together,
+  trial: Trial,
+  count: Int,
+  edit tried: Tried,
+  edit found: List<Outcome>,
+) {
+  proved require trial.is_of(job)
   proved require every outcome in found { outcome.is_true_of(job) }
   claim every outcome in found { outcome.is_true_of(job) }
   claim every names: List<Text> {
@@ -67,10 +71,16 @@ fn search(job: Job, pay: Pay, trial: Trial, count: Int, edit found: List<Outcome
 
   if count == 0 {
     outcome = trial.outcome(job)
-    spec tried = outcome
-    if not outcome.goes_without_saying(pay, found) { found.push(outcome) }
+    combination = List.filled_by(job.disputes.size, at => trial.upheld.has(at))
+    is_listed = not tried.foretells(combination, outcome.pay)
 
-    proof trial_is_accounted_for(job, trial, tried, found)
+    // Most combinations are as large as they may be, and so are part of no other.
+    if trial.upheld.size < together {
+      tried.pays[combination] = outcome.pay
+      if is_listed { tried.listed.add(combination) }
+    }
+
+    if is_listed { found.push(outcome) }
     return
   }
 
@@ -85,7 +95,7 @@ fn search(job: Job, pay: Pay, trial: Trial, count: Int, edit found: List<Outcome
     if trial.upheld.any(other => contradict(job.disputes[at], job.disputes[other])) { continue }
 
     longer = Trial { upheld: copy trial.upheld + [at], next: at + 1 }
-    search(job, pay, longer, count - 1, edit found)
+    search(job, together, longer, count - 1, edit tried, edit found)
   }
 }
 

@@ -9,14 +9,6 @@ spec fn Trial.is_of(self, job: Job) -> Bool {
   @next <= job.disputes.size and (every at in @upheld { at < @next })
 }
 
-proof fn names_are_positions(job: Job, positions: [Size]) {
-  require every at in positions { at < job.disputes.size }
-
-  claim every at in 0..job.disputes.size {
-    names_at(job, positions).has(job.disputes[at].name) == positions.has(at)
-  }
-}
-
 // The disputes can all be upheld at once, and that gives this pay and these times.
 spec fn Outcome.follows_in(self, job: Job) -> Bool {
   (any changed: Job { is_regrouped(job, changed, @upheld) }) and every changed: Job {
@@ -98,26 +90,6 @@ proof fn next_is_upheld_or_not(job: Job, upheld: [Size], at: Size, count: Int) {
     if leads_to(job, upheld, at, names, count) {
       leads_to(job, upheld + [at], at + 1, names, count - 1)
         or leads_to(job, upheld, at + 1, names, count)
-    }
-  }
-}
-
-proof fn trial_is_accounted_for(job: Job, trial: Trial, outcome: Outcome, shown: [Outcome]) {
-  require trial.is_of(job) and outcome.upheld == names_at(job, trial.upheld)
-  require outcome.follows_in(job)
-  require outcome.pay == rules.pay(job)
-    or any smaller in shown { smaller.pay == outcome.pay and smaller.is_within(outcome) }
-
-  claim every names: List<Text> {
-    if leads_to(job, trial.upheld, trial.next, names, 0) { is_accounted_for(job, names, shown) }
-  } by {
-    names_are_positions(job, trial.upheld)
-
-    prove every name in outcome.upheld { names.has(name) }
-    prove every changed: Job {
-      if is_regrouped(job, changed, names) { is_regrouped(job, changed, outcome.upheld) }
-    } by {
-      jobs.only_the_disputes_matter(job, names, job, outcome.upheld, changed)
     }
   }
 }

@@ -1,0 +1,50 @@
+// Decides whether the pay of a combination of disputes can be read from its listed parts.
+import ./schemes { Pay }
+
+// For each of a job's disputes, whether it's upheld.
+internal type Combination = List<Bool>
+
+// The combinations that have been tried, and which of them are listed. The empty one counts as
+// listed, since the report gives the present pay.
+internal data Tried { pays: Map<Combination, Pay>, listed: Set<Combination> }
+
+// Whether each of the combination's largest listed parts gives this pay. All of its parts must have
+// been tried.
+//
+// It looks only at those parts, since the whole list may have a million entries. And any part has
+// the pay of its own largest listed parts, so nothing inside one that gives this pay matters.
+internal fn Tried.foretells(self, whole: Combination, pay: Pay) -> Bool {
+  var alike = List<Combination>()
+  @parts_agree(whole, 0, pay, edit alike)
+}
+
+// Goes through the parts that lack only disputes from `first` on, and adds those that give this pay
+// to `alike`. Going backward puts each part after all those that contain it, so a listed one that's
+// reached is a largest one.
+fn Tried.parts_agree(
+  self,
+  whole: Combination,
+  first: Size,
+  pay: Pay,
+  edit alike: List<Combination>,
+) -> Bool {
+  for at in reverse first..whole.size {
+    if not whole[at] { continue }
+
+    var smaller = copy whole
+    smaller[at] = false
+    if alike.any(larger => is_within(smaller, larger)) { continue }
+
+    if (@pays.get(smaller) else panic("smaller combinations are tried first")) == pay {
+      alike.push(smaller)
+    } else if @listed.has(smaller) or not @parts_agree(smaller, at + 1, pay, edit alike) {
+      return false
+    }
+  }
+
+  true
+}
+
+fn is_within(smaller: [Bool], larger: [Bool]) -> Bool {
+  every at in 0..smaller.size { not smaller[at] or larger[at] }
+}
