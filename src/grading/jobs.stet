@@ -191,7 +191,17 @@ pub fn Job.processes(self) -> List<Process> {
 
   groups = @tasks.group_by(task => task.process)
   proof sum_by_groups(@tasks, task => task.process, groups, task => task.time.units)
-  groups.entry_list().map(group => Process { name: group.key, tasks: group.value })
+
+  // The tasks are moved and not copied, since this runs for each combination of disputes.
+  spec all = groups.entry_list().map(group => Process { name: group.key, tasks: group.value })
+  var processes = List<Process>()
+  for at, (name, tasks) in take groups.into_list() {
+    invariant processes == all[..at]
+
+    processes.push(Process { name, tasks })
+  }
+
+  processes
 }
 
 pub fn Process.time(self) -> Percent {
