@@ -106,3 +106,42 @@ test "a combination is shown unless each of its largest listed parts gives its p
     `"W" alone leaves the grade as it is`,
   ]
 }
+
+const copies = "Copies made"
+const scans = "Scans made"
+
+fn copying_clerk() -> Job {
+  clerk(
+    [
+      process(files, [task("Keep files", 30, "ordinary")]),
+      process(copies, [task("Copy files", 10), task("Bind copies", 5)]),
+      process(scans, [task("Scan files", 10)]),
+      process(post, [task("Carry post", 45)]),
+    ],
+    [
+      dispute("X", ["Bind copies", "Copy files"], files),
+      dispute("Y", ["Bind copies", "Copy files"], scans),
+      dispute("Z", ["Bind copies"], scans),
+    ],
+  )
+}
+
+test "disputes that disagree are named, with the first such task in the job's order" {
+  expect disputed_groupings(copying_clerk(), together: 2) == [
+    `"X" alone leaves the grade as it is`,
+    `"Y" alone leaves the grade as it is`,
+    `"Z" alone leaves the grade as it is`,
+    `"X" and "Y" disagree over "Copy files", so weren't tried together`,
+    `"X" and "Z" disagree over "Bind copies", so weren't tried together`,
+    "combinations of more than 2 disputes weren't tried",
+  ]
+}
+
+test "disagreements aren't named if disputes are only tried alone" {
+  expect disputed_groupings(copying_clerk(), together: 1) == [
+    `"X" alone leaves the grade as it is`,
+    `"Y" alone leaves the grade as it is`,
+    `"Z" alone leaves the grade as it is`,
+    "combinations of more than 1 dispute weren't tried",
+  ]
+}
