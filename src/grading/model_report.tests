@@ -306,3 +306,23 @@ test "whichever disputes are tried together, the report foretells one pay, and i
     expect promised_pays(report, world, upheld) == [pay_name(world, world.regrouped(upheld).pay())]
   }
 }
+
+test "the report shows just which combinations of disputes were tried" (
+  seed: u64,
+  together: Together,
+) {
+  world = each(draw(seed), draw_contested(seed))
+  report = reports.explain(job_of(world), together)
+  limit = if report.cut_text("combinations of more than ") is (_, some(rest)) {
+    rest.cut(' ').0.to_int()
+  } else {
+    none
+  }
+
+  untried = report.lines().filter(line => line.ends_with("weren't tried together"))
+  for upheld in world.combinations() {
+    seems_tried = upheld.size <= (limit else upheld.size)
+      and not untried.any(line => is_within(disputes_in(line, world), upheld))
+    expect seems_tried == (upheld.size <= together and world.can_uphold(upheld))
+  }
+}
