@@ -81,7 +81,9 @@ A dispute **merges a process away** if it moves all the tasks that the descripti
 
 Nothing else is a merger, and a single dispute is always taken as written. If a process loses only some tasks, is shared out among several, or is emptied only by two disputes between them, the tasks that are moved into it stay there. To have those tasks go elsewhere, enter that as a dispute.
 
-Disputes that name different processes for one task are never combined, even if a merger would make those processes one.
+Disputes that name different processes for one task are never combined, even if a merger would make those processes one. Unless `--together` is 1, the report has a line for each such pair, with the first such task in the job's order:
+
+    "X" and "Y" disagree over "Copy files", so weren't tried together
 
 ## The library
 grading.stet is what other projects see of src/grading/. It does no input or output. After `stet add DIR office/grading`, where DIR is this folder:
@@ -96,7 +98,7 @@ pub fn grade_of(definitions: Str, description: Str) -> Text {
 }
 ```
 
-`Scheme.new` and `Job.new` take records in place of JSON. `grading.explain(job)` gives the report. `shifts_between_processes`, `shifts_within_processes`, `shifts_out_of_processes` and `decisive_disputes` give its last two parts as data, with each changed `pay`.
+`Scheme.new` and `Job.new` take records in place of JSON. `grading.explain(job)` gives the report. `shifts_between_processes`, `shifts_within_processes`, `shifts_out_of_processes`, `decisive_disputes` and `disagreeing_disputes` give its last two parts as data, with each `pay` that's shown.
 
 A combined criterion is written as `CriterionDefinition { name: "clerical work", combines: ["registry work", "court minutes"] }`. In `scheme.criteria.rungs`, its `builds_on_any` has the positions of the criteria that it combines.
 

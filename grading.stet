@@ -52,6 +52,7 @@ pub type DecisiveTask = shifts.DecisiveTask
 pub type Handover = shifts.Handover
 pub type EndedTask = shifts.EndedTask
 pub type Outcome = disputes.Outcome
+pub type Disagreement = disputes.Disagreement
 
 // The most disputes that are tried together.
 pub type Together = disputes.Together
@@ -81,3 +82,6 @@ pub fn decisive_disputes(
 ) -> List<Outcome> {
   disputes.decisive(job, together)
 }
+
+// The pairs of disputes that name different processes for a task, and so are never tried together.
+pub fn disagreeing_disputes(job: Job) -> List<Disagreement> { disputes.disagreements(job) }

@@ -13,6 +13,10 @@ test "a user can get each result, and it's the model's" (seed: u64) {
   expect grading.assess(job).case_group?.name == world.case_group().map(group => group.name())
   expect grading.decisive_disputes(job, 2).map(outcome => outcome.pay)
     == world.outcomes(2).map(((_, pay)) => pay)
+  expect grading.disagreeing_disputes(job) == world.disagreements().map(((first, second, task)) => {
+    grading.Disagreement { first: "D{first}", second: "D{second}", task: "T{task}" }
+  })
+
   expect grading.shifts_between_processes(job).size == report.count("\n  from \"")
   expect grading.shifts_within_processes(job).size == report.count("\n  from the task ")
   expect grading.shifts_out_of_processes(job).size == report.count("\n  from a task ")

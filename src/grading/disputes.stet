@@ -17,6 +17,9 @@ pub const default_together: Together = 4
 // What upholding just these disputes would give.
 pub data Outcome { upheld: List<Text>, time_on: List<Percent>, pay: Pay }
 
+// Two disputes that name different processes for this task, and so are never tried together.
+pub data Disagreement { first: Text, second: Text, task: Text }
+
 // Some of a job's disputes, which are known by their positions. Only those from `next` on may be
 // added, so that each combination is tried once.
 data Trial { upheld: List<Size>, next: Size }
@@ -122,4 +125,29 @@ fn contradict(first: Dispute, second: Dispute) -> Bool {
   claim result == disagree(first, second)
 
   first.moves.any((task, process) => second.moves.get(task) is some(other) and other != process)
+}
+
+// Lists each pair that can't both be upheld, in the disputes' order, with the first task of the job
+// that they disagree over.
+pub fn disagreements(job: Job) -> List<Disagreement> {
+  claim every shown in result { shown.is_true_of(job) }
+  claim every at, first in job.disputes {
+    every second in job.disputes[at + 1..] { is_shown_if_opposed(result, first, second) }
+  }
+
+  var found = List<Disagreement>()
+  for at, first in job.disputes {
+    moved = job.tasks.filter(task => first.moves.has(task.name))
+    for second in job.disputes[at + 1..] {
+      disputed = moved.first_where(task => {
+        second.moves.get(task.name) is some(other) and first.moves.get(task.name) != other
+      })
+
+      if disputed is some(task) {
+        found.push(Disagreement { first: first.name, second: second.name, task: task.name })
+      }
+    }
+  }
+
+  found
 }

@@ -57,3 +57,20 @@ pub spec fn is_foretold(job: Job, upheld: [Text], shown: [Outcome]) -> Bool {
     }
   }
 }
+
+pub spec fn Disagreement.is_true_of(self, job: Job) -> Bool {
+  any first in job.disputes {
+    any second in job.disputes {
+      first.name == @first
+        and second.name == @second
+        and first.moves.get(@task) is some(process)
+        and second.moves.get(@task) is some(other)
+        and process != other
+    }
+  }
+}
+
+pub spec fn is_shown_if_opposed(shown: [Disagreement], first: Dispute, second: Dispute) -> Bool {
+  not disagree(first, second)
+    or any pair in shown { pair.first == first.name and pair.second == second.name }
+}

@@ -236,6 +236,24 @@ pub fn World.decisive_disputes(self, together: Int) -> Map<List<Int>, Pay> {
   found
 }
 
+// Each pair of disputes that name different processes for a task, and the first such task.
+pub fn World.disagreements(self) -> List<(Int, Int, Int)> {
+  var found = List<(Int, Int, Int)>()
+  for first, one in @disputes {
+    for second, other in @disputes {
+      disputed = numbers(@tasks.size).filter(task => {
+        one.moves.has(task)
+          and other.moves.has(task)
+          and one.moves.get(task) != other.moves.get(task)
+      })
+
+      if first < second and disputed is [task, ..] { found.push((first, second, task)) }
+    }
+  }
+
+  found
+}
+
 test "the grade is the model's" (seed: u64) {
   world = draw(seed)
   assessment = assessments.assess(job_of(world))

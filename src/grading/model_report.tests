@@ -190,6 +190,11 @@ fn dispute_lines(world: World, together: Int) -> List<Text> {
     }
   }
 
+  for (first, second, task) in world.disagreements() {
+    line = "\"D{first}\" and \"D{second}\" disagree over \"T{task}\", so weren't tried together"
+    if together != 1 { lines.push(line) }
+  }
+
   if world.disputes.size > together {
     noun = if together == 1 { "dispute" } else { "disputes" }
     lines.push("combinations of more than {together} {noun} weren't tried")

@@ -183,6 +183,13 @@ fn dispute_lines(job: Job, assessment: Assessment, together: Together) -> List<T
     }
   }
 
+  if together > 1 {
+    for pair in disputes.disagreements(job) {
+      names = quoted([pair.first, pair.second], "and")
+      lines.push("{names} disagree over \"{pair.task}\", so weren't tried together")
+    }
+  }
+
   if job.disputes.size > together {
     lines.push(
       "combinations of more than {together.with_noun("dispute", "disputes")} weren't tried"

@@ -316,6 +316,7 @@ test "the draws reach the hard cases" {
 
   for grade in [none, some(0), some(3)] { expect is_common(drawn, world => world.grade() == grade) }
   expect is_common(drawn, world => not world.decisive_tasks().is_empty())
+  expect is_common(drawn, world => world.disagreements().size > 1)
   expect is_common(drawn, is_held_back_by_default_base)
 }
 
