@@ -52,6 +52,10 @@ fn disputed_groupings(job: Job, together: Int = 4) -> List<Text> {
   section(reports.explain(job, together), "Disputed groupings")
 }
 
+fn shifts_of_time(job: Job) -> List<Text> {
+  section(reports.explain(job), "Shifts of time that would change the grade")
+}
+
 test "disputes that cancel each other are shown with the present pay" {
   job = clerk(
     [
@@ -143,5 +147,64 @@ test "disagreements aren't named if disputes are only tried alone" {
     `"Y" alone leaves the grade as it is`,
     `"Z" alone leaves the grade as it is`,
     "combinations of more than 1 dispute weren't tried",
+  ]
+}
+
+test "short tasks that carry a grade between them are shown" {
+  job = clerk([
+    process(files, [
+      task("Open files", 1, "ordinary"),
+      task("Close files", 1, "ordinary"),
+      task("Shelve files", 98),
+    ]),
+  ])
+
+  expect shifts_of_time(job) == [
+    `from the tasks "Open files" and "Close files" to the rest of "Files kept"`,
+    "all of their time gives E3",
+  ]
+}
+
+test "each level has its set of tasks, and the smaller comes first" {
+  job = clerk([
+    process(files, [
+      task("Open files", 2, "ordinary"),
+      task("Fix costs", 1, "difficult"),
+      task("Check appeals", 1, "difficult"),
+      task("Shelve files", 56),
+    ]),
+    process(post, [task("Carry post", 40)]),
+  ])
+
+  expect shifts_of_time(job) == [
+    `from "Files kept" to "Post delivered"`,
+    "10.01% gives E3",
+    `from the tasks "Fix costs" and "Check appeals" to the rest of "Files kept"`,
+    "all of their time gives E6",
+    `from the tasks "Open files" and "Fix costs" and "Check appeals" to the rest of "Files kept"`,
+    "all of their time gives E3",
+  ]
+}
+
+test "a set isn't shown if one of its tasks gives the same pay, or if it's the whole process" {
+  job = clerk([
+    process(costs, [
+      task("Fix costs", 2, "difficult"),
+      task("Send bills", 3, "ordinary"),
+      task("Copy bills", 30),
+    ]),
+    process(files, [task("Open files", 25, "ordinary"), task("Close files", 30, "ordinary")]),
+    process(post, [task("Carry post", 10)]),
+  ])
+
+  expect shifts_of_time(job) == [
+    `from "Costs fixed" to "Files kept"`,
+    "1.67% gives E6",
+    `from "Costs fixed" to "Post delivered"`,
+    "1.67% gives E6",
+    `from "Files kept" to "Post delivered"`,
+    "40.01% gives E3",
+    `from the task "Fix costs" to the rest of "Costs fixed"`,
+    "all of its time gives E6",
   ]
 }
