@@ -151,6 +151,20 @@ pub fn World.after_ending(take self, at: Int, process: Int) -> World? {
   self
 }
 
+// The job without these tasks of one process, if it has another to take up their time.
+pub fn World.after_ending_all(self, ended: [Int]) -> World? {
+  var changed = copy self
+  for at in reverse ended.sorted() { changed = try changed.after_ending(at, @tasks[at].process) }
+  changed
+}
+
+// For each level that a criterion needs, the tasks of the process that show it.
+pub fn World.carriers(self, process: Int) -> List<List<Int>> {
+  @criteria.flat_map(criterion => criterion.needs.map((quality, level) => {
+    @tasks_of(process).filter(at => @tasks[at].levels[quality] >= level)
+  }))
+}
+
 // The pay without each task that it depends on.
 pub fn World.decisive_tasks(self) -> Map<Int, Pay> {
   var found = Map<Int, Pay>()

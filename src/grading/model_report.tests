@@ -280,6 +280,35 @@ test "wherever a task's time goes, the report foretells the grade" (seed: u64) {
   }
 }
 
+// The tasks of each entry whose time goes to the rest of their process, and the pay that it shows.
+fn shown_endings(report: Str, world: World) -> Map<List<Int>, Text> {
+  lines = report.lines()
+  var endings = Map<List<Int>, Text>()
+  for at, line in lines {
+    if line.contains(" to the rest of ") and lines[at + 1].cut_text(" gives ") is (_, some(pay)) {
+      endings[numbers(world.tasks.size).filter(task => line.contains("\"T{task}\""))] = pay
+    }
+  }
+
+  endings
+}
+
+test "if a process would lose a level and that changes the pay, the report warns of it truly" (
+  seed: u64,
+) {
+  world = draw(seed, spread: each(1..=3))
+  endings = shown_endings(reports.explain(job_of(world), 1), world)
+  for ended, pay in endings {
+    expect world.after_ending_all(ended).map(changed => pay_name(world, changed.pay())) == pay
+  }
+
+  for ended in world.processes().flat_map(process => world.carriers(process)) {
+    pay = world.after_ending_all(ended)?.pay() else continue
+    expect pay == world.pay()
+      or endings.any((shown, same) => is_within(shown, ended) and same == pay_name(world, pay))
+  }
+}
+
 // The disputes that a line of the report names.
 fn disputes_in(line: Str, world: World) -> List<Int> {
   numbers(world.disputes.size).filter(at => line.contains("\"D{at}\""))

@@ -11,9 +11,10 @@ const process_count = 6
 // The names aren't in alphabetical order, and have other ranks in other qualities.
 const scales: List<List<Text>> = [["some", "much", "all"], ["much", "some"], ["all"]]
 
-pub fn draw(seed: u64) -> World {
+// The tasks are spread over at most `spread` processes.
+pub fn draw(seed: u64, spread: Int = process_count) -> World {
   var rng = random.new(seed)
-  var world = World { scales, criteria: [], grades: [], tasks: draw_tasks(edit rng), disputes: [] }
+  var world = World { scales, criteria: [], grades: [], tasks: draw_tasks(edit rng, spread), disputes: [] }
   for _ in 0..1 + rng.below(5) {
     world.criteria.push(draw_criterion(edit rng, world.criteria.size))
     if world.criteria.size > 1 and rng.below(3) == 0 {
@@ -62,14 +63,14 @@ pub fn draw_contested(seed: u64) -> World {
 }
 
 // Times are multiples of 5%, which often fall on a threshold, or else any number of hundredths.
-fn draw_tasks(edit rng: Rng) -> List<Task> {
+fn draw_tasks(edit rng: Rng, spread: Int) -> List<Task> {
   is_round = rng.below(2) == 0
   odds = 2 + rng.below(4)
   var tasks = List<Task>(), left = 10_000
   while left > 0 {
     time = min(left, if is_round { 500 * (1 + rng.below(6)) } else { draw_time(edit rng) })
     levels = scales.map(scale => if rng.below(odds) == 0 { 1 + rng.below(scale.size) } else { 0 })
-    tasks.push(Task { time, levels, process: rng.below(process_count) })
+    tasks.push(Task { time, levels, process: rng.below(spread) })
     left -= time
   }
 
