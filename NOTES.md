@@ -9,7 +9,7 @@ None.
 3. A higher grade is never awarded without the criteria that it builds on.
 4. A position gets the highest grade that it qualifies for, and rounding never decides.
 5. The jobholder's name and salary never affect the result.
-6. A shift of time or a regrouping that's shown really gives the pay that's shown.
+6. Whatever is shown, for a shift of time, for tasks that end or for a regrouping, really gives the pay that's shown.
 7. A job is graded by just what the officer wrote, and valid input is never refused.
 8. A lower level of a quality never passes for a higher one.
 9. If upheld disputes merge one process into a second, and the second into a third, their tasks are graded as one process, and each task's time counts once.

@@ -72,6 +72,7 @@ Gaining or losing an allowance is a change, and so is getting one of another nam
 - Each requirement is shown with the time that it lacks or has to spare.
 - Each shift between two processes is shown with the least time, as a percentage of the whole, that gives another pay. Processes that meet the same criteria are pooled, and keep their qualities. Several different shifts at once aren't tried.
 - A task is shown if the pay would change when its time went to the rest of its process.
+- Several tasks may carry a level between them. So for each process, and each level that some criterion needs, all of the process's tasks that show that level are ended together, and their time goes to the rest of it. They're shown if they're two or more, aren't the whole process, and change the pay, unless one of them alone or a listed part of them gives the same pay. **No other sets of tasks are tried,** such as those of two processes or two qualities, and a set's time is never handed to another process.
 - A task that ends may take a quality with it. So it's also shown if handing all of its time to another process gives another pay than the shift between the two processes does. That pay may be the present one.
 - Disputes are tried alone, and up to four together. The report says if that left combinations out. `--together N` changes the number, and every combination is graded. At four, a job of 100 tasks takes about 3 seconds with 50 disputes, and 25 with 80.
 - A combination is left out just when its pay can be read from the rest: each of its largest listed parts gives that pay, or it has no listed part and keeps the present pay. A largest listed part is one that's inside no other listed part of it. So disputes that undo a listed change are shown, even with the present pay.
@@ -98,7 +99,7 @@ pub fn grade_of(definitions: Str, description: Str) -> Text {
 }
 ```
 
-`Scheme.new` and `Job.new` take records in place of JSON. `grading.explain(job)` gives the report. `shifts_between_processes`, `shifts_within_processes`, `shifts_out_of_processes`, `decisive_disputes` and `disagreeing_disputes` give its last two parts as data, with each `pay` that's shown.
+`Scheme.new` and `Job.new` take records in place of JSON. `grading.explain(job)` gives the report. `shifts_between_processes`, `shifts_within_processes`, `sets_within_processes`, `shifts_out_of_processes`, `decisive_disputes` and `disagreeing_disputes` give its last two parts as data, with each `pay` that's shown.
 
 A combined criterion is written as `CriterionDefinition { name: "clerical work", combines: ["registry work", "court minutes"] }`. In `scheme.criteria.rungs`, its `builds_on_any` has the positions of the criteria that it combines.
 

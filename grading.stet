@@ -49,6 +49,7 @@ pub type Finding = assessments.Finding
 pub type Shift = shifts.Shift
 pub type TippingPoint = shifts.TippingPoint
 pub type DecisiveTask = shifts.DecisiveTask
+pub type DecisiveSet = shifts.DecisiveSet
 pub type Handover = shifts.Handover
 pub type EndedTask = shifts.EndedTask
 pub type Outcome = disputes.Outcome
@@ -70,6 +71,9 @@ pub fn shifts_between_processes(job: Job) -> List<Shift> { shifts.between_proces
 
 // The tasks that change the pay if they end, and their time stays in their process.
 pub fn shifts_within_processes(job: Job) -> List<DecisiveTask> { shifts.within_processes(job) }
+
+// The sets of tasks that change the pay if they all end, and their time stays in their process.
+pub fn sets_within_processes(job: Job) -> List<DecisiveSet> { shifts.sets_within_processes(job) }
 
 // The tasks whose time, in another process, gives another pay than a plain shift would.
 pub fn shifts_out_of_processes(job: Job) -> List<Handover> { shifts.out_of_processes(job) }

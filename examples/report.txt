@@ -81,6 +81,8 @@ Shifts of time that would change the grade
     all of its time gives E6
   from the task "Advise applicants" to the rest of "Citizens advised"
     all of its time gives E5
+  from the tasks "Calculate benefit" and "Decide hardship cases" to the rest of "Applications decided"
+    all of their time gives E5
   from a task of another process to "Objections answered"
     all of "Decide hardship cases" gives E6
   from a task of another process to "Citizens advised"

@@ -19,6 +19,7 @@ test "a user can get each result, and it's the model's" (seed: u64) {
 
   expect grading.shifts_between_processes(job).size == report.count("\n  from \"")
   expect grading.shifts_within_processes(job).size == report.count("\n  from the task ")
+  expect grading.sets_within_processes(job).size == report.count("\n  from the tasks ")
   expect grading.shifts_out_of_processes(job).size == report.count("\n  from a task ")
 }
 

@@ -176,6 +176,23 @@ pub fn World.decisive_tasks(self) -> Map<Int, Pay> {
   found
 }
 
+// The pay without each set of tasks that's worth showing, in the order in which they're shown.
+pub fn World.decisive_sets(self) -> Map<List<Int>, Pay> {
+  var found = Map<List<Int>, Pay>()
+  for process in @processes() {
+    for ended in @carriers(process).sorted().sorted_by(tasks => tasks.size) {
+      if ended.size < 2 or found.has(ended) { continue }
+
+      pay = @after_ending_all(ended)?.pay() else continue
+      is_known = found.any((fewer, same) => same == pay and is_within(fewer, ended))
+        or ended.any(at => @after_ending(at, process)?.pay() == pay)
+      if pay != @pay() and not is_known { found[ended] = pay }
+    }
+  }
+
+  found
+}
+
 // Each task in the process that's named for it, before any merger is followed.
 pub fn World.as_written(self, upheld: [Int]) -> World {
   var moved = copy self
@@ -314,6 +331,14 @@ test "the decisive tasks are the model's" (seed: u64) {
   world = draw(seed)
   expect shifts.within_processes(job_of(world)).map(task => (task.name, task.pay))
     == world.decisive_tasks().map((at, pay) => ("T{at}", pay))
+}
+
+test "the decisive sets of tasks are the model's" (seed: u64) {
+  world = draw(seed, spread: each(1..=3))
+  expect shifts.sets_within_processes(job_of(world)) == world.decisive_sets().map((ended, pay) => {
+    process = "P{world.tasks[ended[0]].process}"
+    shifts.DecisiveSet { names: ended.map(at => "T{at}"), process, pay }
+  })
 }
 
 // The model's outcomes, in the order in which they're shown.

@@ -123,6 +123,12 @@ fn shift_lines(world: World) -> List<Text> {
     lines.push("  all of its time gives {pay_name(world, pay)}")
   }
 
+  for ended, pay in world.decisive_sets() {
+    process = world.tasks[ended[0]].process
+    lines.push("from the tasks {names("T", ended, "and")} to the rest of \"P{process}\"")
+    lines.push("  all of their time gives {pay_name(world, pay)}")
+  }
+
   for to in pools {
     endings = ending_lines(world, to)
     if endings.is_empty() { continue }
@@ -234,7 +240,7 @@ fn percent(time: Int) -> Text { "{percent_text(time)}%" }
 type Together = Int where 1 <= it <= 7
 
 test "the report is the model's, line for line" (seed: u64, together: Together) {
-  world = draw(seed)
+  world = each(draw(seed), draw(seed, spread: 2))
   expect reports.explain(job_of(world), together) == expected_report(world, together)
 }
 

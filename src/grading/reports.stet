@@ -162,6 +162,11 @@ fn shift_lines(job: Job) -> List<Text> {
     lines.push("  all of its time gives {job.scheme.pay_name(task.pay)}")
   }
 
+  for set in shifts.sets_within_processes(job) {
+    lines.push("from the tasks {quoted(set.names, "and")} to the rest of \"{set.process}\"")
+    lines.push("  all of their time gives {job.scheme.pay_name(set.pay)}")
+  }
+
   for handover in shifts.out_of_processes(job) {
     lines.push("from a task of another process to {quoted(handover.to, "or")}")
     for task in handover.tasks {

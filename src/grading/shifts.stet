@@ -1,10 +1,10 @@
 // Finds the shifts of time that would change a job's pay.
-part shifts_spec, shifts_proofs, shifts_task_proofs, shifts_handover_proofs
+part shifts_sets, shifts_spec, shifts_proofs, shifts_task_proofs, shifts_handover_proofs
 
 import ./assessments { Assessment, Finding, assess, pay_for, in_hundredths, is_finding_of, judge }
 import ./jobs { Job, Process, Task }
 import ./rules
-import ./schemes { Pay, Scheme }
+import ./schemes { Level, Pay, Scheme }
 import ./shares { Percent }
 
 // What moving time out of the processes `from` and into those in `to` would do. The processes on
@@ -61,7 +61,7 @@ pub fn between_processes(job: Job) -> List<Shift> {
   found
 }
 
-// Within a process, a shift matters only if it ends the one task that shows some quality.
+// Within a process, a task's time matters only if it ends and no other shows one of its levels.
 pub fn within_processes(job: Job) -> List<DecisiveTask> {
   claim every shown in result { shown.is_true_of(job) }
   claim every task in job.tasks { is_shown_if_decisive(result, job, task) }

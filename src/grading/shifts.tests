@@ -68,3 +68,19 @@ test "a task's time can go to a process that's like its own" {
   expect out_of_processes(job)
     == [Handover { to: ["P0", "P1"], tasks: [EndedTask { name: "key", pay: Pay { grade: 0 } }] }]
 }
+
+test "sets of the same size are in the job's order, and each is listed once" {
+  knowing = `"percent": 1, "qualities": {"knowledge": "varied"}`
+  judging = `"percent": 1, "qualities": {"judgment": "independent"}`
+  job = read_job("""
+    \{"title": "Clerk", "processes": [\{"result": "P0", "tasks": [
+      \{"name": "Weigh", {judging}},
+      \{"name": "Read", {knowing}},
+      \{"name": "Check", {knowing}},
+      \{"name": "Decide", {judging}},
+      \{"name": "File", "percent": 96}
+    ]}]}
+    """)
+  expect sets_within_processes(job).map(set => (set.names.join("+"), job.scheme.pay_name(set.pay)))
+    == [("Weigh+Decide", "E6"), ("Read+Check", "E3")]
+}

@@ -14,7 +14,14 @@ const scales: List<List<Text>> = [["some", "much", "all"], ["much", "some"], ["a
 // The tasks are spread over at most `spread` processes.
 pub fn draw(seed: u64, spread: Int = process_count) -> World {
   var rng = random.new(seed)
-  var world = World { scales, criteria: [], grades: [], tasks: draw_tasks(edit rng, spread), disputes: [] }
+  var world = World {
+    scales,
+    criteria: [],
+    grades: [],
+    tasks: draw_tasks(edit rng, spread),
+    disputes: [],
+  }
+
   for _ in 0..1 + rng.below(5) {
     world.criteria.push(draw_criterion(edit rng, world.criteria.size))
     if world.criteria.size > 1 and rng.below(3) == 0 {
@@ -332,6 +339,20 @@ test "the draws reach disputes that undo each other" {
       (more, pay) => listed.count((fewer, same) => same == pay and is_within(fewer, more)) > 1
     )
   })
+}
+
+test "the draws reach sets of tasks that carry the pay" {
+  drawn = List.filled_by(1_000, seed => draw(u64(seed), spread: 2))
+  for count in 1..=2 {
+    expect is_common(drawn, world => world.decisive_sets().size == count)
+  }
+
+  // One changes the pay, but is left out for a part of it.
+  expect is_common(drawn, world => world.carriers(0).any(ended => {
+    world.decisive_sets().any((fewer, pay) => {
+      fewer != ended and is_within(fewer, ended) and world.after_ending_all(ended)?.pay() == pay
+    })
+  }))
 }
 
 test "the draws reach case groups and allowances" {
