@@ -208,3 +208,13 @@ test "a set isn't shown if one of its tasks gives the same pay, or if it's the w
     "all of its time gives E6",
   ]
 }
+
+test "a job whose work is all alike isn't said to be safe from every shift" {
+  job = clerk([
+    process(files, [task("Keep files", 60, "ordinary")]),
+    process("Registers kept", [task("Keep registers", 40, "ordinary")]),
+  ])
+
+  expect shifts_of_time(job)
+    == ["no single shift among the present processes would; see the margins under Grades"]
+}
