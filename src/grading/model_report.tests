@@ -1,6 +1,6 @@
 // The whole report that the model expects, since that's what the officer reads. Like the model, it
 // calls nothing of the library's.
-import ./model { Base, Fraction, Way, World, is_within, numbers, percent_text }
+import ./model { Base, Fraction, Task, Way, World, is_within, numbers, percent_text }
 import ./reports
 import ./schemes { Pay }
 import ./worlds { draw, draw_contested, job_of }
@@ -284,6 +284,33 @@ test "wherever a task's time goes, the report foretells the grade" (seed: u64) {
       expect promised_pay(report, world, at, heir) == pay_name(world, changed.pay())
     }
   }
+}
+
+// Few draws are such jobs, so this goes through many.
+test "if no shift is listed but a new duty would change the pay, the report points to the margins" {
+  var checked = 0
+  for seed in 0..1_000 {
+    var world = draw(u64(seed), spread: 1)
+    report = reports.explain(job_of(world), 1)
+    world.tasks.push(Task { time: 0, levels: world.scales.map(_ => 0), process: 1 })
+    if report.contains("\n  from ")
+        or world.after_shift(["P0"], "P1", 10_000).pay() == world.pay() {
+      continue
+    }
+
+    expect report.contains("see the margins under Grades")
+    checked += 1
+
+    // They can be trusted: a duty that takes no more than any of them keeps the pay.
+    margins = report.lines().filter_map(line => {
+      (try line.strip_suffix("% to spare)")).cut_last('(').1?.replace(".", "").to_int()
+    })
+
+    least = margins.min() else panic("a grade that can be lost has a margin")
+    expect world.after_shift(["P0"], "P1", least).pay() == world.pay()
+  }
+
+  expect checked >= 5
 }
 
 // The tasks of each entry whose time goes to the rest of their process, and the pay that it shows.
