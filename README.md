@@ -70,7 +70,7 @@ That clerk reaches all three case groups above, so [the report](examples/registr
 Gaining or losing an allowance is a change, and so is getting one of another name. Moving to another case group with the same pay isn't.
 
 - Each requirement is shown with the time that it lacks or has to spare.
-- Each shift between two processes is shown with the least time, as a percentage of the whole, that gives another pay. Processes that meet the same criteria are pooled, and keep their qualities. Several different shifts at once aren't tried.
+- Each shift between two processes is shown with the least time, as a percentage of the whole, that gives another pay. Processes that meet the same criteria are pooled, and keep their qualities. Several different shifts at once aren't tried, and nor is a shift to new work. Only the margins show what those would do.
 - A task is shown if the pay would change when its time went to the rest of its process.
 - Several tasks may carry a level between them. So for each process, and each level that some criterion needs, all of the process's tasks that show that level are ended together, and their time goes to the rest of it. They're shown if they're two or more, aren't the whole process, and change the pay, unless one of them alone or a listed part of them gives the same pay. **No other sets of tasks are tried,** such as those of two processes or two qualities, and a set's time is never handed to another process.
 - A task that ends may take a quality with it. So it's also shown if handing all of its time to another process gives another pay than the shift between the two processes does. That pay may be the present one.

@@ -65,7 +65,7 @@ grep -qxF '  "D" alone gives E5' out
 largest_job 10000 > together.json
 "$PROGRAM" "$grades" together.json > out
 grep -qxF 'Clerk: E5' out
-grep -qxF '  no single shift would' out
+grep -qxF '  no single shift among the present processes would; see the margins under Grades' out
 
 # Two disputes take turns to merge each of 10,000 processes into the next. The last goes to process
 # $1, and only the first calls for thorough knowledge.

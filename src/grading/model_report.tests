@@ -136,7 +136,11 @@ fn shift_lines(world: World) -> List<Text> {
     lines.extend(endings)
   }
 
-  if lines.is_empty() { ["no single shift would"] } else { lines }
+  if lines.is_empty() {
+    ["no single shift among the present processes would; see the margins under Grades"]
+  } else {
+    lines
+  }
 }
 
 fn ending_lines(world: World, to: [Int]) -> List<Text> {
@@ -286,31 +290,21 @@ test "wherever a task's time goes, the report foretells the grade" (seed: u64) {
   }
 }
 
-// Few draws are such jobs, so this goes through many.
-test "if no shift is listed but a new duty would change the pay, the report points to the margins" {
-  var checked = 0
-  for seed in 0..1_000 {
-    var world = draw(u64(seed), spread: 1)
-    report = reports.explain(job_of(world), 1)
-    world.tasks.push(Task { time: 0, levels: world.scales.map(_ => 0), process: 1 })
-    if report.contains("\n  from ")
-        or world.after_shift(["P0"], "P1", 10_000).pay() == world.pay() {
-      continue
-    }
+// Every task is rated alike, so that no shift among them matters.
+test "a report without shifts points to the margins, which hold for a new plain duty" (seed: u64) {
+  var world = draw(seed)
+  levels = world.scales.map(scale => scale.size - Int(seed % 2))
+  for edit task in world.tasks { task.levels = levels }
+  report = reports.explain(job_of(world), 1)
+  expect report.contains("see the margins under Grades")
 
-    expect report.contains("see the margins under Grades")
-    checked += 1
+  margins = report.lines().filter_map(line => {
+    (try line.strip_suffix("% to spare)")).cut_last('(').1?.replace(".", "").to_int()
+  })
 
-    // They can be trusted: a duty that takes no more than any of them keeps the pay.
-    margins = report.lines().filter_map(line => {
-      (try line.strip_suffix("% to spare)")).cut_last('(').1?.replace(".", "").to_int()
-    })
-
-    least = margins.min() else panic("a grade that can be lost has a margin")
-    expect world.after_shift(["P0"], "P1", least).pay() == world.pay()
-  }
-
-  expect checked >= 5
+  givers = world.processes().map(process => "P{process}")
+  world.tasks.push(Task { time: 0, levels: world.scales.map(_ => 0), process: 9 })
+  expect world.after_shift(givers, "P9", margins.min() else 10_000).pay() == world.pay()
 }
 
 // The tasks of each entry whose time goes to the rest of their process, and the pay that it shows.

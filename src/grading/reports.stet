@@ -174,7 +174,11 @@ fn shift_lines(job: Job) -> List<Text> {
     }
   }
 
-  if lines.is_empty() { ["no single shift would"] } else { lines }
+  if lines.is_empty() {
+    ["no single shift among the present processes would; see the margins under Grades"]
+  } else {
+    lines
+  }
 }
 
 fn dispute_lines(job: Job, assessment: Assessment, together: Together) -> List<Text> {
