@@ -14,6 +14,9 @@ internal data Tried { pays: Map<Combination, Pay>, listed: Set<Combination> }
 // It looks only at those parts, since the whole list may have a million entries. And any part has
 // the pay of its own largest listed parts, so nothing inside one that gives this pay matters.
 internal fn Tried.foretells(self, whole: Combination, pay: Pay) -> Bool {
+  claim if result { @covers_parts(whole, pay) }
+  claim result or any smaller, known in @pays { known != pay and is_inside(smaller, whole) }
+
   var alike = List<Combination>()
   @parts_agree(whole, 0, pay, edit alike)
 }
@@ -28,7 +31,22 @@ fn Tried.parts_agree(
   pay: Pay,
   edit alike: List<Combination>,
 ) -> Bool {
+  claim every kept in old alike { alike.has(kept) }
+  claim every added in alike {
+    (old alike).has(added) or (@pays.get(added) == pay and is_inside(added, whole))
+  }
+
+  claim if result { @are_covered(whole, first, alike) }
+  claim result or any smaller, known in @pays { known != pay and is_inside(smaller, whole) }
+
   for at in reverse first..whole.size {
+    invariant every kept in old alike { alike.has(kept) }
+    invariant every added in alike {
+      (old alike).has(added) or (@pays.get(added) == pay and is_inside(added, whole))
+    }
+
+    invariant @are_covered(whole, at, alike)
+
     if not whole[at] { continue }
 
     var smaller = copy whole
@@ -46,5 +64,36 @@ fn Tried.parts_agree(
 }
 
 fn is_within(smaller: [Bool], larger: [Bool]) -> Bool {
-  every at in 0..smaller.size { not smaller[at] or larger[at] }
+  claim result == is_among(smaller, larger)
+
+  smaller.size == larger.size and every at in 0..smaller.size { not smaller[at] or larger[at] }
+}
+
+internal spec fn is_among(smaller: [Bool], larger: [Bool]) -> Bool {
+  smaller.size == larger.size and every at in 0..smaller.size { not smaller[at] or larger[at] }
+}
+
+internal spec fn is_inside(smaller: [Bool], larger: [Bool]) -> Bool {
+  is_among(smaller, larger) and any at in 0..smaller.size { larger[at] and not smaller[at] }
+}
+
+// Each listed part is within some part that gives this pay.
+internal spec fn Tried.covers_parts(self, whole: [Bool], pay: Pay) -> Bool {
+  every listed in @listed {
+    if is_inside(listed, whole) {
+      any larger, known in @pays {
+        known == pay and is_among(listed, larger) and is_inside(larger, whole)
+      }
+    }
+  }
+}
+
+// Each listed part that lacks only disputes from `first` on is within one of `alike`.
+spec fn Tried.are_covered(self, whole: [Bool], first: Int, alike: [Combination]) -> Bool {
+  every listed in @listed {
+    if is_inside(listed, whole)
+        and every at in 0..min(first, whole.size) { listed[at] == whole[at] } {
+      any larger in alike { is_among(listed, larger) }
+    }
+  }
 }

@@ -1,8 +1,8 @@
 // Finds the disputed groupings that would change a job's pay, alone or together.
-part disputes_spec, disputes_proofs
+part disputes_spec, disputes_proofs, disputes_listing_proofs
 
 import ./assessments { assess, in_hundredths }
-import ./combinations { Tried }
+import ./combinations { Tried, is_among, is_inside }
 import ./jobs { Dispute, Job, Task, disagree, is_regrouped }
 import ./rules
 import ./schemes { Pay, Scheme }
@@ -28,26 +28,24 @@ data Trial { upheld: List<Size>, next: Size }
 // combination is left out if each of its largest listed parts gives its pay, or if it has no listed
 // part and keeps the present pay.
 pub fn decisive(job: Job, together: Together = default_together) -> List<Outcome> {
-  claim every outcome in result { outcome.is_true_of(job) }
+  claim every outcome in result { outcome.is_true_of(job) and outcome.matters(job, result) }
   claim every names: List<Text> {
-    if 1 <= count_named(job.disputes, names) <= together {
-      is_accounted_for(job, names, result) and is_foretold(job, names, result)
-    }
+    if count_named(job.disputes, names) <= together { is_told(job, names, result) }
   }
 
   nothing = List.filled(job.disputes.size, false)
   var tried = Tried { pays: Map(), listed: Set() }
   tried.pays[nothing] = assess(job).pay()
   tried.listed.add(nothing)
+  proof search_starts(job, together, nothing, tried)
 
   start = Trial { upheld: [], next: 0 }
   var found = List<Outcome>()
   for count in 1..min(together, job.disputes.size) + 1 {
-    invariant every names: List<Text> {
-      if 1 <= count_named(job.disputes, names) < count { is_accounted_for(job, names, found) }
-    }
+    invariant is_under_way(job, together, count, tried, found)
 
     search(job, together, start, count, edit tried, edit found)
+    proof size_is_done(job, together, count, tried, found)
   }
 
   found
@@ -58,17 +56,20 @@ fn search(
   job: Job,
   together: Together,
   trial: Trial,
-  count: Int,
+  count: Size,
   edit tried: Tried,
   edit found: List<Outcome>,
 ) {
-  proved require trial.is_of(job)
-  proved require every outcome in found { outcome.is_true_of(job) }
-  claim every outcome in found { outcome.is_true_of(job) }
+  spec size = trial.upheld.size + count
+
+  proved require trial.is_of(job) and 1 <= size <= together
+  proved require is_under_way(job, together, size, tried, found)
+  claim is_under_way(job, together, size, tried, found)
   claim every names: List<Text> {
-    if is_accounted_for(job, names, old found)
-        or leads_to(job, trial.upheld, trial.next, names, count) {
-      is_accounted_for(job, names, found)
+    if count_named(job.disputes, names) == size
+        and (is_told(job, names, old found)
+          or leads_to(job, trial.upheld, trial.next, names, count)) {
+      is_told(job, names, found)
     }
   }
 
@@ -76,6 +77,8 @@ fn search(
     outcome = trial.outcome(job)
     combination = List.filled_by(job.disputes.size, at => trial.upheld.has(at))
     is_listed = not tried.foretells(combination, outcome.pay)
+    spec (last, tried_before, found_before) = (outcome, tried, found)
+    proof trial_has_its_marks(job, trial, combination)
 
     // Most combinations are as large as they may be, and so are part of no other.
     if trial.upheld.size < together {
@@ -84,20 +87,39 @@ fn search(
     }
 
     if is_listed { found.push(outcome) }
+    proof if is_listed {
+      listing_tells(job, together, size, tried_before, found_before, last)
+    } else {
+      parts_tell(job, together, size, tried_before, found_before, last)
+    }
+
+    proof trial_is_recorded(job, together, size, tried_before, found_before, last, tried, found)
     return
   }
 
   for at in trial.next..job.disputes.size {
+    invariant is_under_way(job, together, size, tried, found)
     invariant every names: List<Text> {
-      if leads_to(job, trial.upheld, trial.next, names, count) {
-        is_accounted_for(job, names, found) or leads_to(job, trial.upheld, at, names, count)
+      if count_named(job.disputes, names) == size and is_told(job, names, old found) {
+        is_told(job, names, found)
+      }
+    }
+
+    invariant every names: List<Text> {
+      if count_named(job.disputes, names) == size
+          and leads_to(job, trial.upheld, trial.next, names, count) {
+        is_told(job, names, found) or leads_to(job, trial.upheld, at, names, count)
       }
     }
 
     proof next_is_upheld_or_not(job, trial.upheld, at, count)
-    if trial.upheld.any(other => contradict(job.disputes[at], job.disputes[other])) { continue }
+    if trial.upheld.any(other => contradict(job.disputes[at], job.disputes[other])) {
+      proof contradiction_is_told(job, trial.upheld, at, count - 1, found)
+      continue
+    }
 
     longer = Trial { upheld: copy trial.upheld + [at], next: at + 1 }
+    proof one_more_is_marked(job.disputes.size, trial.upheld, at)
     search(job, together, longer, count - 1, edit tried, edit found)
   }
 }

@@ -6,7 +6,9 @@ spec fn names_at(job: Job, positions: [Size]) -> [Text] {
 }
 
 spec fn Trial.is_of(self, job: Job) -> Bool {
-  @next <= job.disputes.size and (every at in @upheld { at < @next })
+  @next <= job.disputes.size
+    and (every at in @upheld { at < @next })
+    and size_of(marks_at(job.disputes.size, @upheld)) == @upheld.size
 }
 
 // The disputes can all be upheld at once, and that gives this pay and these times.
@@ -92,4 +94,48 @@ proof fn next_is_upheld_or_not(job: Job, upheld: [Size], at: Size, count: Int) {
         or leads_to(job, upheld, at + 1, names, count)
     }
   }
+}
+
+proof fn contradiction_is_told(job: Job, upheld: [Size], at: Size, count: Int, shown: [Outcome]) {
+  require at < job.disputes.size and every other in upheld { other < at }
+  require any other in upheld { disagree(job.disputes[at], job.disputes[other]) }
+
+  claim every names: List<Text> {
+    if leads_to(job, upheld + [at], at + 1, names, count) { is_told(job, names, shown) }
+  }
+}
+
+spec fn marks_at(size: Int, positions: [Size]) -> [Bool] {
+  range_list(0, size).map(at => any upheld in positions { upheld == at })
+}
+
+proof fn one_more_is_marked(size: Int, upheld: [Size], at: Size) {
+  require size >= 0 and not upheld.has(at)
+  decreases size
+
+  claim size_of(marks_at(size, upheld + [at]))
+    == size_of(marks_at(size, upheld)) + (if at < size { 1 } else { 0 })
+
+  if size > 0 { one_more_is_marked(size - 1, upheld, at) }
+}
+
+proof fn trial_has_its_marks(job: Job, trial: Trial, combination: [Bool]) {
+  require trial.is_of(job) and combination.size == job.disputes.size
+  require every at in 0..combination.size { combination[at] == trial.upheld.has(at) }
+
+  claim marks(job, names_at(job, trial.upheld)) == combination
+  claim size_of(combination) == trial.upheld.size
+  claim every name in names_at(job, trial.upheld) {
+    any dispute in job.disputes { dispute.name == name }
+  }
+
+  claim every names: List<Text> {
+    if leads_to(job, trial.upheld, trial.next, names, 0) { marks(job, names) == combination }
+  }
+
+  prove every at in 0..job.disputes.size {
+    names_at(job, trial.upheld).has(job.disputes[at].name) == trial.upheld.has(at)
+  }
+
+  prove combination == marks_at(job.disputes.size, trial.upheld)
 }

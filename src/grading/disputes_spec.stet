@@ -20,42 +20,40 @@ pub spec fn count_named(disputes: [Dispute], names: [Text]) -> Int {
   disputes.count(dispute => names.has(dispute.name))
 }
 
-// If upholding these disputes would change the pay, then they or a part of them are shown with
-// that pay.
-pub spec fn is_accounted_for(job: Job, upheld: [Text], shown: [Outcome]) -> Bool {
-  opaque
-
-  every changed: Job {
-    if is_regrouped(job, changed, upheld) and rules.pay(changed) != rules.pay(job) {
-      any outcome in shown {
-        outcome.pay == rules.pay(changed) and every name in outcome.upheld { upheld.has(name) }
-      }
-    }
+// An outcome with the present pay is shown only if it undoes a change that's shown.
+pub spec fn Outcome.matters(self, job: Job, shown: [Outcome]) -> Bool {
+  @pay != rules.pay(job) or any smaller in shown {
+    smaller.is_part_of(@upheld) and smaller.pay != rules.pay(job)
   }
 }
 
-spec fn Outcome.is_part_of(self, upheld: [Text]) -> Bool {
-  every name in @upheld { upheld.has(name) }
+// If these disputes can all be upheld, what's shown tells their pay.
+pub spec fn is_told(job: Job, upheld: [Text], shown: [Outcome]) -> Bool {
+  opaque
+
+  every changed: Job {
+    if is_regrouped(job, changed, upheld) { tells(job, shown, upheld, rules.pay(changed)) }
+  }
 }
 
-// A combination that's shown is its own largest part.
+// Each of the largest parts that are shown gives this pay, and one does unless it's the present
+// pay. A combination that's shown is its own largest part.
+spec fn tells(job: Job, shown: [Outcome], upheld: [Text], pay: Pay) -> Bool {
+  (every outcome in shown {
+    not outcome.is_largest_part_of(upheld, shown) or outcome.pay == pay
+  })
+    and (pay == rules.pay(job)
+      or any outcome in shown { outcome.is_part_of(upheld) and outcome.pay == pay })
+}
+
 spec fn Outcome.is_largest_part_of(self, upheld: [Text], shown: [Outcome]) -> Bool {
   @is_part_of(upheld) and every other in shown {
     if other.is_part_of(upheld) and @is_part_of(other.upheld) { other.is_part_of(@upheld) }
   }
 }
 
-// A reader who goes by any of the largest parts that are shown gets these disputes' real pay.
-pub spec fn is_foretold(job: Job, upheld: [Text], shown: [Outcome]) -> Bool {
-  opaque
-
-  every changed: Job {
-    every outcome in shown {
-      if is_regrouped(job, changed, upheld) and outcome.is_largest_part_of(upheld, shown) {
-        outcome.pay == rules.pay(changed)
-      }
-    }
-  }
+spec fn Outcome.is_part_of(self, upheld: [Text]) -> Bool {
+  every name in @upheld { upheld.has(name) }
 }
 
 pub spec fn Disagreement.is_true_of(self, job: Job) -> Bool {
