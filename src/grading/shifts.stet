@@ -165,7 +165,7 @@ fn pay_without(job: Job, assessment: Assessment, finding: Finding, task: Task) -
   claim ending_gives(job, task, result)
 
   meets = meets_without(job, finding, task)
-  proof ending_changes_the_pay(job, task, finding, meets)
+  proof ending_changes_the_pay(job, task.process, rest_of(job, task), finding, meets)
   pay_for(job.scheme, shifted(assessment.time_on, finding.time, finding.meets, meets))
 }
 

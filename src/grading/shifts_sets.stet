@@ -9,10 +9,37 @@ pub data DecisiveSet { names: List<Text>, process: Text, pay: Pay }
 // A set is all of a process's tasks that show one level. It's left out if a listed part of it, or
 // one of its tasks alone, gives the same pay.
 pub fn sets_within_processes(job: Job) -> List<DecisiveSet> {
+  claim every set in result { set.is_true_of(job) }
+  claim every task in job.tasks {
+    every criterion in job.scheme.criteria.rungs {
+      every level in criterion.demands {
+        is_warned_of(result, within_processes(job), job, task.process, level)
+      }
+    }
+  }
+
   assessment = assess(job)
   alone = within_processes(job)
   needs = Set.of(job.scheme.criteria.rungs.flat_map(criterion => criterion.demands)).keys()
-  assessment.findings.flat_map(finding => decisive_sets(job, assessment, finding, needs, alone))
+  var found = List<DecisiveSet>()
+  for row, finding in assessment.findings {
+    invariant every set in found { set.is_true_of(job) }
+    invariant every earlier in assessment.findings[..row] {
+      every level in needs { is_warned_of(found, alone, job, earlier.process.name, level) }
+    }
+
+    found += decisive_sets(job, assessment, finding, needs, alone)
+  }
+
+  prove every criterion in job.scheme.criteria.rungs {
+    every level in criterion.demands { needs.has(level) }
+  }
+
+  prove every task in job.tasks {
+    every level in needs { is_warned_of(found, alone, job, task.process, level) }
+  }
+
+  found
 }
 
 fn decisive_sets(
@@ -22,16 +49,21 @@ fn decisive_sets(
   needs: [Level],
   alone: [DecisiveTask],
 ) -> List<DecisiveSet> {
-  process = finding.process
-  var found = List<DecisiveSet>()
-  for level in shared_levels(process, needs) {
-    rest = Process {
-      name: process.name,
-      tasks: process.tasks.filter(task => not task.shows(level)),
-    }
+  proved require in_hundredths(assessment.time_on) == rules.times(job)
+  proved require assessment.pay() == rules.pay(job) and is_finding_of(job, finding)
+  claim every set in result { set.is_true_of(job) }
+  claim every level in needs {
+    is_warned_of(result, alone, job, finding.process.name, level)
+  }
 
-    meets = judge(job.scheme, rest).meets
-    pay = pay_for(job.scheme, shifted(assessment.time_on, finding.time, finding.meets, meets))
+  process = finding.process
+  levels = shared_levels(process, needs)
+  var found = List<DecisiveSet>()
+  for at, level in levels {
+    invariant every set in found { set.is_true_of(job) }
+    invariant every done in levels[..at] { is_warned_of(found, alone, job, process.name, done) }
+
+    pay = pay_without_level(job, assessment, finding, level)
     if pay == assessment.pay() { continue }
 
     // Two levels may have the same set, which is then a listed part of itself.
@@ -39,6 +71,7 @@ fn decisive_sets(
     ended = Set.of(names)
     is_known = alone.any(task => task.pay == pay and ended.has(task.name))
       or found.any(smaller => smaller.pay == pay and smaller.names.all(name => ended.has(name)))
+    proof names_tell_the_set(job, process.name, level, names)
     if not is_known {
       found.push(DecisiveSet { names, process: process.name, pay })
     }
@@ -47,12 +80,27 @@ fn decisive_sets(
   found
 }
 
+fn pay_without_level(job: Job, assessment: Assessment, finding: Finding, level: Level) -> Pay {
+  spec left = finding.process.tasks.filter(task => not task.shows(level))
+
+  proved require in_hundredths(assessment.time_on) == rules.times(job)
+  proved require is_finding_of(job, finding)
+  claim leaving_gives(job, finding.process.name, left, result)
+
+  process = finding.process
+  rest = Process { name: process.name, tasks: process.tasks.filter(task => not task.shows(level)) }
+  meets = judge(job.scheme, rest).meets
+  proof ending_changes_the_pay(job, process.name, left, finding, meets)
+  pay_for(job.scheme, shifted(assessment.time_on, finding.time, finding.meets, meets))
+}
+
 // The levels that several of the process's tasks show, but not all. Those of fewer tasks come
 // first, and then those of earlier ones.
 fn shared_levels(process: Process, needs: [Level]) -> List<Level> {
-  shared =
-    needs.filter(level => 2 <= process.tasks.count(task => task.shows(level)) < process.tasks.size)
-  shared.sorted_by(level => {
+  claim every level in result { is_shared(process, level) }
+  claim every level in needs { result.has(level) or not is_shared(process, level) }
+
+  needs.filter(level => is_shared(process, level)).sorted_by(level => {
     var positions = List<Size>()
     for at, task in process.tasks {
       if task.shows(level) { positions.push(at) }
@@ -60,4 +108,8 @@ fn shared_levels(process: Process, needs: [Level]) -> List<Level> {
 
     (positions.size, positions)
   })
+}
+
+fn is_shared(process: Process, level: Level) -> Bool {
+  2 <= process.tasks.count(task => task.shows(level)) < process.tasks.size
 }

@@ -91,12 +91,12 @@ spec fn are_processes(job: Job, names: [Text]) -> Bool {
   }
 }
 
-// Whether `changed` is the job without this task, and otherwise differs only in the times of the
-// rest of its process. Those tasks have taken up its time, since every job totals 100%.
-pub spec fn is_ended(job: Job, changed: Job, ended: Task) -> Bool {
+// Whether `changed` is the job with just the tasks `rest` left in this process, and otherwise
+// differs only in their times. They've taken up the others' time, since every job totals 100%.
+pub spec fn is_left_with(job: Job, changed: Job, process: Text, rest: [Task]) -> Bool {
   identical(changed.scheme, job.scheme)
-    and tasks_beside(changed, ended.process) == tasks_beside(job, ended.process)
-    and untimed(tasks_of(changed, ended.process)) == untimed(rest_of(job, ended))
+    and tasks_beside(changed, process) == tasks_beside(job, process)
+    and untimed(tasks_of(changed, process)) == untimed(rest)
 }
 
 spec fn tasks_of(job: Job, process: Text) -> [Task] {
@@ -113,12 +113,16 @@ spec fn rest_of(job: Job, ended: Task) -> [Task] {
 
 spec fn untimed(tasks: [Task]) -> [Task] { tasks.map(task => Task { ..task, time: 100 }) }
 
-spec fn ending_gives(job: Job, task: Task, pay: Pay) -> Bool {
+spec fn leaving_gives(job: Job, process: Text, rest: [Task], pay: Pay) -> Bool {
   opaque
 
   every changed: Job {
-    if is_ended(job, changed, task) { rules.pay(changed) == pay }
+    if is_left_with(job, changed, process, rest) { rules.pay(changed) == pay }
   }
+}
+
+spec fn ending_gives(job: Job, task: Task, pay: Pay) -> Bool {
+  leaving_gives(job, task.process, rest_of(job, task), pay)
 }
 
 pub spec fn DecisiveTask.is_true_of(self, job: Job) -> Bool {
@@ -132,6 +136,41 @@ pub spec fn DecisiveTask.is_true_of(self, job: Job) -> Bool {
 
 pub spec fn is_shown_if_decisive(shown: [DecisiveTask], job: Job, task: Task) -> Bool {
   (any decisive in shown { decisive.name == task.name }) or ending_gives(job, task, rules.pay(job))
+}
+
+// The tasks are two or more of the process's, and not all. Ending them gives the pay that's shown.
+pub spec fn DecisiveSet.is_true_of(self, job: Job) -> Bool {
+  opaque
+
+  tasks = tasks_of(job, @process)
+  @pay != rules.pay(job)
+    and 2 <= @names.size < tasks.size
+    and @names == tasks.filter(task => @names.has(task.name)).map(task => task.name)
+    and leaving_gives(job, @process, tasks.filter(task => not @names.has(task.name)), @pay)
+}
+
+// If several of the process's tasks show the level, but not all, then ending them keeps the pay, or
+// the pay that it gives is shown for some or all of them.
+pub spec fn is_warned_of(
+  shown: [DecisiveSet],
+  alone: [DecisiveTask],
+  job: Job,
+  process: Text,
+  level: Level,
+) -> Bool {
+  opaque
+
+  tasks = tasks_of(job, process)
+  names = tasks.filter(task => task.shows(level)).map(task => task.name)
+  rest = tasks.filter(task => not task.shows(level))
+  not (2 <= tasks.count(task => task.shows(level)) < tasks.size)
+    or leaving_gives(job, process, rest, rules.pay(job))
+    or (any task in alone {
+      names.has(task.name) and leaving_gives(job, process, rest, task.pay)
+    })
+    or any set in shown {
+      (every name in set.names { names.has(name) }) and leaving_gives(job, process, rest, set.pay)
+    }
 }
 
 // Whether `changed` is the job without this task, and otherwise differs only in the times of the

@@ -1,15 +1,15 @@
-// Why the pay that's worked out without a task is that of the changed job.
+// Why the pay that's worked out without some tasks is that of the changed job.
 part of shifts
 
 spec fn total(tasks: [Task]) -> Int { tasks.sum(task => task.time.units) }
 
-proof fn process_keeps_its_time(job: Job, changed: Job, ended: Task) {
-  require is_ended(job, changed, ended)
+proof fn process_keeps_its_time(job: Job, changed: Job, process: Text, rest: [Task]) {
+  require is_left_with(job, changed, process, rest)
 
-  claim total(tasks_of(changed, ended.process)) == total(tasks_of(job, ended.process))
+  claim total(tasks_of(changed, process)) == total(tasks_of(job, process))
 
-  total_splits(job.tasks, ended.process)
-  total_splits(changed.tasks, ended.process)
+  total_splits(job.tasks, process)
+  total_splits(changed.tasks, process)
 }
 
 proof fn total_splits(tasks: [Task], process: Text) {
@@ -28,8 +28,10 @@ proof fn only_task_cannot_end(job: Job, ended: Task) {
 
   claim ending_gives(job, ended, rules.pay(job))
 
-  prove every changed: Job { not is_ended(job, changed, ended) } by {
-    process_keeps_its_time(job, changed, ended)
+  prove every changed: Job {
+    not is_left_with(job, changed, ended.process, rest_of(job, ended))
+  } by {
+    process_keeps_its_time(job, changed, ended.process, rest_of(job, ended))
   }
 }
 
@@ -69,15 +71,15 @@ proof fn alike_tasks_meet_the_same(scheme: Scheme, first: [Task], second: [Task]
   covering_meets_no_less(scheme, second, first, scheme.criteria.rungs.size)
 }
 
-proof fn process_is_judged_by_the_rest(job: Job, changed: Job, ended: Task) {
-  require is_ended(job, changed, ended)
+proof fn process_is_judged_by_the_rest(job: Job, changed: Job, process: Text, rest: [Task]) {
+  require assessments.are_rated_by(job.scheme, rest)
+  require is_left_with(job, changed, process, rest)
 
   claim every criterion in 0..job.scheme.criteria.rungs.size {
-    rules.process_meets(changed, ended.process, criterion)
-      == rules.meets(job.scheme, rest_of(job, ended), criterion)
+    rules.process_meets(changed, process, criterion) == rules.meets(job.scheme, rest, criterion)
   }
 
-  alike_tasks_meet_the_same(job.scheme, tasks_of(changed, ended.process), rest_of(job, ended))
+  alike_tasks_meet_the_same(job.scheme, tasks_of(changed, process), rest)
 }
 
 proof fn other_process_is_beside(tasks: [Task], process: Text, other: Text) {
@@ -102,21 +104,29 @@ proof fn time_splits_at(job: Job, tasks: [Task], process: Text, criterion: Int) 
   }
 }
 
-proof fn ending_changes_the_time(job: Job, changed: Job, ended: Task, criterion: Int) {
-  require is_ended(job, changed, ended) and 0 <= criterion < job.scheme.criteria.rungs.size
+proof fn ending_changes_the_time(
+  job: Job,
+  changed: Job,
+  process: Text,
+  rest: [Task],
+  criterion: Int,
+) {
+  require assessments.are_rated_by(job.scheme, rest)
+  require is_left_with(job, changed, process, rest)
+    and 0 <= criterion < job.scheme.criteria.rungs.size
 
-  spec time = total(tasks_of(job, ended.process))
+  spec time = total(tasks_of(job, process))
   claim rules.time_on(changed, criterion)
     == rules.time_on(job, criterion)
-      - (if rules.process_meets(job, ended.process, criterion) { time } else { 0 })
-      + (if rules.meets(job.scheme, rest_of(job, ended), criterion) { time } else { 0 })
+      - (if rules.process_meets(job, process, criterion) { time } else { 0 })
+      + (if rules.meets(job.scheme, rest, criterion) { time } else { 0 })
 
-  beside = tasks_beside(job, ended.process)
+  beside = tasks_beside(job, process)
   prove every task in beside {
     tasks_of(changed, task.process) == tasks_of(job, task.process)
   } by {
-    other_process_is_beside(job.tasks, ended.process, task.process)
-    other_process_is_beside(changed.tasks, ended.process, task.process)
+    other_process_is_beside(job.tasks, process, task.process)
+    other_process_is_beside(changed.tasks, process, task.process)
   }
 
   prove every task in beside {
@@ -125,29 +135,34 @@ proof fn ending_changes_the_time(job: Job, changed: Job, ended: Task, criterion:
   }
 
   prove counted(changed, beside, criterion) == counted(job, beside, criterion)
-  process_keeps_its_time(job, changed, ended)
-  process_is_judged_by_the_rest(job, changed, ended)
-  time_splits_at(job, job.tasks, ended.process, criterion)
-  time_splits_at(changed, changed.tasks, ended.process, criterion)
+  process_keeps_its_time(job, changed, process, rest)
+  process_is_judged_by_the_rest(job, changed, process, rest)
+  time_splits_at(job, job.tasks, process, criterion)
+  time_splits_at(changed, changed.tasks, process, criterion)
 }
 
-proof fn ending_changes_the_pay(job: Job, ended: Task, finding: Finding, meets: [Bool]) {
-  require is_finding_of(job, finding) and finding.process.name == ended.process
+proof fn ending_changes_the_pay(
+  job: Job,
+  process: Text,
+  rest: [Task],
+  finding: Finding,
+  meets: [Bool],
+) {
+  require assessments.are_rated_by(job.scheme, rest)
+  require is_finding_of(job, finding) and finding.process.name == process
   require meets.size == job.scheme.criteria.rungs.size
-  require every at in 0..meets.size {
-    meets[at] == rules.meets(job.scheme, rest_of(job, ended), at)
-  }
+  require every at in 0..meets.size { meets[at] == rules.meets(job.scheme, rest, at) }
 
   spec after = times_after(rules.times(job), finding.time.units, finding.meets, meets)
-  claim ending_gives(job, ended, rules.pay_for(job.scheme, after))
+  claim leaving_gives(job, process, rest, rules.pay_for(job.scheme, after))
 
   prove every changed: Job {
-    if is_ended(job, changed, ended) { rules.times(changed) == after }
+    if is_left_with(job, changed, process, rest) { rules.times(changed) == after }
   } by {
     prove every criterion in 0..meets.size {
       rules.time_on(changed, criterion) == after[criterion]
     } by {
-      ending_changes_the_time(job, changed, ended, criterion)
+      ending_changes_the_time(job, changed, process, rest, criterion)
     }
   }
 }
@@ -184,4 +199,17 @@ pub proof fn time_never_changes_criteria(job: Job, changed: Job, process: Text) 
   }
 
   alike_tasks_meet_the_same(job.scheme, tasks_of(changed, process), tasks_of(job, process))
+}
+
+// No two tasks have the same name, so those that show a level can be told by their names.
+proof fn names_tell_the_set(job: Job, process: Text, level: Level, names: [Text]) {
+  spec tasks = tasks_of(job, process)
+
+  require names == tasks.filter(task => task.shows(level)).map(task => task.name)
+
+  claim tasks.filter(task => names.has(task.name)) == tasks.filter(task => task.shows(level))
+  claim tasks.filter(task => not names.has(task.name))
+    == tasks.filter(task => not task.shows(level))
+
+  prove every task in tasks { names.has(task.name) == task.shows(level) }
 }
