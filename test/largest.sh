@@ -65,7 +65,9 @@ grep -qxF '  "D" alone gives E5' out
 largest_job 10000 > together.json
 "$PROGRAM" "$grades" together.json > out
 grep -qxF 'Clerk: E5' out
-grep -qxF '  no single shift among the present processes would; see the margins under Grades' out
+test "$(grep -c '^  from ' out)" = 1
+grep -q '^  from the tasks "T5001" and .* and "T9999" to the rest of "P0"$' out
+grep -qxF '    all of their time gives E3' out
 
 # Two disputes take turns to merge each of 10,000 processes into the next. The last goes to process
 # $1, and only the first calls for thorough knowledge.
@@ -96,3 +98,42 @@ for last in 10000 0; do
   grep -qxF '  "D0" and "D1" together give E5' out
   grep -qxF '    thorough knowledge goes from 0.01% to 100.00%' out
 done
+
+# One process has all the tasks. Each of 100 levels gives a grade, and is the highest of 50 tasks.
+awk 'BEGIN {
+  printf "{\"title\": \"Many levels\", \"qualities\": {\"knowledge\": ["
+  for (at = 1; at <= 100; at++) printf "%s\"L%d\"", at == 1 ? "" : ",", at
+  printf "]}, \"criteria\": ["
+  for (at = 1; at <= 100; at++) {
+    printf "%s{\"name\": \"C%d\", \"needs\": {\"knowledge\": \"L%d\"}}", at == 1 ? "" : ",", at, at
+  }
+  printf "], \"grades\": ["
+  for (at = 1; at <= 100; at++) {
+    printf "%s{\"name\": \"G%d\", \"requires\": {\"C%d\": \"1/2\"}}", at == 1 ? "" : ",", at, at
+  }
+  printf "]}"
+}' > levels.json
+awk 'BEGIN {
+  printf "{\"title\": \"Clerk\", \"processes\": [{\"result\": \"P\", \"tasks\": ["
+  for (at = 0; at < 10000; at++) {
+    qualities = at < 5000 ? sprintf("\"knowledge\": \"L%d\"", 1 + at % 100) : ""
+    printf "%s{\"name\": \"T%d\", \"percent\": 0.01, \"qualities\": {%s}}", at ? "," : "", at, qualities
+  }
+  printf "]}]}"
+}' > rated.json
+"$PROGRAM" levels.json rated.json > out
+test "$(grep -c '^  from the tasks ' out)" = 100
+grep -qxF '    all of their time gives G99' out
+grep -qxF '    all of their time gives no grade' out
+
+# Each of 200 disputes gives the last task a process of its own, so every pair disagrees.
+awk 'BEGIN {
+  for (at = 0; at < 200; at++) {
+    printf "%s{\"name\": \"D%d\", \"new_results\": [\"N%d\"], ", at ? "," : "", at, at
+    printf "\"moves\": {\"T9999\": \"N%d\"}}", at
+  }
+  printf "]}"
+}' > disputes.json
+sed 's/"disputes": .*/"disputes": [/' together.json | cat - disputes.json > opposed.json
+"$PROGRAM" "$grades" opposed.json > out
+test "$(grep -c ' disagree over "T9999", ' out)" = 19900

@@ -1,6 +1,6 @@
 #!/bin/sh
-# A report's time goes by how many combinations of disputes are tried, however many are listed, and
-# whichever pay they give. So each job here is timed against one that tries as many, and lists none.
+# Deciding which combinations of disputes to list mustn't take much longer than grading them. So each
+# job here is timed against one that tries as many, and lists none.
 set -eu
 here=$(dirname "$0")
 
