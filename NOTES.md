@@ -41,4 +41,5 @@ These are the program's own choices:
 - A single alternative is worded like several: `builds on E6, through E6`, or `builds on E6, none of which is reached`.
 - Disputes that propose the same new result share one process.
 - In a regrouped job, a ring of mergers has the name of one of its processes, whatever the order of the disputes.
+- Sets of tasks of the same size go by their first tasks in the job's order, then by their second, and so on.
 - The report never names the jobholder, and shows a control character in a name as U+FFFD.

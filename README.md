@@ -74,8 +74,18 @@ Gaining or losing an allowance is a change, and so is getting one of another nam
 - A task is shown if the pay would change when its time went to the rest of its process.
 - Several tasks may carry a level between them. So for each process, and each level that some criterion needs, all of the process's tasks that show that level are ended together, and their time goes to the rest of it. They're shown if they're two or more, aren't the whole process, and change the pay, unless one of them alone or a listed part of them gives the same pay. **No other sets of tasks are tried,** such as those of two processes or two qualities, and a set's time is never handed to another process.
 - A task that ends may take a quality with it. So it's also shown if handing all of its time to another process gives another pay than the shift between the two processes does. That pay may be the present one.
-- Disputes are tried alone, and up to four together. The report says if that left combinations out. `--together N` changes the number, and every combination is graded. At four, a job of 100 tasks takes about 3 seconds with 50 disputes, and 25 with 80.
+- Disputes are tried alone, and up to four together. The report says if that left combinations out. `--together N` changes the number, and every combination is graded.
 - A combination is left out just when its pay can be read from the rest: each of its largest listed parts gives that pay, or it has no listed part and keeps the present pay. A largest listed part is one that's inside no other listed part of it. So disputes that undo a listed change are shown, even with the present pay.
+
+For a job of 100 tasks, the time goes mostly by how many combinations are tried. The higher figures are for jobs that are a few disputes short of a grade:
+
+| Disputes | `--together` | Seconds | Memory |
+|-|-|-|-|
+| 50 | 4 | 3 to 5 | 150 MB if all 230,300 combinations of four are listed |
+| 80 | 4 | 20 to 30 | 800 MB if 1.5 million are listed |
+| 18 | 18 | 4 to 11 | under 100 MB |
+
+If all the disputes are tried together, each further one doubles or triples the time.
 
 ## Disputes that are upheld together
 A dispute **merges a process away** if it moves all the tasks that the description lists for that process to one other process, old or new, and moves no task into it. A task that another upheld dispute moves into that process goes where the process went, along a chain of any length. Processes that are merged in a ring become one. The order of the disputes makes no difference to the grouping.
@@ -135,8 +145,11 @@ These hold for every call that returns. They're about the library's results: rea
 - If no shift is shown from one process to another, moving time from just that one to just that other never changes the pay. Moving time among more processes at once still may.
 - Both of those suppose that each process still meets the same criteria. It always does if only times change, but may not if a task ends.
 - A task is listed just when the pay would change if that task alone ended and its time went to the rest of its process. It's listed with that pay.
+- A set of tasks that's listed is two or more of one process, but not all. If they end and their time goes to the rest of it, that gives the pay that's shown, which isn't the present one. If ending all of a process's tasks that show a needed level would change the pay, and they aren't the whole process, that pay is shown for them, for a part of them or for one of them.
 - A task that's listed for another process gives the pay that's shown, if it ends and its time goes there. One that isn't listed gives the same pay as a shift of as much time between the two processes.
-- Disputes that are shown together can all be upheld at once, and the job that `regrouped` gives for them has the pay and the times that are shown. If a combination of up to `--together` disputes changes the pay, it's shown, or a part of it that gives the same pay is. One that keeps the present pay is never shown, even if one of its disputes alone would change it.
+- Disputes that are shown together can all be upheld at once, and the job that `regrouped` gives for them has the pay and the times that are shown.
+- For each combination of up to `--together` disputes that can all be upheld: it's listed, or all its largest listed parts give its pay, or it has none and keeps the present pay. One with the present pay is listed only if a listed part of it gives another.
+- Each pair of disputes that name different processes for a task is listed, and each listed pair does so for the task that's named.
 
 **The jobholder:**
 - Two descriptions that differ only in the jobholder are both refused, or give the same job. So do two such files, if each is a JSON object in UTF-8 that repeats no top-level field.
@@ -148,9 +161,10 @@ These hold for every call that returns. They're about the library's results: rea
 - The report's text: that it shows the results above truly, its margins, the tasks that it names as evidence, and the order of alternatives and of the criteria that one combines.
 - How a full name and a pay are spelled.
 - That processes which meet the same criteria are pooled, so that a shift is shown even if it needs time from several of them.
-- The order of the lists, that a combination of disputes is left out if a part of it gives the same pay, and that a task is left out where a plain shift does.
+- The order of the lists, and that the task that's named for a disagreement is the first.
+- That nothing needless is listed: a combination of disputes whose pay its parts tell, a set of tasks whose pay a part gives, any other set than a level's, or a task where a plain shift gives its pay.
 - That a ring's name doesn't depend on the order of the disputes.
 - That grading.stet passes each call on, and that another project can add it.
 - That nothing panics.
 
-The whole report is compared, line for line, with that of a separate, plain model, on generated schemes and jobs that go in as JSON. They have up to five plain criteria, four combined ones, six grades, three case groups in a grade and six disputes, and a quarter are given a chain or a ring of mergers. Another test reads the report as an officer would, and checks that it foretells the pay wherever one task's time goes. A script grades jobs of 10,000 tasks, the most there can be, among them a chain and a ring of 10,000 processes, one job under 1,000 case groups, and one under 300 criteria that combine each other.
+The whole report is compared, line for line, with that of a separate, plain model, on generated schemes and jobs that go in as JSON. They have up to five plain criteria, four combined ones, six grades, three case groups in a grade and six disputes, and a quarter are given a chain or a ring of mergers. Other draws crowd the tasks into a few processes, or have seven disputes that pull both ways. Further tests read the report as an officer would. They check that it foretells the pay wherever one task's time goes, when a process loses a level, and for any disputes that were tried, and that it shows which those were. A script grades jobs of 10,000 tasks, the most there can be, among them a chain and a ring of 10,000 processes, one job under 1,000 case groups, one under 300 criteria that combine each other, one with 100 sets of tasks, and one with 200 disputes that all disagree. Two more time the jobs that list very many combinations.
