@@ -40,11 +40,11 @@ fn Tried.parts_agree(
   claim result or any smaller, known in @pays { known != pay and is_inside(smaller, whole) }
 
   for at in reverse first..whole.size {
-    invariant every kept in old alike { alike.has(kept) }
     invariant every added in alike {
       (old alike).has(added) or (@pays.get(added) == pay and is_inside(added, whole))
     }
 
+    // The parts that keep every dispute before this one have been seen to.
     invariant @are_covered(whole, at, alike)
 
     if not whole[at] { continue }

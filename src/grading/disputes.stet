@@ -42,8 +42,6 @@ pub fn decisive(job: Job, together: Together = default_together) -> List<Outcome
   start = Trial { upheld: [], next: 0 }
   var found = List<Outcome>()
   for count in 1..min(together, job.disputes.size) + 1 {
-    invariant is_under_way(job, together, count, tried, found)
-
     search(job, together, start, count, edit tried, edit found)
     proof size_is_done(job, together, count, tried, found)
   }
@@ -98,13 +96,6 @@ fn search(
   }
 
   for at in trial.next..job.disputes.size {
-    invariant is_under_way(job, together, size, tried, found)
-    invariant every names: List<Text> {
-      if count_named(job.disputes, names) == size and is_told(job, names, old found) {
-        is_told(job, names, found)
-      }
-    }
-
     invariant every names: List<Text> {
       if count_named(job.disputes, names) == size
           and leads_to(job, trial.upheld, trial.next, names, count) {

@@ -63,12 +63,6 @@ proof fn pay_goes_by_marks(job: Job, first: [Text], second: [Text], changed: Job
 
   claim rules.pay(changed) == rules.pay(other)
 
-  prove every at, dispute in job.disputes {
-    first.has(dispute.name) == second.has(dispute.name)
-  } by {
-    prove marks(job, first)[at] == marks(job, second)[at]
-  }
-
   jobs.only_the_disputes_matter(job, first, job, second, changed)
   regrouping_is_unique(job, second, changed, other)
 }
@@ -92,10 +86,6 @@ proof fn no_dispute_keeps_the_grouping(job: Job, names: [Text]) {
   claim is_regrouped(job, job, names)
 
   prove every from: Text {
-    every to: Text { not jobs.is_merged(job, names, from, to) }
-  }
-
-  prove every from: Text {
     every to: Text {
       if jobs.is_chained(job, names, from, to) { from == to }
     }
@@ -103,7 +93,6 @@ proof fn no_dispute_keeps_the_grouping(job: Job, names: [Text]) {
 
   prove every task in job.tasks { jobs.goes_to(job, names, task, task.process) } by {
     jobs.chain_can_be_empty(job, names, task.process)
-    prove jobs.is_put_in(job, names, task, task.process)
   }
 }
 
@@ -114,9 +103,6 @@ proof fn search_starts(job: Job, together: Int, nothing: List<Bool>, tried: Trie
   claim is_under_way(job, together, 1, tried, [])
 
   no_dispute_keeps_the_grouping(job, [])
-  spec no_names = List<Text>()
-  prove marks(job, no_names) == nothing and gives(job, no_names, rules.pay(job))
-  prove is_pay_of(job, nothing, rules.pay(job))
   prove every names: List<Text> {
     every changed: Job {
       if count_named(job.disputes, names) < 1 and is_regrouped(job, changed, names) {
@@ -153,14 +139,13 @@ proof fn listed_is_told(job: Job, shown: [Outcome], outcome: Outcome, names: [Te
       if other.is_largest_part_of(names, shown) { other.pay == rules.pay(changed) }
     } by {
       parts_go_by_marks(job, other, names)
-      parts_go_by_marks(job, other, outcome.upheld)
       parts_go_by_marks(job, outcome, other.upheld)
-      outcome_has_the_pay(job, other, names, changed)
     }
   }
 }
 
-// A new outcome is no part of the combinations that were tried before it, since none is larger.
+// A new outcome is no smaller than those tried before it, so it changes nothing that's told of
+// them.
 proof fn told_stays_told(job: Job, shown: [Outcome], outcome: Outcome, names: [Text]) {
   require outcome.is_true_of(job) and every other in shown { other.is_true_of(job) }
   require count_named(job.disputes, names) <= count_named(job.disputes, outcome.upheld)
@@ -170,9 +155,9 @@ proof fn told_stays_told(job: Job, shown: [Outcome], outcome: Outcome, names: [T
 
   if outcome.is_part_of(names) {
     parts_go_by_marks(job, outcome, names)
+
+    // A part that's no smaller is the whole.
     a_part_is_smaller(marks(job, outcome.upheld), marks(job, names))
-    marks_are_counted(job, names)
-    marks_are_counted(job, outcome.upheld)
     listed_is_told(job, shown + [outcome], outcome, names)
   } else {
     prove every other in shown + [outcome] {
@@ -213,14 +198,12 @@ proof fn smaller_is_told(job: Job, shown: [Outcome], smaller: [Bool], pay: Pay, 
     }
   } by {
     marks_are_counted(job, fewer)
-    prove is_told(job, fewer, shown)
     prove tells(job, shown, fewer, pay)
     prove every other in shown {
       other.is_part_of(fewer) == is_among(marks(job, other.upheld), smaller)
         and (not other.is_part_of(fewer) or other.is_part_of(names))
     } by {
       parts_go_by_marks(job, other, fewer)
-      parts_go_by_marks(job, other, names)
     }
   }
 }
@@ -255,7 +238,6 @@ proof fn listing_tells(
     told_stays_told(job, found, outcome, names)
   }
 
-  marks_are_counted(job, outcome.upheld)
   prove every smaller, known in tried.pays {
     if known != outcome.pay and is_inside(smaller, marks(job, outcome.upheld)) {
       outcome.matters(job, found)

@@ -132,10 +132,4 @@ proof fn trial_has_its_marks(job: Job, trial: Trial, combination: [Bool]) {
   claim every names: List<Text> {
     if leads_to(job, trial.upheld, trial.next, names, 0) { marks(job, names) == combination }
   }
-
-  prove every at in 0..job.disputes.size {
-    names_at(job, trial.upheld).has(job.disputes[at].name) == trial.upheld.has(at)
-  }
-
-  prove combination == marks_at(job.disputes.size, trial.upheld)
 }
