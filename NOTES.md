@@ -4,36 +4,32 @@
 None.
 
 ## Rules that must always hold
-1. A job is graded only if its time shares total exactly 100%, however its tasks are grouped.
-2. Each process counts once toward a criterion, with all of its time or none.
-3. A higher grade is never awarded without the criteria that it builds on.
-4. A position gets the highest grade that it qualifies for, and rounding never decides.
-5. The jobholder's name and salary never affect the result.
-6. Whatever is shown, for a shift of time, for tasks that end or for a regrouping, really gives the pay that's shown.
-7. A job is graded by just what the officer wrote, and valid input is never refused.
-8. A lower level of a quality never passes for a higher one.
-9. If upheld disputes merge one process into a second, and the second into a third, their tasks are graded as one process, and each task's time counts once.
-10. Disputes that are shown together really give the pay and the times that are shown. The report tells the pay of every combination that's tried: it's listed, or all its largest listed parts give that pay, or it has none and keeps the present pay.
-11. No grade or case group is reached without its own requirements and prerequisites. Parts of different case groups never add up to one, and none stands in for another that's named.
-12. A position gets an allowance just when it reaches a case group of its awarded grade that carries one.
-13. Work that meets a listed criterion is never left out of the combined one, and no other work counts toward it. Rule 2 holds of a combined criterion too.
+1. A job is graded by just what the officer wrote, and valid input is never refused.
+2. A job is graded only if its time shares total exactly 100%, however its tasks are grouped.
+3. The jobholder's name and salary never affect the result.
+4. A lower level of a quality never passes for a higher one.
+5. Time counts once. A process counts toward a criterion, combined or not, with all of its time or none, and no merger makes a task count twice.
+6. Work that meets a listed criterion is never left out of the combined one, and no other work counts toward it.
+7. No grade or case group is reached without its own requirements and all that it builds on. Parts of different case groups never add up to one, and none stands in for another that's named.
+8. A position gets the highest grade that it qualifies for, and rounding never decides.
+9. A position gets an allowance just when it reaches a case group of its awarded grade that carries one.
+10. If upheld disputes merge one process into a second, and the second into a third, their tasks are graded as one process.
+11. Whatever is shown, for a shift of time, for tasks that end or for disputes, really gives the pay and the times that are shown. The report tells the pay of every combination of disputes that's tried: it's listed, or all its largest listed parts give that pay, or it has none and keeps the present pay.
 
 ## Other rules
 The owner has decided these:
 - Any one task, however short, gives its process a quality. Each process is judged alone. Requirements are about the work alone.
 - The officer supplies the disputes, and the program invents none.
-- Shares have two decimals, so 33.33% is less than a third. That a shift may leave a process only 0.01% is accepted.
+- Shares have two decimals, so 33.33% is less than a third. A shift may leave a process as little as 0.01%.
 - A file that isn't JSON in UTF-8 is refused, even if the fault is in `jobholder`.
 - Every task of a job needs a name of its own, so that the personnel file is unambiguous.
-- A further dispute may still take a task out of the process that others are merged into.
-- A process that meets several parts of a combined criterion counts once. So one of 30% that's both registry work and court minutes gives 30% clerical work.
 - Allowance names go by exact spelling. So going from one to another that differs only in case or surrounding space is a change of pay.
 
 These are the program's own choices:
 - Tasks, results and disputes each need names that differ by more than case or surrounding space, and ß counts as ss. A reference to one has to match exactly.
 - Every process has a task, and every task has some time.
 - Every criterion needs a quality, builds on another or combines others. One that only builds on others still has to say `"needs": {}`.
-- `combines` may list just one criterion, or one twice. It's refused even beside an empty `needs` or `builds_on`.
+- `combines` may list a criterion twice. It's refused even beside an empty `needs` or `builds_on`.
 - Only the lowest grade, or its first case group, may require nothing, and it still has to say `"requires": {}`.
 - Grades, case groups, allowances, criteria and levels need only differ in spelling. Any name but an allowance's may be blank, and a grade may be called "no grade".
 - A field that's unknown or repeated is refused, except inside `jobholder`, which may be any JSON value.
