@@ -1,8 +1,6 @@
 // What the report's last two parts say would change the grade of a registry clerk.
-import ./jobs { Description, Dispute, Job, ProcessDescription, TaskDescription }
-import ./reports
-import ./schemes { Scheme }
-import ./shares { Share }
+import ./jobs { Job }
+import ./samples { clerk, dispute, disputed_groupings, process, shifts_of_time, task }
 
 const grades = """
   \{
@@ -24,45 +22,17 @@ const files = "Files kept"
 const costs = "Costs fixed"
 const post = "Post delivered"
 
-fn task(name: Str, percent: Share, registry: Text? = none) -> TaskDescription {
-  var qualities = Map<Text, Text>()
-  if registry is some(level) { qualities["registry"] = level }
-  TaskDescription { name, percent, qualities }
-}
-
-fn process(name: Str, tasks: List<TaskDescription>) -> ProcessDescription {
-  ProcessDescription { name, tasks }
-}
-
-fn dispute(name: Str, moved: [Text], to: Str) -> Dispute {
-  Dispute { name, moves: Map.of(moved, each_moved => (each_moved, Text(to))) }
-}
-
-fn clerk(processes: List<ProcessDescription>, disputes: List<Dispute> = []) -> Job {
-  Job.new(Scheme.from_json(grades), Description { title: "Clerk", processes, disputes })
-}
-
-// The lines of one part of the report, without their indentation.
-fn section(report: Str, heading: Str) -> List<Text> {
-  (_, some(rest)) = report.cut_text("\n{heading}\n") else panic("no such section")
-  rest.cut_text("\n\n").0.lines().map(line => line.trim())
-}
-
-fn disputed_groupings(job: Job, together: Int = 4) -> List<Text> {
-  section(reports.explain(job, together), "Disputed groupings")
-}
-
-fn shifts_of_time(job: Job) -> List<Text> {
-  section(reports.explain(job), "Shifts of time that would change the grade")
-}
+const ordinary = "registry: ordinary"
+const difficult = "registry: difficult"
 
 test "disputes that cancel each other are shown with the present pay" {
   job = clerk(
     [
-      process(files, [task("Keep files", 45, "ordinary"), task("Copy files", 10)]),
+      process(files, [task("Keep files", 45, ordinary), task("Copy files", 10)]),
       process(post, [task("Sort post", 10), task("Carry post", 35)]),
     ],
-    [dispute("X", ["Copy files"], post), dispute("Y", ["Sort post"], files)],
+    [dispute("X", [("Copy files", post)]), dispute("Y", [("Sort post", files)])],
+    grades,
   )
 
   expect disputed_groupings(job) == [
@@ -78,19 +48,20 @@ test "a combination is shown unless each of its largest listed parts gives its p
   job = clerk(
     [
       process(files, [
-        task("Keep files", 20, "ordinary"),
+        task("Keep files", 20, ordinary),
         task("Copy files", 10),
         task("Label files", 4),
       ]),
-      process(costs, [task("Fix costs", 21, "difficult")]),
+      process(costs, [task("Fix costs", 21, difficult)]),
       process(post, [task("Sort post", 7), task("Carry post", 38)]),
     ],
     [
-      dispute("X", ["Copy files"], post),
-      dispute("Y", ["Keep files"], costs),
-      dispute("Z", ["Sort post"], files),
-      dispute("W", ["Label files"], post),
+      dispute("X", [("Copy files", post)]),
+      dispute("Y", [("Keep files", costs)]),
+      dispute("Z", [("Sort post", files)]),
+      dispute("W", [("Label files", post)]),
     ],
+    grades,
   )
 
   expect disputed_groupings(job) == [
@@ -117,16 +88,17 @@ const scans = "Scans made"
 fn copying_clerk() -> Job {
   clerk(
     [
-      process(files, [task("Keep files", 30, "ordinary")]),
+      process(files, [task("Keep files", 30, ordinary)]),
       process(copies, [task("Copy files", 10), task("Bind copies", 5)]),
       process(scans, [task("Scan files", 10)]),
       process(post, [task("Carry post", 45)]),
     ],
     [
-      dispute("X", ["Bind copies", "Copy files"], files),
-      dispute("Y", ["Bind copies", "Copy files"], scans),
-      dispute("Z", ["Bind copies"], scans),
+      dispute("X", [("Bind copies", files), ("Copy files", files)]),
+      dispute("Y", [("Bind copies", scans), ("Copy files", scans)]),
+      dispute("Z", [("Bind copies", scans)]),
     ],
+    grades,
   )
 }
 
@@ -151,13 +123,16 @@ test "disagreements aren't named if disputes are only tried alone" {
 }
 
 test "short tasks that carry a grade between them are shown" {
-  job = clerk([
-    process(files, [
-      task("Open files", 1, "ordinary"),
-      task("Close files", 1, "ordinary"),
-      task("Shelve files", 98),
-    ]),
-  ])
+  job = clerk(
+    [
+      process(files, [
+        task("Open files", 1, ordinary),
+        task("Close files", 1, ordinary),
+        task("Shelve files", 98),
+      ]),
+    ],
+    grades: grades,
+  )
 
   expect shifts_of_time(job) == [
     `from the tasks "Open files" and "Close files" to the rest of "Files kept"`,
@@ -166,15 +141,18 @@ test "short tasks that carry a grade between them are shown" {
 }
 
 test "each level has its set of tasks, and the smaller comes first" {
-  job = clerk([
-    process(files, [
-      task("Open files", 2, "ordinary"),
-      task("Fix costs", 1, "difficult"),
-      task("Check appeals", 1, "difficult"),
-      task("Shelve files", 56),
-    ]),
-    process(post, [task("Carry post", 40)]),
-  ])
+  job = clerk(
+    [
+      process(files, [
+        task("Open files", 2, ordinary),
+        task("Fix costs", 1, difficult),
+        task("Check appeals", 1, difficult),
+        task("Shelve files", 56),
+      ]),
+      process(post, [task("Carry post", 40)]),
+    ],
+    grades: grades,
+  )
 
   expect shifts_of_time(job) == [
     `from "Files kept" to "Post delivered"`,
@@ -187,15 +165,18 @@ test "each level has its set of tasks, and the smaller comes first" {
 }
 
 test "a set isn't shown if one of its tasks gives the same pay, or if it's the whole process" {
-  job = clerk([
-    process(costs, [
-      task("Fix costs", 2, "difficult"),
-      task("Send bills", 3, "ordinary"),
-      task("Copy bills", 30),
-    ]),
-    process(files, [task("Open files", 25, "ordinary"), task("Close files", 30, "ordinary")]),
-    process(post, [task("Carry post", 10)]),
-  ])
+  job = clerk(
+    [
+      process(costs, [
+        task("Fix costs", 2, difficult),
+        task("Send bills", 3, ordinary),
+        task("Copy bills", 30),
+      ]),
+      process(files, [task("Open files", 25, ordinary), task("Close files", 30, ordinary)]),
+      process(post, [task("Carry post", 10)]),
+    ],
+    grades: grades,
+  )
 
   expect shifts_of_time(job) == [
     `from "Costs fixed" to "Files kept"`,
@@ -210,10 +191,13 @@ test "a set isn't shown if one of its tasks gives the same pay, or if it's the w
 }
 
 test "a job whose work is all alike isn't said to be safe from every shift" {
-  job = clerk([
-    process(files, [task("Keep files", 60, "ordinary")]),
-    process("Registers kept", [task("Keep registers", 40, "ordinary")]),
-  ])
+  job = clerk(
+    [
+      process(files, [task("Keep files", 60, ordinary)]),
+      process("Registers kept", [task("Keep registers", 40, ordinary)]),
+    ],
+    grades: grades,
+  )
 
   expect shifts_of_time(job)
     == ["no single shift among the present processes would; see the margins under Grades"]

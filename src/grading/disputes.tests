@@ -1,12 +1,6 @@
-import ./samples { job_of, read_job }
+import ./samples { clerk, dispute, numbered, read_job }
 
-const thorough = `"knowledge": "thorough"`
-
-fn move(task: Str, process: Str) -> Dispute {
-  var moves = Map<Text, Text>()
-  moves[task] = process
-  Dispute { name: "{task}>{process}", moves }
-}
+const thorough = "knowledge: thorough"
 
 fn summary(job: Job, together: Together = default_together) -> List<Text> {
   decisive(job, together)
@@ -26,25 +20,27 @@ test "a split or a move can lower or raise the grade" {
 }
 
 test "disputes can change the grade together where none does alone" {
-  job = job_of(
-    [(35, thorough), (5, ""), (5, ""), (5, ""), (50, "")],
-    [move("T1", "P0"), move("T2", "P0"), move("T3", "P0")],
-  )
-  expect summary(job) == ["T1>P0 + T2>P0 + T3>P0: E5"]
+  job = clerk(numbered([(35, thorough), (5, ""), (5, ""), (5, ""), (50, "")]), [
+    dispute("A", [("T1", "P0")]),
+    dispute("B", [("T2", "P0")]),
+    dispute("C", [("T3", "P0")]),
+  ])
+  expect summary(job) == ["A + B + C: E5"]
   expect summary(job, together: 2).is_empty()
 }
 
 test "disputes that contradict each other aren't combined" {
-  var both = move("T1", "P0")
-  both.moves["T2"] = "P3"
-  job = job_of([(40, thorough), (5, ""), (5, ""), (50, "")], [both, move("T2", "P0")])
+  both = dispute("A", [("T1", "P0"), ("T2", "P3")])
+  job = clerk(numbered([(40, thorough), (5, ""), (5, ""), (50, "")]), [
+    both,
+    dispute("B", [("T2", "P0")]),
+  ])
   expect summary(job).is_empty()
 }
 
 test "a merged process can meet a criterion that neither part did" {
-  job = job_of(
-    [(50, `"judgment": "independent"`), (50, `"knowledge": "varied"`)],
-    [move("T0", "P1")],
-  )
-  expect summary(job) == ["T0>P1: E9a"]
+  job = clerk(numbered([(50, "judgment: independent"), (50, "knowledge: varied")]), [
+    dispute("A", [("T0", "P1")]),
+  ])
+  expect summary(job) == ["A: E9a"]
 }

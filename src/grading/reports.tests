@@ -1,8 +1,8 @@
 import json
-import ./samples { grades_json, job_json, job_of, read_job }
+import ./samples { clerk, dispute, grades_json, job_json, numbered, read_job }
 
 test "it says why a quality didn't count" {
-  expect explain(job_of([(100, `"judgment": "independent"`)])).contains("""
+  expect explain(clerk(numbered([(100, "judgment: independent")]))).contains("""
     P0: 100.00%
         - T0 (100.00%, judgment: independent)
         misses independent work, which builds on varied knowledge
@@ -22,13 +22,10 @@ test "a name can't forge a line" {
 }
 
 test "it tells what disputes do together from what they do alone" {
-  job = job_of(
-    [(40, `"knowledge": "thorough"`), (5, ""), (5, ""), (50, "")],
-    [
-      jobs.Dispute { name: "A", moves: Map.of_pairs([("T1", "P0")]) },
-      jobs.Dispute { name: "B", moves: Map.of_pairs([("T2", "P0")]) },
-    ],
-  )
+  job = clerk(numbered([(40, "knowledge: thorough"), (5, ""), (5, ""), (50, "")]), [
+    dispute("A", [("T1", "P0")]),
+    dispute("B", [("T2", "P0")]),
+  ])
 
   expect explain(job).ends_with("""
     Disputed groupings

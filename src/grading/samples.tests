@@ -1,9 +1,10 @@
-// Helpers for the other tests to share. Their jobs are under the scheme in examples/grades.json.
+// Helpers for the other tests to share. Unless a test gives other grades, its jobs are under those
+// in examples/grades.json.
 import json
-import ./jobs { Dispute, Job }
+import ./jobs { Description, Dispute, Job, ProcessDescription, TaskDescription }
 import ./reports
 import ./schemes { Scheme }
-import ./shares { Percent }
+import ./shares { Share }
 
 pub const grades_json: Str = embed "../../examples/grades.json"
 pub const job_json: Str = embed "../../examples/job.json"
@@ -13,23 +14,58 @@ pub fn read_job(source: Str = job_json) -> Job {
   Job.from_json(Scheme.from_json(grades_json), source)
 }
 
-// A job with the processes P0, P1 and so on. Each has one task, T0, T1 and so on, with this time
-// and these qualities.
-pub fn job_of(tasks: [(Percent, Text)], disputes: List<Dispute> = []) -> Job {
-  var processes = List<Text>()
-  for at, (time, qualities) in tasks {
-    processes.push("""
-      \{"result": "P{at}", "tasks": [
-        \{"name": "T{at}", "percent": {time}, "qualities": \{{qualities}}}
-      ]}
-      """)
+// The job goes in as JSON, as an officer's would.
+pub fn clerk(
+  processes: List<ProcessDescription>,
+  disputes: List<Dispute> = [],
+  grades: Str = grades_json,
+) -> Job {
+  description = Description { title: "Clerk", processes, disputes }
+  Job.from_json(Scheme.from_json(grades), json.encode(description))
+}
+
+pub fn process(name: Str, tasks: List<TaskDescription>) -> ProcessDescription {
+  ProcessDescription { name, tasks }
+}
+
+// The processes P0, P1 and so on. Each has one task, T0, T1 and so on, with this time and these
+// levels.
+pub fn numbered(tasks: [(Share, Text)]) -> List<ProcessDescription> {
+  List.filled_by(tasks.size, at => process("P{at}", [task("T{at}", tasks[at].0, tasks[at].1)]))
+}
+
+// The levels are written as in the report: "knowledge: varied, judgment: independent".
+pub fn task(name: Str, percent: Share, levels: Str = "") -> TaskDescription {
+  var qualities = Map<Text, Text>()
+  if not levels.is_empty() {
+    for rating in levels.split_text(", ") {
+      (quality, some(level)) = rating.cut_text(": ") else panic("a level has no quality")
+      qualities[quality] = level
+    }
   }
 
-  read_job("""
-    \{"title": "Clerk", "processes": [{processes.join(",")}], "disputes": {json.encode(disputes)}}
-    """)
+  TaskDescription { name, percent, qualities }
+}
+
+// Each move is a task, and the process that it goes to.
+pub fn dispute(name: Str, moves: List<(Text, Text)>, new_results: List<Text> = []) -> Dispute {
+  Dispute { name, moves: Map.of_pairs(moves), new_results }
 }
 
 pub fn report(definitions: Str, description: Str) -> Text {
   reports.explain(Job.from_json(Scheme.from_json(definitions), description))
+}
+
+pub fn shifts_of_time(job: Job) -> List<Text> {
+  section(reports.explain(job), "Shifts of time that would change the grade")
+}
+
+pub fn disputed_groupings(job: Job, together: Int = 4) -> List<Text> {
+  section(reports.explain(job, together), "Disputed groupings")
+}
+
+// The lines of one part of a report, without their indentation.
+fn section(text: Str, heading: Str) -> List<Text> {
+  (_, some(rest)) = text.cut_text("\n{heading}\n") else panic("no such section")
+  rest.cut_text("\n\n").0.lines().map(line => line.trim())
 }

@@ -1,4 +1,4 @@
-import ./samples { job_json, job_of, read_job }
+import ./samples { clerk, job_json, numbered, process, read_job, task }
 
 fn summary(job: Job) -> List<Text> {
   between_processes(job).map(shift => {
@@ -20,17 +20,19 @@ test "a shift lists each grade that it passes through" {
 }
 
 test "processes that are alike can give more time than any one of them has" {
-  job = job_of([(25, ""), (25, ""), (20, `"knowledge": "thorough"`), (25, ""), (5, "")])
+  job = clerk(numbered([(25, ""), (25, ""), (20, "knowledge: thorough"), (25, ""), (5, "")]))
   expect summary(job) == ["P0+P1+P3+P4 > P2: 30.00 E5"]
 }
 
 test "a shift may take all of a process, or one hundredth" {
-  job = job_of([(49.99, `"knowledge": "thorough"`), (0.01, `"knowledge": "varied"`), (50, "")])
+  job = clerk(numbered([(49.99, "knowledge: thorough"), (0.01, "knowledge: varied"), (50, "")]))
   expect summary(job)
     == ["P0 > P1: 49.99 E6", "P0 > P2: 0.01 E3", "P1 > P2: 0.01 E3", "P2 > P1: 49.99 E6"]
 }
 
-test "one process has nowhere to shift time to" { expect summary(job_of([(100, "")])).is_empty() }
+test "one process has nowhere to shift time to" {
+  expect summary(clerk(numbered([(100, "")]))).is_empty()
+}
 
 test "a task is decisive if the grade falls without it" {
   expect within_processes(read_job()) == [
@@ -45,42 +47,35 @@ test "a task is decisive if the grade falls without it" {
 
 test "a task isn't decisive if another shows the same quality" {
   job = read_job(job_json.replace("thorough", "varied"))
-  expect within_processes(job).map(task => task.name) == ["Decide hardship cases"]
+  expect within_processes(job).map(decisive => decisive.name) == ["Decide hardship cases"]
 }
 
 test "a process's only task has nowhere to shift time to" {
-  expect within_processes(job_of([(100, `"knowledge": "varied"`)])).is_empty()
+  expect within_processes(clerk(numbered([(100, "knowledge: varied")]))).is_empty()
 }
 
 test "a task's time can go to a process that's like its own" {
-  job = read_job("""
-    \{"title": "Clerk", "processes": [
-      \{"result": "P0", "tasks": [
-        \{"name": "key", "percent": 10, "qualities": \{"knowledge": "thorough"}},
-        \{"name": "rest", "percent": 5}
-      ]},
-      \{"result": "P1", "tasks": [
-        \{"name": "T1", "percent": 35, "qualities": \{"knowledge": "thorough"}}
-      ]},
-      \{"result": "P2", "tasks": [\{"name": "T2", "percent": 50}]}
-    ]}
-    """)
+  job = clerk([
+    process("P0", [task("key", 10, "knowledge: thorough"), task("rest", 5)]),
+    process("P1", [task("T1", 35, "knowledge: thorough")]),
+    process("P2", [task("T2", 50)]),
+  ])
+
   expect out_of_processes(job)
     == [Handover { to: ["P0", "P1"], tasks: [EndedTask { name: "key", pay: Pay { grade: 0 } }] }]
 }
 
 test "sets of the same size are in the job's order, and each is listed once" {
-  knowing = `"percent": 1, "qualities": {"knowledge": "varied"}`
-  judging = `"percent": 1, "qualities": {"judgment": "independent"}`
-  job = read_job("""
-    \{"title": "Clerk", "processes": [\{"result": "P0", "tasks": [
-      \{"name": "Weigh", {judging}},
-      \{"name": "Read", {knowing}},
-      \{"name": "Check", {knowing}},
-      \{"name": "Decide", {judging}},
-      \{"name": "File", "percent": 96}
-    ]}]}
-    """)
+  job = clerk([
+    process("P0", [
+      task("Weigh", 1, "judgment: independent"),
+      task("Read", 1, "knowledge: varied"),
+      task("Check", 1, "knowledge: varied"),
+      task("Decide", 1, "judgment: independent"),
+      task("File", 96),
+    ]),
+  ])
+
   expect sets_within_processes(job).map(set => (set.names.join("+"), job.scheme.pay_name(set.pay)))
     == [("Weigh+Decide", "E6"), ("Read+Check", "E3")]
 }
