@@ -14,6 +14,23 @@ pub fn read_job(source: Str = job_json) -> Job {
   Job.from_json(Scheme.from_json(grades_json), source)
 }
 
+// The grades of a court's registry, for the tests that need fewer than the example has.
+pub const court_grades = """
+  \{
+    "title": "Court registries",
+    "qualities": \{"registry": ["ordinary", "difficult"]},
+    "criteria": [
+      \{"name": "registry work", "needs": \{"registry": "ordinary"}},
+      \{"name": "difficult work", "needs": \{"registry": "difficult"}}
+    ],
+    "grades": [
+      \{"name": "E3", "requires": \{}},
+      \{"name": "E6", "requires": \{"registry work": "1/2"}},
+      \{"name": "E8", "requires": \{"difficult work": "1/3"}}
+    ]
+  }
+  """
+
 // The job goes in as JSON, as an officer's would.
 pub fn clerk(
   processes: List<ProcessDescription>,

@@ -1,4 +1,14 @@
-import ./samples { clerk, job_json, numbered, process, read_job, task }
+// Which shifts of time and ended tasks are listed as changing the pay, and what the report says of
+// them.
+import json
+import ./reports
+import ./samples {
+  clerk, court_grades, grades_json, job_json, numbered, process, read_job, shifts_of_time, task,
+}
+
+const files = "Files kept"
+const costs = "Costs fixed"
+const post = "Post delivered"
 
 fn summary(job: Job) -> List<Text> {
   between_processes(job).map(shift => {
@@ -65,6 +75,22 @@ test "a task's time can go to a process that's like its own" {
     == [Handover { to: ["P0", "P1"], tasks: [EndedTask { name: "key", pay: Pay { grade: 0 } }] }]
 }
 
+// The least shift from "Applications decided" to "Files archived" is shown as 9.17%.
+test "the report shows that a task's time changes the grade when it goes to another process" {
+  var job = json.decode<jobs.Description>(job_json)
+  job.disputes.clear()
+  hardship_cases = job.processes[0].tasks.remove(2)
+  job.processes[3].tasks[0].percent += hardship_cases.percent
+  expect hardship_cases.percent == 3
+  expect reports.explain(Job.new(Scheme.from_json(grades_json), job))
+    .starts_with("Housing benefit officer: E6\n")
+
+  expect reports.explain(read_job()).contains("""
+    from a task of another process to "Files archived"
+        all of "Decide hardship cases" gives E6
+    """)
+}
+
 test "sets of the same size are in the job's order, and each is listed once" {
   job = clerk([
     process("P0", [
@@ -78,4 +104,88 @@ test "sets of the same size are in the job's order, and each is listed once" {
 
   expect sets_within_processes(job).map(set => (set.names.join("+"), job.scheme.pay_name(set.pay)))
     == [("Weigh+Decide", "E6"), ("Read+Check", "E3")]
+}
+
+test "short tasks that carry a grade between them are shown" {
+  job = clerk(
+    [
+      process(files, [
+        task("Open files", 1, "registry: ordinary"),
+        task("Close files", 1, "registry: ordinary"),
+        task("Shelve files", 98),
+      ]),
+    ],
+    grades: court_grades,
+  )
+
+  expect shifts_of_time(job) == [
+    `from the tasks "Open files" and "Close files" to the rest of "Files kept"`,
+    "all of their time gives E3",
+  ]
+}
+
+test "each level has its set of tasks, and the smaller comes first" {
+  job = clerk(
+    [
+      process(files, [
+        task("Open files", 2, "registry: ordinary"),
+        task("Fix costs", 1, "registry: difficult"),
+        task("Check appeals", 1, "registry: difficult"),
+        task("Shelve files", 56),
+      ]),
+      process(post, [task("Carry post", 40)]),
+    ],
+    grades: court_grades,
+  )
+
+  expect shifts_of_time(job) == [
+    `from "Files kept" to "Post delivered"`,
+    "10.01% gives E3",
+    `from the tasks "Fix costs" and "Check appeals" to the rest of "Files kept"`,
+    "all of their time gives E6",
+    `from the tasks "Open files" and "Fix costs" and "Check appeals" to the rest of "Files kept"`,
+    "all of their time gives E3",
+  ]
+}
+
+test "a set isn't shown if one of its tasks gives the same pay, or if it's the whole process" {
+  job = clerk(
+    [
+      process(costs, [
+        task("Fix costs", 2, "registry: difficult"),
+        task("Send bills", 3, "registry: ordinary"),
+        task("Copy bills", 30),
+      ]),
+      process(files, [
+        task("Open files", 25, "registry: ordinary"),
+        task("Close files", 30, "registry: ordinary"),
+      ]),
+      process(post, [task("Carry post", 10)]),
+    ],
+    grades: court_grades,
+  )
+
+  expect shifts_of_time(job) == [
+    `from "Costs fixed" to "Files kept"`,
+    "1.67% gives E6",
+    `from "Costs fixed" to "Post delivered"`,
+    "1.67% gives E6",
+    `from "Files kept" to "Post delivered"`,
+    "40.01% gives E3",
+    `from the task "Fix costs" to the rest of "Costs fixed"`,
+    "all of its time gives E6",
+  ]
+}
+
+test "a job whose work is all alike isn't said to be safe from every shift" {
+  job = clerk(
+    [
+      process(files, [task("Keep files", 60, "registry: ordinary")]),
+      process("Registers kept", [task("Keep registers", 40, "registry: ordinary")]),
+    ],
+    grades: court_grades,
+  )
+
+  expect shifts_of_time(job)
+    == ["no single shift among the present processes would; see the margins under Grades"]
 }
