@@ -1,5 +1,5 @@
 // Reports under schemes in which a criterion combines others.
-import ./samples { report }
+import ./samples { refusal, report }
 
 const grades: Str = embed "../../examples/mixed_grades.json"
 const example_job: Str = embed "../../examples/mixed_job.json"
@@ -439,6 +439,5 @@ test "a mistake in a combined criterion is refused by its name" {
     """
 
   higher = `{"name": "E6", "requires": {"clerical work": "1/2"}}`
-  answer = report(registries(criteria, higher), example_job) catch e { "{e}" }
-  expect answer == "criterion \"clerical work\" {mistake}"
+  expect refusal(registries(criteria, higher)) == "criterion \"clerical work\" {mistake}"
 }

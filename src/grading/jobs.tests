@@ -1,12 +1,4 @@
-import ./samples { erika, job_json, read_job }
-
-// Why the example is refused after this edit.
-fn refusal(before: Str, after: Str) -> Text { refusal_of(job_json.replace(before, after)) }
-
-fn refusal_of(source: Str) -> Text {
-  _ = read_job(source) catch e { return "{e}" }
-  "accepted"
-}
+import ./samples { erika, job_json, read_job, refusal }
 
 test "a process takes the time of its tasks" {
   expect read_job().processes().map(process => "{process.name} {process.time()}") == [
@@ -18,26 +10,29 @@ test "a process takes the time of its tasks" {
 }
 
 test "a total that's off by a hundredth is refused" {
-  expect refusal("22.5", "22.49") == "the time shares total 99.99%, and must total exactly 100%"
-  expect refusal("22.5", "22.51") == "the time shares total 100.01%, and must total exactly 100%"
+  expect refusal(job: job_json.replace("22.5", "22.49"))
+    == "the time shares total 99.99%, and must total exactly 100%"
+  expect refusal(job: job_json.replace("22.5", "22.51"))
+    == "the time shares total 100.01%, and must total exactly 100%"
   expect read_job(`{"title": "", "processes": []}`) fails Problem.wrong_total(0)
 }
 
 test "a share is never rounded, zero, negative or over 100" {
-  expect refusal("22.5", each("22.501", "0", "-22.5", "100.01", "1e30"))
+  expect refusal(job: job_json.replace("22.5", each("22.501", "0", "-22.5", "100.01", "1e30")))
     .contains("processes[3].tasks[0].percent")
 }
 
 test "no process or task can be entered twice" {
-  expect refusal("Files archived", "citizens advised ")
+  expect refusal(job: job_json.replace("Files archived", "citizens advised "))
     == `two processes have the result "citizens advised "`
-  expect refusal("Scan and file", "Draft rulings") == `task "Draft rulings" is listed twice`
+  expect refusal(job: job_json.replace("Scan and file", "Draft rulings"))
+    == `task "Draft rulings" is listed twice`
 }
 
 test "a process has tasks, and their levels are the scheme's" {
-  expect refusal(`{ "name": "Scan and file", "percent": 22.5 }`, "")
+  expect refusal(job: job_json.replace(`{ "name": "Scan and file", "percent": 22.5 }`, ""))
     == `process "Files archived" has no tasks`
-  expect refusal("comprehensive", "vast")
+  expect refusal(job: job_json.replace("comprehensive", "vast"))
     == `task "Draft rulings" has "knowledge: vast", which isn't among the qualities`
 }
 
@@ -55,13 +50,13 @@ test "a dispute can split a process, move a task or merge two processes" {
 }
 
 test "a dispute's names are checked" {
-  expect refusal(`"Check documents":`, `"Check papers":`)
+  expect refusal(job: job_json.replace(`"Check documents":`, `"Check papers":`))
     == `dispute "Checking is part of filing" moves "Check papers", which isn't a task`
-  expect refusal(`"Files archived" }`, `"Files" }`)
+  expect refusal(job: job_json.replace(`"Files archived" }`, `"Files" }`))
     == `dispute "Checking is part of filing" names "Files", which isn't a process or in its new_results`
-  expect refusal("Hardship cases decided", "files archived")
+  expect refusal(job: job_json.replace("Hardship cases decided", "files archived"))
     == `two processes have the result "files archived"`
-  expect refusal("Checking is part of filing", "Hardship cases are separate")
+  expect refusal(job: job_json.replace("Checking is part of filing", "Hardship cases are separate"))
     == `dispute "Hardship cases are separate" is listed twice`
 }
 
@@ -89,6 +84,6 @@ test "a mistake is reported where it is in the file, whoever the jobholder is" {
   ]
 
   for (before, after, message) in cases {
-    expect refusal_of(source.replace(before, after)) == message
+    expect refusal(job: source.replace(before, after)) == message
   }
 }

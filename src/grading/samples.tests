@@ -69,6 +69,16 @@ pub fn dispute(name: Str, moves: List<(Text, Text)>, new_results: List<Text> = [
   Dispute { name, moves: Map.of_pairs(moves), new_results }
 }
 
+// Why the grade definitions are refused, or the job if one is given, or else "accepted".
+pub fn refusal(grades: Str = grades_json, job: Text? = none) -> Text {
+  scheme = Scheme.from_json(grades) catch e { return "{e}" }
+  if job is some(description) {
+    _ = Job.from_json(scheme, description) catch e { return "{e}" }
+  }
+
+  "accepted"
+}
+
 pub fn report(definitions: Str, description: Str) -> Text {
   reports.explain(Job.from_json(Scheme.from_json(definitions), description))
 }

@@ -1,37 +1,32 @@
-const example: Str = embed "../../examples/grades.json"
-
-// Why the example is refused after this edit.
-fn refusal(before: Str, after: Str) -> Text {
-  _ = Scheme.from_json(example.replace(before, after)) catch e { return "{e}" }
-  "accepted"
-}
+import ./samples { grades_json, refusal }
 
 test "a grade builds on the one before it, unless it names others" {
-  expect Scheme.from_json(example).grades.rungs[0].builds_on.is_empty()
-  expect Scheme.from_json(example).grades.rungs[4].builds_on == [3]
+  expect Scheme.from_json(grades_json).grades.rungs[0].builds_on.is_empty()
+  expect Scheme.from_json(grades_json).grades.rungs[4].builds_on == [3]
 
-  branching = example.replace(`"E9a",`, `"E9a", "builds_on": ["E5", "E6"],`)
+  branching = grades_json.replace(`"E9a",`, `"E9a", "builds_on": ["E5", "E6"],`)
   expect Scheme.from_json(branching).grades.rungs[4].builds_on == [1, 2]
 
-  alone = example.replace(`"E9a",`, `"E9a", "builds_on": [],`)
+  alone = grades_json.replace(`"E9a",`, `"E9a", "builds_on": [],`)
   expect Scheme.from_json(alone).grades.rungs[4].builds_on.is_empty()
 }
 
 test "alternatives take the place of the grade before, and each is kept once, as listed" {
   scheme =
-    Scheme.from_json(example.replace(`"E9a",`, `"E9a", "builds_on_any": ["E6", "E5", "E6"],`))
+    Scheme.from_json(grades_json.replace(`"E9a",`, `"E9a", "builds_on_any": ["E6", "E5", "E6"],`))
   expect scheme.grades.rungs[4].builds_on.is_empty()
   expect scheme.grades.rungs[4].builds_on_any == [2, 1]
 }
 
 test "mistakes in alternatives are refused" {
-  expect refusal(`"E6",`, `"E6", "builds_on_any": [],`) == `grade "E6" has an empty builds_on_any`
-  expect refusal(`"E6",`, `"E6", "builds_on_any": ["E5", "E6"],`)
+  expect refusal(grades_json.replace(`"E6",`, `"E6", "builds_on_any": [],`))
+    == `grade "E6" has an empty builds_on_any`
+  expect refusal(grades_json.replace(`"E6",`, `"E6", "builds_on_any": ["E5", "E6"],`))
     == `grade "E6" builds on "E6", which isn't defined before it`
 }
 
 test "names are looked up" {
-  scheme = Scheme.from_json(example)
+  scheme = Scheme.from_json(grades_json)
   expect scheme.criteria.rungs[2].builds_on == [1]
   expect scheme.criteria.rungs[1].demands
     == [Level { quality: "knowledge", name: "varied", rank: 1 }]
@@ -40,25 +35,27 @@ test "names are looked up" {
 }
 
 test "mistakes in qualities and criteria are refused" {
-  expect refusal(`["special"]`, `["special", "special"]`)
+  expect refusal(grades_json.replace(`["special"]`, `["special", "special"]`))
     == `quality "significance" lists a level twice`
-  expect refusal(`"judgment": "independent"`, `"judgment": "free"`)
+  expect refusal(grades_json.replace(`"judgment": "independent"`, `"judgment": "free"`))
     == `criterion "independent work" needs "judgment: free", which isn't among the qualities`
-  expect refusal(`"judgment": "independent"`, `"wit": "independent"`)
+  expect refusal(grades_json.replace(`"judgment": "independent"`, `"wit": "independent"`))
     == `criterion "independent work" needs "wit: independent", which isn't among the qualities`
-  expect refusal(`"knowledge": "thorough"`, "") == `criterion "thorough knowledge" asks for nothing`
-  expect refusal(`["varied knowledge"]`, `["independent work"]`)
+  expect refusal(grades_json.replace(`"knowledge": "thorough"`, ""))
+    == `criterion "thorough knowledge" asks for nothing`
+  expect refusal(grades_json.replace(`["varied knowledge"]`, `["independent work"]`))
     == `criterion "independent work" builds on "independent work", which isn't defined before it`
 }
 
 test "mistakes in grades are refused" {
-  expect refusal(`"E6"`, `"E5"`) == `grade "E5" is defined twice`
-  expect refusal(`"varied knowledge": "1/2"`, "") == `grade "E6" asks for nothing`
-  expect refusal(`"varied knowledge": "1/2"`, `"charm": "1/2"`)
+  expect refusal(grades_json.replace(`"E6"`, `"E5"`)) == `grade "E5" is defined twice`
+  expect refusal(grades_json.replace(`"varied knowledge": "1/2"`, ""))
+    == `grade "E6" asks for nothing`
+  expect refusal(grades_json.replace(`"varied knowledge": "1/2"`, `"charm": "1/2"`))
     == `grade "E6" requires "charm", which isn't a criterion`
-  expect refusal("1/3", "4/3")
+  expect refusal(grades_json.replace("1/3", "4/3"))
     == `grade "E8" requires "4/3", which isn't a share such as "1/3" or "25%"`
-  expect refusal(`"E6",`, `"E6", "builds_on": ["E8"],`)
+  expect refusal(grades_json.replace(`"E6",`, `"E6", "builds_on": ["E8"],`))
     == `grade "E6" builds on "E8", which isn't defined before it`
   expect Scheme.new(Definitions {
     title: "",
@@ -69,33 +66,33 @@ test "mistakes in grades are refused" {
 }
 
 test "a misspelled field can't drop a prerequisite" {
-  expect refusal("builds_on", "build_on").contains("build_on")
+  expect refusal(grades_json.replace("builds_on", "build_on")).contains("build_on")
 }
 
+const skill = `"needs": {"skill": "some"}`
 const half = `"requires": {"work": "1/2"}`
 const nothing = `"requires": {}`
 
-// A grade or a case group, in JSON.
+// A criterion, a grade or a case group, in JSON.
 fn entry(name: Str, fields: Str = half) -> Text { "\{\"name\": \"{name}\", {fields}}" }
 
 fn groups(entries: [Text]) -> Text { "\"case_groups\": [{entries.join(", ")}]" }
 
-fn refusal_of(grades: [Text]) -> Text {
-  source = """
+fn scheme_json(grades: [Text], criteria: List<Text> = [entry("work", skill)]) -> Text {
+  """
     \{"title": "", "qualities": \{"skill": ["some"]},
-      "criteria": [\{"name": "work", "needs": \{"skill": "some"}}], "grades": [{grades.join(", ")}]}
+      "criteria": [{criteria.join(", ")}], "grades": [{grades.join(", ")}]}
     """
-  _ = Scheme.from_json(source) catch e { return "{e}" }
-  "accepted"
 }
 
 test "a grade has either case groups or terms of its own" {
   own = each(half, nothing, `"builds_on": []`, `"builds_on": ["A"]`, `"builds_on_any": ["A"]`)
-  expect refusal_of([entry("A"), entry("B", "{groups([entry("1")])}, {own}")])
+  expect refusal(scheme_json([entry("A"), entry("B", "{groups([entry("1")])}, {own}")]))
     == `grade "B" has case_groups beside requires, builds_on or builds_on_any`
-  expect refusal_of([`{"name": "A"}`]) == `grade "A" doesn't say what it requires`
-  expect refusal_of([entry("A", groups([]))]) == `grade "A" has an empty case_groups`
-  expect refusal_of([entry("A", groups([entry("1")]) + `, "requires": null`)]) == "accepted"
+  expect refusal(scheme_json([`{"name": "A"}`])) == `grade "A" doesn't say what it requires`
+  expect refusal(scheme_json([entry("A", groups([]))])) == `grade "A" has an empty case_groups`
+  expect refusal(scheme_json([entry("A", groups([entry("1")]) + `, "requires": null`)]))
+    == "accepted"
 }
 
 test "a mistake in a case group is refused by its full name" {
@@ -106,14 +103,15 @@ test "a mistake in a case group is refused by its full name" {
     (`"requires": {}, "allowance": ""`, "has a blank allowance"),
     (`"requires": {}, "allowance": " \t\u00a0"`, "has a blank allowance"),
   )
-  expect refusal_of([entry("A", groups([entry("1", fields)]))]) == "case group \"A/1\" {mistake}"
+  expect refusal(scheme_json([entry("A", groups([entry("1", fields)]))]))
+    == "case group \"A/1\" {mistake}"
 }
 
 test "a case group builds only on what's before it, and not on its own grade" {
   field = each("builds_on", "builds_on_any")
   base = each("A", "B/1", "B", "B/2", "B/3", "1")
   second = entry("2", "{half}, \"{field}\": [\"{base}\"]")
-  answer = refusal_of([entry("A"), entry("B", groups([entry("1"), second, entry("3")]))])
+  answer = refusal(scheme_json([entry("A"), entry("B", groups([entry("1"), second, entry("3")]))]))
   if base == "A" or base == "B/1" {
     expect answer == "accepted"
   } else {
@@ -123,56 +121,51 @@ test "a case group builds only on what's before it, and not on its own grade" {
 
 test "no name is spelled twice among grades and full names" {
   grouped = entry("A", groups([entry("1/x")]))
-  expect refusal_of([entry("A", groups([entry("1"), entry("1")]))])
+  expect refusal(scheme_json([entry("A", groups([entry("1"), entry("1")]))]))
     == `case group "A/1" is defined twice`
-  expect refusal_of([grouped, entry("A/1/x")]) == `grade "A/1/x" is defined twice`
-  expect refusal_of([entry("A/1/x"), grouped]) == `case group "A/1/x" is defined twice`
-  expect refusal_of([grouped, entry("A/1", groups([entry("x")]))])
+  expect refusal(scheme_json([grouped, entry("A/1/x")])) == `grade "A/1/x" is defined twice`
+  expect refusal(scheme_json([entry("A/1/x"), grouped])) == `case group "A/1/x" is defined twice`
+  expect refusal(scheme_json([grouped, entry("A/1", groups([entry("x")]))]))
     == `case group "A/1/x" is defined twice`
-  expect refusal_of([entry("A"), grouped]) == `grade "A" is defined twice`
-  expect refusal_of([grouped, entry("A/1"), entry("B", groups([entry("1/x")]))]) == "accepted"
+  expect refusal(scheme_json([entry("A"), grouped])) == `grade "A" is defined twice`
+  expect refusal(scheme_json([grouped, entry("A/1"), entry("B", groups([entry("1/x")]))]))
+    == "accepted"
 }
 
 test "only the first case group of the lowest grade may require nothing" {
-  expect refusal_of([entry("A", groups([entry("1", nothing), entry("2")]))]) == "accepted"
-  expect refusal_of([entry("A", groups([entry("1"), entry("2", nothing)]))])
+  expect refusal(scheme_json([entry("A", groups([entry("1", nothing), entry("2")]))])) == "accepted"
+  expect refusal(scheme_json([entry("A", groups([entry("1"), entry("2", nothing)]))]))
     == `case group "A/2" asks for nothing`
-  expect refusal_of([entry("A"), entry("B", groups([entry("1", nothing)]))])
+  expect refusal(scheme_json([entry("A"), entry("B", groups([entry("1", nothing)]))]))
     == `case group "B/1" asks for nothing`
 }
 
-// Why a criterion with these fields is refused, between the criteria "work" and "later".
-fn refusal_of_criterion(fields: Str, name: Str = "mixed") -> Text {
-  needs = `"needs": {"skill": "some"}`
-  criteria: List<Text> = [entry("work", needs), entry(name, fields), entry("later", needs)]
-  source = """
-    \{"title": "", "qualities": \{"skill": ["some"]},
-      "criteria": [{criteria.join(", ")}], "grades": [{entry("A")}]}
-    """
-  _ = Scheme.from_json(source) catch e { return "{e}" }
-  "accepted"
+// A scheme with this criterion between the criteria "work" and "later".
+fn with_criterion(fields: Str, name: Str = "mixed") -> Text {
+  scheme_json([entry("A")], [entry("work", skill), entry(name, fields), entry("later", skill)])
 }
 
 test "a criterion combines only earlier criteria, and at least one" {
-  expect refusal_of_criterion(`"combines": ["work"]`) == "accepted"
-  expect refusal_of_criterion(`"combines": []`) == `criterion "mixed" has an empty combines`
-  expect refusal_of_criterion(`"combines": ["work"]`, "work") == `criterion "work" is defined twice`
+  expect refusal(with_criterion(`"combines": ["work"]`)) == "accepted"
+  expect refusal(with_criterion(`"combines": []`)) == `criterion "mixed" has an empty combines`
+  expect refusal(with_criterion(`"combines": ["work"]`, "work"))
+    == `criterion "work" is defined twice`
 
   name = each("mixed", "later", "Work", "skill", "A")
-  expect refusal_of_criterion("\"combines\": [\"work\", \"{name}\"]")
+  expect refusal(with_criterion("\"combines\": [\"work\", \"{name}\"]"))
     == "criterion \"mixed\" combines \"{name}\", which isn't a criterion that's defined before it"
 }
 
 test "combines stands beside neither needs nor builds_on, even if they're empty" {
   other =
     each(`"needs": {"skill": "some"}`, `"needs": {}`, `"builds_on": ["work"]`, `"builds_on": []`)
-  expect refusal_of_criterion("\"combines\": [\"work\"], {other}")
+  expect refusal(with_criterion("\"combines\": [\"work\"], {other}"))
     == `criterion "mixed" has combines beside needs or builds_on`
 }
 
 test "a criterion that combines nothing has to say what it needs" {
-  expect refusal_of_criterion(`"builds_on": ["work"], "needs": {}`) == "accepted"
-  expect refusal_of_criterion(each(`"builds_on": ["work"]`, `"builds_on": []`))
+  expect refusal(with_criterion(`"builds_on": ["work"], "needs": {}`)) == "accepted"
+  expect refusal(with_criterion(each(`"builds_on": ["work"]`, `"builds_on": []`)))
     == `criterion "mixed" doesn't say what it needs or combines`
 }
 
@@ -182,5 +175,5 @@ test "no field of a criterion may be null" {
     ("builds_on", `"needs": {"skill": "some"}`),
     ("combines", `"needs": {"skill": "some"}`),
   )
-  expect refusal_of_criterion("\"{field}\": null, {other}") == "\"criteria[1].{field}\": is null"
+  expect refusal(with_criterion("\"{field}\": null, {other}")) == "\"criteria[1].{field}\": is null"
 }
