@@ -46,13 +46,21 @@ test "the report is the same whoever holds the job, and whatever they earn" with
   })
 }
 
+// The one entry of the example's report that takes more than two disputes.
+const all_three_disputes = """
+    "Hardship cases are separate" and "Advice is part of an application" and "Checking is part of filing" together give E5
+      thorough knowledge goes from 77.50% to 100.00%
+      varied knowledge goes from 77.50% to 40.50%
+      independent work goes from 42.50% to 10.50%
+
+  """
+
 test "the report says when combinations of disputes were left untried" with scenarios {
   with_tool(() => {
-    // The report ends with the four lines on all three disputes.
-    lines = report.lines()
+    expect report.contains(all_three_disputes)
     expect run_command("grades job --together 2").stdout
-      == lines[..lines.size - 4].join("\n")
-        + "\n  combinations of more than 2 disputes weren't tried\n"
+      == report.replace(all_three_disputes, "")
+        + "  combinations of more than 2 disputes weren't tried\n"
     expect run_command("grades job --together 3").stdout == report
     expect run_command("grades job --together 0").exit_code == 2
   })
