@@ -1,8 +1,10 @@
 // These tests run the real main on a simulated machine.
+import json
 import server/scenarios { CommandResult, run_command, start_command, write_file }
+import ./grading/jobs { Description, ProcessDescription }
 import ./grading/model_report { expected_report }
 import ./grading/worlds
-import ./grading/samples { erika, grades_json, job_json }
+import ./grading/samples { court_grades, erika, grades_json, job_json, process, task }
 
 const report: Str = embed "../examples/report.txt"
 
@@ -77,6 +79,36 @@ test "input that's refused gets no grade" with scenarios {
   })
 }
 
+fn run_on_clerk(processes: List<ProcessDescription>) -> CommandResult {
+  write_file("grades", court_grades())
+  write_file("job", json.encode(Description { title: "Registry clerk", processes }))
+  run_command("grades job")
+}
+
+test "three shares of 33.33% don't make a whole job" with scenarios {
+  with_tool(() => {
+    answer = run_on_clerk([
+      process("Files kept", [task("Keep files", 33.33, "registry: ordinary")]),
+      process("Hearings recorded", [task("Take minutes", 33.33, "minutes: verbatim")]),
+      process("Post delivered", [task("Carry post", 33.33)]),
+    ])
+
+    expect answer
+      == failure(1, "job description: the time shares total 99.99%, and must total exactly 100%")
+  })
+}
+
+test "tasks whose names differ only in case and space are refused" with scenarios {
+  with_tool(() => {
+    answer = run_on_clerk([
+      process("Files kept", [task("Keep files", 50, "registry: ordinary")]),
+      process("Post delivered", [task("KEEP FILES ", 50)]),
+    ])
+
+    expect answer == failure(1, `job description: task "KEEP FILES " is listed twice`)
+  })
+}
+
 test "a missing file or argument exits with 2" with scenarios {
   with_tool(() => {
     expect run_command("grades x") == failure(2, `"x": no such file or folder`)
@@ -86,9 +118,9 @@ test "a missing file or argument exits with 2" with scenarios {
 
 test "a reader that goes away ends the tool with 141" with scenarios {
   with_tool(() => {
-    process = start_command("grades job")
-    process.close_output()
-    expect process.wait_for_exit(1m) == 141
+    running = start_command("grades job")
+    running.close_output()
+    expect running.wait_for_exit(1m) == 141
   })
 }
 

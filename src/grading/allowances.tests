@@ -1,5 +1,6 @@
-// Whole reports under a scheme in which one case group of E6 carries an allowance.
-import ./samples { report }
+// Whole reports under schemes in which case groups of E6 carry allowances.
+import ./reports
+import ./samples { clerk, court_grades, e3, process, report, task }
 import ./schemes { Scheme }
 
 const grades: Str = embed "../../examples/registry_grades.json"
@@ -155,4 +156,70 @@ test "a plain grade gets no allowance from the case groups that are its alternat
 test "a grade can't have requirements beside its case groups" {
   mixed = grades.replace(`"E6",`, `"E6", "requires": {"registry work": "1/2"},`)
   expect Scheme.from_json(mixed) fails :in_grade("E6", :beside_case_groups)
+}
+
+test "a shift can exchange one allowance for another" {
+  grouped = """
+    \{"name": "E6", "case_groups": [
+      \{"name": "1", "requires": \{"registry work": "1/2"}, "allowance": "registry allowance"},
+      \{"name": "2", "requires": \{"court minutes": "1/4"}, "allowance": "minutes allowance"},
+      \{"name": "3", "requires": \{"registry work": "1/3"}}
+    ]}
+    """
+
+  job = clerk(
+    [
+      process("Files kept", [task("Keep files", 60, "registry: ordinary")]),
+      process("Hearings recorded", [task("Take minutes", 30, "minutes: verbatim")]),
+      process("Post delivered", [task("Carry post", 10)]),
+    ],
+    grades: court_grades([e3, grouped]),
+    title: "Session clerk",
+  )
+
+  expect reports.explain(job) == """
+    Session clerk: E6 with minutes allowance
+      under Court registries
+      in case group E6/2
+
+    Work processes
+      Files kept: 60.00%
+        - Keep files (60.00%, registry: ordinary)
+        meets registry work, through "Keep files"
+      Hearings recorded: 30.00%
+        - Take minutes (30.00%, minutes: verbatim)
+        meets court minutes, through "Take minutes"
+      Post delivered: 10.00%
+        - Carry post (10.00%)
+        meets no criterion
+
+    Time on each criterion
+       60.00% registry work
+       30.00% court minutes
+
+    Grades
+      E3: reached
+      E6: reached
+        case group E6/1: reached
+          builds on E3
+          needs 50.00% registry work, has 60.00% (10.00% to spare)
+          carries registry allowance
+        case group E6/2: reached
+          builds on E3
+          needs 25.00% court minutes, has 30.00% (5.00% to spare)
+          carries minutes allowance
+        case group E6/3: reached
+          builds on E3
+          needs 33.34% registry work, has 60.00% (26.66% to spare)
+
+    Shifts of time that would change the grade
+      from "Hearings recorded" to "Files kept"
+        5.01% gives E6 with registry allowance
+      from "Hearings recorded" to "Post delivered"
+        5.01% gives E6 with registry allowance
+
+    Disputed groupings
+      none
+
+    """
 }

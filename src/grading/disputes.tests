@@ -2,7 +2,7 @@
 // follow one another are in mergers.tests.
 import ./reports
 import ./samples {
-  clerk, court_grades, dispute, disputed_groupings, numbered, process, read_job, task,
+  clerk, court_grades, dispute, disputed_groupings, grades_to_e8, numbered, process, read_job, task,
 }
 
 const thorough = "knowledge: thorough"
@@ -79,7 +79,7 @@ test "disputes that cancel each other are shown with the present pay" {
       process(post, [task("Sort post", 10), task("Carry post", 35)]),
     ],
     [dispute("X", [("Copy files", post)]), dispute("Y", [("Sort post", files)])],
-    court_grades,
+    grades_to_e8,
   )
 
   expect disputed_groupings(job) == [
@@ -108,7 +108,7 @@ test "a combination is shown unless each of its largest listed parts gives its p
       dispute("Z", [("Sort post", files)]),
       dispute("W", [("Label files", post)]),
     ],
-    court_grades,
+    grades_to_e8,
   )
 
   expect disputed_groupings(job) == [
@@ -142,7 +142,7 @@ fn copying_clerk() -> Job {
       dispute("Y", [("Bind copies", scans), ("Copy files", scans)]),
       dispute("Z", [("Bind copies", scans)]),
     ],
-    court_grades,
+    grades_to_e8,
   )
 }
 
@@ -164,4 +164,58 @@ test "disagreements aren't named if disputes are only tried alone" {
     `"Z" alone leaves the grade as it is`,
     "combinations of more than 1 dispute weren't tried",
   ]
+}
+
+test "disputes that propose the same new result share one process" {
+  job = clerk(
+    [
+      process("Files kept", [
+        task("Keep files", 30, "registry: ordinary"),
+        task("Check appeals", 1, "registry: ordinary"),
+      ]),
+      process("Post delivered", [task("Log appeals", 25), task("Carry post", 44)]),
+    ],
+    [
+      dispute("X", [("Check appeals", "Appeals handled")], new_results: ["Appeals handled"]),
+      dispute("Y", [("Log appeals", "Appeals handled")], new_results: ["Appeals handled"]),
+    ],
+    grades: court_grades(),
+    title: "Registry clerk",
+  )
+
+  expect reports.explain(job) == """
+    Registry clerk: E3
+      under Court registries
+
+    Work processes
+      Files kept: 31.00%
+        - Keep files (30.00%, registry: ordinary)
+        - Check appeals (1.00%, registry: ordinary)
+        meets registry work, through "Keep files"
+      Post delivered: 69.00%
+        - Log appeals (25.00%)
+        - Carry post (44.00%)
+        meets no criterion
+
+    Time on each criterion
+       31.00% registry work
+        0.00% court minutes
+
+    Grades
+      E3: reached
+      E6: not reached
+        builds on E3
+        needs 50.00% registry work, has 31.00% (19.00% short)
+
+    Shifts of time that would change the grade
+      from "Post delivered" to "Files kept"
+        19.00% gives E6
+
+    Disputed groupings
+      "X" and "Y" together give E6
+        registry work goes from 31.00% to 56.00%
+      "X" alone leaves the grade as it is
+      "Y" alone leaves the grade as it is
+
+    """
 }

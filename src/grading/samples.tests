@@ -14,31 +14,38 @@ pub fn read_job(source: Str = job_json) -> Job {
   Job.from_json(Scheme.from_json(grades_json), source)
 }
 
-// The grades of a court's registry, for the tests that need fewer than the example has.
-pub const court_grades = """
-  \{
-    "title": "Court registries",
-    "qualities": \{"registry": ["ordinary", "difficult"]},
-    "criteria": [
-      \{"name": "registry work", "needs": \{"registry": "ordinary"}},
-      \{"name": "difficult work", "needs": \{"registry": "difficult"}}
-    ],
-    "grades": [
-      \{"name": "E3", "requires": \{}},
-      \{"name": "E6", "requires": \{"registry work": "1/2"}},
-      \{"name": "E8", "requires": \{"difficult work": "1/3"}}
-    ]
-  }
+// The grades of a court's registry, for tests that need fewer than the example has. Its criteria
+// are registry work and one other.
+pub fn court_grades(
+  grades: List<Text> = [e3, e6],
+  criterion: Str = `{"name": "court minutes", "needs": {"minutes": "verbatim"}}`,
+) -> Text {
   """
+    \{
+      "title": "Court registries",
+      "qualities": \{"registry": ["ordinary", "difficult"], "minutes": ["verbatim"]},
+      "criteria": [\{"name": "registry work", "needs": \{"registry": "ordinary"}}, {criterion}],
+      "grades": [{grades.join(", ")}]
+    }
+    """
+}
+
+pub const e3 = `{"name": "E3", "requires": {}}`
+pub const e6 = `{"name": "E6", "requires": {"registry work": "1/2"}}`
+
+pub const grades_to_e8 = court_grades(
+  [e3, e6, `{"name": "E8", "requires": {"difficult work": "1/3"}}`],
+  `{"name": "difficult work", "needs": {"registry": "difficult"}}`,
+)
 
 // The job goes in as JSON, as an officer's would.
 pub fn clerk(
   processes: List<ProcessDescription>,
   disputes: List<Dispute> = [],
   grades: Str = grades_json,
+  title: Str = "Clerk",
 ) -> Job {
-  description = Description { title: "Clerk", processes, disputes }
-  Job.from_json(Scheme.from_json(grades), json.encode(description))
+  Job.from_json(Scheme.from_json(grades), json.encode(Description { title, processes, disputes }))
 }
 
 pub fn process(name: Str, tasks: List<TaskDescription>) -> ProcessDescription {

@@ -3,7 +3,8 @@
 import json
 import ./reports
 import ./samples {
-  clerk, court_grades, grades_json, job_json, numbered, process, read_job, shifts_of_time, task,
+  clerk, court_grades, e3, e6, grades_json, grades_to_e8, job_json, numbered, process, read_job,
+  shifts_of_time, task,
 }
 
 const files = "Files kept"
@@ -115,7 +116,7 @@ test "short tasks that carry a grade between them are shown" {
         task("Shelve files", 98),
       ]),
     ],
-    grades: court_grades,
+    grades: grades_to_e8,
   )
 
   expect shifts_of_time(job) == [
@@ -135,7 +136,7 @@ test "each level has its set of tasks, and the smaller comes first" {
       ]),
       process(post, [task("Carry post", 40)]),
     ],
-    grades: court_grades,
+    grades: grades_to_e8,
   )
 
   expect shifts_of_time(job) == [
@@ -162,7 +163,7 @@ test "a set isn't shown if one of its tasks gives the same pay, or if it's the w
       ]),
       process(post, [task("Carry post", 10)]),
     ],
-    grades: court_grades,
+    grades: grades_to_e8,
   )
 
   expect shifts_of_time(job) == [
@@ -183,9 +184,122 @@ test "a job whose work is all alike isn't said to be safe from every shift" {
       process(files, [task("Keep files", 60, "registry: ordinary")]),
       process("Registers kept", [task("Keep registers", 40, "registry: ordinary")]),
     ],
-    grades: court_grades,
+    grades: grades_to_e8,
   )
 
   expect shifts_of_time(job)
     == ["no single shift among the present processes would; see the margins under Grades"]
+}
+
+test "the sets of two qualities go by their first tasks, and each gives its own pay" {
+  both = `{"name": "session work", "needs": {"registry": "ordinary", "minutes": "verbatim"}}`
+  e7 = `{"name": "E7", "requires": {"session work": "1/2"}}`
+  job = clerk(
+    [
+      process("Hearings held", [
+        task("Take minutes", 2, "minutes: verbatim"),
+        task("Open files", 1, "registry: ordinary"),
+        task("Close files", 1, "registry: ordinary"),
+        task("Correct minutes", 1, "minutes: verbatim"),
+        task("Usher parties", 95),
+      ]),
+    ],
+    grades: court_grades([e3, e6, e7], both),
+    title: "Hearings clerk",
+  )
+
+  expect reports.explain(job) == """
+    Hearings clerk: E7
+      under Court registries
+
+    Work processes
+      Hearings held: 100.00%
+        - Take minutes (2.00%, minutes: verbatim)
+        - Open files (1.00%, registry: ordinary)
+        - Close files (1.00%, registry: ordinary)
+        - Correct minutes (1.00%, minutes: verbatim)
+        - Usher parties (95.00%)
+        meets registry work, through "Open files"
+        meets session work, through "Open files" and "Take minutes"
+
+    Time on each criterion
+      100.00% registry work
+      100.00% session work
+
+    Grades
+      E3: reached
+      E6: reached
+        builds on E3
+        needs 50.00% registry work, has 100.00% (50.00% to spare)
+      E7: reached
+        builds on E6
+        needs 50.00% session work, has 100.00% (50.00% to spare)
+
+    Shifts of time that would change the grade
+      from the tasks "Take minutes" and "Correct minutes" to the rest of "Hearings held"
+        all of their time gives E6
+      from the tasks "Open files" and "Close files" to the rest of "Hearings held"
+        all of their time gives E3
+
+    Disputed groupings
+      none
+
+    """
+}
+
+test "a shift can gain a grade and then lose it, and an ended task may keep the present pay" {
+  both = `{"name": "E6", "requires": {"registry work": "1/2", "court minutes": "1/4"}}`
+  job = clerk(
+    [
+      process("Files kept", [task("Keep files", 45, "registry: ordinary")]),
+      process("Hearings recorded", [
+        task("Take minutes", 5, "minutes: verbatim"),
+        task("Book rooms", 30),
+      ]),
+      process("Post delivered", [task("Carry post", 20)]),
+    ],
+    grades: court_grades([e3, both]),
+    title: "Counter clerk",
+  )
+
+  expect reports.explain(job) == """
+    Counter clerk: E3
+      under Court registries
+
+    Work processes
+      Files kept: 45.00%
+        - Keep files (45.00%, registry: ordinary)
+        meets registry work, through "Keep files"
+      Hearings recorded: 35.00%
+        - Take minutes (5.00%, minutes: verbatim)
+        - Book rooms (30.00%)
+        meets court minutes, through "Take minutes"
+      Post delivered: 20.00%
+        - Carry post (20.00%)
+        meets no criterion
+
+    Time on each criterion
+       45.00% registry work
+       35.00% court minutes
+
+    Grades
+      E3: reached
+      E6: not reached
+        builds on E3
+        needs 50.00% registry work, has 45.00% (5.00% short)
+        needs 25.00% court minutes, has 35.00% (10.00% to spare)
+
+    Shifts of time that would change the grade
+      from "Hearings recorded" to "Files kept"
+        5.00% gives E6
+        10.01% gives E3
+      from "Post delivered" to "Files kept"
+        5.00% gives E6
+      from a task of another process to "Files kept"
+        all of "Take minutes" gives E3
+
+    Disputed groupings
+      none
+
+    """
 }
