@@ -115,7 +115,7 @@ A combined criterion is written as `CriterionDefinition { name: "clerical work",
 
 An assessment has the `grade`, any `case_group` that applies, with its full `name` and its `allowance`, and `pay()`. A `Pay` has a `grade` and an `allowance`, and `scheme.pay_name(pay)` writes it as the report does. A grade is a position in `scheme.grades.rungs`, which lists each grade's case groups just before it, and an assessment's `reached` follows that list. `scheme.case_groups` has the case groups of each grade that has any.
 
-`job.regrouped(names)` gives the job as it would be with those disputes upheld together, such as an outcome's `upheld`. It's none if a name is unknown or two of them contradict each other. The result has no disputes left, so name all of them in one call.
+`job.regrouped(names)` gives the job as it would be with those disputes upheld together, such as an outcome's `upheld`. It's none if a name is unknown or two of them disagree. The result has no disputes left, so name all of them in one call.
 
 ## What's proved
 These hold for every call that returns. They're about the library's results: reading the JSON, and putting those results into the report's words, are only tested. src/grading/rules.stet says what a job's pay is, without using the code that works it out, and the files that end in _spec.stet define the claims' other terms.
@@ -127,7 +127,7 @@ These hold for every call that returns. They're about the library's results: rea
 - The shares of a job that's accepted total exactly 100%, after any regrouping too. A regrouping changes nothing of a task but its process, and only to one that the job's own disputes name.
 
 **Disputes that are upheld together:**
-- `regrouped` gives a job just when the names are those of the job's own disputes, and no two contradict each other.
+- `regrouped` gives a job just when the names are those of the job's own disputes, and no two disagree.
 - Each task ends in the process that's named for it, or in its own if none is, unless that process is merged away. Then it ends in one that the mergers lead to. Two tasks share a process just when their chains of mergers meet.
 - If one process is merged into a second, and that into a third, their tasks are one process, apart from any that a dispute takes out of the third. Each task is there once, with its time.
 - A single dispute is taken as written, and the order of the disputes makes no difference to which tasks share a process.

@@ -104,8 +104,8 @@ fn search(
     }
 
     proof next_is_upheld_or_not(job, trial.upheld, at, count)
-    if trial.upheld.any(other => contradict(job.disputes[at], job.disputes[other])) {
-      proof contradiction_is_told(job, trial.upheld, at, count - 1, found)
+    if trial.upheld.any(other => job.disputes[at].disagrees_with(job.disputes[other])) {
+      proof disagreement_is_told(job, trial.upheld, at, count - 1, found)
       continue
     }
 
@@ -120,7 +120,7 @@ fn Trial.outcome(self, job: Job) -> Outcome {
   claim result.upheld == names_at(job, @upheld) and result.follows_in(job)
 
   names = @upheld.map(at => job.disputes[at].name)
-  regrouped = job.regrouped(names) else panic("a trial's disputes don't contradict each other")
+  regrouped = job.regrouped(names) else panic("a trial's disputes don't disagree")
   assessment = assess(regrouped)
   prove every changed: Job {
     if is_regrouped(job, changed, names) {
@@ -133,30 +133,19 @@ fn Trial.outcome(self, job: Job) -> Outcome {
   Outcome { upheld: names, time_on: assessment.time_on, pay: assessment.pay() }
 }
 
-// Two disputes can't both be upheld if they want one task in different processes.
-fn contradict(first: Dispute, second: Dispute) -> Bool {
-  claim result == disagree(first, second)
-
-  first.moves.any((task, process) => second.moves.get(task) is some(other) and other != process)
-}
-
 // Lists each pair that can't both be upheld, in the disputes' order, with the first task of the job
 // that they disagree over.
 pub fn disagreements(job: Job) -> List<Disagreement> {
   claim every shown in result { shown.is_true_of(job) }
   claim every at, first in job.disputes {
-    every second in job.disputes[at + 1..] { is_shown_if_opposed(result, first, second) }
+    every second in job.disputes[at + 1..] { is_shown_if_they_disagree(result, first, second) }
   }
 
   var found = List<Disagreement>()
   for at, first in job.disputes {
     moved = job.tasks.filter(task => first.moves.has(task.name))
     for second in job.disputes[at + 1..] {
-      disputed = moved.first_where(task => {
-        second.moves.get(task.name) is some(other) and first.moves.get(task.name) != other
-      })
-
-      if disputed is some(task) {
+      if moved.first_where(task => first.disagrees_over(second, task.name)) is some(task) {
         found.push(Disagreement { first: first.name, second: second.name, task: task.name })
       }
     }

@@ -40,7 +40,7 @@ test "disputes can change the grade together where none does alone" {
   expect summary(job, together: 2).is_empty()
 }
 
-test "disputes that contradict each other aren't combined" {
+test "disputes that disagree aren't combined" {
   both = dispute("A", [("T1", "P0"), ("T2", "P3")])
   job = clerk(numbered([(40, thorough), (5, ""), (5, ""), (50, "")]), [
     both,

@@ -96,7 +96,7 @@ proof fn next_is_upheld_or_not(job: Job, upheld: [Size], at: Size, count: Int) {
   }
 }
 
-proof fn contradiction_is_told(job: Job, upheld: [Size], at: Size, count: Int, shown: [Outcome]) {
+proof fn disagreement_is_told(job: Job, upheld: [Size], at: Size, count: Int, shown: [Outcome]) {
   require at < job.disputes.size and every other in upheld { other < at }
   require any other in upheld { disagree(job.disputes[at], job.disputes[other]) }
 

@@ -68,7 +68,11 @@ pub spec fn Disagreement.is_true_of(self, job: Job) -> Bool {
   }
 }
 
-pub spec fn is_shown_if_opposed(shown: [Disagreement], first: Dispute, second: Dispute) -> Bool {
+pub spec fn is_shown_if_they_disagree(
+  shown: [Disagreement],
+  first: Dispute,
+  second: Dispute,
+) -> Bool {
   not disagree(first, second)
     or any pair in shown { pair.first == first.name and pair.second == second.name }
 }

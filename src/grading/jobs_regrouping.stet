@@ -2,7 +2,7 @@
 part of jobs
 
 // The job as it would be if just these of its disputes were upheld, or none if a name isn't one of
-// theirs or two of them contradict each other. A process that loses all of its tasks is gone.
+// theirs or two of them disagree. A process that loses all of its tasks is gone.
 //
 // The result has no disputes left. They're about the processes as they were described, so
 // upholding them one after another would miss mergers.
@@ -32,6 +32,18 @@ pub fn Job.regrouped(self, upheld: [Text]) -> Job? {
   proof ends_give_the_grouping(self, upheld, moves, ends, regrouped)
   proof only_named_processes(self, upheld, regrouped)
   regrouped
+}
+
+// Two disputes can't both be upheld if they disagree over any task.
+internal fn Dispute.disagrees_with(self, other: Dispute) -> Bool {
+  claim result == disagree(self, other)
+
+  @moves.any((task, _) => @disagrees_over(other, task))
+}
+
+// Whether they name different processes for the task.
+internal fn Dispute.disagrees_over(self, other: Dispute, task: Str) -> Bool {
+  other.moves.get(task) is some(theirs) and @moves.get(task) is some(ours) and ours != theirs
 }
 
 // The process that's named for each task that moves, or none if two are named for one task.

@@ -32,7 +32,7 @@ pub spec fn is_named(job: Job, process: Text) -> Bool {
   }
 }
 
-// Contradictions go by the processes that the disputes name, wherever those are merged.
+// Disagreement goes by the processes that the disputes name, wherever those are merged.
 pub spec fn disagree(first: Dispute, second: Dispute) -> Bool {
   any task, process in first.moves { second.moves.get(task) is some(other) and other != process }
 }

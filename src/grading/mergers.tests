@@ -143,7 +143,7 @@ test "a task stays in a process that loses only some tasks, is shared out or is 
     == ["Cases managed 45.00", "Files kept 55.00"]
 }
 
-test "disputes that name two processes for a task contradict each other, even if those are merged" {
+test "disputes that name two processes for a task disagree, even if those are merged" {
   post_to_cases = dispute("Post is part of a case", [("Open post", cases)])
   expect processes_after(duties(), [filing_to_cases, post_to_files, post_to_cases]) is none
 }
