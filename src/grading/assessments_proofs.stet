@@ -86,7 +86,8 @@ proof fn some_findings_add_up(job: Job, findings: [Finding], criterion: Int) {
 
   claim findings.sum(finding => if finding.meets[criterion] { finding.time.units } else { 0 })
     == job.tasks.sum(
-      task => if is_among(findings, task) and rules.process_meets(job, task.process, criterion) {
+      task => if has_finding_for(findings, task)
+          and rules.process_meets(job, task.process, criterion) {
         task.time.units
       } else {
         0
@@ -97,11 +98,12 @@ proof fn some_findings_add_up(job: Job, findings: [Finding], criterion: Int) {
     (rest, last) = (findings[..findings.size - 1], findings[findings.size - 1])
     some_findings_add_up(job, rest, criterion)
     prove every task in job.tasks {
-      is_among(findings, task) == (is_among(rest, task) or task.process == last.process.name)
+      has_finding_for(findings, task)
+        == (has_finding_for(rest, task) or task.process == last.process.name)
     }
   }
 }
 
-spec fn is_among(findings: [Finding], task: Task) -> Bool {
+spec fn has_finding_for(findings: [Finding], task: Task) -> Bool {
   any finding in findings { finding.process.name == task.process }
 }

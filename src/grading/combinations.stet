@@ -15,7 +15,7 @@ internal data Tried { pays: Map<Combination, Pay>, listed: Set<Combination> }
 // the pay of its own largest listed parts, so nothing inside one that gives this pay matters.
 internal fn Tried.foretells(self, whole: Combination, pay: Pay) -> Bool {
   claim if result { @covers_parts(whole, pay) }
-  claim result or any smaller, known in @pays { known != pay and is_inside(smaller, whole) }
+  claim result or any smaller, known in @pays { known != pay and is_proper_subset(smaller, whole) }
 
   var alike = List<Combination>()
   @parts_agree(whole, 0, pay, edit alike)
@@ -33,15 +33,15 @@ fn Tried.parts_agree(
 ) -> Bool {
   claim every kept in old alike { alike.has(kept) }
   claim every added in alike {
-    (old alike).has(added) or (@pays.get(added) == pay and is_inside(added, whole))
+    (old alike).has(added) or (@pays.get(added) == pay and is_proper_subset(added, whole))
   }
 
   claim if result { @are_covered(whole, first, alike) }
-  claim result or any smaller, known in @pays { known != pay and is_inside(smaller, whole) }
+  claim result or any smaller, known in @pays { known != pay and is_proper_subset(smaller, whole) }
 
   for at in reverse first..whole.size {
     invariant every added in alike {
-      (old alike).has(added) or (@pays.get(added) == pay and is_inside(added, whole))
+      (old alike).has(added) or (@pays.get(added) == pay and is_proper_subset(added, whole))
     }
 
     // The parts that keep every dispute before this one have been seen to.
@@ -51,7 +51,7 @@ fn Tried.parts_agree(
 
     var smaller = copy whole
     smaller[at] = false
-    if alike.any(larger => is_within(smaller, larger)) { continue }
+    if alike.any(larger => is_subset_at_run_time(smaller, larger)) { continue }
 
     if (@pays.get(smaller) else panic("smaller combinations are tried first")) == pay {
       alike.push(smaller)
@@ -63,26 +63,29 @@ fn Tried.parts_agree(
   true
 }
 
-fn is_within(smaller: [Bool], larger: [Bool]) -> Bool {
-  claim result == is_among(smaller, larger)
+// The code's own test, which is kept apart from the `is_subset` that claims judge it by.
+fn is_subset_at_run_time(smaller: [Bool], larger: [Bool]) -> Bool {
+  claim result == is_subset(smaller, larger)
 
   smaller.size == larger.size and every at in 0..smaller.size { not smaller[at] or larger[at] }
 }
 
-internal spec fn is_among(smaller: [Bool], larger: [Bool]) -> Bool {
+// Each dispute of `smaller` is in `larger` too. They may be the same.
+internal spec fn is_subset(smaller: [Bool], larger: [Bool]) -> Bool {
   smaller.size == larger.size and every at in 0..smaller.size { not smaller[at] or larger[at] }
 }
 
-internal spec fn is_inside(smaller: [Bool], larger: [Bool]) -> Bool {
-  is_among(smaller, larger) and any at in 0..smaller.size { larger[at] and not smaller[at] }
+// The same, and `larger` has at least one more.
+internal spec fn is_proper_subset(smaller: [Bool], larger: [Bool]) -> Bool {
+  is_subset(smaller, larger) and any at in 0..smaller.size { larger[at] and not smaller[at] }
 }
 
 // Each listed part is within some part that gives this pay.
 internal spec fn Tried.covers_parts(self, whole: [Bool], pay: Pay) -> Bool {
   every listed in @listed {
-    if is_inside(listed, whole) {
+    if is_proper_subset(listed, whole) {
       any larger, known in @pays {
-        known == pay and is_among(listed, larger) and is_inside(larger, whole)
+        known == pay and is_subset(listed, larger) and is_proper_subset(larger, whole)
       }
     }
   }
@@ -91,9 +94,9 @@ internal spec fn Tried.covers_parts(self, whole: [Bool], pay: Pay) -> Bool {
 // Each listed part that lacks only disputes from `first` on is within one of `alike`.
 spec fn Tried.are_covered(self, whole: [Bool], first: Int, alike: [Combination]) -> Bool {
   every listed in @listed {
-    if is_inside(listed, whole)
+    if is_proper_subset(listed, whole)
         and every at in 0..min(first, whole.size) { listed[at] == whole[at] } {
-      any larger in alike { is_among(listed, larger) }
+      any larger in alike { is_subset(listed, larger) }
     }
   }
 }

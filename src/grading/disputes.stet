@@ -2,7 +2,7 @@
 part disputes_spec, disputes_proofs, disputes_listing_proofs
 
 import ./assessments { assess, in_hundredths }
-import ./combinations { Tried, is_among, is_inside }
+import ./combinations { Tried, is_proper_subset, is_subset }
 import ./jobs { Dispute, Job, Task, disagree, is_regrouped }
 import ./rules
 import ./schemes { Pay, Scheme }

@@ -41,10 +41,11 @@ proof fn marks_are_counted(job: Job, names: [Text]) {
 }
 
 proof fn a_part_is_smaller(smaller: [Bool], larger: [Bool]) {
-  require is_among(smaller, larger)
+  require is_subset(smaller, larger)
 
   claim size_of(smaller) <= size_of(larger)
-  claim smaller == larger or (is_inside(smaller, larger) and size_of(smaller) < size_of(larger))
+  claim smaller == larger
+    or (is_proper_subset(smaller, larger) and size_of(smaller) < size_of(larger))
 
   if smaller.size > 0 {
     a_part_is_smaller(smaller[..smaller.size - 1], larger[..larger.size - 1])
@@ -54,7 +55,7 @@ proof fn a_part_is_smaller(smaller: [Bool], larger: [Bool]) {
 proof fn parts_go_by_marks(job: Job, outcome: Outcome, names: [Text]) {
   require outcome.is_true_of(job)
 
-  claim outcome.is_part_of(names) == is_among(marks(job, outcome.upheld), marks(job, names))
+  claim outcome.is_part_of(names) == is_subset(marks(job, outcome.upheld), marks(job, names))
 }
 
 proof fn pay_goes_by_marks(job: Job, first: [Text], second: [Text], changed: Job, other: Job) {
@@ -172,7 +173,7 @@ proof fn told_stays_told(job: Job, shown: [Outcome], outcome: Outcome, names: [T
 spec fn is_passed_on(job: Job, shown: [Outcome], smaller: [Bool], pay: Pay, names: [Text]) -> Bool {
   (pay == rules.pay(job) or any other in shown { other.is_part_of(names) and other.pay == pay })
     and every other in shown {
-      if other.is_largest_part_of(names, shown) and is_among(marks(job, other.upheld), smaller) {
+      if other.is_largest_part_of(names, shown) and is_subset(marks(job, other.upheld), smaller) {
         other.pay == pay
       }
     }
@@ -181,7 +182,7 @@ spec fn is_passed_on(job: Job, shown: [Outcome], smaller: [Bool], pay: Pay, name
 // A largest part of the whole is also a largest part of any smaller combination that it's within.
 proof fn smaller_is_told(job: Job, shown: [Outcome], smaller: [Bool], pay: Pay, names: [Text]) {
   require every other in shown { other.is_true_of(job) }
-  require is_pay_of(job, smaller, pay) and is_inside(smaller, marks(job, names))
+  require is_pay_of(job, smaller, pay) and is_proper_subset(smaller, marks(job, names))
   require every fewer: List<Text> {
     if count_named(job.disputes, fewer) < count_named(job.disputes, names) {
       is_told(job, fewer, shown)
@@ -200,7 +201,7 @@ proof fn smaller_is_told(job: Job, shown: [Outcome], smaller: [Bool], pay: Pay, 
     marks_are_counted(job, fewer)
     prove tells(job, shown, fewer, pay)
     prove every other in shown {
-      other.is_part_of(fewer) == is_among(marks(job, other.upheld), smaller)
+      other.is_part_of(fewer) == is_subset(marks(job, other.upheld), smaller)
         and (not other.is_part_of(fewer) or other.is_part_of(names))
     } by {
       parts_go_by_marks(job, other, fewer)
@@ -219,7 +220,7 @@ proof fn listing_tells(
   require is_under_way(job, together, size, tried, found)
   require outcome.is_true_of(job) and size_of(marks(job, outcome.upheld)) == size
   require any smaller, known in tried.pays {
-    known != outcome.pay and is_inside(smaller, marks(job, outcome.upheld))
+    known != outcome.pay and is_proper_subset(smaller, marks(job, outcome.upheld))
   }
 
   claim outcome.matters(job, found)
@@ -239,7 +240,7 @@ proof fn listing_tells(
   }
 
   prove every smaller, known in tried.pays {
-    if known != outcome.pay and is_inside(smaller, marks(job, outcome.upheld)) {
+    if known != outcome.pay and is_proper_subset(smaller, marks(job, outcome.upheld)) {
       outcome.matters(job, found)
     }
   } by {
@@ -266,7 +267,7 @@ proof fn parts_tell(
   } by {
     marks_are_counted(job, names)
     prove every smaller, known in tried.pays {
-      if known == outcome.pay and is_inside(smaller, whole) {
+      if known == outcome.pay and is_proper_subset(smaller, whole) {
         is_passed_on(job, found, smaller, known, names)
       }
     } by {
@@ -276,7 +277,10 @@ proof fn parts_tell(
     // The empty combination is a listed part of every other.
     marks_are_counted(job, [])
     a_part_is_smaller(marks(job, []), whole)
-    prove any smaller, known in tried.pays { known == outcome.pay and is_inside(smaller, whole) }
+    prove any smaller, known in tried.pays {
+      known == outcome.pay and is_proper_subset(smaller, whole)
+    }
+
     prove every changed: Job {
       if is_regrouped(job, changed, names) { tells(job, found, names, rules.pay(changed)) }
     } by {
