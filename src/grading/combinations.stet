@@ -1,70 +1,77 @@
-// Decides whether the pay of a combination of disputes can be read from its listed parts.
-import ./schemes { Pay }
+// Makes the combinations of a job's disputes that can be upheld together.
+part combinations_proofs
+
+import ./jobs { Dispute, disagree }
 
 // For each of a job's disputes, whether it's upheld.
 internal type Combination = List<Bool>
 
-// The combinations that have been tried, and which of them are listed. The empty one counts as
-// listed, since the report gives the present pay.
-internal data Tried { pays: Map<Combination, Pay>, listed: Set<Combination> }
+// The disputes that may be added to `base`. They disagree with none of its own, and come after its
+// last, so that each combination is made from just one base.
+internal fn addable(disputes: [Dispute], base: Combination) -> List<Size> {
+  proved require base.size == disputes.size
+  claim every at in result { is_after(at, base) }
+  claim every whole: Combination {
+    every last in 0..disputes.size {
+      if can_uphold(disputes, whole) and extends(whole, base, last) { result.has(last) }
+    }
+  }
 
-// Whether each of the combination's largest listed parts gives this pay. All of its parts must have
-// been tried.
-//
-// It looks only at those parts, since the whole list may have a million entries. And any part has
-// the pay of its own largest listed parts, so nothing inside one that gives this pay matters.
-internal fn Tried.foretells(self, whole: Combination, pay: Pay) -> Bool {
-  claim if result { @covers_parts(whole, pay) }
-  claim result or any smaller, known in @pays { known != pay and is_proper_subset(smaller, whole) }
+  upheld = List.filled_by(base.size, at => at).filter(at => base[at])
+  next = if base.find_last_where(is_upheld => is_upheld) is some(last) { last + 1 } else { 0 }
+  var found = List<Size>()
+  for at in next..disputes.size {
+    invariant every whole: Combination {
+      every last in 0..at {
+        if can_uphold(disputes, whole) and extends(whole, base, last) { found.has(last) }
+      }
+    }
 
-  var alike = List<Combination>()
-  @parts_agree(whole, 0, pay, edit alike)
+    if not upheld.any(other => disputes[at].disagrees_with(disputes[other])) { found.push(at) }
+  }
+
+  found
 }
 
-// Goes through the parts that lack only disputes from `first` on, and adds those that give this pay
-// to `alike`. Going backward puts each part after all those that contain it, so a listed one that's
-// reached is a largest one.
-fn Tried.parts_agree(
-  self,
-  whole: Combination,
-  first: Size,
-  pay: Pay,
-  edit alike: List<Combination>,
-) -> Bool {
-  claim every kept in old alike { alike.has(kept) }
-  claim every added in alike {
-    (old alike).has(added) or (@pays.get(added) == pay and is_proper_subset(added, whole))
+internal fn extended(base: Combination, added: Size) -> Combination {
+  proved require is_after(added, base)
+  claim result.size == base.size and size_of(result) == size_of(base) + 1
+  claim every whole: Combination {
+    if extends(whole, base, added) { whole == result }
   }
 
-  claim if result { @are_covered(whole, first, alike) }
-  claim result or any smaller, known in @pays { known != pay and is_proper_subset(smaller, whole) }
+  var larger = copy base
+  larger[added] = true
+  proof extension_is_one_larger(larger, base, added)
+  larger
+}
 
-  for at in reverse first..whole.size {
-    invariant every added in alike {
-      (old alike).has(added) or (@pays.get(added) == pay and is_proper_subset(added, whole))
-    }
-
-    // The parts that keep every dispute before this one have been seen to.
-    invariant @are_covered(whole, at, alike)
-
-    if not whole[at] { continue }
-
-    var smaller = copy whole
-    smaller[at] = false
-    if alike.any(larger => is_subset_at_run_time(smaller, larger)) { continue }
-
-    if (@pays.get(smaller) else panic("smaller combinations are tried first")) == pay {
-      alike.push(smaller)
-    } else if @listed.has(smaller) or not @parts_agree(smaller, at + 1, pay, edit alike) {
-      return false
-    }
+// The names of the disputes that are upheld.
+internal fn names_in(disputes: [Dispute], combination: Combination) -> List<Text> {
+  proved require combination.size == disputes.size
+  claim every name in result {
+    any at, dispute in disputes { combination[at] and dispute.name == name }
   }
 
-  true
+  claim every at, dispute in disputes { not combination[at] or result.has(dispute.name) }
+
+  var names = List<Text>()
+  names.reserve(combination.count(is_upheld => is_upheld))
+  for at, dispute in disputes {
+    invariant every name in names {
+      any done in 0..at { combination[done] and disputes[done].name == name }
+    }
+
+    invariant every done in 0..at { not combination[done] or names.has(disputes[done].name) }
+
+    if combination[at] { names.push(dispute.name) }
+  }
+
+  names
 }
 
 // The code's own test, which is kept apart from the `is_subset` that claims judge it by.
-fn is_subset_at_run_time(smaller: [Bool], larger: [Bool]) -> Bool {
+internal fn is_subset_at_run_time(smaller: [Bool], larger: [Bool]) -> Bool {
   claim result == is_subset(smaller, larger)
 
   smaller.size == larger.size and every at in 0..smaller.size { not smaller[at] or larger[at] }
@@ -80,23 +87,35 @@ internal spec fn is_proper_subset(smaller: [Bool], larger: [Bool]) -> Bool {
   is_subset(smaller, larger) and any at in 0..smaller.size { larger[at] and not smaller[at] }
 }
 
-// Each listed part is within some part that gives this pay.
-internal spec fn Tried.covers_parts(self, whole: [Bool], pay: Pay) -> Bool {
-  every listed in @listed {
-    if is_proper_subset(listed, whole) {
-      any larger, known in @pays {
-        known == pay and is_subset(listed, larger) and is_proper_subset(larger, whole)
-      }
+internal spec fn size_of(combination: [Bool]) -> Int { combination.count(is_upheld => is_upheld) }
+
+// No two of its disputes disagree.
+internal spec fn can_uphold(disputes: [Dispute], combination: [Bool]) -> Bool {
+  combination.size == disputes.size and every first in 0..disputes.size {
+    every second in 0..disputes.size {
+      not (combination[first]
+        and combination[second]
+        and disagree(disputes[first], disputes[second]))
     }
   }
 }
 
-// Each listed part that lacks only disputes from `first` on is within one of `alike`.
-spec fn Tried.are_covered(self, whole: [Bool], first: Int, alike: [Combination]) -> Bool {
-  every listed in @listed {
-    if is_proper_subset(listed, whole)
-        and every at in 0..min(first, whole.size) { listed[at] == whole[at] } {
-      any larger in alike { is_subset(listed, larger) }
-    }
+// Whether there's a dispute at this position, and it comes after all of those in `base`.
+internal spec fn is_after(at: Int, base: [Bool]) -> Bool {
+  0 <= at < base.size and every later in at..base.size { not base[later] }
+}
+
+// Whether `whole` is `base` with one more dispute, which is its last.
+internal spec fn extends(whole: [Bool], base: [Bool], last: Int) -> Bool {
+  whole.size == base.size and every at in 0..whole.size {
+    whole[at] == (base[at] or at == last) and (at < last or not base[at])
   }
+}
+
+// Each has this many disputes, and none of that size that can be upheld is missing.
+internal spec fn are_all_of_size(made: [Combination], disputes: [Dispute], size: Int) -> Bool {
+  (every one in made { one.size == disputes.size and size_of(one) == size })
+    and every whole: Combination {
+      if can_uphold(disputes, whole) and size_of(whole) == size { made.has(whole) }
+    }
 }

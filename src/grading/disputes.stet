@@ -2,11 +2,14 @@
 part disputes_spec, disputes_proofs, disputes_listing_proofs
 
 import ./assessments { assess, in_hundredths }
-import ./combinations { Tried, is_proper_subset, is_subset }
+import ./combinations {
+  Combination, are_all_of_size, can_uphold, extends, is_proper_subset, is_subset, size_of,
+}
 import ./jobs { Dispute, Job, Task, disagree, is_regrouped }
 import ./rules
 import ./schemes { Pay, Scheme }
 import ./shares { Percent }
+import ./tried_combinations { Tried }
 
 // The most disputes that are tried together. It's the caller's choice, since each further dispute
 // doubles the number of all combinations.
@@ -20,10 +23,6 @@ pub data Outcome { upheld: List<Text>, time_on: List<Percent>, pay: Pay }
 // Two disputes that name different processes for this task, and so are never tried together.
 pub data Disagreement { first: Text, second: Text, task: Text }
 
-// Some of a job's disputes, which are known by their positions. Only those from `next` on may be
-// added, so that each combination is tried once.
-data Trial { upheld: List<Size>, next: Size }
-
 // Lists the outcomes that a reader couldn't tell from the others, with the fewest disputes first. A
 // combination is left out if each of its largest listed parts gives its pay, or if it has no listed
 // part and keeps the present pay.
@@ -35,92 +34,106 @@ pub fn decisive(job: Job, together: Together = default_together) -> List<Outcome
 
   nothing = List.filled(job.disputes.size, false)
   var tried = Tried { pays: Map(), listed: Set() }
-  tried.pays[nothing] = assess(job).pay()
-  tried.listed.add(nothing)
+  tried.record(nothing, assess(job).pay(), is_listed: true)
   proof search_starts(job, together, nothing, tried)
 
-  start = Trial { upheld: [], next: 0 }
-  var found = List<Outcome>()
-  for count in 1..min(together, job.disputes.size) + 1 {
-    search(job, together, start, count, edit tried, edit found)
-    proof size_is_done(job, together, count, tried, found)
+  var bases: List<Combination> = [nothing], found = List<Outcome>()
+  for size in 1..min(together, job.disputes.size) + 1 {
+    bases = try_size(job, together, size, bases, edit tried, edit found)
   }
 
   found
 }
 
-// Tries each way to uphold `count` more disputes, and adds the outcomes that are worth showing.
-fn search(
+// Goes through the combinations of this size, given those of the size before. It returns them for
+// the next size, unless they're as large as they may be, when there can be millions.
+fn try_size(
   job: Job,
   together: Together,
-  trial: Trial,
-  count: Size,
+  size: Size,
+  bases: [Combination],
+  edit tried: Tried,
+  edit found: List<Outcome>,
+) -> List<Combination> {
+  proved require 1 <= size <= together and are_all_of_size(bases, job.disputes, size - 1)
+  proved require is_under_way(job, together, size, tried, found)
+  claim is_under_way(job, together, size + 1, tried, found)
+  claim size == together or are_all_of_size(result, job.disputes, size)
+
+  var next_bases = List<Combination>()
+  for row, base in bases {
+    invariant is_under_way(job, together, size, tried, found)
+    invariant every kept in next_bases { kept.size == job.disputes.size and size_of(kept) == size }
+    invariant every done in bases[..row] {
+      are_extensions_done(job, together, size, done, found, next_bases)
+    }
+
+    addable = combinations.addable(job.disputes, base)
+    for column, added in addable {
+      invariant is_under_way(job, together, size, tried, found)
+      invariant every kept in next_bases {
+        kept.size == job.disputes.size and size_of(kept) == size
+      }
+
+      invariant every done in bases[..row] {
+        are_extensions_done(job, together, size, done, found, next_bases)
+      }
+
+      invariant every done in addable[..column] {
+        is_extension_done(job, together, size, base, done, found, next_bases)
+      }
+
+      combination = combinations.extended(base, added)
+      try_combination(job, together, size, combination, edit tried, edit found)
+      if size < together { next_bases.push(combination) }
+    }
+  }
+
+  proof size_is_done(job, together, size, bases, next_bases, tried, found)
+  next_bases
+}
+
+// Lists the combination's outcome, unless its listed parts foretell the pay.
+fn try_combination(
+  job: Job,
+  together: Together,
+  size: Size,
+  combination: Combination,
   edit tried: Tried,
   edit found: List<Outcome>,
 ) {
-  spec size = trial.upheld.size + count
-
-  proved require trial.is_of(job) and 1 <= size <= together
-  proved require is_under_way(job, together, size, tried, found)
+  proved require combination.size == job.disputes.size and size_of(combination) == size
+  proved require 1 <= size <= together and is_under_way(job, together, size, tried, found)
   claim is_under_way(job, together, size, tried, found)
-  claim every names: List<Text> {
-    if count_named(job.disputes, names) == size
-        and (is_told(job, names, old found)
-          or leads_to(job, trial.upheld, trial.next, names, count)) {
-      is_told(job, names, found)
+  claim every whole: Combination {
+    if whole == combination or is_told_of(job, whole, size, old found) {
+      is_told_of(job, whole, size, found)
     }
   }
 
-  if count == 0 {
-    outcome = trial.outcome(job)
-    combination = List.filled_by(job.disputes.size, at => trial.upheld.has(at))
-    is_listed = not tried.foretells(combination, outcome.pay)
-    spec (last, tried_before, found_before) = (outcome, tried, found)
-    proof trial_has_its_marks(job, trial, combination)
+  outcome = outcome_of(job, combination)
+  is_listed = not tried.foretells(combination, outcome.pay)
+  spec (last, tried_before, found_before) = (outcome, tried, found)
 
-    // Most combinations are as large as they may be, and so are part of no other.
-    if trial.upheld.size < together {
-      tried.pays[combination] = outcome.pay
-      if is_listed { tried.listed.add(combination) }
-    }
+  // Most combinations are as large as they may be, and so are part of no other.
+  if size < together { tried.record(combination, outcome.pay, is_listed) }
+  if is_listed { found.push(outcome) }
 
-    if is_listed { found.push(outcome) }
-    proof if is_listed {
-      listing_tells(job, together, size, tried_before, found_before, last)
-    } else {
-      parts_tell(job, together, size, tried_before, found_before, last)
-    }
-
-    proof trial_is_recorded(job, together, size, tried_before, found_before, last, tried, found)
-    return
+  proof if is_listed {
+    listing_tells(job, together, size, tried_before, found_before, last)
+  } else {
+    parts_tell(job, together, size, tried_before, found_before, last)
   }
 
-  for at in trial.next..job.disputes.size {
-    invariant every names: List<Text> {
-      if count_named(job.disputes, names) == size
-          and leads_to(job, trial.upheld, trial.next, names, count) {
-        is_told(job, names, found) or leads_to(job, trial.upheld, at, names, count)
-      }
-    }
-
-    proof next_is_upheld_or_not(job, trial.upheld, at, count)
-    if trial.upheld.any(other => job.disputes[at].disagrees_with(job.disputes[other])) {
-      proof disagreement_is_told(job, trial.upheld, at, count - 1, found)
-      continue
-    }
-
-    longer = Trial { upheld: copy trial.upheld + [at], next: at + 1 }
-    proof one_more_is_marked(job.disputes.size, trial.upheld, at)
-    search(job, together, longer, count - 1, edit tried, edit found)
-  }
+  proof outcome_is_recorded(job, together, size, tried_before, found_before, last, tried, found)
 }
 
-fn Trial.outcome(self, job: Job) -> Outcome {
-  proved require @is_of(job)
-  claim result.upheld == names_at(job, @upheld) and result.follows_in(job)
+fn outcome_of(job: Job, combination: Combination) -> Outcome {
+  proved require combination.size == job.disputes.size
+  claim result.is_true_of(job) and combination_of(job, result.upheld) == combination
 
-  names = @upheld.map(at => job.disputes[at].name)
-  regrouped = job.regrouped(names) else panic("a trial's disputes don't disagree")
+  names = combinations.names_in(job.disputes, combination)
+  regrouped = job.regrouped(names) else panic("a combination's disputes don't disagree")
   assessment = assess(regrouped)
   prove every changed: Job {
     if is_regrouped(job, changed, names) {

@@ -1,12 +1,10 @@
 // Why the outcomes that are listed tell the pay of those that are left out.
 part of disputes
 
-// These disputes, as a Combination.
-spec fn marks(job: Job, names: [Text]) -> [Bool] {
+// The claims know disputes by their names, as callers do. This is the Combination of those names.
+spec fn combination_of(job: Job, names: [Text]) -> [Bool] {
   job.disputes.map(dispute => names.has(dispute.name))
 }
-
-spec fn size_of(combination: [Bool]) -> Int { combination.count(is_upheld => is_upheld) }
 
 spec fn gives(job: Job, names: [Text], pay: Pay) -> Bool {
   any changed: Job {
@@ -17,7 +15,9 @@ spec fn gives(job: Job, names: [Text], pay: Pay) -> Bool {
 spec fn is_pay_of(job: Job, combination: [Bool], pay: Pay) -> Bool {
   opaque
 
-  any names: List<Text> { marks(job, names) == combination and gives(job, names, pay) }
+  any names: List<Text> {
+    combination_of(job, names) == combination and gives(job, names, pay)
+  }
 }
 
 // What holds while combinations of `size` disputes are being tried.
@@ -29,15 +29,15 @@ spec fn is_under_way(job: Job, together: Int, size: Int, tried: Tried, found: [O
       if count_named(job.disputes, names) < size { is_told(job, names, found) }
     })
     and (every combination, pay in tried.pays { is_pay_of(job, combination, pay) })
-    and (any nothing in tried.listed { nothing == marks(job, []) })
+    and (any nothing in tried.listed { nothing == combination_of(job, []) })
     and every outcome in found {
       count_named(job.disputes, outcome.upheld) >= together
-        or any listed in tried.listed { listed == marks(job, outcome.upheld) }
+        or any listed in tried.listed { listed == combination_of(job, outcome.upheld) }
     }
 }
 
-proof fn marks_are_counted(job: Job, names: [Text]) {
-  claim size_of(marks(job, names)) == count_named(job.disputes, names)
+proof fn sizes_agree(job: Job, names: [Text]) {
+  claim size_of(combination_of(job, names)) == count_named(job.disputes, names)
 }
 
 proof fn a_part_is_smaller(smaller: [Bool], larger: [Bool]) {
@@ -52,14 +52,21 @@ proof fn a_part_is_smaller(smaller: [Bool], larger: [Bool]) {
   }
 }
 
-proof fn parts_go_by_marks(job: Job, outcome: Outcome, names: [Text]) {
+proof fn parts_go_by_combination(job: Job, outcome: Outcome, names: [Text]) {
   require outcome.is_true_of(job)
 
-  claim outcome.is_part_of(names) == is_subset(marks(job, outcome.upheld), marks(job, names))
+  claim outcome.is_part_of(names)
+    == is_subset(combination_of(job, outcome.upheld), combination_of(job, names))
 }
 
-proof fn pay_goes_by_marks(job: Job, first: [Text], second: [Text], changed: Job, other: Job) {
-  require marks(job, first) == marks(job, second)
+proof fn pay_goes_by_combination(
+  job: Job,
+  first: [Text],
+  second: [Text],
+  changed: Job,
+  other: Job,
+) {
+  require combination_of(job, first) == combination_of(job, second)
   require is_regrouped(job, changed, first) and is_regrouped(job, other, second)
 
   claim rules.pay(changed) == rules.pay(other)
@@ -69,7 +76,8 @@ proof fn pay_goes_by_marks(job: Job, first: [Text], second: [Text], changed: Job
 }
 
 proof fn outcome_has_the_pay(job: Job, outcome: Outcome, names: [Text], changed: Job) {
-  require outcome.is_true_of(job) and marks(job, outcome.upheld) == marks(job, names)
+  require outcome.is_true_of(job)
+    and combination_of(job, outcome.upheld) == combination_of(job, names)
   require is_regrouped(job, changed, names)
 
   claim outcome.pay == rules.pay(changed)
@@ -77,7 +85,7 @@ proof fn outcome_has_the_pay(job: Job, outcome: Outcome, names: [Text], changed:
   prove every other: Job {
     if is_regrouped(job, other, outcome.upheld) { rules.pay(other) == rules.pay(changed) }
   } by {
-    pay_goes_by_marks(job, names, outcome.upheld, changed, other)
+    pay_goes_by_combination(job, names, outcome.upheld, changed, other)
   }
 }
 
@@ -98,7 +106,7 @@ proof fn no_dispute_keeps_the_grouping(job: Job, names: [Text]) {
 }
 
 proof fn search_starts(job: Job, together: Int, nothing: List<Bool>, tried: Tried) {
-  require nothing == marks(job, []) and tried.listed.has(nothing)
+  require nothing == combination_of(job, []) and tried.listed.has(nothing)
   require every combination, pay in tried.pays { combination == nothing and pay == rules.pay(job) }
 
   claim is_under_way(job, together, 1, tried, [])
@@ -116,22 +124,92 @@ proof fn search_starts(job: Job, together: Int, nothing: List<Bool>, tried: Trie
   }
 }
 
-proof fn size_is_done(job: Job, together: Int, size: Int, tried: Tried, found: [Outcome]) {
-  require is_under_way(job, together, size, tried, found)
-  require every names: List<Text> {
-    if count_named(job.disputes, names) == size { is_told(job, names, found) }
+// What's shown tells the pay of this combination, if it has this many disputes.
+spec fn is_told_of(job: Job, combination: [Bool], size: Int, shown: [Outcome]) -> Bool {
+  opaque
+
+  every names: List<Text> {
+    if count_named(job.disputes, names) == size and combination_of(job, names) == combination {
+      is_told(job, names, shown)
+    }
+  }
+}
+
+// If `base` and the dispute at `added` can be upheld together, their pay is told, and they're kept
+// as a base unless they're as large as a combination may be.
+spec fn is_extension_done(
+  job: Job,
+  together: Int,
+  size: Int,
+  base: [Bool],
+  added: Int,
+  shown: [Outcome],
+  kept: [Combination],
+) -> Bool {
+  every whole: Combination {
+    if can_uphold(job.disputes, whole) and extends(whole, base, added) {
+      is_told_of(job, whole, size, shown) and (size == together or kept.has(whole))
+    }
+  }
+}
+
+spec fn are_extensions_done(
+  job: Job,
+  together: Int,
+  size: Int,
+  base: [Bool],
+  shown: [Outcome],
+  kept: [Combination],
+) -> Bool {
+  every added in 0..job.disputes.size {
+    is_extension_done(job, together, size, base, added, shown, kept)
+  }
+}
+
+proof fn size_is_done(
+  job: Job,
+  together: Int,
+  size: Int,
+  bases: [Combination],
+  next_bases: [Combination],
+  tried: Tried,
+  found: [Outcome],
+) {
+  require size >= 1 and is_under_way(job, together, size, tried, found)
+  require are_all_of_size(bases, job.disputes, size - 1)
+  require every base in bases {
+    are_extensions_done(job, together, size, base, found, next_bases)
   }
 
   claim is_under_way(job, together, size + 1, tried, found)
+  claim every whole: Combination {
+    if can_uphold(job.disputes, whole) and size_of(whole) == size {
+      is_told_of(job, whole, size, found) and (size == together or next_bases.has(whole))
+    }
+  } by {
+    combinations.base_is_among(bases, job.disputes, whole)
+  }
+
+  prove every names: List<Text> {
+    if count_named(job.disputes, names) == size { is_told(job, names, found) }
+  } by {
+    sizes_agree(job, names)
+    if jobs.are_compatible(job, names) {
+      whole = combination_of(job, names)
+      prove can_uphold(job.disputes, whole)
+      combinations.base_is_among(bases, job.disputes, whole)
+      prove is_told_of(job, whole, size, found)
+    }
+  }
 }
 
 proof fn listed_is_told(job: Job, shown: [Outcome], outcome: Outcome, names: [Text]) {
   require every other in shown { other.is_true_of(job) }
-  require shown.has(outcome) and marks(job, outcome.upheld) == marks(job, names)
+  require shown.has(outcome) and combination_of(job, outcome.upheld) == combination_of(job, names)
 
   claim is_told(job, names, shown)
 
-  parts_go_by_marks(job, outcome, names)
+  parts_go_by_combination(job, outcome, names)
   prove every changed: Job {
     if is_regrouped(job, changed, names) { tells(job, shown, names, rules.pay(changed)) }
   } by {
@@ -139,8 +217,8 @@ proof fn listed_is_told(job: Job, shown: [Outcome], outcome: Outcome, names: [Te
     prove every other in shown {
       if other.is_largest_part_of(names, shown) { other.pay == rules.pay(changed) }
     } by {
-      parts_go_by_marks(job, other, names)
-      parts_go_by_marks(job, outcome, other.upheld)
+      parts_go_by_combination(job, other, names)
+      parts_go_by_combination(job, outcome, other.upheld)
     }
   }
 }
@@ -155,10 +233,10 @@ proof fn told_stays_told(job: Job, shown: [Outcome], outcome: Outcome, names: [T
   claim is_told(job, names, shown + [outcome])
 
   if outcome.is_part_of(names) {
-    parts_go_by_marks(job, outcome, names)
+    parts_go_by_combination(job, outcome, names)
 
     // A part that's no smaller is the whole.
-    a_part_is_smaller(marks(job, outcome.upheld), marks(job, names))
+    a_part_is_smaller(combination_of(job, outcome.upheld), combination_of(job, names))
     listed_is_told(job, shown + [outcome], outcome, names)
   } else {
     prove every other in shown + [outcome] {
@@ -173,7 +251,8 @@ proof fn told_stays_told(job: Job, shown: [Outcome], outcome: Outcome, names: [T
 spec fn is_passed_on(job: Job, shown: [Outcome], smaller: [Bool], pay: Pay, names: [Text]) -> Bool {
   (pay == rules.pay(job) or any other in shown { other.is_part_of(names) and other.pay == pay })
     and every other in shown {
-      if other.is_largest_part_of(names, shown) and is_subset(marks(job, other.upheld), smaller) {
+      if other.is_largest_part_of(names, shown)
+          and is_subset(combination_of(job, other.upheld), smaller) {
         other.pay == pay
       }
     }
@@ -182,7 +261,7 @@ spec fn is_passed_on(job: Job, shown: [Outcome], smaller: [Bool], pay: Pay, name
 // A largest part of the whole is also a largest part of any smaller combination that it's within.
 proof fn smaller_is_told(job: Job, shown: [Outcome], smaller: [Bool], pay: Pay, names: [Text]) {
   require every other in shown { other.is_true_of(job) }
-  require is_pay_of(job, smaller, pay) and is_proper_subset(smaller, marks(job, names))
+  require is_pay_of(job, smaller, pay) and is_proper_subset(smaller, combination_of(job, names))
   require every fewer: List<Text> {
     if count_named(job.disputes, fewer) < count_named(job.disputes, names) {
       is_told(job, fewer, shown)
@@ -191,20 +270,20 @@ proof fn smaller_is_told(job: Job, shown: [Outcome], smaller: [Bool], pay: Pay, 
 
   claim is_passed_on(job, shown, smaller, pay, names)
 
-  a_part_is_smaller(smaller, marks(job, names))
-  marks_are_counted(job, names)
+  a_part_is_smaller(smaller, combination_of(job, names))
+  sizes_agree(job, names)
   prove every fewer: List<Text> {
-    if marks(job, fewer) == smaller and gives(job, fewer, pay) {
+    if combination_of(job, fewer) == smaller and gives(job, fewer, pay) {
       is_passed_on(job, shown, smaller, pay, names)
     }
   } by {
-    marks_are_counted(job, fewer)
+    sizes_agree(job, fewer)
     prove tells(job, shown, fewer, pay)
     prove every other in shown {
-      other.is_part_of(fewer) == is_subset(marks(job, other.upheld), smaller)
+      other.is_part_of(fewer) == is_subset(combination_of(job, other.upheld), smaller)
         and (not other.is_part_of(fewer) or other.is_part_of(names))
     } by {
-      parts_go_by_marks(job, other, fewer)
+      parts_go_by_combination(job, other, fewer)
     }
   }
 }
@@ -218,14 +297,16 @@ proof fn listing_tells(
   outcome: Outcome,
 ) {
   require is_under_way(job, together, size, tried, found)
-  require outcome.is_true_of(job) and size_of(marks(job, outcome.upheld)) == size
+  require outcome.is_true_of(job) and size_of(combination_of(job, outcome.upheld)) == size
   require any smaller, known in tried.pays {
-    known != outcome.pay and is_proper_subset(smaller, marks(job, outcome.upheld))
+    known != outcome.pay and is_proper_subset(smaller, combination_of(job, outcome.upheld))
   }
 
   claim outcome.matters(job, found)
   claim every names: List<Text> {
-    if marks(job, names) == marks(job, outcome.upheld) { is_told(job, names, found + [outcome]) }
+    if combination_of(job, names) == combination_of(job, outcome.upheld) {
+      is_told(job, names, found + [outcome])
+    }
   } by {
     listed_is_told(job, found + [outcome], outcome, names)
   }
@@ -235,12 +316,12 @@ proof fn listing_tells(
       is_told(job, names, found + [outcome])
     }
   } by {
-    marks_are_counted(job, outcome.upheld)
+    sizes_agree(job, outcome.upheld)
     told_stays_told(job, found, outcome, names)
   }
 
   prove every smaller, known in tried.pays {
-    if known != outcome.pay and is_proper_subset(smaller, marks(job, outcome.upheld)) {
+    if known != outcome.pay and is_proper_subset(smaller, combination_of(job, outcome.upheld)) {
       outcome.matters(job, found)
     }
   } by {
@@ -256,16 +337,16 @@ proof fn parts_tell(
   found: [Outcome],
   outcome: Outcome,
 ) {
-  spec whole = marks(job, outcome.upheld)
+  spec whole = combination_of(job, outcome.upheld)
 
   require is_under_way(job, together, size, tried, found) and 1 <= size <= together
   require outcome.is_true_of(job) and size_of(whole) == size
   require tried.covers_parts(whole, outcome.pay)
 
   claim every names: List<Text> {
-    if marks(job, names) == whole { is_told(job, names, found) }
+    if combination_of(job, names) == whole { is_told(job, names, found) }
   } by {
-    marks_are_counted(job, names)
+    sizes_agree(job, names)
     prove every smaller, known in tried.pays {
       if known == outcome.pay and is_proper_subset(smaller, whole) {
         is_passed_on(job, found, smaller, known, names)
@@ -275,8 +356,8 @@ proof fn parts_tell(
     }
 
     // The empty combination is a listed part of every other.
-    marks_are_counted(job, [])
-    a_part_is_smaller(marks(job, []), whole)
+    sizes_agree(job, [])
+    a_part_is_smaller(combination_of(job, []), whole)
     prove any smaller, known in tried.pays {
       known == outcome.pay and is_proper_subset(smaller, whole)
     }
@@ -288,16 +369,18 @@ proof fn parts_tell(
       prove every other in found {
         if other.is_largest_part_of(names, found) { other.pay == outcome.pay }
       } by {
-        parts_go_by_marks(job, other, names)
-        a_part_is_smaller(marks(job, other.upheld), whole)
-        marks_are_counted(job, other.upheld)
-        if marks(job, other.upheld) == whole { outcome_has_the_pay(job, other, names, changed) }
+        parts_go_by_combination(job, other, names)
+        a_part_is_smaller(combination_of(job, other.upheld), whole)
+        sizes_agree(job, other.upheld)
+        if combination_of(job, other.upheld) == whole {
+          outcome_has_the_pay(job, other, names, changed)
+        }
       }
     }
   }
 }
 
-proof fn trial_is_recorded(
+proof fn outcome_is_recorded(
   job: Job,
   together: Int,
   size: Int,
@@ -307,7 +390,7 @@ proof fn trial_is_recorded(
   tried_after: Tried,
   found_after: [Outcome],
 ) {
-  spec whole = marks(job, outcome.upheld)
+  spec whole = combination_of(job, outcome.upheld)
 
   require is_under_way(job, together, size, tried, found)
   require outcome.is_true_of(job) and size_of(whole) == size
@@ -328,7 +411,7 @@ proof fn trial_is_recorded(
 
   claim is_under_way(job, together, size, tried_after, found_after)
 
-  marks_are_counted(job, outcome.upheld)
+  sizes_agree(job, outcome.upheld)
   prove gives(job, outcome.upheld, outcome.pay)
   prove is_pay_of(job, whole, outcome.pay)
 }
