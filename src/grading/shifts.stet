@@ -1,5 +1,8 @@
-// Finds the shifts of time that would change a job's pay.
-part shifts_sets, shifts_spec, shifts_proofs, shifts_task_proofs, shifts_handover_proofs
+// Finds the shifts of time that would change a job's pay. This file has those between processes,
+// shifts_endings.stet has tasks that end within their process, and shifts_handovers.stet has tasks
+// whose time goes to another.
+part shifts_endings, shifts_handovers, shifts_spec
+part shifts_proofs, shifts_endings_proofs, shifts_handovers_proofs
 
 import ./assessments { Assessment, Finding, assess, pay_for, in_hundredths, is_finding_of, judge }
 import ./jobs { Job, Process, Task }
@@ -13,14 +16,6 @@ pub data Shift { from: List<Text>, to: List<Text>, tipping_points: List<TippingP
 
 // Moving this much time gives this pay, and so does moving more, up to the next tipping point.
 pub data TippingPoint { time: Percent, pay: Pay }
-
-// If all of this task's time went to the rest of its process, the job would get this pay.
-pub data DecisiveTask { name: Text, process: Text, pay: Pay }
-
-// What ending a task would do, if all of its time went to the processes `to`, other than its own.
-// They meet the same criteria.
-pub data Handover { to: List<Text>, tasks: List<EndedTask> }
-pub data EndedTask { name: Text, pay: Pay }
 
 // Processes that meet the same criteria.
 data Pool { names: List<Text>, time: Percent, meets: List<Bool> }
@@ -59,143 +54,6 @@ pub fn between_processes(job: Job) -> List<Shift> {
 
   proof pools_cover_the_processes(found, job, pools)
   found
-}
-
-// Within a process, a task's time matters only if it ends and no other shows one of its levels.
-pub fn within_processes(job: Job) -> List<DecisiveTask> {
-  claim every shown in result { shown.is_true_of(job) }
-  claim every task in job.tasks { is_shown_if_decisive(result, job, task) }
-
-  assessment = assess(job)
-  var found = List<DecisiveTask>()
-  for row, finding in assessment.findings {
-    invariant every shown in found { shown.is_true_of(job) }
-    invariant every earlier in assessment.findings[..row] {
-      every task in earlier.process.tasks { is_shown_if_decisive(found, job, task) }
-    }
-
-    process = finding.process
-    if process.tasks.size == 1 {
-      proof only_task_cannot_end(job, process.tasks[0])
-      continue
-    }
-
-    for column, task in process.tasks {
-      invariant every shown in found { shown.is_true_of(job) }
-      invariant every earlier in assessment.findings[..row] {
-        every other in earlier.process.tasks { is_shown_if_decisive(found, job, other) }
-      }
-
-      invariant every other in process.tasks[..column] { is_shown_if_decisive(found, job, other) }
-
-      pay = pay_without(job, assessment, finding, task)
-      if pay != assessment.pay() {
-        found.push(DecisiveTask { name: task.name, process: process.name, pay })
-      }
-    }
-  }
-
-  found
-}
-
-// The exceptions to `between_processes`: tasks that take a quality with them when they end, so that
-// their time gives another pay than as much of their process's would.
-pub fn out_of_processes(job: Job) -> List<Handover> {
-  claim every handover in result { handover.is_true_of(job) }
-  claim every task in job.tasks {
-    every taker in job.tasks { is_shown_if_exceptional(result, job, task, taker.process) }
-  }
-
-  assessment = assess(job)
-  pools = pooled(assessment.findings)
-  prove are_pools_of(job, pools) by { pooling_keeps_the_job(job, assessment.findings, pools) }
-  var found = List<Handover>()
-  for row, to in pools {
-    invariant every earlier in pools[..row] {
-      every heir in earlier.names {
-        every task in job.tasks { is_shown_if_exceptional(found, job, task, heir) }
-      }
-    }
-
-    tasks = exceptional_tasks(job, assessment, to)
-    if not tasks.is_empty() { found.push(Handover { to: to.names, tasks }) }
-  }
-
-  found
-}
-
-fn exceptional_tasks(job: Job, assessment: Assessment, to: Pool) -> List<EndedTask> {
-  proved require in_hundredths(assessment.time_on) == rules.times(job) and to.is_of(job)
-  proved require every finding in assessment.findings { is_finding_of(job, finding) }
-  proved require every task in job.tasks {
-    any finding in assessment.findings { finding.process.name == task.process }
-  }
-
-  claim every ended in result { ended.is_true_of(job, to.names) }
-  claim every task in job.tasks { is_settled(result, job, task, to) }
-
-  var found = List<EndedTask>()
-  for row, from in assessment.findings {
-    invariant every earlier in assessment.findings[..row] {
-      every task in earlier.process.tasks { is_settled(found, job, task, to) }
-    }
-
-    if to.names == [from.process.name] { continue }
-    for column, task in from.process.tasks {
-      invariant every earlier in assessment.findings[..row] {
-        every other in earlier.process.tasks { is_settled(found, job, other, to) }
-      }
-
-      invariant every other in from.process.tasks[..column] { is_settled(found, job, other, to) }
-
-      meets = meets_without(job, from, task)
-      kept = shifted(assessment.time_on, task.time, from.meets, to.meets)
-      pay = pay_for(job.scheme, shifted(kept, from.time - task.time, from.meets, meets))
-      proof handover_changes_the_pay(job, task, from, meets, to, in_hundredths(kept), pay)
-      if pay != pay_for(job.scheme, kept) { found.push(EndedTask { name: task.name, pay }) }
-    }
-  }
-
-  found
-}
-
-fn pay_without(job: Job, assessment: Assessment, finding: Finding, task: Task) -> Pay {
-  proved require in_hundredths(assessment.time_on) == rules.times(job)
-  proved require is_finding_of(job, finding) and finding.process.tasks.has(task)
-  claim ending_gives(job, task, result)
-
-  meets = meets_without(job, finding, task)
-  proof ending_changes_the_pay(job, task.process, rest_of(job, task), finding, meets)
-  pay_for(job.scheme, shifted(assessment.time_on, finding.time, finding.meets, meets))
-}
-
-// The criteria that the rest of the task's process meets.
-fn meets_without(job: Job, finding: Finding, task: Task) -> List<Bool> {
-  proved require is_finding_of(job, finding) and finding.process.tasks.has(task)
-  claim result.size == job.scheme.criteria.rungs.size
-  claim every at in 0..result.size {
-    result[at] == rules.meets(job.scheme, rest_of(job, task), at)
-  }
-
-  process = finding.process
-  if not is_sole_evidence(task, process) {
-    proof spare_task_changes_nothing(job, task)
-    return finding.meets
-  }
-
-  rest = Process {
-    name: process.name,
-    tasks: process.tasks.filter(other => other.name != task.name),
-  }
-
-  prove rest.tasks == rest_of(job, task)
-  judge(job.scheme, rest).meets
-}
-
-fn is_sole_evidence(task: Task, process: Process) -> Bool {
-  task.levels.any(
-    level => not process.tasks.any(other => other.shows(level) and other.name != task.name)
-  )
 }
 
 fn pooled(findings: [Finding]) -> List<Pool> {

@@ -1,10 +1,50 @@
-// Finds the tasks that carry a job's pay between them, since no others in their process show a
-// level that's needed.
+// Finds the tasks that carry a job's pay, alone or between them. If they end, and their time goes
+// to the rest of their process, it loses a level that's needed.
 part of shifts
+
+// If all of this task's time went to the rest of its process, the job would get this pay.
+pub data DecisiveTask { name: Text, process: Text, pay: Pay }
 
 // If these tasks all ended, and their time went to the rest of their process, the job would get
 // this pay.
 pub data DecisiveSet { names: List<Text>, process: Text, pay: Pay }
+
+// Within a process, a task's time matters only if it ends and no other shows one of its levels.
+pub fn within_processes(job: Job) -> List<DecisiveTask> {
+  claim every shown in result { shown.is_true_of(job) }
+  claim every task in job.tasks { is_shown_if_decisive(result, job, task) }
+
+  assessment = assess(job)
+  var found = List<DecisiveTask>()
+  for row, finding in assessment.findings {
+    invariant every shown in found { shown.is_true_of(job) }
+    invariant every earlier in assessment.findings[..row] {
+      every task in earlier.process.tasks { is_shown_if_decisive(found, job, task) }
+    }
+
+    process = finding.process
+    if process.tasks.size == 1 {
+      proof only_task_cannot_end(job, process.tasks[0])
+      continue
+    }
+
+    for column, task in process.tasks {
+      invariant every shown in found { shown.is_true_of(job) }
+      invariant every earlier in assessment.findings[..row] {
+        every other in earlier.process.tasks { is_shown_if_decisive(found, job, other) }
+      }
+
+      invariant every other in process.tasks[..column] { is_shown_if_decisive(found, job, other) }
+
+      pay = pay_without(job, assessment, finding, task)
+      if pay != assessment.pay() {
+        found.push(DecisiveTask { name: task.name, process: process.name, pay })
+      }
+    }
+  }
+
+  found
+}
 
 // A set is all of a process's tasks that show one level. It's left out if a listed part of it, or
 // one of its tasks alone, gives the same pay.
@@ -92,6 +132,45 @@ fn pay_without_level(job: Job, assessment: Assessment, finding: Finding, level: 
   meets = judge(job.scheme, rest).meets
   proof ending_changes_the_pay(job, process.name, left, finding, meets)
   pay_for(job.scheme, shifted(assessment.time_on, finding.time, finding.meets, meets))
+}
+
+fn pay_without(job: Job, assessment: Assessment, finding: Finding, task: Task) -> Pay {
+  proved require in_hundredths(assessment.time_on) == rules.times(job)
+  proved require is_finding_of(job, finding) and finding.process.tasks.has(task)
+  claim ending_gives(job, task, result)
+
+  meets = meets_without(job, finding, task)
+  proof ending_changes_the_pay(job, task.process, rest_of(job, task), finding, meets)
+  pay_for(job.scheme, shifted(assessment.time_on, finding.time, finding.meets, meets))
+}
+
+// The criteria that the rest of the task's process meets.
+fn meets_without(job: Job, finding: Finding, task: Task) -> List<Bool> {
+  proved require is_finding_of(job, finding) and finding.process.tasks.has(task)
+  claim result.size == job.scheme.criteria.rungs.size
+  claim every at in 0..result.size {
+    result[at] == rules.meets(job.scheme, rest_of(job, task), at)
+  }
+
+  process = finding.process
+  if not is_sole_evidence(task, process) {
+    proof spare_task_changes_nothing(job, task)
+    return finding.meets
+  }
+
+  rest = Process {
+    name: process.name,
+    tasks: process.tasks.filter(other => other.name != task.name),
+  }
+
+  prove rest.tasks == rest_of(job, task)
+  judge(job.scheme, rest).meets
+}
+
+fn is_sole_evidence(task: Task, process: Process) -> Bool {
+  task.levels.any(
+    level => not process.tasks.any(other => other.shows(level) and other.name != task.name)
+  )
 }
 
 // The levels that several of the process's tasks show, but not all. Those of fewer tasks come
