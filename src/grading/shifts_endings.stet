@@ -36,7 +36,14 @@ pub fn within_processes(job: Job) -> List<DecisiveTask> {
 
       invariant every other in process.tasks[..column] { is_shown_if_decisive(found, job, other) }
 
-      pay = pay_without(job, assessment, finding, task)
+      if not is_sole_evidence(task, process) {
+        proof spare_task_keeps_the_pay(job, finding, task)
+        continue
+      }
+
+      rest = without_task(process, task)
+      proof rest_is_of_the_job(job, finding, task, rest)
+      pay = pay_if_left_with(job, assessment, finding, rest)
       if pay != assessment.pay() {
         found.push(DecisiveTask { name: task.name, process: process.name, pay })
       }
@@ -103,7 +110,9 @@ fn decisive_sets(
     invariant every set in found { set.is_true_of(job) }
     invariant every done in levels[..at] { is_warned_of(found, alone, job, process.name, done) }
 
-    pay = pay_without_level(job, assessment, finding, level)
+    rest = without_level(process, level)
+    prove rest.tasks == tasks_of(job, process.name).filter(task => not task.shows(level))
+    pay = pay_if_left_with(job, assessment, finding, rest)
     if pay == assessment.pay() { continue }
 
     // Two levels may have the same set, which is then a listed part of itself.
@@ -111,62 +120,38 @@ fn decisive_sets(
     ended = Set.of(names)
     is_known = alone.any(task => task.pay == pay and ended.has(task.name))
       or found.any(smaller => smaller.pay == pay and smaller.names.all(name => ended.has(name)))
-    proof names_tell_the_set(job, process.name, level, names)
+    proof set_is_true(job, level, DecisiveSet { names, process: process.name, pay })
     if not is_known {
       found.push(DecisiveSet { names, process: process.name, pay })
     }
+
+    prove is_warned_of(found, alone, job, process.name, level)
   }
 
   found
 }
 
-fn pay_without_level(job: Job, assessment: Assessment, finding: Finding, level: Level) -> Pay {
-  spec left = finding.process.tasks.filter(task => not task.shows(level))
-
+// The pay if the process keeps all of its time, but has only the tasks of `rest` to be judged by.
+fn pay_if_left_with(job: Job, assessment: Assessment, finding: Finding, rest: Process) -> Pay {
   proved require in_hundredths(assessment.time_on) == rules.times(job)
-  proved require is_finding_of(job, finding)
-  claim leaving_gives(job, finding.process.name, left, result)
+  proved require is_finding_of(job, finding) and assessments.are_rated_by(job.scheme, rest.tasks)
+  claim leaving_gives(job, finding.process.name, rest.tasks, result)
 
-  process = finding.process
-  rest = Process { name: process.name, tasks: process.tasks.filter(task => not task.shows(level)) }
   meets = judge(job.scheme, rest).meets
-  proof ending_changes_the_pay(job, process.name, left, finding, meets)
+  proof ending_changes_the_pay(job, finding.process.name, rest.tasks, finding, meets)
   pay_for(job.scheme, shifted(assessment.time_on, finding.time, finding.meets, meets))
 }
 
-fn pay_without(job: Job, assessment: Assessment, finding: Finding, task: Task) -> Pay {
-  proved require in_hundredths(assessment.time_on) == rules.times(job)
-  proved require is_finding_of(job, finding) and finding.process.tasks.has(task)
-  claim ending_gives(job, task, result)
-
-  meets = meets_without(job, finding, task)
-  proof ending_changes_the_pay(job, task.process, rest_of(job, task), finding, meets)
-  pay_for(job.scheme, shifted(assessment.time_on, finding.time, finding.meets, meets))
+fn without_task(process: Process, ended: Task) -> Process {
+  Process { name: process.name, tasks: process.tasks.filter(task => task.name != ended.name) }
 }
 
-// The criteria that the rest of the task's process meets.
-fn meets_without(job: Job, finding: Finding, task: Task) -> List<Bool> {
-  proved require is_finding_of(job, finding) and finding.process.tasks.has(task)
-  claim result.size == job.scheme.criteria.rungs.size
-  claim every at in 0..result.size {
-    result[at] == rules.meets(job.scheme, rest_of(job, task), at)
-  }
-
-  process = finding.process
-  if not is_sole_evidence(task, process) {
-    proof spare_task_changes_nothing(job, task)
-    return finding.meets
-  }
-
-  rest = Process {
-    name: process.name,
-    tasks: process.tasks.filter(other => other.name != task.name),
-  }
-
-  prove rest.tasks == rest_of(job, task)
-  judge(job.scheme, rest).meets
+fn without_level(process: Process, level: Level) -> Process {
+  Process { name: process.name, tasks: process.tasks.filter(task => not task.shows(level)) }
 }
 
+// Whether the task has a level that no other in its process shows. If not, the process meets the
+// same criteria without it, so it needn't be copied and judged again.
 fn is_sole_evidence(task: Task, process: Process) -> Bool {
   task.levels.any(
     level => not process.tasks.any(other => other.shows(level) and other.name != task.name)

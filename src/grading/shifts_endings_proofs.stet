@@ -167,11 +167,23 @@ proof fn ending_changes_the_pay(
   }
 }
 
-proof fn spare_task_changes_nothing(job: Job, ended: Task) {
-  require tasks_of(job, ended.process).has(ended)
-  require every level in ended.levels {
-    any other in tasks_of(job, ended.process) { other.shows(level) and other.name != ended.name }
+proof fn rest_is_of_the_job(job: Job, finding: Finding, ended: Task, rest: Process) {
+  require is_finding_of(job, finding) and finding.process.tasks.has(ended)
+  require rest.tasks == finding.process.tasks.filter(task => task.name != ended.name)
+
+  claim ended.process == finding.process.name and rest.tasks == rest_of(job, ended)
+  claim assessments.are_rated_by(job.scheme, rest.tasks)
+}
+
+// Each of the task's levels is shown by another task of its process too.
+spec fn is_spare(job: Job, task: Task) -> Bool {
+  every level in task.levels {
+    any other in tasks_of(job, task.process) { other.shows(level) and other.name != task.name }
   }
+}
+
+proof fn spare_task_changes_nothing(job: Job, ended: Task) {
+  require tasks_of(job, ended.process).has(ended) and is_spare(job, ended)
 
   claim every criterion in 0..job.scheme.criteria.rungs.size {
     rules.meets(job.scheme, rest_of(job, ended), criterion)
@@ -187,6 +199,18 @@ proof fn spare_task_changes_nothing(job: Job, ended: Task) {
 
   covering_meets_no_less(job.scheme, rest, all, count)
   covering_meets_no_less(job.scheme, all, rest, count)
+}
+
+proof fn spare_task_keeps_the_pay(job: Job, finding: Finding, ended: Task) {
+  require is_finding_of(job, finding) and finding.process.tasks.has(ended)
+  require is_spare(job, ended)
+
+  claim ending_gives(job, ended, rules.pay(job))
+
+  spare_task_changes_nothing(job, ended)
+  ending_changes_the_pay(job, ended.process, rest_of(job, ended), finding, finding.meets)
+  prove times_after(rules.times(job), finding.time.units, finding.meets, finding.meets)
+    == rules.times(job)
 }
 
 // `is_shifted` supposes that each process meets what it did. That's so whenever just times change.
@@ -212,4 +236,16 @@ proof fn names_tell_the_set(job: Job, process: Text, level: Level, names: [Text]
     == tasks.filter(task => not task.shows(level))
 
   prove every task in tasks { names.has(task.name) == task.shows(level) }
+}
+
+proof fn set_is_true(job: Job, level: Level, set: DecisiveSet) {
+  spec tasks = tasks_of(job, set.process)
+
+  require set.names == tasks.filter(task => task.shows(level)).map(task => task.name)
+  require 2 <= tasks.count(task => task.shows(level)) < tasks.size and set.pay != rules.pay(job)
+  require leaving_gives(job, set.process, tasks.filter(task => not task.shows(level)), set.pay)
+
+  claim set.is_true_of(job)
+
+  names_tell_the_set(job, set.process, level, set.names)
 }

@@ -33,6 +33,7 @@ pub fn out_of_processes(job: Job) -> List<Handover> {
   found
 }
 
+// The tasks whose ending gives another pay than a plain shift of as much time to `to` does.
 fn exceptional_tasks(job: Job, assessment: Assessment, to: Pool) -> List<EndedTask> {
   proved require in_hundredths(assessment.time_on) == rules.times(job) and to.is_of(job)
   proved require every finding in assessment.findings { is_finding_of(job, finding) }
@@ -57,11 +58,22 @@ fn exceptional_tasks(job: Job, assessment: Assessment, to: Pool) -> List<EndedTa
 
       invariant every other in from.process.tasks[..column] { is_settled(found, job, other, to) }
 
-      meets = meets_without(job, from, task)
-      kept = shifted(assessment.time_on, task.time, from.meets, to.meets)
-      pay = pay_for(job.scheme, shifted(kept, from.time - task.time, from.meets, meets))
-      proof handover_changes_the_pay(job, task, from, meets, to, in_hundredths(kept), pay)
-      if pay != pay_for(job.scheme, kept) { found.push(EndedTask { name: task.name, pay }) }
+      if not is_sole_evidence(task, from.process) {
+        proof spare_task_is_like_a_shift(job, task, from, to)
+        continue
+      }
+
+      // First the task's time moves as in any plain shift, with its process meeting what it did.
+      // Then the time that the process has left is judged again, without the task.
+      after_shift = shifted(assessment.time_on, task.time, from.meets, to.meets)
+      rest = without_task(from.process, task)
+      proof rest_is_of_the_job(job, from, task, rest)
+      meets = judge(job.scheme, rest).meets
+      after_ending = shifted(after_shift, from.time - task.time, from.meets, meets)
+
+      pay = pay_for(job.scheme, after_ending)
+      proof handover_changes_the_pay(job, task, from, meets, to, in_hundredths(after_shift), pay)
+      if pay != pay_for(job.scheme, after_shift) { found.push(EndedTask { name: task.name, pay }) }
     }
   }
 

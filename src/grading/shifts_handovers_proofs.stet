@@ -89,10 +89,11 @@ proof fn handover_changes_the_pay(
   from: Finding,
   meets: [Bool],
   to: Pool,
-  kept: [Int],
+  after_shift: [Int],
   pay: Pay,
 ) {
-  spec after = times_after(kept, from.time.units - ended.time.units, from.meets, meets)
+  spec after_ending =
+    times_after(after_shift, from.time.units - ended.time.units, from.meets, meets)
 
   require is_finding_of(job, from) and from.process.tasks.has(ended) and to.is_of(job)
   require meets.size == job.scheme.criteria.rungs.size
@@ -100,12 +101,12 @@ proof fn handover_changes_the_pay(
     meets[at] == rules.meets(job.scheme, rest_of(job, ended), at)
   }
 
-  require kept == times_after(rules.times(job), ended.time.units, from.meets, to.meets)
-  require pay == rules.pay_for(job.scheme, after)
+  require after_shift == times_after(rules.times(job), ended.time.units, from.meets, to.meets)
+  require pay == rules.pay_for(job.scheme, after_ending)
 
   claim every heir in to.names { handover_gives(job, ended, heir, pay) }
   claim every heir in to.names {
-    if pay == rules.pay_for(job.scheme, kept) { is_like_a_shift(job, ended, heir) }
+    if pay == rules.pay_for(job.scheme, after_shift) { is_like_a_shift(job, ended, heir) }
   } by {
     giver = Pool { names: [ended.process], time: from.time, meets: from.meets }
     prove every plain: Job {
@@ -120,13 +121,34 @@ proof fn handover_changes_the_pay(
 
   prove every heir in to.names {
     every changed: Job {
-      if is_handed_over(job, changed, ended, heir) { rules.times(changed) == after }
+      if is_handed_over(job, changed, ended, heir) { rules.times(changed) == after_ending }
     }
   } by {
     prove every criterion in 0..meets.size {
-      rules.time_on(changed, criterion) == after[criterion]
+      rules.time_on(changed, criterion) == after_ending[criterion]
     } by {
       handover_changes_the_time(job, changed, ended, heir, criterion)
     }
   }
+}
+
+proof fn spare_task_is_like_a_shift(job: Job, ended: Task, from: Finding, to: Pool) {
+  require is_finding_of(job, from) and from.process.tasks.has(ended) and to.is_of(job)
+  require is_spare(job, ended)
+
+  claim every heir in to.names { is_like_a_shift(job, ended, heir) }
+
+  after_shift = times_after(rules.times(job), ended.time.units, from.meets, to.meets)
+  spare_task_changes_nothing(job, ended)
+  prove times_after(after_shift, from.time.units - ended.time.units, from.meets, from.meets)
+    == after_shift
+  handover_changes_the_pay(
+    job,
+    ended,
+    from,
+    from.meets,
+    to,
+    after_shift,
+    rules.pay_for(job.scheme, after_shift),
+  )
 }
