@@ -32,16 +32,16 @@ pub fn between_processes(job: Job) -> List<Shift> {
   for row, from in pools {
     invariant every shift in found { shift.is_true_of(job) }
     invariant every giver in pools[..row] {
-      every taker in pools { is_covered(found, job, giver, taker) }
+      every taker in pools { is_shown_if_it_tips(found, job, giver, taker) }
     }
 
     for column, to in pools {
       invariant every shift in found { shift.is_true_of(job) }
       invariant every giver in pools[..row] {
-        every taker in pools { is_covered(found, job, giver, taker) }
+        every taker in pools { is_shown_if_it_tips(found, job, giver, taker) }
       }
 
-      invariant every taker in pools[..column] { is_covered(found, job, from, taker) }
+      invariant every taker in pools[..column] { is_shown_if_it_tips(found, job, from, taker) }
 
       if from.meets == to.meets { continue }
       tipping_points = find_tipping_points(job.scheme, assessment.time_on, from, to)

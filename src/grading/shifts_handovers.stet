@@ -42,21 +42,23 @@ fn exceptional_tasks(job: Job, assessment: Assessment, to: Pool) -> List<EndedTa
   }
 
   claim every ended in result { ended.is_true_of(job, to.names) }
-  claim every task in job.tasks { is_settled(result, job, task, to) }
+  claim every task in job.tasks { is_listed_if_exceptional(result, job, task, to) }
 
   var found = List<EndedTask>()
   for row, from in assessment.findings {
     invariant every earlier in assessment.findings[..row] {
-      every task in earlier.process.tasks { is_settled(found, job, task, to) }
+      every task in earlier.process.tasks { is_listed_if_exceptional(found, job, task, to) }
     }
 
     if to.names == [from.process.name] { continue }
     for column, task in from.process.tasks {
       invariant every earlier in assessment.findings[..row] {
-        every other in earlier.process.tasks { is_settled(found, job, other, to) }
+        every other in earlier.process.tasks { is_listed_if_exceptional(found, job, other, to) }
       }
 
-      invariant every other in from.process.tasks[..column] { is_settled(found, job, other, to) }
+      invariant every other in from.process.tasks[..column] {
+        is_listed_if_exceptional(found, job, other, to)
+      }
 
       if not is_sole_evidence(task, from.process) {
         proof spare_task_is_like_a_shift(job, task, from, to)

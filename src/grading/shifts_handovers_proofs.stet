@@ -1,7 +1,8 @@
 // Why the pay that's worked out for a task's time in another process is that of the changed job.
 part of shifts
 
-spec fn is_settled(shown: [EndedTask], job: Job, task: Task, to: Pool) -> Bool {
+// The task is listed, or else its time gives the pay of a plain shift in each process of the pool.
+spec fn is_listed_if_exceptional(shown: [EndedTask], job: Job, task: Task, to: Pool) -> Bool {
   lists(shown, task) or every heir in to.names { is_like_a_shift(job, task, heir) }
 }
 

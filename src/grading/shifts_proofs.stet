@@ -209,19 +209,21 @@ proof fn tipping_points_are_true(job: Job, from: Pool, to: Pool, shift: Shift) {
   }
 }
 
-spec fn is_covered(shown: [Shift], job: Job, from: Pool, to: Pool) -> Bool {
+// The shift between these pools is shown, or else it has no tipping point.
+spec fn is_shown_if_it_tips(shown: [Shift], job: Job, from: Pool, to: Pool) -> Bool {
   (any shift in shown { shift.from == from.names and shift.to == to.names })
-    or is_flat(job, from, to)
+    or never_tips(job, from, to)
 }
 
-spec fn is_flat(job: Job, from: Pool, to: Pool) -> Bool {
+// No amount of time that goes from the one pool to the other changes the pay.
+spec fn never_tips(job: Job, from: Pool, to: Pool) -> Bool {
   from.meets == to.meets or are_tipping_points([], job.scheme, rules.times(job), from, to)
 }
 
 proof fn pools_cover_the_processes(shown: [Shift], job: Job, pools: [Pool]) {
   require are_pools_of(job, pools)
   require every from in pools {
-    every to in pools { is_covered(shown, job, from, to) }
+    every to in pools { is_shown_if_it_tips(shown, job, from, to) }
   }
 
   claim misses_no_shift(shown, job)
@@ -238,14 +240,14 @@ proof fn pools_cover_the_processes(shown: [Shift], job: Job, pools: [Pool]) {
     if pools.first_where(pool => pool.names.has(giver.process)) is some(from)
         and pools.first_where(pool => pool.names.has(taker.process)) is some(to)
         and giver.process != taker.process
-        and is_flat(job, from, to) {
-      flat_pools_change_nothing(job, from, to, giver.process, taker.process)
+        and never_tips(job, from, to) {
+      untipped_pools_change_nothing(job, from, to, giver.process, taker.process)
     }
   }
 }
 
-proof fn flat_pools_change_nothing(job: Job, from: Pool, to: Pool, giver: Text, taker: Text) {
-  require from.is_of(job) and to.is_of(job) and is_flat(job, from, to)
+proof fn untipped_pools_change_nothing(job: Job, from: Pool, to: Pool, giver: Text, taker: Text) {
+  require from.is_of(job) and to.is_of(job) and never_tips(job, from, to)
   require from.names.has(giver) and to.names.has(taker) and giver != taker
 
   claim never_changes_pay(job, giver, taker)
