@@ -71,9 +71,9 @@ pub fn assess(job: Job) -> Assessment {
   )
   proof findings_add_up(job, findings)
   prove in_hundredths(time_on) == rules.times(job)
-  reached = reached_grades(job.scheme, time_on)
+  reached = reached_rungs(job.scheme, time_on)
   proof highest_follows_the_rules(job.scheme, rules.times(job), reached)
-  grade = highest(reached)
+  grade = highest_grade(reached)
   proof if grade is some(awarded) and job.scheme.case_groups.get(awarded) is some(groups) {
     last_reached_is_found(job.scheme, rules.times(job), reached, groups)
   }
@@ -85,8 +85,8 @@ pub fn assess(job: Job) -> Assessment {
 internal fn pay_for(scheme: Scheme, time_on: [Percent]) -> Pay {
   claim result == rules.pay_for(scheme, in_hundredths(time_on))
 
-  reached = reached_grades(scheme, time_on)
-  grade = highest(reached)
+  reached = reached_rungs(scheme, time_on)
+  grade = highest_grade(reached)
   proof if grade is some(awarded) and scheme.case_groups.get(awarded) is some(groups) {
     last_reached_is_found(scheme, in_hundredths(time_on), reached, groups)
   }
@@ -123,7 +123,8 @@ fn qualifying_time(findings: [Finding], criterion: Size) -> Percent {
   findings.sum(finding => if finding.meets[criterion] { finding.time } else { 0 })
 }
 
-fn reached_grades(scheme: Scheme, time_on: [Percent]) -> List<Bool> {
+// For each grade and case group, whether it's reached.
+fn reached_rungs(scheme: Scheme, time_on: [Percent]) -> List<Bool> {
   claim result.size == scheme.grades.rungs.size
   claim every at in 0..result.size {
     result[at] == rules.reaches(scheme, in_hundredths(time_on), at)
@@ -132,7 +133,9 @@ fn reached_grades(scheme: Scheme, time_on: [Percent]) -> List<Bool> {
   scheme.grades.climb(required => time_on[required.criterion] >= required.threshold.least_share())
 }
 
-fn highest(reached: [Bool]) -> Size? { reached.find_last_where(is_reached => is_reached) }
+// The highest rung that's reached is never a case group, since one that's reached gives its grade,
+// which comes after it. `only_a_grade_is_awarded` proves that.
+fn highest_grade(reached: [Bool]) -> Size? { reached.find_last_where(is_reached => is_reached) }
 
 // The case group that applies, if this grade is awarded.
 fn applying(scheme: Scheme, grade: Size?, reached: [Bool]) -> read CaseGroup? {

@@ -38,7 +38,7 @@ proof fn highest_follows_the_rules(scheme: Scheme, hundredths: [Int], reached: [
   require reached.size == scheme.grades.rungs.size
   require every at in 0..reached.size { reached[at] == rules.reaches(scheme, hundredths, at) }
 
-  claim highest(reached) == rules.highest_grade(scheme, hundredths)
+  claim highest_grade(reached) == rules.highest_grade(scheme, hundredths)
 }
 
 proof fn last_reached_is_found(

@@ -1,5 +1,5 @@
-// Named rungs, each of which has demands of its own and may build on earlier rungs. Both the
-// criteria and the grades of a scheme are such a ladder.
+// Named rungs, each of which has demands of its own and may build on earlier rungs. A scheme has
+// two such ladders. In one, each rung is a criterion, and in the other, a grade or a case group.
 
 pub data Rung<Demand> {
   name: Text,

@@ -85,13 +85,9 @@ fn criterion_lines(scheme: Scheme, assessment: Assessment) -> List<Text> {
 }
 
 fn grade_lines(scheme: Scheme, assessment: Assessment) -> List<Text> {
-  in_a_grade =
-    Set.of(scheme.case_groups.values().flat_map(groups => groups.map(group => group.rung)))
   var lines = List<Text>()
-  for at, grade in scheme.grades.rungs {
-    if in_a_grade.has(at) { continue }
-
-    lines.push("{grade.name}: {status(assessment, at)}")
+  for at in scheme.grade_rungs() {
+    lines.push("{scheme.rung_name(at)}: {status(assessment, at)}")
     details = if scheme.case_groups.get(at) is some(groups) {
       groups.flat_map(group => case_group_lines(scheme, assessment, group))
     } else {
@@ -121,7 +117,7 @@ fn rung_lines(scheme: Scheme, assessment: Assessment, at: Size) -> List<Text> {
   var lines = List<Text>()
   for base in rung.builds_on {
     remark = if assessment.reached[base] { "" } else { ", which isn't reached" }
-    lines.push("builds on {scheme.grade_name(base)}{remark}")
+    lines.push("builds on {scheme.rung_name(base)}{remark}")
   }
 
   if not rung.builds_on_any.is_empty() {
@@ -133,9 +129,9 @@ fn rung_lines(scheme: Scheme, assessment: Assessment, at: Size) -> List<Text> {
 }
 
 fn alternatives_line(scheme: Scheme, assessment: Assessment, alternatives: [Size]) -> Text {
-  names = alternatives.map(base => scheme.grade_name(base)).join(" or ")
+  names = alternatives.map(base => scheme.rung_name(base)).join(" or ")
   if alternatives.first_where(base => assessment.reached[base]) is some(first) {
-    "builds on {names}, through {scheme.grade_name(first)}"
+    "builds on {names}, through {scheme.rung_name(first)}"
   } else {
     "builds on {names}, none of which is reached"
   }

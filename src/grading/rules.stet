@@ -50,12 +50,12 @@ pub spec fn times(job: Job) -> [Int] {
   range_list(0, job.scheme.criteria.rungs.size).map(criterion => time_on(job, criterion))
 }
 
-// Whether this much time on each criterion reaches the grade.
-pub spec fn reaches(scheme: Scheme, hundredths: [Int], grade: Int) -> Bool {
-  require 0 <= grade < scheme.grades.rungs.size
-  decreases grade
+// Whether this much time on each criterion reaches the grade or case group at this position.
+pub spec fn reaches(scheme: Scheme, hundredths: [Int], at: Int) -> Bool {
+  require 0 <= at < scheme.grades.rungs.size
+  decreases at
 
-  rung = scheme.grades.rungs[grade]
+  rung = scheme.grades.rungs[at]
   (every base in rung.builds_on { reaches(scheme, hundredths, base) })
     and (rung.builds_on_any.size == 0
       or any base in rung.builds_on_any { reaches(scheme, hundredths, base) })
@@ -65,6 +65,7 @@ pub spec fn reaches(scheme: Scheme, hundredths: [Int], grade: Int) -> Bool {
     }
 }
 
+// The highest rung that's reached. `only_a_grade_is_awarded` proves that it's never a case group.
 pub spec fn highest_grade(scheme: Scheme, hundredths: [Int]) -> Int? {
   highest_below(scheme, hundredths, scheme.grades.rungs.size)
 }
@@ -72,8 +73,8 @@ pub spec fn highest_grade(scheme: Scheme, hundredths: [Int]) -> Int? {
 spec fn highest_below(scheme: Scheme, hundredths: [Int], end: Int) -> Int? {
   require 0 <= end <= scheme.grades.rungs.size
   claim if result is some(highest) { 0 <= highest < end and reaches(scheme, hundredths, highest) }
-  claim every grade in 0..end {
-    if reaches(scheme, hundredths, grade) { result is some(highest) and highest >= grade }
+  claim every at in 0..end {
+    if reaches(scheme, hundredths, at) { result is some(highest) and highest >= at }
   }
 
   if end == 0 { return none }

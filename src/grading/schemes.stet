@@ -158,7 +158,16 @@ pub fn Scheme.from_json(source: [u8]) -> Scheme fails Problem | json.Error {
 }
 
 pub fn Scheme.grade_name(self, grade: Size?) -> Text {
-  if grade is some(at) { @grades.rungs[at].name } else { "no grade" }
+  if grade is some(at) { @rung_name(at) } else { "no grade" }
+}
+
+// A grade's name, or a case group's full name.
+internal fn Scheme.rung_name(self, at: Size) -> Text { @grades.rungs[at].name }
+
+// The positions of the rungs that are grades and not case groups, from the lowest up.
+internal fn Scheme.grade_rungs(self) -> List<Size> {
+  grouped = Set.of(@case_groups.values().flat_map(groups => groups.map(group => group.rung)))
+  List.filled_by(@grades.rungs.size, at => Size(at)).filter(at => not grouped.has(at))
 }
 
 pub fn Scheme.pay_name(self, pay: Pay) -> Text {
