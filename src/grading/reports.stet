@@ -58,7 +58,7 @@ fn task_line(task: Task) -> Text {
 // process lacks them, or meets no part of a combined criterion.
 fn verdict(scheme: Scheme, finding: Finding, at: Size) -> Text? {
   criteria = scheme.criteria.rungs
-  if not criteria[at].builds_on_any.is_empty() and not finding.meets[at] { return none }
+  if scheme.is_combined(at) and not finding.meets[at] { return none }
 
   var evidence = List<Text>()
   for needed in criteria[at].demands {
@@ -78,8 +78,8 @@ fn verdict(scheme: Scheme, finding: Finding, at: Size) -> Text? {
 fn criterion_lines(scheme: Scheme, assessment: Assessment) -> List<Text> {
   criteria = scheme.criteria.rungs
   List.filled_by(criteria.size, at => {
-    parts = criteria[at].builds_on_any.map(listed => criteria[listed].name)
-    remark = if parts.is_empty() { "" } else { " (combines {parts.join(" and ")})" }
+    parts = scheme.parts_of(at).map(listed => criteria[listed].name)
+    remark = if scheme.is_combined(at) { " (combines {parts.join(" and ")})" } else { "" }
     "{assessment.time_on[at].text().pad_start(6)}% {criteria[at].name}{remark}"
   })
 }

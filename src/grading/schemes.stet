@@ -175,6 +175,16 @@ pub fn Scheme.pay_name(self, pay: Pay) -> Text {
   if pay.allowance is some(allowance) { "{grade} with {allowance}" } else { grade }
 }
 
+// Whether the criterion combines others. Only such a one has alternatives in its rung.
+internal fn Scheme.is_combined(self, criterion: Size) -> Bool {
+  not @parts_of(criterion).is_empty()
+}
+
+// The positions of the criteria that this one combines, as they're listed.
+internal fn Scheme.parts_of(self, criterion: Size) -> [Size] {
+  @criteria.rungs[criterion].builds_on_any
+}
+
 // Looks up the level that's named for each quality.
 pub fn Scheme.levels(self, names: Map<Text, Text>) -> List<Level> fails UnknownLevel {
   claim succeeds == knows_levels(@qualities, names)
