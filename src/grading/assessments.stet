@@ -17,6 +17,10 @@ pub type Assessment {
   pub readonly case_group: CaseGroup?,  // the one that applies, if that grade has case groups
 }
 
+// The part of an assessment that follows from the time on each criterion alone. It borrows the case
+// group, since a search for shifts works out thousands of these.
+data Award { reached: List<Bool>, grade: Size?, case_group: read CaseGroup? }
+
 pub fn Assessment.pay(self) -> Pay { Pay { grade: @grade, allowance: @case_group?.allowance } }
 
 pub fn assess(job: Job) -> Assessment {
@@ -71,27 +75,38 @@ pub fn assess(job: Job) -> Assessment {
   )
   proof findings_add_up(job, findings)
   prove in_hundredths(time_on) == rules.times(job)
-  reached = reached_rungs(job.scheme, time_on)
-  proof highest_follows_the_rules(job.scheme, rules.times(job), reached)
-  grade = highest_grade(reached)
-  proof if grade is some(awarded) and job.scheme.case_groups.get(awarded) is some(groups) {
-    last_reached_is_found(job.scheme, rules.times(job), reached, groups)
-  }
-
-  Assessment { findings, time_on, reached, grade, case_group: applying(job.scheme, grade, reached) }
+  Award { reached, grade, case_group } = award_for(job.scheme, time_on)
+  Assessment { findings, time_on, reached, grade, case_group }
 }
 
 // The pay of a position that spends this much time on each criterion.
 internal fn pay_for(scheme: Scheme, time_on: [Percent]) -> Pay {
   claim result == rules.pay_for(scheme, in_hundredths(time_on))
 
-  reached = reached_rungs(scheme, time_on)
-  grade = highest_grade(reached)
-  proof if grade is some(awarded) and scheme.case_groups.get(awarded) is some(groups) {
-    last_reached_is_found(scheme, in_hundredths(time_on), reached, groups)
+  award = award_for(scheme, time_on)
+  Pay { grade: award.grade, allowance: award.case_group?.allowance }
+}
+
+fn award_for(scheme: Scheme, time_on: [Percent]) -> Award {
+  spec hundredths = in_hundredths(time_on)
+
+  claim result.reached.size == scheme.grades.rungs.size
+  claim every at in 0..result.reached.size {
+    result.reached[at] == rules.reaches(scheme, hundredths, at)
   }
 
-  Pay { grade, allowance: applying(scheme, grade, reached)?.allowance }
+  claim result.grade == rules.highest_grade(scheme, hundredths)
+  claim result.case_group == rules.case_group_for(scheme, hundredths)
+
+  reached = reached_rungs(scheme, time_on)
+  proof highest_follows_the_rules(scheme, hundredths, reached)
+  grade = highest_grade(reached)
+  proof if grade is some(awarded) and scheme.case_groups.get(awarded) is some(groups) {
+    last_reached_is_found(scheme, hundredths, reached, groups)
+  }
+
+  case_group = applying(scheme, grade, reached)
+  Award { reached, grade, case_group }
 }
 
 // A process is judged as a whole, so a quality that any of its tasks shows is the process's.
