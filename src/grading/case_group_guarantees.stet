@@ -3,7 +3,7 @@
 part case_group_guarantees_proofs
 
 import ./assessments { assess }
-import ./jobs { Job }
+import ./jobs { Job, is_under }
 import ./rules
 import ./schemes { Definitions, GradeDefinition, Terms, names_of }
 import ./shares { Threshold }
@@ -96,11 +96,6 @@ pub proof fn allowance_is_earned_in_the_awarded_grade(job: Job, written: Definit
   }
 
   grade_is_in_place(job, written, at)
-}
-
-// This is so of any job whose scheme `Scheme.new` made from these definitions.
-spec fn is_under(job: Job, written: Definitions) -> Bool {
-  written.are_valid() and job.scheme.keeps(written)
 }
 
 spec fn is_reached(job: Job, name: Text) -> Bool {

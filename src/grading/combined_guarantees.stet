@@ -3,7 +3,7 @@
 part combined_guarantees_proofs
 
 import ./assessments { Assessment, Finding, assess, is_finding_of }
-import ./jobs { Job }
+import ./jobs { Job, is_under }
 import ./schemes { Definitions }
 import ./shares { Percent }
 
@@ -40,11 +40,9 @@ pub proof fn time_is_neither_lost_nor_made_up(job: Job, written: Definitions, at
   }
 }
 
-// Whether `Scheme.new` made the job's scheme from these definitions, and this criterion of theirs
-// has `combines`.
+// Whether the job is under these definitions, and this criterion of theirs has `combines`.
 spec fn is_combined(job: Job, written: Definitions, at: Int) -> Bool {
-  written.are_valid()
-    and job.scheme.keeps(written)
+  is_under(job, written)
     and 0 <= at < written.criteria.size
     and written.criteria[at].combines is not none
 }

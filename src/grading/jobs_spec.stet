@@ -76,6 +76,11 @@ pub spec fn Job.keeps(self, written: Description) -> Bool {
     and are_listed(@tasks, entries(written.processes), @scheme)
 }
 
+// This is so of any job whose scheme `Scheme.new` made from these definitions.
+internal spec fn is_under(job: Job, written: schemes.Definitions) -> Bool {
+  written.are_valid() and job.scheme.keeps(written)
+}
+
 spec fn are_listed(tasks: [Task], listed: [Entry], scheme: Scheme) -> Bool {
   tasks.size == listed.size and every at in 0..listed.size {
     tasks[at].name == listed[at].task.name
