@@ -1,139 +1,190 @@
 #!/bin/sh
 # Grades the largest jobs there can be: 10,000 tasks of 0.01% each.
+#
+# Each check makes its own files, in a folder of its own. To run just some of them, name them:
+#   PROGRAM=tmp/main test/largest.sh longest_ring
 set -eu
-grades=$(dirname "$0")/../examples/grades.json
 
-# Prints such a job, with $1 tasks in each process. The last 4,999 call for thorough knowledge, and
-# a dispute moves the first task to the last process.
-largest_job() {
-  awk -v size="$1" 'BEGIN {
-    printf "{\"title\": \"Clerk\", \"processes\": ["
-    for (at = 0; at < 10000; at++) {
-      if (at > 0) printf ","
-      if (at % size == 0) printf "{\"result\": \"P%d\", \"tasks\": [", at
-      qualities = at > 5000 ? "\"knowledge\": \"thorough\"" : ""
-      printf "{\"name\": \"T%d\", \"percent\": 0.01, \"qualities\": {%s}}", at, qualities
-      if ((at + 1) % size == 0) printf "]}"
-    }
-    printf "], \"disputes\": [{\"name\": \"D\", \"moves\": {\"T0\": \"P%d\"}}]}", 10000 - size
-  }'
+checks='most_processes many_case_groups many_combined_criteria largest_process longest_chain
+  longest_ring many_sets_of_tasks many_disagreements'
+program=$(realpath "$PROGRAM")
+example_grades=$(realpath "$(dirname "$0")/../examples/grades.json")
+
+# The checks
+
+# Each task is a process, and the job is one task short of E5.
+most_processes() {
+  job 1 last_4999_thorough "$(first_task_to P9999)" > job.json
+  grade "$example_grades"
+  shows 'Clerk: E3'
+  shows '    0.01% gives E5'
+  shows '  "D" alone gives E5'
 }
-
-largest_job 1 > apart.json
-"$PROGRAM" "$grades" apart.json > out
-grep -qxF 'Clerk: E3' out
-grep -qxF '    0.01% gives E5' out
-grep -qxF '  "D" alone gives E5' out
 
 # A grade has 1,000 case groups, each with its own allowance. Each builds on either of the two before
 # it, and needs a thousandth more of the time.
-awk 'BEGIN {
-  printf "{\"title\": \"Many ways\", \"qualities\": {\"knowledge\": [\"thorough\"]},"
-  printf "\"criteria\": [{\"name\": \"C\", \"needs\": {\"knowledge\": \"thorough\"}}],"
-  printf "\"grades\": [{\"name\": \"E5\", \"case_groups\": ["
-  for (at = 1; at <= 1000; at++) {
-    printf "%s{\"name\": \"%d\", \"allowance\": \"A%d\", ", at == 1 ? "" : ",", at, at
-    if (at > 2) printf "\"builds_on_any\": [\"E5/%d\", \"E5/%d\"], ", at - 1, at - 2
-    printf "\"requires\": {\"C\": \"%d/1000\"}}", at
+many_case_groups() {
+  case_group() {
+    printf '{"name": "%d", "allowance": "A%d", ' "$1" "$1"
+    if [ "$1" -gt 2 ]; then printf '"builds_on_any": ["E5/%d", "E5/%d"], ' $(($1 - 1)) $(($1 - 2)); fi
+    printf '"requires": {"C1": "%d/1000"}}' "$1"
   }
-  printf "]}]}"
-}' > groups.json
-"$PROGRAM" groups.json apart.json > out
-grep -qxF 'Clerk: E5 with A499' out
-grep -qxF '  in case group E5/499' out
-grep -qxF '    50.01% gives E5 with A1000' out
-grep -qxF '  "D" alone gives E5 with A500' out
+
+  scheme '"thorough"' "$(criterion 1 thorough)" \
+    "{\"name\": \"E5\", \"case_groups\": [$(list 1 1000 case_group)]}" > grades.json
+  job 1 last_4999_thorough "$(first_task_to P9999)" > job.json
+  grade grades.json
+  shows 'Clerk: E5 with A499'
+  shows '  in case group E5/499'
+  shows '    50.01% gives E5 with A1000'
+  shows '  "D" alone gives E5 with A500'
+}
 
 # Each of 300 criteria combines all of those before it, so a process meets it in very many ways.
-awk 'BEGIN {
-  printf "{\"title\": \"Many parts\", \"qualities\": {\"knowledge\": [\"thorough\"]},"
-  printf "\"criteria\": [{\"name\": \"C1\", \"needs\": {\"knowledge\": \"thorough\"}}"
-  for (at = 2; at <= 300; at++) {
-    printf ", {\"name\": \"C%d\", \"combines\": [\"C1\"", at
-    for (part = 2; part < at; part++) printf ", \"C%d\"", part
-    printf "]}"
+many_combined_criteria() {
+  combined() {
+    printf '{"name": "C%d", "combines": [%s]}' "$1" "$(list 1 $(($1 - 1)) printf '"C%d"')"
   }
-  printf "], \"grades\": [{\"name\": \"E5\", \"requires\": {\"C300\": \"1/2\"}}]}"
-}' > combined.json
-"$PROGRAM" combined.json apart.json > out
-grep -qxF 'Clerk: no grade' out
-grep -qxF '   49.99% C3 (combines C1 and C2)' out
-grep -qxF '    needs 50.00% C300, has 49.99% (0.01% short)' out
-grep -qxF '    0.01% gives E5' out
-grep -qxF '  "D" alone gives E5' out
 
-largest_job 10000 > together.json
-"$PROGRAM" "$grades" together.json > out
-grep -qxF 'Clerk: E5' out
-test "$(grep -c '^  from ' out)" = 1
-grep -q '^  from the tasks "T5001" and .* and "T9999" to the rest of "P0"$' out
-grep -qxF '    all of their time gives E3' out
+  scheme '"thorough"' "$(criterion 1 thorough), $(list 2 300 combined)" \
+    "$(half_time_grade E5 300)" > grades.json
+  job 1 last_4999_thorough "$(first_task_to P9999)" > job.json
+  grade grades.json
+  shows 'Clerk: no grade'
+  shows '   49.99% C3 (combines C1 and C2)'
+  shows '    needs 50.00% C300, has 49.99% (0.01% short)'
+  shows '    0.01% gives E5'
+  shows '  "D" alone gives E5'
+}
+
+# One process has all the tasks, and 4,999 of them carry its grade.
+largest_process() {
+  job 10000 last_4999_thorough "$(first_task_to P0)" > job.json
+  grade "$example_grades"
+  shows 'Clerk: E5'
+  counts 1 '^  from '
+  counts 1 '^  from the tasks "T5001" and .* and "T9999" to the rest of "P0"$'
+  shows '    all of their time gives E3'
+}
+
+longest_chain() { merge_all_ending_in 10000; }
+
+longest_ring() { merge_all_ending_in 0; }
 
 # Two disputes take turns to merge each of 10,000 processes into the next. The last goes to process
 # $1, and only the first calls for thorough knowledge.
-longest_chain() {
-  awk -v last="$1" 'BEGIN {
-    printf "{\"title\": \"Clerk\", \"processes\": ["
-    for (at = 0; at < 10000; at++) {
-      qualities = at == 0 ? "\"knowledge\": \"thorough\"" : ""
-      printf "%s{\"result\": \"P%d\", \"tasks\": [", at == 0 ? "" : ",", at
-      printf "{\"name\": \"T%d\", \"percent\": 0.01, \"qualities\": {%s}}]}", at, qualities
-    }
-    printf "], \"disputes\": ["
-    for (turn = 0; turn < 2; turn++) {
-      printf "%s{\"name\": \"D%d\", \"new_results\": [\"P10000\"], \"moves\": {", turn ? "," : "", turn
-      for (at = turn; at < 10000; at += 2) {
-        printf "%s\"T%d\": \"P%d\"", at == turn ? "" : ",", at, at == 9999 ? last : at + 1
-      }
-      printf "}}"
-    }
-    printf "]}"
-  }'
+merge_all_ending_in() {
+  end=$1
+  first_thorough() { if [ "$1" -eq 0 ]; then knowledge thorough; fi; }
+  merger() {
+    from=$(($1 + 2 * $2))
+    printf '"T%d": "P%d"' "$from" $((from == 9999 ? end : from + 1))
+  }
+  turn() { dispute "D$1" "$(list 0 4999 merger "$1")" '"P10000"'; }
+
+  job 1 first_thorough "$(list 0 1 turn)" > job.json
+  grade "$example_grades"
+  shows '  "D0" and "D1" together give E5'
+  shows '    thorough knowledge goes from 0.01% to 100.00%'
 }
 
-# It ends in a new process, or is a ring.
-for last in 10000 0; do
-  longest_chain "$last" > chain.json
-  "$PROGRAM" "$grades" chain.json > out
-  grep -qxF '  "D0" and "D1" together give E5' out
-  grep -qxF '    thorough knowledge goes from 0.01% to 100.00%' out
-done
-
 # One process has all the tasks. Each of 100 levels gives a grade, and is the highest of 50 tasks.
-awk 'BEGIN {
-  printf "{\"title\": \"Many levels\", \"qualities\": {\"knowledge\": ["
-  for (at = 1; at <= 100; at++) printf "%s\"L%d\"", at == 1 ? "" : ",", at
-  printf "]}, \"criteria\": ["
-  for (at = 1; at <= 100; at++) {
-    printf "%s{\"name\": \"C%d\", \"needs\": {\"knowledge\": \"L%d\"}}", at == 1 ? "" : ",", at, at
-  }
-  printf "], \"grades\": ["
-  for (at = 1; at <= 100; at++) {
-    printf "%s{\"name\": \"G%d\", \"requires\": {\"C%d\": \"1/2\"}}", at == 1 ? "" : ",", at, at
-  }
-  printf "]}"
-}' > levels.json
-awk 'BEGIN {
-  printf "{\"title\": \"Clerk\", \"processes\": [{\"result\": \"P\", \"tasks\": ["
-  for (at = 0; at < 10000; at++) {
-    qualities = at < 5000 ? sprintf("\"knowledge\": \"L%d\"", 1 + at % 100) : ""
-    printf "%s{\"name\": \"T%d\", \"percent\": 0.01, \"qualities\": {%s}}", at ? "," : "", at, qualities
-  }
-  printf "]}]}"
-}' > rated.json
-"$PROGRAM" levels.json rated.json > out
-test "$(grep -c '^  from the tasks ' out)" = 100
-grep -qxF '    all of their time gives G99' out
-grep -qxF '    all of their time gives no grade' out
+many_sets_of_tasks() {
+  level_criterion() { criterion "$1" "L$1"; }
+  level_grade() { half_time_grade "G$1" "$1"; }
+  levels_in_turn() { if [ "$1" -lt 5000 ]; then knowledge "L$((1 + $1 % 100))"; fi; }
+
+  scheme "$(list 1 100 printf '"L%d"')" "$(list 1 100 level_criterion)" \
+    "$(list 1 100 level_grade)" > grades.json
+  job 10000 levels_in_turn '' > job.json
+  grade grades.json
+  counts 100 '^  from the tasks '
+  shows '    all of their time gives G99'
+  shows '    all of their time gives no grade'
+}
 
 # Each of 200 disputes gives the last task a process of its own, so every pair disagrees.
-awk 'BEGIN {
-  for (at = 0; at < 200; at++) {
-    printf "%s{\"name\": \"D%d\", \"new_results\": [\"N%d\"], ", at ? "," : "", at, at
-    printf "\"moves\": {\"T9999\": \"N%d\"}}", at
-  }
-  printf "]}"
-}' > disputes.json
-sed 's/"disputes": .*/"disputes": [/' together.json | cat - disputes.json > opposed.json
-"$PROGRAM" "$grades" opposed.json > out
-test "$(grep -c ' disagree over "T9999", ' out)" = 19900
+many_disagreements() {
+  split_off() { dispute "D$1" "\"T9999\": \"N$1\"" "\"N$1\""; }
+
+  job 10000 last_4999_thorough "$(list 0 199 split_off)" > job.json
+  grade "$example_grades"
+  counts 19900 ' disagree over "T9999", '
+}
+
+# Writing the input
+
+# list FIRST LAST COMMAND...: runs the command with each number, and prints commas in between.
+list() {
+  local number="$1" last="$2"
+  shift 2
+  while [ "$number" -le "$last" ]; do
+    "$@" "$number"
+    if [ "$number" -lt "$last" ]; then printf ', '; fi
+    number=$((number + 1))
+  done
+}
+
+# scheme LEVELS CRITERIA GRADES: its one quality is knowledge.
+scheme() {
+  printf '{"title": "Large", "qualities": {"knowledge": [%s]}, "criteria": [%s], "grades": [%s]}' "$@"
+}
+
+# criterion NUMBER LEVEL
+criterion() { printf '{"name": "C%d", "needs": {"knowledge": "%s"}}' "$@"; }
+
+# half_time_grade NAME CRITERION_NUMBER
+half_time_grade() { printf '{"name": "%s", "requires": {"C%d": "1/2"}}' "$@"; }
+
+# job SIZE RATING DISPUTES: the tasks T0 to T9999, with SIZE of them in each of P0, P1 and so on.
+# RATING is a function that prints a task's qualities, given its number.
+job() {
+  printf '{"title": "Clerk", "processes": ['
+  list 0 $((10000 / $1 - 1)) process "$1" "$2"
+  printf '], "disputes": [%s]}' "$3"
+}
+
+# process SIZE RATING NUMBER
+process() {
+  printf '{"result": "P%d", "tasks": [' "$3"
+  list $(($3 * $1)) $((($3 + 1) * $1 - 1)) task "$2"
+  printf ']}'
+}
+
+# task RATING NUMBER
+task() {
+  printf '{"name": "T%d", "percent": 0.01, "qualities": {' "$2"
+  "$1" "$2"
+  printf '}}'
+}
+
+knowledge() { printf '"knowledge": "%s"' "$1"; }
+
+last_4999_thorough() { if [ "$1" -gt 5000 ]; then knowledge thorough; fi; }
+
+# dispute NAME MOVES NEW_RESULTS
+dispute() { printf '{"name": "%s", "moves": {%s}, "new_results": [%s]}' "$@"; }
+
+first_task_to() { dispute D "\"T0\": \"$1\"" ''; }
+
+# Running the program and reading its report
+
+# Grades job.json under these definitions.
+grade() { "$program" "$1" job.json > report; }
+
+shows() { grep -qxF "$1" report || fail "the report has no line '$1'"; }
+
+counts() { [ "$(grep -c "$2" report)" = "$1" ] || fail "the report doesn't have $1 lines like '$2'"; }
+
+fail() {
+  echo "$check: $1" >&2
+  exit 1
+}
+
+scratch=$(mktemp -d)
+trap 'rm -r "$scratch"' EXIT
+for check in ${*:-$checks}; do
+  echo "$check"
+  mkdir "$scratch/$check"
+  (cd "$scratch/$check"; "$check")
+done
