@@ -17,21 +17,14 @@ None.
 11. Whatever is shown, for a shift of time, for tasks that end or for disputes, really gives the pay and the times that are shown. The report tells the pay of every combination of disputes that's tried: it's listed, or all its largest listed parts give that pay, or it has none and keeps the present pay.
 
 ## Other rules
-The owner has decided these:
-- Any one task, however short, gives its process a quality. Each process is judged alone. Requirements are about the work alone.
-- The officer supplies the disputes, and the program invents none.
-- Shares have two decimals, so 33.33% is less than a third. A shift may leave a process as little as 0.01%.
-- A file that isn't JSON in UTF-8 is refused, even if the fault is in `jobholder`.
-- Every task of a job needs a name of its own, so that the personnel file is unambiguous.
-- Allowance names go by exact spelling. So going from one to another that differs only in case or surrounding space is a change of pay.
-
-These are the program's own choices:
-- Tasks, results and disputes each need names that differ by more than case or surrounding space, and ß counts as ss. A reference to one has to match exactly.
+- A file that isn't JSON in UTF-8 is refused, even if the fault is in `jobholder`. The owner decided this.
+- Tasks, results and disputes each need names that differ by more than case or surrounding space, and ß counts as ss. A reference to one has to match exactly. The owner decided that tasks need names of their own, so that the personnel file is unambiguous.
 - Every process has a task, and every task has some time.
 - Every criterion needs a quality, builds on another or combines others. One that only builds on others still has to say `"needs": {}`.
 - `combines` may list a criterion twice. It's refused even beside an empty `needs` or `builds_on`.
 - Only the lowest grade, or its first case group, may require nothing, and it still has to say `"requires": {}`.
-- Grades, case groups, allowances, criteria and levels need only differ in spelling. Any name but an allowance's may be blank, and a grade may be called "no grade".
+- Grades, case groups, allowances, criteria and levels need only differ in spelling. So, as the owner decided, going from one allowance to another that differs only in case or surrounding space is a change of pay.
+- Any name but an allowance's may be blank, and a grade may be called "no grade".
 - A field that's unknown or repeated is refused, except inside `jobholder`, which may be any JSON value.
 - In a grade or a case group, an optional field that's `null` counts as left out. In a criterion, it's refused.
 - A single alternative is worded like several: `builds on E6, through E6`, or `builds on E6, none of which is reached`.

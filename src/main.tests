@@ -22,6 +22,21 @@ test "the example is explained" with scenarios {
   })
 }
 
+const readme: Str = embed "../README.md"
+const small_grades: Str = embed "../examples/small_grades.json"
+const small_job: Str = embed "../examples/small_job.json"
+
+test "the README's example runs as it's shown" with scenarios {
+  with_tool(() => {
+    expect readme.contains("```json\n{small_grades}```")
+    expect readme.contains("```json\n{small_job}```")
+
+    write_file("grades", small_grades)
+    write_file("job", small_job)
+    expect readme.contains("```text\n{run_command("grades job").stdout}```")
+  })
+}
+
 test "the command prints the model's report" (seed: u64) with scenarios {
   with_tool(() => {
     world = worlds.draw(seed)
