@@ -99,7 +99,6 @@ fn award_for(scheme: Scheme, time_on: [Percent]) -> Award {
   claim result.case_group == rules.case_group_for(scheme, hundredths)
 
   reached = reached_rungs(scheme, time_on)
-  proof highest_follows_the_rules(scheme, hundredths, reached)
   grade = highest_grade(reached)
   proof if grade is some(awarded) and scheme.case_groups.get(awarded) is some(groups) {
     last_reached_is_found(scheme, hundredths, reached, groups)

@@ -34,13 +34,6 @@ proof fn criteria_follow_the_rules(scheme: Scheme, tasks: [Task], meets: [Bool])
   }
 }
 
-proof fn highest_follows_the_rules(scheme: Scheme, hundredths: [Int], reached: [Bool]) {
-  require reached.size == scheme.grades.rungs.size
-  require every at in 0..reached.size { reached[at] == rules.reaches(scheme, hundredths, at) }
-
-  claim highest_grade(reached) == rules.highest_grade(scheme, hundredths)
-}
-
 proof fn last_reached_is_found(
   scheme: Scheme,
   hundredths: [Int],

@@ -42,7 +42,6 @@ internal fn extended(base: Combination, added: Size) -> Combination {
 
   var larger = copy base
   larger[added] = true
-  proof extension_is_one_larger(larger, base, added)
   larger
 }
 
@@ -58,12 +57,6 @@ internal fn names_in(disputes: [Dispute], combination: Combination) -> List<Text
   var names = List<Text>()
   names.reserve(combination.count(is_upheld => is_upheld))
   for at, dispute in disputes {
-    invariant every name in names {
-      any done in 0..at { combination[done] and disputes[done].name == name }
-    }
-
-    invariant every done in 0..at { not combination[done] or names.has(disputes[done].name) }
-
     if combination[at] { names.push(dispute.name) }
   }
 

@@ -23,6 +23,5 @@ internal proof fn base_is_among(bases: [Combination], disputes: [Dispute], whole
   if whole.find_last_where(is_upheld => is_upheld) is some(last) {
     base = range_list(0, whole.size).map(at => whole[at] and at != last)
     extension_is_one_larger(whole, base, last)
-    prove can_uphold(disputes, base) and extends(whole, base, last)
   }
 }

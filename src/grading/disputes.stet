@@ -62,15 +62,8 @@ fn try_size(
 
   var next_bases = List<Combination>()
   for row, base in bases {
-    invariant is_under_way(job, together, size, tried, found)
-    invariant every kept in next_bases { kept.size == job.disputes.size and size_of(kept) == size }
-    invariant every done in bases[..row] {
-      are_extensions_done(job, together, size, done, found, next_bases)
-    }
-
     addable = combinations.addable(job.disputes, base)
     for column, added in addable {
-      invariant is_under_way(job, together, size, tried, found)
       invariant every kept in next_bases {
         kept.size == job.disputes.size and size_of(kept) == size
       }

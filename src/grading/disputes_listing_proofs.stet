@@ -94,12 +94,6 @@ proof fn no_dispute_keeps_the_grouping(job: Job, names: [Text]) {
 
   claim is_regrouped(job, job, names)
 
-  prove every from: Text {
-    every to: Text {
-      if jobs.is_chained(job, names, from, to) { from == to }
-    }
-  }
-
   prove every task in job.tasks { jobs.goes_to(job, names, task, task.process) } by {
     jobs.chain_can_be_empty(job, names, task.process)
   }
@@ -193,10 +187,8 @@ proof fn size_is_done(
   prove every names: List<Text> {
     if count_named(job.disputes, names) == size { is_told(job, names, found) }
   } by {
-    sizes_agree(job, names)
     if jobs.are_compatible(job, names) {
       whole = combination_of(job, names)
-      prove can_uphold(job.disputes, whole)
       combinations.base_is_among(bases, job.disputes, whole)
       prove is_told_of(job, whole, size, found)
     }
@@ -233,8 +225,6 @@ proof fn told_stays_told(job: Job, shown: [Outcome], outcome: Outcome, names: [T
   claim is_told(job, names, shown + [outcome])
 
   if outcome.is_part_of(names) {
-    parts_go_by_combination(job, outcome, names)
-
     // A part that's no smaller is the whole.
     a_part_is_smaller(combination_of(job, outcome.upheld), combination_of(job, names))
     listed_is_told(job, shown + [outcome], outcome, names)

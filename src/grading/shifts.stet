@@ -30,16 +30,12 @@ pub fn between_processes(job: Job) -> List<Shift> {
   prove are_pools_of(job, pools) by { pooling_keeps_the_job(job, assessment.findings, pools) }
   var found = List<Shift>()
   for row, from in pools {
-    invariant every shift in found { shift.is_true_of(job) }
     invariant every giver in pools[..row] {
       every taker in pools { is_shown_if_it_tips(found, job, giver, taker) }
     }
 
     for column, to in pools {
       invariant every shift in found { shift.is_true_of(job) }
-      invariant every giver in pools[..row] {
-        every taker in pools { is_shown_if_it_tips(found, job, giver, taker) }
-      }
 
       invariant every taker in pools[..column] { is_shown_if_it_tips(found, job, from, taker) }
 

@@ -209,6 +209,8 @@ proof fn spare_task_keeps_the_pay(job: Job, finding: Finding, ended: Task) {
 
   spare_task_changes_nothing(job, ended)
   ending_changes_the_pay(job, ended.process, rest_of(job, ended), finding, finding.meets)
+
+  // The process meets what it did, so its time stays on the same criteria.
   prove times_after(rules.times(job), finding.time.units, finding.meets, finding.meets)
     == rules.times(job)
 }

@@ -141,8 +141,6 @@ proof fn spare_task_is_like_a_shift(job: Job, ended: Task, from: Finding, to: Po
 
   after_shift = times_after(rules.times(job), ended.time.units, from.meets, to.meets)
   spare_task_changes_nothing(job, ended)
-  prove times_after(after_shift, from.time.units - ended.time.units, from.meets, from.meets)
-    == after_shift
   handover_changes_the_pay(
     job,
     ended,

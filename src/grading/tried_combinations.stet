@@ -43,10 +43,6 @@ fn Tried.parts_agree(
   claim result or any smaller, known in @pays { known != pay and is_proper_subset(smaller, whole) }
 
   for at in reverse first..whole.size {
-    invariant every added in alike {
-      (old alike).has(added) or (@pays.get(added) == pay and is_proper_subset(added, whole))
-    }
-
     // The parts that keep every dispute before this one have been seen to.
     invariant @are_covered(whole, at, alike)
 
