@@ -68,7 +68,7 @@ pub fn assess(job: Job) -> Assessment {
     if result.reached[at] { result.grade is some(awarded) and awarded >= at }
   }
 
-  findings = job.processes().map(process => judge(job.scheme, process))
+  findings = judge_all(job.scheme, job.processes())
   time_on = List.filled_by(
     job.scheme.criteria.rungs.size,
     criterion => qualifying_time(findings, criterion),
@@ -108,8 +108,20 @@ fn award_for(scheme: Scheme, time_on: [Percent]) -> Award {
   Award { reached, grade, case_group }
 }
 
+// The processes are moved and not copied, since this runs for each combination of disputes.
+fn judge_all(scheme: Scheme, take processes: List<Process>) -> List<Finding> {
+  spec all = old processes
+
+  claim result == all.map(process => judge(scheme, process))
+
+  var findings = List<Finding>()
+  findings.reserve(processes.size)
+  for process in take processes { findings.push(judge(scheme, process)) }
+  findings
+}
+
 // A process is judged as a whole, so a quality that any of its tasks shows is the process's.
-internal fn judge(scheme: Scheme, process: Process) -> Finding {
+internal fn judge(scheme: Scheme, take process: Process) -> Finding {
   spec criteria = scheme.criteria.rungs
 
   claim result.meets.size == criteria.size
@@ -130,7 +142,8 @@ internal fn judge(scheme: Scheme, process: Process) -> Finding {
     criteria_follow_the_rules(scheme, process.tasks, meets)
   }
 
-  Finding { process, time: process.time(), meets }
+  time = process.time()
+  Finding { process, time, meets }
 }
 
 fn qualifying_time(findings: [Finding], criterion: Size) -> Percent {
